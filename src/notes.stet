@@ -9,6 +9,8 @@
 //
 // A block runs from one first stage to the next, so cutting a stage leaves no count to correct.
 
+part trimming
+
 import ./blocks { block_count }
 import ./envelope { Unreadable }
 import ./stages { Stage, stage_size }
