@@ -47,6 +47,13 @@ pub inline fn Codebook.add_to(self, edit sum: Block, code: u8, factor: F32) {
   vectors.add_scaled(edit sum, @entries[index_of(code)], factor * sign_of(code))
 }
 
+// Returns the nearest code, and leaves in the target what that code misses.
+pub inline fn Codebook.subtract_nearest(self, edit target: Block) -> u8 {
+  code = @nearest(target)
+  @add_to(edit target, code, -1.0)
+  code
+}
+
 // Training and encoding spend nearly all of their time here. The squared distance to an entry is
 // |target|² - 2 (target·entry - |entry|² / 2), so the nearest has the most in those parentheses.
 pub simd fn Codebook.nearest(self, target: Block) -> u8 {

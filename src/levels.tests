@@ -1,0 +1,22 @@
+test "a gain is rounded down, by less than a decibel" (tenths: u16) {
+  gain = 1.0 + F32(tenths) / 10.0
+  scale = Scale(60)
+  expect 0.89 * gain < scale.gain(scale.level_for(gain)) <= gain
+}
+
+test "a gain that rounding would lose is silence" {
+  expect Scale(0).level_for(each(-5.0, 0.0, 0.99)) == 0
+  expect Scale(each(0, 255)).gain(0) == 0.0
+}
+
+test "twice the amplitude is six levels louder" {
+  expect loudness_of([]) == 0 and loudness_of([0; 100]) == 0
+  expect loudness_of([130; 64]) == 60 and loudness_of([260; 64]) == 66
+  expect loudness_of([-32768; 64]) == 108
+}
+
+test "one click in minutes of silence still has a level" {
+  var samples = List.filled(64 * 40_000, i16(0))
+  samples[0] = 30_000
+  expect Scale(loudness_of(samples)).gain(127) >= 30_000.0
+}
