@@ -2,6 +2,7 @@ import arrays
 import random
 import ./blocks { Block }
 import ./clustering
+import ./codecs { Codec }
 import ./stage_coders { StageCoder }
 
 pub fn noisy_block(edit rng: random.Rng, amplitude: F64) -> Block {
@@ -11,4 +12,9 @@ pub fn noisy_block(edit rng: random.Rng, amplitude: F64) -> Block {
 // Codebooks of noise code sound poorly, but every rule has to hold for them too.
 pub fn untrained_coder(edit rng: random.Rng) -> StageCoder {
   StageCoder { codebooks: List.filled_by(3, _ => clustering.learn([], 0, edit rng)) }
+}
+
+pub fn untrained_codec(stage_count: Size, seed: Int = 1) -> Codec {
+  var rng = random.new(seed)
+  Codec.of(List.filled_by(stage_count, _ => untrained_coder(edit rng)))
 }

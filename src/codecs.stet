@@ -1,0 +1,83 @@
+// A codec is the stack of codebooks that a sender and a receiver share. Its bytes are:
+//
+//   3 bytes   "VC1"
+//   48 KiB    for each stage: three codebooks of 128 entries of 64 little-endian half floats
+//   4 bytes   the CRC-32 of all of the above
+
+import crc
+import ./blocks { block_size }
+import ./codebooks { Codebook, entry_count }
+import ./envelope { Unreadable }
+import ./stage_coders { StageCoder }
+import ./stages { codes_per_stage }
+
+const magic = "VC1"
+const value_size = 2
+const codebook_size = entry_count * block_size * value_size
+const coder_size = codes_per_stage * codebook_size
+
+// The id is a checksum of the codebooks. Each note carries it, so that it isn't played with others.
+pub type Codec { pub readonly id: u32, coders: List<StageCoder> } where coders.size >= 1
+
+// The codebooks are rounded as their bytes would be, so that every copy of a codec plays alike.
+internal fn Codec.of(coders: [StageCoder]) -> Codec {
+  require coders.size >= 1
+
+  var body = List<u8>()
+  append_coders(coders, edit body)
+  from_body(body) catch _ {
+    panic("a trained entry is finite, and far below a half float's limit")
+  }
+}
+
+// The most stages that a block can have.
+pub fn Codec.stage_count(self) -> Size { @coders.size }
+
+pub fn Codec.to_bytes(self) -> List<u8> {
+  envelope.seal(magic, (edit bytes) => append_coders(@coders, edit bytes))
+}
+
+pub fn Codec.from_bytes(bytes: [u8]) -> Codec fails Unreadable {
+  from_body(envelope.open(magic, bytes))
+}
+
+fn append_coders(coders: [StageCoder], edit bytes: List<u8>) {
+  for coder in coders {
+    for codebook in coder.codebooks { append_codebook(codebook, edit bytes) }
+  }
+}
+
+fn append_codebook(codebook: Codebook, edit bytes: List<u8>) {
+  for entry in codebook.entries {
+    for value in entry { bytes.put_le16(value.half_bits()) }
+  }
+}
+
+fn from_body(body: [u8]) -> Codec fails Unreadable {
+  if body.size < coder_size or body.size % coder_size != 0 { fail :malformed }
+
+  coders = List.filled_by(body.size / coder_size, stage => {
+    codebooks = List.filled_by(
+      codes_per_stage,
+      i => read_codebook(body[stage * coder_size + i * codebook_size..]),
+    )
+    StageCoder { codebooks }
+  })
+
+  Codec { id: crc.crc32(0, body), coders }
+}
+
+fn read_codebook(bytes: [u8]) -> Codebook fails Unreadable {
+  require bytes.size >= codebook_size
+
+  var entries = [blocks.silence; entry_count]
+  for index in 0..entry_count {
+    for i in 0..block_size {
+      value = F32.from_half_bits(bytes.load_le16((index * block_size + i) * value_size))
+      if not value.is_finite() { fail :malformed }
+      entries[index][i] = value
+    }
+  }
+
+  Codebook(entries)
+}
