@@ -1,4 +1,4 @@
-import random
+import ./fixtures { noise }
 
 fn split(samples: [i16]) -> List<Block> {
   List.filled_by(block_count(samples.size), i => block_at(samples, i * block_size))
@@ -15,22 +15,17 @@ fn joined(sample_count: Size, blocks: [Block]) -> List<i16> {
   samples
 }
 
-fn noise(size: Size) -> List<i16> {
-  var rng = random.new(1)
-  List.filled_by(size, _ => i16.wrap(rng.next()))
-}
-
 test "joining blocks gives back the samples" (samples: List<i16>) {
   expect joined(samples.size, split(samples)) == samples
 }
 
 test "joining gives back the samples when they end near a block's edge" {
-  samples = noise(each(0, 1, 63, 64, 65, 96, 127, 128, 129, 1000))
+  samples = noise(each(0, 1, 63, 64, 65, 96, 127, 128, 129, 1000), 32_768)
   expect joined(samples.size, split(samples)) == samples
 }
 
 test "the blocks hold the same energy as the sound" {
-  samples = noise(1000)
+  samples = noise(1000, 32_768)
   in_samples = samples.sum(sample => F64(sample) * F64(sample))
   in_blocks = split(samples).sum(block => block.sum(value => F64(value) * F64(value)))
   expect (in_blocks / in_samples).is_near(1.0, 1e-6)

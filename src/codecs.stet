@@ -4,6 +4,8 @@
 //   48 KiB    for each stage: three codebooks of 128 entries of 64 little-endian half floats
 //   4 bytes   the CRC-32 of all of the above
 
+part coding
+
 import crc
 import ./blocks { block_size }
 import ./codebooks { Codebook, entry_count }

@@ -18,3 +18,14 @@ pub fn untrained_codec(stage_count: Size, seed: Int = 1) -> Codec {
   var rng = random.new(seed)
   Codec.of(List.filled_by(stage_count, _ => untrained_coder(edit rng)))
 }
+
+pub fn noise(size: Size, amplitude: Int) -> List<i16> {
+  var rng = random.new(5)
+  List.filled_by(size, _ => i16(rng.below(2 * amplitude) - amplitude))
+}
+
+pub fn squared_error(played: [i16], original: [i16]) -> Int {
+  var total = 0
+  for i, sample in original { total += (Int(played[i]) - sample).pow(2) }
+  total
+}
