@@ -11,7 +11,7 @@ import ./vectors
 const levels_per_doubling = 6.0
 
 // The level of a block that has its note's mean energy.
-const typical_level = 84
+pub const typical_level = 84
 
 // A block may be this many times as long as a typical one, and still have a level.
 const headroom = (F64(level_count - 2 - typical_level) / levels_per_doubling).exp2()

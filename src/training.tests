@@ -1,0 +1,45 @@
+import ../demo/voices { babble, signal_to_noise }
+import ./fixtures { noise, untrained_codec }
+
+const tiny = TrainingOptions { stages: 1, max_blocks: 50, rounds: 1 }
+
+test "a trained codec codes a new speaker better than an untrained one, and each stage helps" {
+  set_time_limit(120s)
+  recordings = List.filled_by(4, speaker => babble(speaker, seconds: 1))
+  codec = train(recordings, TrainingOptions { stages: 2, max_blocks: 1000, rounds: 2 })
+  speech = babble(9, seconds: 1)
+  untrained = untrained_codec(2)
+
+  var note = codec.encode(speech)
+  whole = signal_to_noise(speech, codec.decode(note))
+  note.trim(note.min_size())
+  bare = signal_to_noise(speech, codec.decode(note))
+  expect whole > bare + 2.0
+  expect bare > signal_to_noise(speech, untrained.decode(untrained.encode(speech))) + 2.0
+}
+
+test "training depends only on the recordings and the options" {
+  recordings = [noise(500, 1000)]
+  expect train(recordings, tiny).to_bytes() == train(recordings, tiny).to_bytes()
+  expect train(recordings, tiny).id != train(recordings, TrainingOptions { ..tiny, seed: 1 }).id
+}
+
+test "silence can't be trained on" {
+  expect train([]) fails NoSound {}
+  expect train([[], [0, 0, 0]]) fails NoSound {}
+}
+
+test "one sample is enough, even when the first stages leave nothing to learn" {
+  sample: i16 = each(1, 1000, -32768)
+  codec = train([[], [sample]], TrainingOptions { ..tiny, stages: 6 })
+  expect codec.stage_count() == 6
+  expect (Int(codec.decode(codec.encode([sample]))[0]) - sample).abs() <= 1
+}
+
+test "blocks are chosen from every recording, in proportion to its length" {
+  var rng = random.new(1)
+  recordings = [noise(3000, 100), noise(0, 100), noise(1000, 100)]
+  chosen = choose_blocks(recordings, 400, edit rng)
+  expect chosen.size == 400 and 70 < chosen.count(block => block.recording == 2) < 130
+  expect choose_blocks(recordings[1..], 5000, edit rng).size == 1000
+}
