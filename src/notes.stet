@@ -22,10 +22,10 @@ const fields_size = 9
 pub const overhead = 16
 
 pub type Note {
-  pub readonly loudness: u8,
+  internal readonly loudness: u8,
   pub readonly codec_id: u32,
   pub readonly sample_count: u32,
-  pub readonly stages: List<Stage>,
+  internal readonly stages: List<Stage>,
 }
 
 // Returns none unless the stages make up the blocks of that many samples.
