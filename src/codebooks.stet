@@ -61,17 +61,20 @@ pub simd fn Codebook.nearest(self, target: Block) -> u8 {
   for group in 0..group_count {
     var sums = [F32(0); group_size]
     for i in 0..block_size {
-      for k in 0..group_size { sums[k] += @groups[group][i][k] * target[i] }
+      for k in 0..group_size { sums[k] = @groups[group][i][k].mul_add(target[i], sums[k]) }
     }
 
     for k in 0..group_size { dots[group * group_size + k] = sums[k] }
   }
 
-  var best: EntryIndex = 0, best_score = F32.min_value()
+  // Each score carries its entry's index in its lowest bits, so that a maximum finds both with no
+  // branches. Two scores that agree to five digits may come out in either order.
+  var highest = u32(0)
   for index in 0..entry_count {
     score = dots[index].abs() - @half_energies[index]
-    if score > best_score { (best, best_score) = (index, score) }
+    highest = max(highest, (score.ordered_bits() & ~u32(entry_count - 1)) | u32(index))
   }
 
+  best = highest % entry_count
   u8(if dots[best] < 0.0 { entry_count + best } else { best })
 }
