@@ -47,7 +47,7 @@ simd fn is_in_order(stages: [Stage]) -> Bool {
 
   var has_rise = false
   for i in 1..stages.size {
-    has_rise |= (not stages[i].is_first()) & (stages[i].rank > stages[i - 1].rank)
+    has_rise |= (not stages[i].is_first()) & (stages[i].rank() > stages[i - 1].rank())
   }
 
   not has_rise
@@ -64,7 +64,7 @@ pub fn Note.to_bytes(self) -> List<u8> {
     bytes.push(@loudness)
     bytes.put_le32(@codec_id)
     bytes.put_le32(@sample_count)
-    for Stage { rank, codes } in @stages { bytes.extend([rank, codes[0], codes[1], codes[2]]) }
+    bytes.put_le32s(@stages, stage => stage.word)
   })
 }
 
@@ -72,10 +72,6 @@ pub fn Note.from_bytes(bytes: [u8]) -> Note fails Unreadable {
   body = envelope.open(magic, bytes)
   if body.size < fields_size or (body.size - fields_size) % stage_size != 0 { fail :malformed }
 
-  stages = body[fields_size..].load_le32s(word => {
-    [rank, a, b, c] = word.le_bytes()
-    Stage { rank, codes: [a, b, c] }
-  })
-
+  stages = body[fields_size..].load_le32s(word => Stage { word })
   Note.of(body[0], body.load_le32(1), body.load_le32(5), stages) else fail :malformed
 }

@@ -20,7 +20,7 @@ pub simd fn StageCoder.encode(self, edit residual: Block, previous: Stage?, scal
 
   // A stage mustn't outrank the one before it, so it's played more softly if it would.
   stage = match previous {
-    some(before) => Stage.later(min(level, Int(before.rank)), codes)
+    some(before) => Stage.later(min(level, Int(before.rank())), codes)
     none => Stage.first(level, codes)
   }
 
@@ -29,7 +29,7 @@ pub simd fn StageCoder.encode(self, edit residual: Block, previous: Stage?, scal
 }
 
 pub simd fn StageCoder.play(self, stage: Stage, scale: Scale, edit block: Block) {
-  vectors.add_scaled(edit block, @shape(stage.codes), scale.gain(stage.level()))
+  vectors.add_scaled(edit block, @shape(stage.codes()), scale.gain(stage.level()))
 }
 
 inline fn StageCoder.shape(self, codes: Codes) -> Block {

@@ -24,7 +24,7 @@ test "a stage helps by at least the square of its gain, and seldom by much more"
 
     // The level was rounded down, and only one that's held back by the stage before is any lower.
     expect help >= 0.999 * recorded
-    expect help <= 1.25 * recorded or previous?.rank == stage.rank
+    expect help <= 1.25 * recorded or previous?.rank() == stage.rank()
     previous = stage
   }
 }
@@ -33,6 +33,6 @@ test "a stage is held to the level of the one before it" {
   var rng = random.new(1)
   var residual = noisy_block(edit rng, 500.0)
   coder = untrained_coder(edit rng)
-  expect coder.encode(edit residual, Stage.later(20, [0, 0, 0]), Scale(70)).rank == 20
-  expect coder.encode(edit residual, Stage.first(20, [0, 0, 0]), Scale(70)).rank > 60
+  expect coder.encode(edit residual, Stage.later(20, [0, 0, 0]), Scale(70)).rank() == 20
+  expect coder.encode(edit residual, Stage.first(20, [0, 0, 0]), Scale(70)).rank() > 60
 }

@@ -11,15 +11,26 @@ pub const level_count = 128
 pub type Level = Int where 0 <= it < level_count
 pub type Codes = [u8; codes_per_stage]
 
-// A later stage's rank is its level. A first stage's is level_count more, so it outranks them all.
-pub data Stage { rank: u8, codes: Codes }
+// The lowest byte is the rank, and the others are the codes. As one number, stages can be read,
+// checked and written a vector at a time.
+pub data Stage { word: u32 }
 
-pub fn Stage.first(level: Level, codes: Codes) -> Stage {
-  Stage { rank: u8(level_count + level), codes }
+pub fn Stage.new(rank: u8, codes: Codes) -> Stage {
+  Stage { word: [rank, codes[0], codes[1], codes[2]].load_le32(0) }
 }
 
-pub fn Stage.later(level: Level, codes: Codes) -> Stage { Stage { rank: u8(level), codes } }
+pub fn Stage.first(level: Level, codes: Codes) -> Stage { Stage(u8(level_count + level), codes) }
 
-pub fn Stage.is_first(self) -> Bool { @rank >= level_count }
+pub fn Stage.later(level: Level, codes: Codes) -> Stage { Stage(u8(level), codes) }
 
-pub fn Stage.level(self) -> Level { @rank % level_count }
+// A later stage's rank is its level. A first stage's is level_count more, so it outranks them all.
+pub fn Stage.rank(self) -> u8 { u8(@word % 256) }
+
+pub fn Stage.is_first(self) -> Bool { @rank() >= level_count }
+
+pub fn Stage.level(self) -> Level { @rank() % level_count }
+
+pub fn Stage.codes(self) -> Codes {
+  [_, a, b, c] = @word.le_bytes()
+  [a, b, c]
+}

@@ -46,7 +46,7 @@ pub fn trim_queue(edit queue: [Note], max_size: Int) fails NoRoom {
 }
 
 fn count_ranks(stages: [Stage], edit counts: RankCounts) {
-  for stage in stages { counts[stage.rank] += 1 }
+  for stage in stages { counts[stage.rank()] += 1 }
 }
 
 // Returns the cutoff that keeps as many of the counted stages as there's room for.
@@ -67,8 +67,8 @@ fn cut(edit stages: List<Stage>, edit cutoff: Cutoff) {
     // Each stage is copied whether or not it stays, since a branch here would be hard to predict.
     stage = stages[at]
     stages[size] = stage
-    size += Int(Int(stage.rank) + Int(ties > 0) > cutoff.rank)
-    ties -= Int(stage.rank == cutoff.rank)
+    size += Int(Int(stage.rank()) + Int(ties > 0) > cutoff.rank)
+    ties -= Int(stage.rank() == cutoff.rank)
   }
 
   stages.truncate(size)

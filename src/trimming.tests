@@ -13,10 +13,7 @@ table level_of(level: FewLevels) -> u8 {
 
 // Each stage's codes are its position, so that stages of the same rank can be told apart.
 fn with_ranks(ranks: [u8]) -> Note {
-  stages = List.filled_by(ranks.size, i => Stage {
-    rank: ranks[i],
-    codes: [u8.wrap(i), u8.wrap(i >> 8), 0],
-  })
+  stages = List.filled_by(ranks.size, i => Stage(ranks[i], [u8.wrap(i), u8.wrap(i >> 8), 0]))
 
   sample_count = max(64 * ranks.count(rank => rank >= 128) - 5, 0)
   Note.of(9, 7, u32(sample_count), stages) else panic("the ranks are out of order")
@@ -32,7 +29,7 @@ fn planned(plan: NotePlan) -> Note {
   with_ranks(ranks)
 }
 
-fn ranks_of(note: Note) -> List<u8> { note.stages.map(stage => stage.rank) }
+fn ranks_of(note: Note) -> List<u8> { note.stages.map(stage => stage.rank()) }
 
 // A size from the smallest that the queue can be, to a little more than it is.
 fn size_between(queue: [Note], pick: u16) -> Int {
@@ -47,12 +44,12 @@ fn plain_trim(queue: [Note], max_size: Int) -> List<List<Stage>> {
     var candidates = List<(Int, Int)>()
     for n, stages in left {
       for i, stage in stages {
-        ends_block = i + 1 == stages.size or stages[i + 1].rank >= 128
-        if ends_block and stage.rank < 128 { candidates.push((n, i)) }
+        ends_block = i + 1 == stages.size or stages[i + 1].rank() >= 128
+        if ends_block and stage.rank() < 128 { candidates.push((n, i)) }
       }
     }
 
-    (n, i) = candidates.min_by(((n, i)) => (left[n][i].rank, -n, -i)) else panic("nothing to cut")
+    (n, i) = candidates.min_by(((n, i)) => (left[n][i].rank(), -n, -i)) else panic("nothing to cut")
     _ = left[n].remove(i)
   }
 
