@@ -27,6 +27,8 @@ pub type Note {
   pub readonly sample_count: u32,
   internal readonly stages: List<Stage>,
 }
+  claim first_stages(@stages).size == block_count(@sample_count)
+  claim in_order(@stages)
 
 // Returns none unless the stages make up the blocks of that many samples.
 internal fn Note.of(
@@ -43,10 +45,16 @@ internal fn Note.of(
 // Whether each later stage follows one that ranks at least as high. Trimming goes by rank alone, so
 // this is what stops it from keeping a stage without those before it.
 simd fn is_in_order(stages: [Stage]) -> Bool {
+  claim result == in_order(stages)
+
   if stages.first() is some(opening) and not opening.is_first() { return false }
 
   var has_rise = false
   for i in 1..stages.size {
+    invariant has_rise == any k in 1..i {
+      not stages[k].is_first() and stages[k].rank() > stages[k - 1].rank()
+    }
+
     has_rise |= (not stages[i].is_first()) & (stages[i].rank() > stages[i - 1].rank())
   }
 
