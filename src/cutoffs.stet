@@ -71,6 +71,13 @@ pub proof fn kept_size(stages: [Stage], level: Level, ties: Int) {
   if stages.size > 0 { kept_size(stages[..stages.size - 1], level, ties) }
 }
 
+pub proof fn kept_join(front: [Stage], back: [Stage], level: Level, ties: Int) {
+  claim kept(front + back, level, ties)
+    == kept(front, level, ties) + kept(back, level, ties - count_at(front, level))
+
+  if back.size > 0 { kept_join(front, back[..back.size - 1], level, ties) }
+}
+
 spec fn is_as_strict(level: Int, ties: Int, other_level: Int, other_ties: Int) -> Bool {
   level > other_level or (level == other_level and ties <= other_ties)
 }

@@ -9,7 +9,7 @@
 //
 // A block runs from one first stage to the next, so cutting a stage leaves no count to correct.
 
-part trimming
+part trimming, trimming_rules
 
 import ./blocks { block_count }
 import ./envelope { Unreadable }

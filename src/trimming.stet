@@ -41,51 +41,65 @@ pub fn Note.trim(edit self, max_size: Int) fails NoRoom {
   @cut(edit cutoff)
 }
 
-// Whether this is the original, with its header and first stages, after some cutoff was applied.
-pub spec fn Note.is_trimmed_from(self, original: Note) -> Bool {
-  @sample_count == original.sample_count
-    and @loudness == original.loudness
-    and @codec_id == original.codec_id
-    and first_stages(@stages) == first_stages(original.stages)
-    and is_cut_from(@stages, original.stages)
-}
-
-// What's left of a note depends only on its size, and not on how it got there.
-pub proof fn size_decides_the_trim(original: Note, a: Note, b: Note) {
-  require a.is_trimmed_from(original), b.is_trimmed_from(original), a.size() == b.size()
-  claim identical(a, b)
-
-  cutoffs.size_decides_the_cut(original.stages, a.stages, b.stages)
-}
-
-pub proof fn two_trims_are_a_trim(original: Note, once: Note, twice: Note) {
-  require once.is_trimmed_from(original), twice.is_trimmed_from(once)
-  claim twice.is_trimmed_from(original)
-
-  cutoffs.two_cuts_are_a_cut(original.stages, once.stages, twice.stages)
-}
-
-proof fn counts_add_up(stages: [Stage], counts: [Int], from: Int) {
-  require 0 <= from <= level_count <= counts.size
-  require every level in 0..level_count { counts[level] == count_at(stages, level) }
-  claim counts[from..level_count].sum() == count_from(stages, from)
-  decreases level_count - from
-
-  if from < level_count {
-    counts_add_up(stages, counts, from + 1)
-    cutoffs.kept_size(stages, from, 0)
-  }
-}
-
 pub fn trim_queue(edit queue: [Note], max_size: Int) fails NoRoom {
+  claim fails == (max_size < total_min_size(old queue))
+  claim if fails or total_size(old queue) <= max_size { identical(queue, old queue) }
+  claim every i, note in queue { note.is_trimmed_from(old queue[i]) }
+
+  // It fits, with no room for another stage.
+  claim if succeeds and total_size(old queue) > max_size {
+    max_size - 4 < total_size(queue) <= max_size
+  }
+
+  // One cutoff serves the whole queue, so no stage goes while one of a lower level stays.
+  claim identical(queue, old queue) or is_cut_from(all_stages(queue), all_stages(old queue))
+
+  prove every note in queue { note.is_trimmed_from(note) } by {
+    cutoffs.cutting_nothing_is_a_cut(note.stages)
+  }
+
   min_size = queue.sum(note => note.min_size())
   if max_size < min_size { fail NoRoom { min_size } }
   if queue.sum(note => note.size()) <= max_size { return }
 
   var counts: RankCounts = [0; rank_count]
-  for note in queue { count_ranks(note.stages, edit counts) }
-  var cutoff = find_cutoff(counts, (max_size - min_size) / stage_size)
-  for edit note in queue { note.cut(edit cutoff) }
+  for i, note in queue {
+    invariant every rank in 0..rank_count { counts[rank] == count_at(all_stages(queue[..i]), rank) }
+
+    count_ranks(note.stages, edit counts)
+  }
+
+  cutoff = find_cutoff(counts, (max_size - min_size) / stage_size)
+  proof counts_add_up(all_stages(queue), counts, cutoff.level + 1)
+  proof cutoffs.kept_size(all_stages(queue), cutoff.level, cutoff.ties)
+  proof sizes_add_up(queue)
+  cut_all(edit queue, cutoff)
+  proof sizes_add_up(queue)
+}
+
+fn cut_all(edit queue: [Note], cutoff: Cutoff) {
+  claim all_stages(queue) == kept(all_stages(old queue), cutoff.level, cutoff.ties)
+  claim every i, note in queue { note.is_trimmed_from(old queue[i]) }
+
+  spec original = queue
+  var remaining = copy cutoff
+  for i in 0..queue.size {
+    invariant every k in 0..i { queue[k].is_trimmed_from(original[k]) }
+    invariant every k in i..queue.size { identical(queue[k], original[k]) }
+    invariant remaining.level == cutoff.level
+    invariant remaining.ties == cutoff.ties - count_at(all_stages(original[..i]), cutoff.level)
+    invariant all_stages(queue[..i]) == kept(all_stages(original[..i]), cutoff.level, cutoff.ties)
+
+    proof cutoffs.kept_join(
+      all_stages(original[..i]),
+      original[i].stages,
+      cutoff.level,
+      cutoff.ties,
+    )
+    spec done = queue[..i]
+    queue[i].cut(edit remaining)
+    prove identical(queue[..i], done)
+  }
 }
 
 fn count_ranks(stages: [Stage], edit counts: RankCounts) {
