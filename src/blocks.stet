@@ -25,7 +25,11 @@ const rotations = List.filled_by(reach, distance => {
   Rotation { cosine: F32(angle.cos()), sine: F32(angle.sin()) }
 })
 
-pub fn block_count(sample_count: Size) -> Size { (sample_count + block_size - 1) / block_size }
+pub fn block_count(sample_count: Size) -> Size {
+  claim 64 * (result - 1) < sample_count <= 64 * result
+
+  (sample_count + block_size - 1) / block_size
+}
 
 // Returns the block that begins at a sample. The sound's two ends have no neighbor to fade into.
 pub fn block_at(samples: [i16], start: Size) -> Block {

@@ -27,6 +27,11 @@ const batch_size = 256
 // Codes mono sound with every stage that helps. It should have the sample rate of the recordings
 // that the codec was trained on.
 pub fn Codec.encode(self, samples: [i16]) -> Note fails TooLong {
+  claim fails == (samples.size >= 1 << 32)
+  claim if succeeds {
+    result.sample_count == samples.size and result.codec_id == @id
+  }
+
   sample_count = u32.of(samples.size) else fail TooLong {}
   loudness = levels.loudness_of(samples)
   scale = Scale(loudness)
@@ -55,6 +60,9 @@ fn Codec.encode_block(self, block: Block, scale: Scale, edit stages: List<Stage>
 
 // Returns as many samples as were encoded, however the note has been trimmed.
 pub fn Codec.decode(self, note: Note) -> List<i16> fails WrongCodec {
+  claim if succeeds { result.size == note.sample_count }
+  claim if note.codec_id != @id { fails }
+
   if note.codec_id != @id { fail WrongCodec {} }
 
   scale = Scale(note.loudness)

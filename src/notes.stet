@@ -68,6 +68,8 @@ pub fn Note.size(self) -> Size { overhead + stage_size * @stages.size }
 pub fn Note.min_size(self) -> Size { overhead + stage_size * block_count(@sample_count) }
 
 pub fn Note.to_bytes(self) -> List<u8> {
+  claim result.size == @size()
+
   envelope.seal(magic, (edit bytes) => {
     bytes.push(@loudness)
     bytes.put_le32(@codec_id)
@@ -77,6 +79,9 @@ pub fn Note.to_bytes(self) -> List<u8> {
 }
 
 pub fn Note.from_bytes(bytes: [u8]) -> Note fails Unreadable {
+  claim never panics
+  claim if succeeds { result.size() == bytes.size }
+
   body = envelope.open(magic, bytes)
   if body.size < fields_size or (body.size - fields_size) % stage_size != 0 { fail :malformed }
 

@@ -24,6 +24,7 @@ type RankCounts = [Int; rank_count]
 // Cuts the least helpful stages until the note fits in max_size bytes. If even its first stages
 // don't fit, it fails and changes nothing.
 pub fn Note.trim(edit self, max_size: Int) fails NoRoom {
+  claim never panics
   claim fails == (max_size < (old self).min_size())
   claim if fails { identical(self, old self) }
   claim @is_trimmed_from(old self)
