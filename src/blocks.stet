@@ -5,7 +5,6 @@
 // fade into the next when the rotation is undone. This is the folding step of a lapped transform.
 // It adds no samples, and a squared error in a block is the same squared error in the sound.
 
-import arrays
 import math { pi }
 
 pub const block_size = 64
@@ -85,5 +84,10 @@ simd fn unfold(edit earlier: Block, edit later: Block) {
 
 // A loud block can come back a little louder than a sample can hold, and then it's clipped.
 simd fn to_samples(block: Block) -> [i16; block_size] {
-  arrays.map(block, value => i16(value.round_half_even().to_int_clamped(-32768, 32767)))
+  var samples = [i16(0); block_size]
+  for i in 0..block_size {
+    samples[i] = i16(block[i].round_half_even().to_int_clamped(-32768, 32767))
+  }
+
+  samples
 }

@@ -1,6 +1,5 @@
 // Learns one codebook from examples, by weighted k-means.
 
-import arrays
 import parallel
 import random
 import ./blocks { Block }
@@ -15,9 +14,7 @@ const starting_size = 0.01
 
 pub fn learn(examples: [Example], rounds: Size, edit rng: random.Rng) -> Codebook {
   var entries = [blocks.silence; entry_count]
-  for edit entry in entries {
-    entry = arrays.map(entry, _ => F32(starting_size * rng.normal()))
-  }
+  for edit entry in entries { entry = vectors.noise(starting_size, edit rng) }
 
   var codebook = Codebook(entries)
   for _ in 0..rounds { codebook = improved(codebook, examples) }

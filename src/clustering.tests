@@ -23,7 +23,7 @@ test "an entry moves to the weighted mean of its examples, whichever way up they
 test "no round makes the error worse" {
   var rng = random.new(2)
   examples = List.filled_by(600, i => {
-    target = arrays.map(blocks.silence, _ => F32(rng.normal()))
+    target = vectors.noise(1.0, edit rng)
     Example { target: vectors.direction(target), weight: F32(1 + i % 3) }
   })
 

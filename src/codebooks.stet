@@ -3,7 +3,6 @@
 // Sound is as likely upside down, so a code's low seven bits choose an entry, and its top bit
 // negates it. That halves the search, and gives each entry twice as much to learn from.
 
-import arrays
 import math
 import ./blocks { Block, block_size }
 import ./vectors
@@ -28,11 +27,12 @@ pub type Codebook {
 
 pub fn Codebook.new(entries: Entries) -> Codebook {
   var groups = [[[F32(0); group_size]; block_size]; group_count]
+  var half_energies = [F32(0); entry_count]
   for index, entry in entries {
+    half_energies[index] = math.dot(entry, entry) / 2.0
     for i, value in entry { groups[index / group_size][i][index % group_size] = value }
   }
 
-  half_energies = arrays.map(entries, entry => math.dot(entry, entry) / 2.0)
   Codebook { entries, groups, half_energies }
 }
 

@@ -2,11 +2,15 @@ import random
 
 // Small whole numbers keep the arithmetic exact, so both searches must find the same distance.
 fn random_block(edit rng: random.Rng) -> Block {
-  arrays.map(blocks.silence, _ => F32(rng.below(41) - 20))
+  var block = blocks.silence
+  for edit value in block { value = F32(rng.below(41) - 20) }
+  block
 }
 
 fn random_codebook(edit rng: random.Rng) -> Codebook {
-  Codebook(arrays.map([0; entry_count], _ => random_block(edit rng)))
+  var entries = [blocks.silence; entry_count]
+  for edit entry in entries { entry = random_block(edit rng) }
+  Codebook(entries)
 }
 
 fn plain_distance(codebook: Codebook, code: Int, target: Block) -> F32 {

@@ -1,13 +1,7 @@
-import arrays
 import random
-import ./blocks { Block }
 import ./clustering
 import ./codecs { Codec }
 import ./stage_coders { StageCoder }
-
-pub fn noisy_block(edit rng: random.Rng, amplitude: F64) -> Block {
-  arrays.map(blocks.silence, _ => F32(amplitude * rng.normal()))
-}
 
 // Codebooks of noise code sound poorly, but every rule has to hold for them too.
 pub fn untrained_coder(edit rng: random.Rng) -> StageCoder {

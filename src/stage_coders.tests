@@ -1,5 +1,5 @@
 import random
-import ./fixtures { noisy_block, untrained_coder }
+import ./fixtures { untrained_coder }
 
 fn squared_error(played: Block, original: Block) -> F32 {
   var total = F32(0)
@@ -9,7 +9,7 @@ fn squared_error(played: Block, original: Block) -> F32 {
 
 test "a stage helps by at least the square of its gain, and seldom by much more" (seed: u16) {
   var rng = random.new(seed)
-  original = noisy_block(edit rng, 500.0)
+  original = vectors.noise(500.0, edit rng)
   scale = Scale(70)
   var residual = copy original, played = blocks.silence, previous: Stage? = none
   for _ in 0..4 {
@@ -31,7 +31,7 @@ test "a stage helps by at least the square of its gain, and seldom by much more"
 
 test "a stage is held to the level of the one before it" {
   var rng = random.new(1)
-  var residual = noisy_block(edit rng, 500.0)
+  var residual = vectors.noise(500.0, edit rng)
   coder = untrained_coder(edit rng)
   expect coder.encode(edit residual, Stage.later(20, [0, 0, 0]), Scale(70)).rank() == 20
   expect coder.encode(edit residual, Stage.first(20, [0, 0, 0]), Scale(70)).rank() > 60

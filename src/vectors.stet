@@ -1,6 +1,7 @@
 // Arithmetic on blocks, as vectors.
 
 import math
+import random
 import ./blocks { Block, block_size }
 
 pub inline fn length(vector: Block) -> F32 { math.dot(vector, vector).sqrt() }
@@ -15,6 +16,12 @@ pub inline fn direction(vector: Block) -> Block {
   size = length(vector)
   if size > 0.0 { add_scaled(edit unit, vector, 1.0 / size) }
   unit
+}
+
+pub fn noise(deviation: F64, edit rng: random.Rng) -> Block {
+  var vector = blocks.silence
+  for edit value in vector { value = F32(deviation * rng.normal()) }
+  vector
 }
 
 expect length([0.5; block_size]) == 4.0
