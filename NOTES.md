@@ -12,3 +12,12 @@
 5. A trimmed queue fits the bytes available, and loses no stage that there was room for.
 6. No stage is cut while a less helpful one stays anywhere in the queue.
 7. A damaged note, or one made with other codebooks, is refused. It never crashes a relay or plays as noise.
+
+## Other rules
+- Of stages that help equally, the one that's later in the queue or in its note is cut first.
+- Sizes go in steps of four bytes, so a trim may leave up to three unused. A note's header and checksum take 16.
+- A note that already fits is left alone, and an empty recording makes a note of no blocks.
+- The encoder leaves out a later stage whose gain would be below 1, so silence takes one stage a block.
+- A stage that would help more than the later stage before it is recorded, and played, at that one's level.
+- A sample that decodes beyond 16 bits is clipped.
+- The same recordings and options always train the same codec, on any number of cores.
