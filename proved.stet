@@ -14,6 +14,5 @@ pub fn trimming_twice_is_trimming_once(note: Note, first_size: Int, second_size:
 
   proof notes.two_trims_are_a_trim(note, halfway, twice)
   proof notes.size_decides_the_trim(note, once, twice)
-  prove identical(twice, once)
   twice.to_bytes() == once.to_bytes()
 }

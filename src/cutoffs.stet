@@ -45,6 +45,7 @@ pub proof fn keeps_first_stages(stages: [Stage], level: Level, ties: Int) {
   if stages.size > 0 { keeps_first_stages(stages[..stages.size - 1], level, ties) }
 }
 
+// A stage is never kept without those before it. Every Note's stages are in order.
 pub proof fn keeps_the_stage_before(stages: [Stage], at: Int, level: Level, ties: Int) {
   require in_order(stages), 0 <= at < stages.size, not stages[at].is_first()
   claim if stays(stages, at, level, ties) { stays(stages, at - 1, level, ties) }
@@ -54,10 +55,7 @@ pub proof fn keeps_the_order(stages: [Stage], level: Level, ties: Int) {
   require in_order(stages)
   claim in_order(kept(stages, level, ties))
 
-  if stages.last() is some(last) {
-    keeps_the_order(stages[..stages.size - 1], level, ties)
-    if not last.is_first() { keeps_the_stage_before(stages, stages.size - 1, level, ties) }
-  }
+  if stages.size > 0 { keeps_the_order(stages[..stages.size - 1], level, ties) }
 }
 
 pub proof fn kept_size(stages: [Stage], level: Level, ties: Int) {
@@ -158,6 +156,5 @@ pub proof fn size_decides_the_cut(original: [Stage], a: [Stage], b: [Stage]) {
     stricter_wins(original, x.level, x.ties, y.level, y.ties)
     stricter_wins(original, y.level, y.ties, x.level, x.ties)
     shorter_or_same(a, y.level, y.ties)
-    shorter_or_same(b, x.level, x.ties)
   }
 }

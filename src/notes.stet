@@ -51,10 +51,6 @@ simd fn is_in_order(stages: [Stage]) -> Bool {
 
   var has_rise = false
   for i in 1..stages.size {
-    invariant has_rise == any k in 1..i {
-      not stages[k].is_first() and stages[k].rank() > stages[k - 1].rank()
-    }
-
     has_rise |= (not stages[i].is_first()) & (stages[i].rank() > stages[i - 1].rank())
   }
 

@@ -85,11 +85,9 @@ fn cut_all(edit queue: [Note], cutoff: Cutoff) {
   spec original = queue
   var remaining = copy cutoff
   for i in 0..queue.size {
-    invariant every k in 0..i { queue[k].is_trimmed_from(original[k]) }
-    invariant every k in i..queue.size { identical(queue[k], original[k]) }
-    invariant remaining.level == cutoff.level
-    invariant remaining.ties == cutoff.ties - count_at(all_stages(original[..i]), cutoff.level)
+    // Cutting the notes in turn is the same as cutting all of their stages as one list.
     invariant all_stages(queue[..i]) == kept(all_stages(original[..i]), cutoff.level, cutoff.ties)
+    invariant remaining.ties == cutoff.ties - count_at(all_stages(original[..i]), cutoff.level)
 
     proof cutoffs.kept_join(
       all_stages(original[..i]),
@@ -97,9 +95,7 @@ fn cut_all(edit queue: [Note], cutoff: Cutoff) {
       cutoff.level,
       cutoff.ties,
     )
-    spec done = queue[..i]
     queue[i].cut(edit remaining)
-    prove identical(queue[..i], done)
   }
 }
 

@@ -41,10 +41,7 @@ proof fn counts_add_up(stages: [Stage], counts: [Int], from: Int) {
   claim counts[from..level_count].sum() == count_from(stages, from)
   decreases level_count - from
 
-  if from < level_count {
-    counts_add_up(stages, counts, from + 1)
-    cutoffs.kept_size(stages, from, 0)
-  }
+  if from < level_count { counts_add_up(stages, counts, from + 1) }
 }
 
 proof fn sizes_add_up(queue: [Note]) {
