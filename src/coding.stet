@@ -65,9 +65,10 @@ pub fn Codec.decode(self, note: Note) -> List<i16> fails WrongCodec {
 
   if note.codec_id != @id { fail WrongCodec {} }
 
-  scale = Scale(note.loudness)
+  scale = Scale(note.loudness())
+  stages = note.stages()
   var at: Size = 0
-  blocks.join(note.sample_count, () => @decode_block(note.stages, edit at, scale))
+  blocks.join(note.sample_count, () => @decode_block(stages, edit at, scale))
 }
 
 // Plays the block that begins at a position in the stages, and moves the position to the next.

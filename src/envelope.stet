@@ -2,7 +2,7 @@
 
 import crc
 
-const checksum_size = 4
+pub const checksum_size = 4
 
 pub type Unreadable =
   | wrong_format  // It's something else, or comes from another version of this package.

@@ -11,54 +11,59 @@
 
 part trimming, trimming_rules
 
+import crc
 import ./blocks { block_count }
-import ./envelope { Unreadable }
+import ./envelope { Unreadable, checksum_size }
+import ./packed
 import ./stages { Stage, stage_size }
 
 const magic = "VN1"
-const fields_size = 9
+const header_size = 12
 
 // The size in bytes of a note with no stages.
-pub const overhead = 16
+pub const overhead = header_size + checksum_size
 
-pub type Note {
-  internal readonly loudness: u8,
-  pub readonly codec_id: u32,
-  pub readonly sample_count: u32,
-  internal readonly stages: List<Stage>,
+// A note is checked and copied this many stages at a time, so that it's only fetched from memory
+// once, and the next piece arrives during the work on this one.
+const piece_size = 256
+
+// A note is held as the bytes that carry it, so a relay never has to take it apart.
+pub type Note { pub readonly codec_id: u32, pub readonly sample_count: u32, bytes: List<u8> }
+  tested claim is_sealed(@bytes)
+  tested claim @codec_id == @bytes.load_le32(4) and @sample_count == @bytes.load_le32(8)
+  tested claim first_stages(@stages()).size == block_count(@sample_count)
+  tested claim in_order(@stages())
+
+// Whether the bytes are a header, a whole number of stages and the right checksum.
+spec fn is_sealed(bytes: [u8]) -> Bool {
+  end = bytes.size - checksum_size
+  bytes.starts_with(magic)
+    and bytes.size >= overhead
+    and bytes.size % stage_size == 0
+    and bytes.load_le32(end) == crc.crc32(0, bytes[..end])
 }
-  claim first_stages(@stages).size == block_count(@sample_count)
-  claim in_order(@stages)
 
 // Returns none unless the stages make up the blocks of that many samples.
-internal fn Note.of(
-  loudness: u8,
-  codec_id: u32,
-  sample_count: u32,
-  take stages: List<Stage>,
-) -> Note? {
-  if stages.count(stage => stage.is_first()) != block_count(sample_count) { return none }
-  if not is_in_order(stages) { return none }
-  Note { loudness, codec_id, sample_count, stages }
+internal fn Note.of(loudness: u8, codec_id: u32, sample_count: u32, stages: [Stage]) -> Note? {
+  sealed = envelope.seal(magic, (edit bytes) => {
+    bytes.reserve_exact(overhead + stage_size * stages.size - bytes.size)
+    bytes.push(loudness)
+    bytes.put_le32(codec_id)
+    bytes.put_le32(sample_count)
+    bytes.put_le32s(stages, stage => stage.word)
+  })
+
+  Note.from_owned_bytes(sealed) catch _ { return none }
 }
 
-// Whether each later stage follows one that ranks at least as high. Trimming goes by rank alone, so
-// this is what stops it from keeping a stage without those before it.
-simd fn is_in_order(stages: [Stage]) -> Bool {
-  claim result == in_order(stages)
+internal fn Note.loudness(self) -> u8 { @bytes[magic.size] }
 
-  if stages.first() is some(opening) and not opening.is_first() { return false }
+internal fn Note.packed_stages(self) -> [u8] { @bytes[header_size..@bytes.size - checksum_size] }
 
-  var has_rise = false
-  for i in 1..stages.size {
-    has_rise |= (not stages[i].is_first()) & (stages[i].rank() > stages[i - 1].rank())
-  }
-
-  not has_rise
-}
+internal fn Note.stages(self) -> List<Stage> { packed.unpack(@packed_stages()) }
 
 // The size in bytes of what to_bytes returns.
-pub fn Note.size(self) -> Size { overhead + stage_size * @stages.size }
+pub fn Note.size(self) -> Size { @bytes.size }
 
 // The smallest size that the note can be trimmed to, with one stage left in each block.
 pub fn Note.min_size(self) -> Size { overhead + stage_size * block_count(@sample_count) }
@@ -66,21 +71,58 @@ pub fn Note.min_size(self) -> Size { overhead + stage_size * block_count(@sample
 pub fn Note.to_bytes(self) -> List<u8> {
   claim result.size == @size()
 
-  envelope.seal(magic, (edit bytes) => {
-    bytes.push(@loudness)
-    bytes.put_le32(@codec_id)
-    bytes.put_le32(@sample_count)
-    bytes.put_le32s(@stages, stage => stage.word)
-  })
+  @bytes
 }
 
+// Like to_bytes, but uses the note up instead of copying it. The list keeps the memory that the
+// note had before it was trimmed.
+pub fn Note.into_bytes(take self) -> List<u8> { @bytes }
+
 pub fn Note.from_bytes(bytes: [u8]) -> Note fails Unreadable {
-  claim never panics
-  claim if succeeds { result.size() == bytes.size }
+  tested claim never panics
+  tested claim if succeeds { result.size() == bytes.size }
 
-  body = envelope.open(magic, bytes)
-  if body.size < fields_size or (body.size - fields_size) % stage_size != 0 { fail :malformed }
+  var copied = List<u8>()
+  check(bytes, should_copy: true, copied: edit copied)
+  Note { codec_id: bytes.load_le32(4), sample_count: bytes.load_le32(8), bytes: copied }
+}
 
-  stages = body[fields_size..].load_le32s(word => Stage { word })
-  Note.of(body[0], body.load_le32(1), body.load_le32(5), stages) else fail :malformed
+// Like from_bytes, but keeps the caller's list instead of copying it.
+pub fn Note.from_owned_bytes(take bytes: List<u8>) -> Note fails Unreadable {
+  tested claim never panics
+
+  var unused = List<u8>()
+  check(bytes, should_copy: false, copied: edit unused)
+  Note { codec_id: bytes.load_le32(4), sample_count: bytes.load_le32(8), bytes }
+}
+
+// Fails unless the bytes are a note. Trimming goes by rank alone, so it's the order checked here
+// that stops it from keeping a stage without those before it.
+fn check(bytes: [u8], should_copy: Bool, edit copied: List<u8>) fails Unreadable {
+  if not bytes.starts_with(magic) or bytes.size < overhead or bytes.size % stage_size != 0 {
+    _ = envelope.open(magic, bytes)
+    fail :malformed
+  }
+
+  end = bytes.size - checksum_size
+  stages = bytes[header_size..end]
+  var first_count = Int(stages.size > 0 and packed.stage_at(stages, 0).is_first())
+  var is_in_order = stages.size == 0 or first_count == 1
+
+  if should_copy { copied.reserve_exact(bytes.size) }
+  var checksum = u32(0), done: Size = 0
+  for start in 0..stages.size by stage_size * piece_size {
+    found = packed.survey(stages[start..].first_items(stage_size * (piece_size + 1)), copied)
+    first_count += found.first_count
+    is_in_order &= not found.has_rise
+
+    piece = bytes[done..end].first_items(stage_size * piece_size)
+    if should_copy { copied.extend(piece) }
+    checksum = crc.crc32(checksum, piece)
+    done += piece.size
+  }
+
+  if should_copy { copied.extend(bytes[done..]) }
+  if crc.crc32(checksum, bytes[done..end]) != bytes.load_le32(end) { fail :damaged }
+  if not is_in_order or first_count != block_count(bytes.load_le32(8)) { fail :malformed }
 }

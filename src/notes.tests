@@ -1,3 +1,5 @@
+import random
+
 // The bytes of a note with a right checksum, whatever its ranks are.
 fn forged(sample_count: u32, ranks: [u8]) -> List<u8> {
   envelope.seal("VN1", (edit bytes) => {
@@ -64,4 +66,58 @@ test "a note can't end partway through its header or a stage" {
   expect Note.from_bytes(
     envelope.seal("VN1", (edit bytes) => bytes.grow_by(size, 0))
   ) fails :malformed
+}
+
+// Reads a note a stage at a time, and returns what's wrong with it.
+fn plain_problem(bytes: [u8]) -> Unreadable? {
+  body = envelope.open("VN1", bytes) catch problem { return problem }
+  if body.size < 9 or (body.size - 9) % 4 != 0 { return :malformed }
+
+  ranks = body[9..].chunks(4).map(stage => stage[0])
+  for i, rank in ranks {
+    if rank < 128 and (i == 0 or rank > ranks[i - 1]) { return :malformed }
+  }
+
+  if ranks.count(rank => rank >= 128) != Int(body.load_le32(5)).ceil_div(64) { return :malformed }
+  none
+}
+
+fn expect_plain_answer(bytes: List<u8>) {
+  if plain_problem(bytes) is some(expected) {
+    expect Note.from_bytes(bytes) fails problem and problem == expected
+    expect Note.from_owned_bytes(bytes) fails problem and problem == expected
+  } else {
+    expect Note.from_bytes(bytes).to_bytes() == bytes
+    expect Note.from_owned_bytes(bytes).into_bytes() == bytes
+  }
+}
+
+test "reading matches a plain version" (seed: u16) {
+  var rng = random.new(seed), ranks = List<u8>()
+  for i in 0..rng.below(600) {
+    is_first = i == 0 or rng.chance(0.2)
+    ranks.push(
+      u8(if is_first { rng.between(128, 255) } else { rng.between(0, min(ranks[i - 1], 127)) })
+    )
+  }
+
+  sample_count = u32(64 * ranks.count(rank => rank >= 128))
+  if ranks.size > 0 and rng.chance(0.5) { ranks[rng.below(ranks.size)] = u8(rng.below(256)) }
+  var bytes = forged(sample_count, ranks)
+  if rng.chance(0.2) { bytes[rng.below(bytes.size)] ^= u8(rng.below(256)) }
+  if rng.chance(0.1) { bytes.truncate(rng.below(bytes.size)) }
+  expect_plain_answer(bytes)
+}
+
+test "a note may end, or break the order, at the edge of a row or a piece" {
+  edges = [2, 15, 16, 17, 18, 252, 253, 254, 255, 256, 257, 258, 512, 513]
+  for size in edges {
+    ranks = List.filled_by(size, i => if i == 0 { u8(200) } else { 5 })
+    expect_plain_answer(forged(64, ranks))
+    for at in edges.filter(at => at < size) {
+      var risen = copy ranks
+      risen[at] = 6
+      expect Note.from_bytes(forged(64, risen)) fails :malformed
+    }
+  }
 }

@@ -8,6 +8,7 @@
 part of notes
 
 import ./cutoffs { Cutoff, count_at, count_from, first_stages, in_order, is_cut_from, kept }
+import ./packed { RankCounts, rank_count }
 import ./stages { level_count }
 
 // Even the first stages don't fit. They need min_size bytes, with their notes' headers.
@@ -17,46 +18,42 @@ pub NoRoom is Shown {
   fn text(self) -> Text { "can't trim to fewer than {@min_size} bytes" }
 }
 
-const rank_count = 256
-
-type RankCounts = [Int; rank_count]
-
 // Cuts the least helpful stages until the note fits in max_size bytes. If even its first stages
 // don't fit, it fails and changes nothing.
 pub fn Note.trim(edit self, max_size: Int) fails NoRoom {
-  claim never panics
-  claim fails == (max_size < (old self).min_size())
-  claim if fails { identical(self, old self) }
-  claim @is_trimmed_from(old self)
-  claim if succeeds { @size() == min((old self).size(), max_size - max_size % 4) }
+  tested claim never panics
+  tested claim fails == (max_size < (old self).min_size())
+  tested claim if fails { identical(self, old self) }
+  tested claim @is_trimmed_from(old self)
+  tested claim if succeeds { @size() == min((old self).size(), max_size - max_size % 4) }
 
-  proof cutoffs.cutting_nothing_is_a_cut(@stages)
+  proof cutoffs.cutting_nothing_is_a_cut(@stages())
   if max_size < @min_size() { fail NoRoom { min_size: @min_size() } }
   if @size() <= max_size { return }
 
   var counts: RankCounts = [0; rank_count]
-  count_ranks(@stages, edit counts)
+  packed.count_ranks(@packed_stages(), edit counts)
   var cutoff = find_cutoff(counts, (max_size - @min_size()) / stage_size)
-  proof counts_add_up(@stages, counts, cutoff.level + 1)
-  proof cutoffs.kept_size(@stages, cutoff.level, cutoff.ties)
+  proof counts_add_up(@stages(), counts, cutoff.level + 1)
+  proof cutoffs.kept_size(@stages(), cutoff.level, cutoff.ties)
   @cut(edit cutoff)
 }
 
 pub fn trim_queue(edit queue: [Note], max_size: Int) fails NoRoom {
-  claim fails == (max_size < total_min_size(old queue))
-  claim if fails or total_size(old queue) <= max_size { identical(queue, old queue) }
-  claim every i, note in queue { note.is_trimmed_from(old queue[i]) }
+  tested claim fails == (max_size < total_min_size(old queue))
+  tested claim if fails or total_size(old queue) <= max_size { identical(queue, old queue) }
+  tested claim every i, note in queue { note.is_trimmed_from(old queue[i]) }
 
   // It fits, with no room for another stage.
-  claim if succeeds and total_size(old queue) > max_size {
+  tested claim if succeeds and total_size(old queue) > max_size {
     max_size - 4 < total_size(queue) <= max_size
   }
 
   // One cutoff serves the whole queue, so no stage goes while one of a lower level stays.
-  claim identical(queue, old queue) or is_cut_from(all_stages(queue), all_stages(old queue))
+  tested claim identical(queue, old queue) or is_cut_from(all_stages(queue), all_stages(old queue))
 
   prove every note in queue { note.is_trimmed_from(note) } by {
-    cutoffs.cutting_nothing_is_a_cut(note.stages)
+    cutoffs.cutting_nothing_is_a_cut(note.stages())
   }
 
   min_size = queue.sum(note => note.min_size())
@@ -67,7 +64,7 @@ pub fn trim_queue(edit queue: [Note], max_size: Int) fails NoRoom {
   for i, note in queue {
     invariant every rank in 0..rank_count { counts[rank] == count_at(all_stages(queue[..i]), rank) }
 
-    count_ranks(note.stages, edit counts)
+    packed.count_ranks(note.packed_stages(), edit counts)
   }
 
   cutoff = find_cutoff(counts, (max_size - min_size) / stage_size)
@@ -79,8 +76,8 @@ pub fn trim_queue(edit queue: [Note], max_size: Int) fails NoRoom {
 }
 
 fn cut_all(edit queue: [Note], cutoff: Cutoff) {
-  claim all_stages(queue) == kept(all_stages(old queue), cutoff.level, cutoff.ties)
-  claim every i, note in queue { note.is_trimmed_from(old queue[i]) }
+  tested claim all_stages(queue) == kept(all_stages(old queue), cutoff.level, cutoff.ties)
+  tested claim every i, note in queue { note.is_trimmed_from(old queue[i]) }
 
   spec original = queue
   var remaining = copy cutoff
@@ -91,7 +88,7 @@ fn cut_all(edit queue: [Note], cutoff: Cutoff) {
 
     proof cutoffs.kept_join(
       all_stages(original[..i]),
-      original[i].stages,
+      original[i].stages(),
       cutoff.level,
       cutoff.ties,
     )
@@ -99,17 +96,11 @@ fn cut_all(edit queue: [Note], cutoff: Cutoff) {
   }
 }
 
-fn count_ranks(stages: [Stage], edit counts: RankCounts) {
-  claim every rank in 0..rank_count { counts[rank] == old counts[rank] + count_at(stages, rank) }
-
-  for stage in stages { counts[stage.rank()] += 1 }
-}
-
 // Returns the cutoff that keeps as many of the later stages as there's room for.
 fn find_cutoff(counts: RankCounts, room: Int) -> Cutoff {
   require room >= 0
-  claim result.ties == room - counts[result.level + 1..level_count].sum()
-  claim result.ties >= 0 and (result.ties < counts[result.level] or result.level == 0)
+  tested claim result.ties == room - counts[result.level + 1..level_count].sum()
+  tested claim result.ties >= 0 and (result.ties < counts[result.level] or result.level == 0)
 
   var left = room
   for level in reverse 1..level_count {
@@ -124,28 +115,12 @@ fn find_cutoff(counts: RankCounts, room: Int) -> Cutoff {
 
 // Applies the cutoff, and counts its ties down so that it can go on to the next note.
 fn Note.cut(edit self, edit cutoff: Cutoff) {
-  claim @stages == kept(old @stages, cutoff.level, old cutoff.ties)
-  claim @is_trimmed_from(old self)
-  claim cutoff.level == old cutoff.level
-  claim cutoff.ties == old cutoff.ties - count_at(old @stages, cutoff.level)
+  tested claim @stages() == kept((old self).stages(), cutoff.level, old cutoff.ties)
+  tested claim @is_trimmed_from(old self)
+  tested claim cutoff.level == old cutoff.level
+  tested claim cutoff.ties == old cutoff.ties - count_at((old self).stages(), cutoff.level)
 
-  proof cutoffs.keeps_first_stages(@stages, cutoff.level, cutoff.ties)
-  proof cutoffs.keeps_the_order(@stages, cutoff.level, cutoff.ties)
-  spec original = @stages
-  var size = 0, ties = cutoff.ties
-  for at in 0..@stages.size {
-    invariant 0 <= size <= at and @stages.size == original.size
-    invariant every i in at..original.size { @stages[i] == original[i] }
-    invariant ties == cutoff.ties - count_at(original[..at], cutoff.level)
-    invariant @stages[..size] == kept(original[..at], cutoff.level, cutoff.ties)
-
-    // Each stage is copied whether or not it stays, since a branch here would be hard to predict.
-    stage = @stages[at]
-    @stages[size] = stage
-    size += Int(Int(stage.rank()) + Int(ties > 0) > cutoff.level)
-    ties -= Int(stage.rank() == cutoff.level)
-  }
-
-  @stages.truncate(size)
-  cutoff.ties = ties
+  count = packed.keep(edit @bytes[header_size..@bytes.size - checksum_size], edit cutoff)
+  @bytes.truncate(header_size + stage_size * count)
+  @bytes.put_le32(crc.crc32(0, @bytes))
 }
