@@ -25,7 +25,7 @@ pub const overhead = header_size + checksum_size
 
 // A note is checked and copied this many stages at a time, so that it's only fetched from memory
 // once, and the next piece arrives during the work on this one.
-const piece_size = 256
+const piece_size = 512
 
 // A note is held as the bytes that carry it, so a relay never has to take it apart.
 pub type Note { pub readonly codec_id: u32, pub readonly sample_count: u32, bytes: List<u8> }

@@ -2,14 +2,16 @@
 //
 // The later stages that stay are those of the highest level, and the earlier ones where levels are
 // equal. That order doesn't depend on the size asked for or on what was cut before, which is why
-// trimming twice is the same as trimming once. Nothing is sorted: one pass counts the stages of
-// each rank, and a second closes the gaps in place.
+// trimming twice is the same as trimming once. Nothing is sorted: a search counts stages to find
+// the cutoff, and one more pass closes the gaps in place.
 
 part of notes
 
-import ./cutoffs { Cutoff, count_at, count_from, first_stages, in_order, is_cut_from, kept }
-import ./packed { RankCounts, rank_count }
-import ./stages { level_count }
+import parallel
+import ./cutoffs { Cutoff, first_stages, in_order, is_cut_from, kept }
+import ./packed { Tally, row_size, tally_size }
+import ./searches { Search }
+import ./stages { Level, level_count }
 
 // Even the first stages don't fit. They need min_size bytes, with their notes' headers.
 pub data NoRoom { min_size: Int }
@@ -17,6 +19,9 @@ pub data NoRoom { min_size: Int }
 pub NoRoom is Shown {
   fn text(self) -> Text { "can't trim to fewer than {@min_size} bytes" }
 }
+
+// A queue of fewer bytes is trimmed before other cores could wake up to help.
+const large_queue_size = 256 * 1024
 
 // Cuts the least helpful stages until the note fits in max_size bytes. If even its first stages
 // don't fit, it fails and changes nothing.
@@ -31,12 +36,12 @@ pub fn Note.trim(edit self, max_size: Int) fails NoRoom {
   if max_size < @min_size() { fail NoRoom { min_size: @min_size() } }
   if @size() <= max_size { return }
 
-  var counts: RankCounts = [0; rank_count]
-  packed.count_ranks(@packed_stages(), edit counts)
-  var cutoff = find_cutoff(counts, (max_size - @min_size()) / stage_size)
-  proof counts_add_up(@stages(), counts, cutoff.level + 1)
-  proof cutoffs.kept_size(@stages(), cutoff.level, cutoff.ties)
-  @cut(edit cutoff)
+  var search = Search((max_size - overhead) / stage_size)
+  loop {
+    cutoff = search.narrow(packed.tally(@packed_stages(), search.level)) else continue
+    @cut(cutoff)
+    return
+  }
 }
 
 pub fn trim_queue(edit queue: [Note], max_size: Int) fails NoRoom {
@@ -58,69 +63,94 @@ pub fn trim_queue(edit queue: [Note], max_size: Int) fails NoRoom {
 
   min_size = queue.sum(note => note.min_size())
   if max_size < min_size { fail NoRoom { min_size } }
-  if queue.sum(note => note.size()) <= max_size { return }
+  size = queue.sum(note => note.size())
+  if size <= max_size { return }
 
-  var counts: RankCounts = [0; rank_count]
-  for i, note in queue {
-    invariant every rank in 0..rank_count { counts[rank] == count_at(all_stages(queue[..i]), rank) }
-
-    packed.count_ranks(note.packed_stages(), edit counts)
-  }
-
-  cutoff = find_cutoff(counts, (max_size - min_size) / stage_size)
-  proof counts_add_up(all_stages(queue), counts, cutoff.level + 1)
-  proof cutoffs.kept_size(all_stages(queue), cutoff.level, cutoff.ties)
-  proof sizes_add_up(queue)
-  cut_all(edit queue, cutoff)
-  proof sizes_add_up(queue)
-}
-
-fn cut_all(edit queue: [Note], cutoff: Cutoff) {
-  tested claim all_stages(queue) == kept(all_stages(old queue), cutoff.level, cutoff.ties)
-  tested claim every i, note in queue { note.is_trimmed_from(old queue[i]) }
-
-  spec original = queue
-  var remaining = copy cutoff
-  for i in 0..queue.size {
-    // Cutting the notes in turn is the same as cutting all of their stages as one list.
-    invariant all_stages(queue[..i]) == kept(all_stages(original[..i]), cutoff.level, cutoff.ties)
-    invariant remaining.ties == cutoff.ties - count_at(all_stages(original[..i]), cutoff.level)
-
-    proof cutoffs.kept_join(
-      all_stages(original[..i]),
-      original[i].stages(),
-      cutoff.level,
-      cutoff.ties,
-    )
-    queue[i].cut(edit remaining)
+  room = (max_size - overhead * queue.size) / stage_size
+  is_large = size >= large_queue_size
+  var search = if is_large { Search(room, guess_level(queue, room)) } else { Search(room) }
+  loop {
+    level = search.level
+    tallies = tally_each(queue, level, is_large)
+    cutoff = search.narrow(total_of(tallies)) else continue
+    cut_each(edit queue, share_out(cutoff, tallies, level), is_large)
+    return
   }
 }
 
-// Returns the cutoff that keeps as many of the later stages as there's room for.
-fn find_cutoff(counts: RankCounts, room: Int) -> Cutoff {
-  require room >= 0
-  tested claim result.ties == room - counts[result.level + 1..level_count].sum()
-  tested claim result.ties >= 0 and (result.ties < counts[result.level] or result.level == 0)
+// Estimates the cutoff's level from evenly spaced rows. A bad guess only costs time.
+fn guess_level(queue: [Note], room: Int) -> Level {
+  stage_count = queue.sum(note => packed.count(note.packed_stages()))
+  spacing = 1 + stage_count.isqrt() / row_size
+  var counts = [0; 2 * level_count], at = 0
+  for note in queue {
+    bytes = note.packed_stages()
+    count = packed.count(bytes)
+    while at < count {
+      for i in max(at, 0)..min(at + row_size, count) {
+        counts[packed.stage_at(bytes, i).rank()] += spacing
+      }
 
-  var left = room
-  for level in reverse 1..level_count {
-    invariant left >= 0 and left == room - counts[level..level_count].sum()
+      if at + row_size > count { break }  // The rest of the row is in the next note.
+      at += spacing * row_size
+    }
 
-    if counts[level] > left { return Cutoff { level, ties: left } }
-    left -= counts[level]
+    at -= count
   }
 
-  Cutoff { level: 0, ties: left }
+  var estimate = counts[level_count..].sum()
+  for level in reverse 0..level_count {
+    estimate += counts[level]
+    if estimate > room { return level }
+  }
+
+  0
 }
 
-// Applies the cutoff, and counts its ties down so that it can go on to the next note.
-fn Note.cut(edit self, edit cutoff: Cutoff) {
-  tested claim @stages() == kept((old self).stages(), cutoff.level, old cutoff.ties)
+fn tally_each(queue: [Note], level: Level, in_parallel: Bool) -> List<Tally> {
+  if in_parallel {
+    return parallel.map(queue, note => packed.tally(note.packed_stages(), level))
+  }
+
+  queue.map(note => packed.tally(note.packed_stages(), level))
+}
+
+fn total_of(tallies: [Tally]) -> Tally {
+  var total: Tally = [0; tally_size]
+  for tally in tallies {
+    for j in 0..tally_size { total[j] += tally[j] }
+  }
+
+  total
+}
+
+// Gives each note the ties that those before it leave.
+fn share_out(cutoff: Cutoff, tallies: [Tally], tallied_from: Level) -> List<Cutoff> {
+  j = cutoff.level - tallied_from
+  var shares = List<Cutoff>(), ties = cutoff.ties
+  for tally in tallies {
+    shares.push(Cutoff { level: cutoff.level, ties })
+    ties -= tally[j] - tally[j + 1]
+  }
+
+  shares
+}
+
+fn cut_each(edit queue: [Note], shares: [Cutoff], in_parallel: Bool) {
+  if in_parallel {
+    queue.parallel_each((i, edit note) => note.cut(shares[i]))
+  } else {
+    for i in 0..queue.size { queue[i].cut(shares[i]) }
+  }
+}
+
+fn Note.cut(edit self, cutoff: Cutoff) {
+  tested claim @stages() == kept((old self).stages(), cutoff.level, cutoff.ties)
   tested claim @is_trimmed_from(old self)
-  tested claim cutoff.level == old cutoff.level
-  tested claim cutoff.ties == old cutoff.ties - count_at((old self).stages(), cutoff.level)
 
-  count = packed.keep(edit @bytes[header_size..@bytes.size - checksum_size], edit cutoff)
-  @bytes.truncate(header_size + stage_size * count)
+  count = packed.keep(edit @bytes[header_size..@bytes.size - checksum_size], cutoff)
+  end = header_size + stage_size * count
+  if end + checksum_size == @bytes.size { return }
+  @bytes.truncate(end)
   @bytes.put_le32(crc.crc32(0, @bytes))
 }

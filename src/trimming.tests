@@ -131,3 +131,8 @@ test "a note trimmed in a queue is that note trimmed alone" (plans: QueuePlan, p
     expect alone == note
   }
 }
+
+test "the guess at a cutoff's level is close" {
+  note = with_ranks([u8(200)] + List.filled_by(100, i => u8(100 - i)))
+  expect (guess_level(List.filled(100, note), 100 * 41) - 60).abs() <= 1
+}

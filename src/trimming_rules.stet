@@ -35,16 +35,7 @@ pub proof fn two_trims_are_a_trim(original: Note, once: Note, twice: Note) {
   cutoffs.two_cuts_are_a_cut(original.stages(), once.stages(), twice.stages())
 }
 
-proof fn counts_add_up(stages: [Stage], counts: [Int], from: Int) {
-  require 0 <= from <= level_count <= counts.size
-  require every level in 0..level_count { counts[level] == count_at(stages, level) }
-  claim counts[from..level_count].sum() == count_from(stages, from)
-  decreases level_count - from
-
-  if from < level_count { counts_add_up(stages, counts, from + 1) }
-}
-
-proof fn sizes_add_up(queue: [Note]) {
+pub proof fn sizes_add_up(queue: [Note]) {
   claim total_size(queue) == overhead * queue.size + stage_size * all_stages(queue).size
   claim total_min_size(queue)
     == overhead * queue.size + stage_size * first_stages(all_stages(queue)).size

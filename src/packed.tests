@@ -1,0 +1,49 @@
+import random
+
+// Ranks are close to the level, so that many stages tie with it.
+fn stages_around(level: Level, size: Size, edit rng: random.Rng) -> List<u8> {
+  var bytes = rng.bytes(4 * size)
+  for i in 0..size {
+    if rng.chance(0.8) { bytes[4 * i] = u8(max(level + rng.between(-2, 4), 0)) }
+  }
+
+  bytes
+}
+
+fn plain_keep(bytes: [u8], cutoff: Cutoff) -> List<u8> {
+  var left = List<u8>(), ties = cutoff.ties
+  for stage in bytes.chunks(4) {
+    if stage[0] > cutoff.level or (stage[0] == cutoff.level and ties > 0) { left.extend(stage) }
+    if stage[0] == cutoff.level { ties -= 1 }
+  }
+
+  left
+}
+
+fn expect_plain_keep(original: [u8], cutoff: Cutoff) {
+  var bytes = copy original
+  size = keep(edit bytes, cutoff)
+  expect bytes[..4 * size] == plain_keep(original, cutoff)
+}
+
+test "a tally matches a plain count" (level: Level, seed: u16) {
+  var rng = random.new(seed)
+  bytes = stages_around(level, rng.below(70), edit rng)
+  for j, counted in tally(bytes, level) {
+    expect counted == bytes.chunks(4).filter(stage => stage[0] >= level + j).size
+  }
+}
+
+test "keeping matches a plain version" (level: Level, seed: u16) {
+  var rng = random.new(seed)
+  bytes = stages_around(level, rng.below(120), edit rng)
+  expect_plain_keep(bytes, Cutoff { level, ties: rng.between(-2, 20) })
+}
+
+test "any choice of eight stages can be kept" {
+  for mask in 0..256 {
+    var bytes = List<u8>()
+    for lane in 0..8 { bytes.extend([u8((mask >> lane) & 1), u8(lane), 2, 3]) }
+    expect_plain_keep(bytes, Cutoff { level: 0, ties: 0 })
+  }
+}
