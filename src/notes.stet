@@ -71,7 +71,7 @@ pub fn Note.min_size(self) -> Size { overhead + stage_size * block_count(@sample
 pub fn Note.to_bytes(self) -> List<u8> {
   claim result.size == @size()
 
-  @bytes
+  copy @bytes
 }
 
 // Like to_bytes, but uses the note up instead of copying it. The list keeps the memory that the

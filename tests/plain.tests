@@ -1,0 +1,233 @@
+// The package as it was before it was tuned: one block and one number at a time, in floats. The
+// fast code has to give the same bytes and samples, so each sum here is in the order that defines
+// them.
+
+import crc
+import math { pi }
+import random
+import voicetrim { TrainingOptions }
+
+pub type Vector = [F32; 64]
+type Book = List<Vector>
+
+const zero: Vector = [0.0; 64]
+
+fn plus(sum: Vector, vector: Vector, factor: F32) -> Vector {
+  var total = zero
+  for i in 0..64 { total[i] = sum[i] + vector[i] * factor }
+  total
+}
+
+fn length(vector: Vector) -> F32 { math.dot(vector, vector).sqrt() }
+
+fn direction(vector: Vector) -> Vector {
+  if length(vector) > 0.0 { plus(zero, vector, 1.0 / length(vector)) } else { zero }
+}
+
+const rotations = List.filled_by(32, distance => {
+  angle = pi / 4.0 * (1.0 - (F64(distance) + 0.5) / 32.0)
+  (F32(angle.cos()), F32(angle.sin()))
+})
+
+fn sample_at(samples: [i16], at: Int) -> F32 { F32(samples.get(at) else 0) }
+
+pub fn block_at(samples: [i16], start: Int) -> Vector {
+  var block = zero
+  for i in 0..64 { block[i] = sample_at(samples, start + i) }
+  for i, (cosine, sine) in rotations {
+    if start > 0 {
+      block[i] = cosine * block[i] + sine * sample_at(samples, start - 1 - i)
+    }
+
+    if start + 64 < samples.size {
+      block[63 - i] = cosine * block[63 - i] - sine * sample_at(samples, start + 64 + i)
+    }
+  }
+
+  block
+}
+
+pub fn loudness_of(samples: [i16]) -> Int {
+  var energy = 0.0, longest = 0.0
+  for start in 0..samples.size by 64 {
+    size = F64(length(block_at(samples, start)))
+    energy += size * size
+    longest = max(longest, size)
+  }
+
+  if energy == 0.0 { return 0 }
+  typical = max((energy / F64(samples.size.ceil_div(64))).sqrt(), longest / 128.0)
+  (6.0 * typical.log2()).floor().to_int_clamped(0, 255)
+}
+
+pub fn gains_at(loudness: Int) -> List<F32> {
+  List.filled_by(128, level => if level == 0 {
+    F32(0)
+  } else {
+    F32((F64(level + loudness - 84) / 6.0).exp2())
+  })
+}
+
+pub fn level_for(gains: [F32], gain: F32) -> Int {
+  if gain < 1.0 { 0 } else { gains[1..].count(step => step <= gain) }
+}
+
+fn sign_of(code: u8) -> F32 {
+  if code < 128 { 1.0 } else { -1.0 }
+}
+
+pub fn nearest(book: [Vector], target: Vector) -> u8 {
+  var highest = u32(0), code = 0
+  for index, entry in book {
+    var dot = F32(0)
+    for i in 0..64 { dot = entry[i].mul_add(target[i], dot) }
+    score = dot.abs() - math.dot(entry, entry) / 2.0
+    key = (score.ordered_bits() & ~u32(127)) | u32(index)
+    if key >= highest {
+      (highest, code) = (key, if dot < 0.0 { 128 + index } else { index })
+    }
+  }
+
+  u8(code)
+}
+
+fn shape_of(books: [Book], codes: [u8]) -> Vector {
+  var sum = zero
+  for i, code in codes { sum = plus(sum, books[i][code % 128], sign_of(code)) }
+  direction(sum)
+}
+
+// Returns the stage's four bytes.
+fn encode_stage(books: [Book], gains: [F32], rank_before: u8?, edit residual: Vector) -> List<u8> {
+  var stage: List<u8> = [0], missed = direction(residual)
+  for book in books {
+    code = nearest(book, missed)
+    missed = plus(missed, book[code % 128], -sign_of(code))
+    stage.push(code)
+  }
+
+  shape = shape_of(books, stage[1..])
+  level = u8(level_for(gains, math.dot(residual, shape)))
+  stage[0] = if rank_before is some(limit) { min(level, limit) } else { 128 + level }
+  residual = plus(residual, shape, -gains[stage[0] % 128])
+  stage
+}
+
+fn books_of(codec: [u8]) -> List<Book> {
+  codec[3..codec.size - 4].chunks(128 * 128).map(book => book.chunks(128).map(bytes => {
+    var entry = zero
+    for i in 0..64 { entry[i] = F32.from_half_bits(bytes.load_le16(2 * i)) }
+    entry
+  }))
+}
+
+pub fn encode(codec: [u8], samples: [i16]) -> List<u8> {
+  books = books_of(codec)
+  var note: List<u8> = ['V', 'N', '1', u8(loudness_of(samples))]
+  gains = gains_at(note[3])
+  note.put_le32(crc.crc32(0, codec[3..codec.size - 4]))
+  note.put_le32(u32(samples.size))
+  for start in 0..samples.size by 64 {
+    var residual = block_at(samples, start), rank: u8? = none
+    for three in books.chunks(3) {
+      stage = encode_stage(three, gains, rank, edit residual)
+      if stage[0] == 0 { break }
+      note.extend(stage)
+      rank = stage[0]
+    }
+  }
+
+  note.put_le32(crc.crc32(0, note))
+  note
+}
+
+pub fn decode(codec: [u8], note: [u8]) -> List<i16> {
+  books = books_of(codec)
+  gains = gains_at(note[3])
+  var sound = List<F32>(), depth = 0
+  for stage in note[12..note.size - 4].chunks(4) {
+    depth = if stage[0] >= 128 { 0 } else { depth + 1 }
+    if depth == 0 { sound.grow_by(64, 0.0) }
+    for i, value in shape_of(books.chunk(depth, 3), stage[1..]) {
+      sound[sound.size - 64 + i] += value * gains[stage[0] % 128]
+    }
+  }
+
+  for edge in 64..sound.size by 64 {
+    for i, (cosine, sine) in rotations {
+      (before, after) = (sound[edge - 1 - i], sound[edge + i])
+      sound[edge - 1 - i] = cosine * before + sine * after
+      sound[edge + i] = cosine * after - sine * before
+    }
+  }
+
+  sound[..note.load_le32(8)].map(x => i16(x.round_half_even().to_int_clamped(-32768, 32767)))
+}
+
+fn learn(targets: [Vector], weights: [F32], rounds: Int, edit rng: random.Rng) -> Book {
+  var book = List.filled(128, zero)
+  for edit entry in book {
+    for edit value in entry { value = F32(0.01 * rng.normal()) }
+  }
+
+  for _ in 0..rounds {
+    codes = targets.map(target => nearest(book, target))
+    var totals = [F32(0); 128]
+    for i, code in codes { totals[code % 128] += weights[i] }
+    for index, total in totals {
+      if total > 0.0 { book[index] = zero }
+    }
+
+    for i, code in codes {
+      if weights[i] == 0.0 { continue }
+      index = code % 128
+      book[index] = plus(book[index], targets[i], sign_of(code) * weights[i] / totals[index])
+    }
+  }
+
+  book
+}
+
+type Pending { residual: Vector, recording: Int, rank: u8? = none }
+
+pub fn train(recordings: [List<i16>], options: TrainingOptions) -> List<u8> {
+  var rng = random.new(options.seed), pending = List<Pending>()
+  var starts_left = recordings.sum(samples => samples.size)
+  for recording, samples in recordings {
+    for start in 0..samples.size {
+      if rng.below(starts_left) < options.max_blocks - pending.size {
+        pending.push(Pending { residual: block_at(samples, start), recording })
+      }
+
+      starts_left -= 1
+    }
+  }
+
+  pending.retain(block => block.residual != zero)
+  gains = recordings.map(samples => gains_at(loudness_of(samples)))
+  var books = List<Book>()
+  for _ in 0..options.stages {
+    var targets = pending.map(block => direction(block.residual))
+    weights = pending.map(block => length(block.residual) / gains[block.recording][84])
+    for _ in 0..3 {
+      book = learn(targets, weights, options.rounds, edit rng)
+      for edit target in targets {
+        code = nearest(book, target)
+        target = plus(target, book[code % 128], -sign_of(code))
+      }
+
+      books.push(book)
+    }
+
+    for edit block in pending {
+      stage =
+        encode_stage(books.last_items(3), gains[block.recording], block.rank, edit block.residual)
+      block.rank = stage[0]
+    }
+  }
+
+  var codec = copy "VC1".bytes
+  for entry in books.flatten() { codec.put_le16s(entry, value => value.half_bits()) }
+  codec.put_le32(crc.crc32(0, codec))
+  codec
+}
