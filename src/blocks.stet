@@ -16,13 +16,22 @@ pub const silence: Block = [0.0; block_size]
 // How far a fade reaches on each side of an edge.
 const reach = block_size / 2
 
-type Rotation { cosine: F32, sine: F32 }
+type Half = [F32; reach]
 
 // The angle falls from 45 degrees at the edge to nothing at the middle of a block.
-const rotations = List.filled_by(reach, distance => {
-  angle = pi / 4.0 * (1.0 - (F64(distance) + 0.5) / F64(reach))
-  Rotation { cosine: F32(angle.cos()), sine: F32(angle.sin()) }
-})
+fn of_each_angle(function: fn(F64) -> F64) -> Half {
+  var values = [F32(0); reach]
+  for distance in 0..reach {
+    values[distance] = F32(function(pi / 4.0 * (1.0 - (F64(distance) + 0.5) / F64(reach))))
+  }
+
+  values
+}
+
+const cosines = of_each_angle(angle => angle.cos())
+const sines = of_each_angle(angle => angle.sin())
+const mirrored_cosines = mirrored(cosines)
+const mirrored_sines = mirrored(sines)
 
 pub fn block_count(sample_count: Size) -> Size {
   claim 64 * (result - 1) < sample_count <= 64 * result
@@ -30,29 +39,58 @@ pub fn block_count(sample_count: Size) -> Size {
   (sample_count + block_size - 1) / block_size
 }
 
-// Returns the block that begins at a sample. The sound's two ends have no neighbor to fade into.
-pub fn block_at(samples: [i16], start: Size) -> Block {
-  end = start + block_size
+// Returns the block that begins at a sample.
+pub inline fn block_at(samples: [i16], start: Size) -> Block {
+  around = samples.slice(start - reach, start + block_size + reach)
+    else return block_near_end(samples, start)
+  fold(around)
+}
+
+// Takes a block's samples, with those that its fades reach on each side.
+inline fn fold(around: [i16]) -> Block {
+  require around.size == 2 * block_size
+
+  before = mirrored(half_at(around, 0))
+  front = half_at(around, reach)
+  back = half_at(around, 2 * reach)
+  after = mirrored(half_at(around, 3 * reach))
+
   var block = silence
-  for i in 0..block_size { block[i] = padded_sample(samples, start + i) }
-
-  for distance, Rotation { cosine, sine } in rotations {
-    if start > 0 {
-      mirrored = padded_sample(samples, start - 1 - distance)
-      block[distance] = cosine * block[distance] + sine * mirrored
-    }
-
-    if end < samples.size {
-      at = block_size - 1 - distance
-      block[at] = cosine * block[at] - sine * padded_sample(samples, end + distance)
-    }
+  for i in 0..reach { block[i] = cosines[i] * front[i] + sines[i] * before[i] }
+  for i in 0..reach {
+    block[reach + i] = mirrored_cosines[i] * back[i] - mirrored_sines[i] * after[i]
   }
 
   block
 }
 
-// There's silence before and after a recording.
-fn padded_sample(samples: [i16], at: Int) -> F32 { F32(samples.get(at) else 0) }
+inline fn half_at(samples: [i16], start: Size) -> Half {
+  var half = [F32(0); reach]
+  for i in 0..reach { half[i] = F32(samples[start + i]) }
+  half
+}
+
+inline fn mirrored(half: Half) -> Half {
+  var turned = [F32(0); reach]
+  for i in 0..reach { turned[i] = half[reach - 1 - i] }
+  turned
+}
+
+// There's silence before and after a recording, and its two ends have no neighbor to fade into.
+simd fn block_near_end(samples: [i16], start: Size) -> Block {
+  var around = [i16(0); 2 * block_size]
+  for at in max(start - reach, 0)..min(start + block_size + reach, samples.size) {
+    around[at - start + reach] = samples[at]
+  }
+
+  var block = fold(around)
+  for i in 0..reach {
+    if start == 0 { block[i] = F32(around[reach + i]) }
+    if start + block_size >= samples.size { block[reach + i] = F32(around[block_size + i]) }
+  }
+
+  block
+}
 
 // Returns the sound of a series of blocks, calling next_block once for each.
 pub inline fn join<E>(sample_count: Size, next_block: fn() -> Block fails E) -> List<i16> fails E {
@@ -74,7 +112,7 @@ pub inline fn join<E>(sample_count: Size, next_block: fn() -> Block fails E) -> 
 
 simd fn unfold(edit earlier: Block, edit later: Block) {
   for distance in 0..reach {
-    Rotation { cosine, sine } = rotations[distance]
+    (cosine, sine) = (cosines[distance], sines[distance])
     before = earlier[block_size - 1 - distance]
     after = later[distance]
     earlier[block_size - 1 - distance] = cosine * before + sine * after

@@ -1,3 +1,4 @@
+import ../tests/plain
 import ./fixtures { noise }
 
 fn split(samples: [i16]) -> List<Block> {
@@ -44,4 +45,11 @@ test "a steady sound fades around a lost block, with no click" {
 test "sound that's too loud is clipped" {
   expect joined(1, [[1e9; block_size]]) == [32767]
   expect joined(1, [[-1e9; block_size]]) == [-32768]
+}
+
+test "a block that begins at any sample is the plain version's" {
+  samples = noise(each(1, 64, 65, 200), 32_768)
+  for start in 0..samples.size {
+    expect block_at(samples, start) == plain.block_at(samples, start)
+  }
 }

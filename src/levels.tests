@@ -1,3 +1,5 @@
+import ../tests/plain
+
 test "a gain is rounded down, by less than a decibel" (tenths: u16) {
   gain = 1.0 + F32(tenths) / 10.0
   scale = Scale(60)
@@ -19,4 +21,17 @@ test "one click in minutes of silence still has a level" {
   var samples = List.filled(64 * 40_000, i16(0))
   samples[0] = 30_000
   expect Scale(loudness_of(samples)).gain(127) >= 30_000.0
+}
+
+test "every level has the plain version's gain, and begins exactly there" {
+  for loudness in 0..256 {
+    scale = Scale(u8(loudness))
+    expected = plain.gains_at(loudness)
+    for level, gain in expected {
+      expect scale.gain(level) == gain
+      for near in [gain.nextafter(-1.0), gain, 3.0 * gain] {
+        expect scale.level_for(near) == plain.level_for(expected, near)
+      }
+    }
+  }
 }
