@@ -2,79 +2,136 @@
 //
 // Sound is as likely upside down, so a code's low seven bits choose an entry, and its top bit
 // negates it. That halves the search, and gives each entry twice as much to learn from.
+//
+// The squared distance to an entry is |target|² - 2 (target·entry - |entry|² / 2), so the nearest
+// has the most in those parentheses, which is its score. Training and encoding spend nearly all of
+// their time on those. So they're first estimated in 16-bit integers, at twice the speed of floats,
+// and only worked out in floats when the estimates are too close to call, about once in a hundred.
 
-import math
+part estimates
+
+import masks
 import ./blocks { Block, block_size }
-import ./vectors
+import ./vectors { Row, group_size }
 
 pub const entry_count = 128
-
-// The search scores this many entries at once, which is what AVX2's registers have room for.
-const group_size = 64
-const group_count = entry_count / group_size
+const row_count = entry_count / 16
 
 pub type EntryIndex = Int where 0 <= it < entry_count
 pub type Entries = [Block; entry_count]
 
-// A group's entries side by side, with a row for each position in a block.
-type Columns = [[F32; group_size]; block_size]
-
 pub type Codebook {
   pub readonly entries: Entries,
-  groups: [Columns; group_count],
   half_energies: [F32; entry_count],
+  bands: List<Band>,
+  max_length: F32,
+  padding: [F32; 9] = [0.0; 9],  // This keeps the next one in a list on a cache line's edge.
 }
 
-pub fn Codebook.new(entries: Entries) -> Codebook {
-  var groups = [[[F32(0); group_size]; block_size]; group_count]
-  var half_energies = [F32(0); entry_count]
-  for index, entry in entries {
-    half_energies[index] = math.dot(entry, entry) / 2.0
-    for i, value in entry { groups[index / group_size][i][index % group_size] = value }
+pub simd fn Codebook.new(entries: Entries) -> Codebook {
+  var half_energies = [F32(0); entry_count], max_energy = F32(0)
+  for start in 0..entry_count by group_size {
+    group = entries[start..start + group_size]
+    for k, energy in vectors.dots(group, group) {
+      half_energies[start + k] = energy / 2.0
+      max_energy = larger(energy, max_energy)
+    }
   }
 
-  Codebook { entries, groups, half_energies }
+  max_length = larger(max_energy.sqrt(), min_length)
+  var bands = List.filled(band_count, [[[i16(0); 32]; band_pairs]; row_count])
+  for index, entry in entries {
+    values = sketch(entry, F32(sketch_length) / max_length)
+    for pair in 0..block_size / 2 {
+      for k in 0..2 {
+        bands[pair / band_pairs][index / 16][pair % band_pairs][index % 16 * 2 + k] =
+          values[2 * pair + k]
+      }
+    }
+  }
+
+  Codebook { entries, half_energies, max_length, bands }
 }
 
 pub fn index_of(code: u8) -> EntryIndex { code % entry_count }
 
-pub fn sign_of(code: u8) -> F32 {
-  if code < entry_count { 1.0 } else { -1.0 }
-}
+const signs = List.filled_by(256, code => if code < entry_count { F32(1) } else { -1.0 })
 
-// Adds a multiple of a code's vector to a sum.
+pub inline fn sign_of(code: u8) -> F32 { signs[code] }
+
+// Adds a code's vector to a sum, or with a factor of -1 subtracts it.
 pub inline fn Codebook.add_to(self, edit sum: Block, code: u8, factor: F32) {
-  vectors.add_scaled(edit sum, @entries[index_of(code)], factor * sign_of(code))
+  entry = @entries[index_of(code)]
+  signed = factor * sign_of(code)
+  for i in 0..block_size { sum[i] = entry[i].mul_add(signed, sum[i]) }
 }
 
-// Returns the nearest code, and leaves in the target what that code misses.
-pub inline fn Codebook.subtract_nearest(self, edit target: Block) -> u8 {
-  code = @nearest(target)
-  @add_to(edit target, code, -1.0)
-  code
+// Leaves in each target what its code misses.
+pub simd fn Codebook.subtract_from(self, edit targets: [Block], codes: [u8]) {
+  require codes.size == targets.size
+
+  for n, code in codes { @add_to(edit targets[n], code, -1.0) }
 }
 
-// Training and encoding spend nearly all of their time here. The squared distance to an entry is
-// |target|² - 2 (target·entry - |entry|² / 2), so the nearest has the most in those parentheses.
-pub simd fn Codebook.nearest(self, target: Block) -> u8 {
-  var dots = [F32(0); entry_count]
-  for group in 0..group_count {
-    var sums = [F32(0); group_size]
-    for i in 0..block_size {
-      for k in 0..group_size { sums[k] = @groups[group][i][k].mul_add(target[i], sums[k]) }
+pub simd fn Codebook.find_nearest(self, targets: [Block], edit codes: [u8]) {
+  require codes.size == targets.size
+
+  var sketches = [[i16(0); block_size]; group_size], dots = [[[i32(0); 16]; row_count]; group_size]
+  var leaders = [Leaders { best: [0; 16], second: [0; 16] }; group_size]
+  for start in 0..targets.size by group_size {
+    group = targets[start..].first_items(group_size)
+
+    // Counting the entries' length too keeps their half energies within a dot product's range.
+    length = larger(largest_of(vectors.dots(group, group)).sqrt(), @max_length / 2.0)
+    factor = F32(sketch_length) / length
+    for n, target in group { sketches[n] = sketch(target, factor) }
+    handicaps = @handicaps(factor)
+
+    for n in 0..group.size by 2 {
+      targets.prefetch(start + group_size + n)
+      targets.prefetch(start + group_size + n + 1)
+      (even, odd) = @dots_of_two(sketches[n], sketches[n + 1])
+      for row in 0..row_count { (dots[n][row], dots[n + 1][row]) = (even[row], odd[row]) }
+      leaders[n] = leaders_by_lane(even, handicaps)
+      leaders[n + 1] = leaders_by_lane(odd, handicaps)
     }
 
-    for k in 0..group_size { dots[group * group_size + k] = sums[k] }
+    Leaders { best, second } = leaders_by_target(leaders)
+    for n, target in group {
+      index = Int(best[n] & 127)
+      @entries.prefetch(index)  // The caller is likely to subtract it.
+      dot = Int(dots[n][index / 16][index % 16])
+      floor = Int(best[n]) - clear_lead
+      codes[start + n] = if (second[n] < floor) & (dot.abs() > max_error) {
+        code_of(index, is_negated: dot < 0)
+      } else {
+        @nearest_of(shortlist(dots[n], handicaps, i32(floor)), target)
+      }
+    }
+  }
+}
+
+inline fn code_of(index: EntryIndex, is_negated: Bool) -> u8 {
+  u8(index + entry_count * Int(is_negated))
+}
+
+// This search in floats is what defines the nearest code.
+inline fn Codebook.nearest_of(self, candidates: [u64; 2], target: Block) -> u8 {
+  var highest = u32(0), code = u8(0), low = candidates[0], high = candidates[1]
+  while low | high != 0 {
+    index = masks.first_set_bit(low) + Int(low == 0) * masks.first_set_bit(high)
+    high &= high - u64(low == 0)
+    low = masks.clear_first_set_bit(low)
+
+    var dot = F32(0)
+    for i in 0..block_size { dot = @entries[index][i].mul_add(target[i], dot) }
+
+    // Of two scores that agree to about five digits, the later entry's wins.
+    score = (dot.abs() - @half_energies[index]).ordered_bits() >> 7
+    if score >= highest {
+      (highest, code) = (score, code_of(index, is_negated: dot < 0.0))
+    }
   }
 
-  // Each score carries its entry's index in its lowest bits, so that a maximum finds both with no
-  // branches. Two scores that agree to five digits may come out in either order.
-  var highest = u32(0)
-  for index in 0..entry_count {
-    score = dots[index].abs() - @half_energies[index]
-    highest = max(highest, (score.ordered_bits() & ~u32(entry_count - 1)) | u32(index))
-  }
-
-  best = highest % entry_count
-  u8(if dots[best] < 0.0 { entry_count + best } else { best })
+  code
 }

@@ -1,4 +1,6 @@
 import random
+import ../tests/plain
+import ./fixtures { nearest }
 
 // Small whole numbers keep the arithmetic exact, so both searches must find the same distance.
 fn random_block(edit rng: random.Rng) -> Block {
@@ -28,7 +30,7 @@ test "the search finds as near a code as a plain one does" (seed: u16) {
   codebook = random_codebook(edit rng)
   target = random_block(edit rng)
   distances = List.filled_by(256, code => plain_distance(codebook, code, target))
-  expect distances.min() == distances[codebook.nearest(target)]
+  expect distances.min() == distances[nearest(codebook, target)]
 }
 
 test "each code is the nearest to its own vector" {
@@ -37,6 +39,47 @@ test "each code is the nearest to its own vector" {
   for code in 0..256 {
     var vector = blocks.silence
     codebook.add_to(edit vector, u8(code), 1.0)
-    expect codebook.nearest(vector) == code
+    expect nearest(codebook, vector) == code
   }
+}
+
+fn expect_plain_codes(entries: Entries, targets: [Block]) {
+  var codes = List.filled(targets.size, u8(0))
+  Codebook(entries).find_nearest(targets, edit codes)
+  expect codes == targets.map(target => plain.nearest(entries, target))
+}
+
+test "the search gives the plain one's codes, however close the entries are" {
+  var rng = random.new(2), entries = [blocks.silence; entry_count]
+  spread = each(0.0, 1e-7, 1e-6, 1e-5, 1e-4, 1e-3, 0.1)
+  centers = List.filled_by(40, _ => vectors.noise(0.05, edit rng))
+  for index in 0..entry_count {
+    entries[index] = vectors.noise(spread, edit rng)
+    vectors.add_scaled(edit entries[index], centers[index % 40], 1.0)
+  }
+
+  expect_plain_codes(entries, List.filled_by(37, _ => vectors.noise(0.1, edit rng)))
+}
+
+test "the search gives the plain one's codes, whatever the sizes of the entries and targets" {
+  var rng = random.new(3), entries = [blocks.silence; entry_count]
+  sizes = [0.0, 1e-30, 1e-11, 1e-5, 0.1, 10_000.0]
+  size = sizes[each(0..6)]
+  for edit entry in entries { entry = vectors.noise(size, edit rng) }
+
+  targets = sizes.map(deviation => vectors.noise(deviation, edit rng))
+  expect_plain_codes(entries, targets)
+  for target in targets { expect_plain_codes(entries, [target]) }
+
+  entries[70] = vectors.noise(100.0, edit rng)
+  expect_plain_codes(entries, targets)
+}
+
+test "a dot product's error nearly reaches its bound when every value is rounded the same way" {
+  var entries = [[F32(3999.49); block_size]; entry_count]
+  entries[1] = [4000.0; block_size]  // This one's length is sketch_length, so nothing is scaled.
+  rounded = sketch(entries[0], 1.0)
+  (dots, _) = Codebook(entries).dots_of_two(rounded, rounded)
+  error = 64.0 * F64(entries[0][0]).powi(2) - F64(dots[0][0])
+  expect 0.9 * F64(max_error) < error < F64(max_error)
 }

@@ -19,7 +19,11 @@ const codebook_size = entry_count * block_size * value_size
 const coder_size = codes_per_stage * codebook_size
 
 // The id is a checksum of the codebooks. Each note carries it, so that it isn't played with others.
-pub type Codec { pub readonly id: u32, coders: List<StageCoder> } where coders.size >= 1
+pub type Codec {
+  pub readonly id: u32,
+  coders: List<StageCoder>,
+  silent_stage: Stage,  // This is all that a block of zeros is coded as.
+} where coders.size >= 1
 
 // The codebooks are rounded as their bytes would be, so that every copy of a codec plays alike.
 internal fn Codec.of(coders: [StageCoder]) -> Codec {
@@ -66,7 +70,7 @@ fn from_body(body: [u8]) -> Codec fails Unreadable {
     StageCoder { codebooks }
   })
 
-  Codec { id: crc.crc32(0, body), coders }
+  Codec { id: crc.crc32(0, body), silent_stage: coders[0].encode_silence(), coders }
 }
 
 fn read_codebook(bytes: [u8]) -> Codebook fails Unreadable {

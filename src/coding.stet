@@ -7,6 +7,7 @@ import ./blocks { Block }
 import ./levels { Scale }
 import ./notes { Note }
 import ./stages { Stage }
+import ./vectors
 
 // A note's length is stored in 32 bits, which is six days at 8 kHz.
 pub data TooLong {}
@@ -22,7 +23,7 @@ pub WrongCodec is Shown {
 }
 
 // Each core takes this many blocks at a time.
-const batch_size = 256
+const batch_size = 64
 
 // Codes mono sound with every stage that helps. It should have the sample rate of the recordings
 // that the codec was trained on.
@@ -37,25 +38,61 @@ pub fn Codec.encode(self, samples: [i16]) -> Note fails TooLong {
   scale = Scale(loudness)
   block_count = blocks.block_count(sample_count)
   batches = parallel.filled_by(block_count.ceil_div(batch_size), batch => {
-    var stages = List<Stage>()
-    for index in batch * batch_size..min((batch + 1) * batch_size, block_count) {
-      @encode_block(blocks.block_at(samples, index * block_size), scale, edit stages)
-    }
-
-    stages
+    first = batch * batch_size
+    @encode_batch(samples, first, min(batch_size, block_count - first), scale)
   })
 
-  Note.of(loudness, @id, sample_count, batches.join([])) else panic("stages are coded in order")
+  Note.of(loudness, @id, sample_count, batches) else panic("stages are coded in order")
 }
 
-fn Codec.encode_block(self, block: Block, scale: Scale, edit stages: List<Stage>) {
-  var residual = copy block, previous: Stage? = none
-  for coder in @coders {
-    stage = coder.encode(edit residual, previous, scale)
-    if stage.level() == 0 and not stage.is_first() { return }
-    stages.push(stage)
-    previous = stage
+// Codes the blocks side by side, a stage at a time.
+simd fn Codec.encode_batch(
+  self,
+  samples: [i16],
+  first: Size,
+  count: Size,
+  scale: Scale,
+) -> List<Stage> {
+  // A block has a slot for each stage. Those that it doesn't need keep a rank of 0.
+  var slots = List.filled(count * @coders.size, Stage { word: 0 })
+  var residuals = List<Block>(), first_slots = List<Size>()
+  residuals.reserve_exact(count)
+  first_slots.reserve_exact(count)
+  for n in 0..count {
+    block = blocks.block_at(samples, (first + n) * block_size)
+    if vectors.is_silent(block) {
+      slots[n * @coders.size] = @silent_stage
+    } else {
+      residuals.push(block)
+      first_slots.push(n * @coders.size)
+    }
   }
+
+  var latest = List.filled(count, Stage { word: 0 })
+  var scratch = List.filled(residuals.size, blocks.silence)
+  scales = List.filled(count, scale)
+  for depth, coder in @coders {
+    left = residuals.size
+    if left == 0 { break }
+    coder.encode(
+      edit residuals,
+      edit latest[..left],
+      depth == 0,
+      scales[..left],
+      edit scratch[..left],
+    )
+    for n in reverse 0..left {
+      slots[first_slots[n] + depth] = latest[n]
+      if latest[n].rank() > 0 { continue }
+      residuals.swap_remove(n)
+      first_slots.swap_remove(n)
+      latest[n] = latest[residuals.size]
+    }
+  }
+
+  slots.retain(stage => stage.rank() > 0)
+  slots.shrink_to_fit()
+  slots
 }
 
 // Returns as many samples as were encoded, however the note has been trimmed.

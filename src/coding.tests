@@ -96,7 +96,7 @@ test "a note isn't played with another codec" {
 test "a block with more stages than the codec has is refused, even under the right id" {
   codec = untrained_codec(1)
   stages: List<Stage> = [Stage.first(9, [0, 0, 0]), Stage.later(9, [0, 0, 0])]
-  note = Note.of(0, codec.id, 64, stages) else panic("it's well formed")
+  note = Note.of(0, codec.id, 64, [stages]) else panic("it's well formed")
   expect codec.decode(note) fails WrongCodec {}
 }
 

@@ -1,16 +1,22 @@
 import random
+import ./blocks { Block }
 import ./clustering
+import ./codebooks { Codebook }
 import ./codecs { Codec }
 import ./stage_coders { StageCoder }
 
 // Codebooks of noise code sound poorly, but every rule has to hold for them too.
 pub fn untrained_coder(edit rng: random.Rng) -> StageCoder {
-  StageCoder { codebooks: List.filled_by(3, _ => clustering.learn([], 0, edit rng)) }
+  StageCoder { codebooks: List.filled_by(3, _ => clustering.learn([], [], 0, edit rng)) }
 }
 
 pub fn untrained_codec(stage_count: Size, seed: Int = 1) -> Codec {
   var rng = random.new(seed)
   Codec.of(List.filled_by(stage_count, _ => untrained_coder(edit rng)))
+}
+
+pub fn nearest(codebook: Codebook, target: Block) -> u8 {
+  clustering.nearest_codes(codebook, [target])[0]
 }
 
 pub fn noise(size: Size, amplitude: Int) -> List<i16> {

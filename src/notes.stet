@@ -43,14 +43,19 @@ spec fn is_sealed(bytes: [u8]) -> Bool {
     and bytes.load_le32(end) == crc.crc32(0, bytes[..end])
 }
 
-// Returns none unless the stages make up the blocks of that many samples.
-internal fn Note.of(loudness: u8, codec_id: u32, sample_count: u32, stages: [Stage]) -> Note? {
+// Returns none unless the batches of stages make up the blocks of that many samples.
+internal fn Note.of(
+  loudness: u8,
+  codec_id: u32,
+  sample_count: u32,
+  batches: [List<Stage>],
+) -> Note? {
   sealed = envelope.seal(magic, (edit bytes) => {
-    bytes.reserve_exact(overhead + stage_size * stages.size - bytes.size)
+    bytes.reserve_exact(overhead + stage_size * batches.sum(stages => stages.size) - bytes.size)
     bytes.push(loudness)
     bytes.put_le32(codec_id)
     bytes.put_le32(sample_count)
-    bytes.put_le32s(stages, stage => stage.word)
+    for stages in batches { bytes.put_le32s(stages, stage => stage.word) }
   })
 
   Note.from_owned_bytes(sealed) catch _ { return none }

@@ -15,7 +15,7 @@ test "the format, worked by hand" {
     Stage.later(80, [4, 5, 6]),
     Stage.first(0, [7, 8, 9]),
   ]
-  note = Note.of(70, 0x0a0b_0c0d, 65, stages) else panic("it's well formed")
+  note = Note.of(70, 0x0a0b_0c0d, 65, [stages]) else panic("it's well formed")
   bytes = note.to_bytes()
   expect bytes[..12] == ['V', 'N', '1', 70, 0x0d, 0x0c, 0x0b, 0x0a, 65, 0, 0, 0]
   expect bytes[12..24] == [218, 1, 2, 3, 80, 4, 5, 6, 128, 7, 8, 9]

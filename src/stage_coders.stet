@@ -1,39 +1,99 @@
-// Codes one stage of a block, and plays it back.
+// Codes one stage of many blocks, and plays it back.
 
-import math
 import ./blocks { Block }
 import ./codebooks { Codebook }
 import ./levels { Scale }
-import ./stages { Codes, Stage, codes_per_stage }
-import ./vectors
+import ./stages { Codes, Stage, codes_per_stage, level_count }
+import ./vectors { group_size }
 
 // Each codebook describes what those before it missed of the stage's shape.
 pub data StageCoder { codebooks: List<Codebook> } where codebooks.size == codes_per_stage
 
-// Returns the stage that follows the previous one, and takes what it plays off the residual.
-pub simd fn StageCoder.encode(self, edit residual: Block, previous: Stage?, scale: Scale) -> Stage {
-  var codes: Codes = [0; codes_per_stage], missed = vectors.direction(residual)
-  for i, codebook in @codebooks { codes[i] = codebook.subtract_nearest(edit missed) }
+// Replaces each block's latest stage with the next, and takes what that plays off its residual.
+// Each codebook searches for all of the blocks in turn, so that it stays in the nearest cache.
+pub simd fn StageCoder.encode(
+  self,
+  edit residuals: [Block],
+  edit latest: [Stage],
+  is_first: Bool,
+  scales: [Scale],
+  edit scratch: [Block],
+) {
+  require latest.size == residuals.size,
+    scales.size == residuals.size,
+    scratch.size == residuals.size
 
-  shape = @shape(codes)
-  level = scale.level_for(math.dot(residual, shape))
-
-  // A stage mustn't outrank the one before it, so it's played more softly if it would.
-  stage = match previous {
-    some(before) => Stage.later(min(level, Int(before.rank())), codes)
-    none => Stage.first(level, codes)
+  for start in 0..residuals.size by group_size {
+    group = residuals[start..].first_items(group_size)
+    factors = vectors.unit_factors(group)
+    for n, residual in group { scratch[start + n] = vectors.scaled(residual, factors[n]) }
   }
 
-  vectors.add_scaled(edit residual, shape, -scale.gain(stage.level()))
-  stage
+  var codes = List.filled(residuals.size, u8(0))
+  for i, codebook in @codebooks {
+    codebook.find_nearest(scratch, edit codes)
+    if i + 1 < codes_per_stage { codebook.subtract_from(edit scratch, codes) }
+    for n, code in codes { latest[n] = latest[n].with_code(i, code) }
+  }
+
+  @set_levels(edit residuals, edit latest, is_first, scales, edit scratch)
+}
+
+pub fn StageCoder.encode_silence(self) -> Stage {
+  var residuals = [blocks.silence], latest = [Stage { word: 0 }], scratch = [blocks.silence]
+  @encode(edit residuals, edit latest, true, [Scale(0)], edit scratch)
+  latest[0]
+}
+
+// Finishes stages that have their codes, but still have the rank of the stage before.
+pub simd fn StageCoder.set_levels(
+  self,
+  edit residuals: [Block],
+  edit latest: [Stage],
+  is_first: Bool,
+  scales: [Scale],
+  edit scratch: [Block],
+) {
+  require latest.size == residuals.size,
+    scales.size == residuals.size,
+    scratch.size == residuals.size
+
+  for start in 0..residuals.size by group_size {
+    size = min(group_size, residuals.size - start)
+    edit shapes = scratch[..size]
+    for n in 0..size { shapes[n] = @sum_of(latest[start + n].codes()) }
+    factors = vectors.unit_factors(shapes)
+    for n in 0..size { shapes[n] = vectors.scaled(shapes[n], factors[n]) }
+
+    best_gains = vectors.dots(residuals[start..start + size], shapes)
+    for n in 0..size {
+      edit stage = latest[start + n]
+      level = scales[start + n].level_for(best_gains[n])
+
+      // A stage mustn't outrank the one before it, so it's played more softly if it would.
+      stage = stage.with_rank(
+        u8(if is_first { level_count + level } else { min(level, Int(stage.rank())) })
+      )
+    }
+
+    for n in 0..size {
+      gain = scales[start + n].gain(latest[start + n].level())
+      vectors.add_scaled(edit residuals[start + n], shapes[n], -gain)
+    }
+  }
 }
 
 pub simd fn StageCoder.play(self, stage: Stage, scale: Scale, edit block: Block) {
-  vectors.add_scaled(edit block, @shape(stage.codes()), scale.gain(stage.level()))
+  vectors.add_scaled(
+    edit block,
+    vectors.direction(@sum_of(stage.codes())),
+    scale.gain(stage.level()),
+  )
 }
 
-inline fn StageCoder.shape(self, codes: Codes) -> Block {
+// A stage's shape is the direction of this.
+pub inline fn StageCoder.sum_of(self, codes: Codes) -> Block {
   var sum = blocks.silence
-  for i, codebook in @codebooks { codebook.add_to(edit sum, codes[i], 1.0) }
-  vectors.direction(sum)
+  for i in 0..codes_per_stage { @codebooks[i].add_to(edit sum, codes[i], 1.0) }
+  sum
 }

@@ -34,3 +34,12 @@ pub fn Stage.codes(self) -> Codes {
   [_, a, b, c] = @word.le_bytes()
   [a, b, c]
 }
+
+pub fn Stage.with_rank(self, rank: u8) -> Stage { Stage { word: (@word & ~u32(255)) | u32(rank) } }
+
+pub fn Stage.with_code(self, position: Int, code: u8) -> Stage {
+  require 0 <= position < codes_per_stage
+
+  shift = 8 * (position + 1)
+  Stage { word: (@word & ~(u32(255) << shift)) | (u32(code) << shift) }
+}

@@ -16,7 +16,7 @@ fn with_ranks(ranks: [u8]) -> Note {
   stages = List.filled_by(ranks.size, i => Stage(ranks[i], [u8.wrap(i), u8.wrap(i >> 8), 0]))
 
   sample_count = max(64 * ranks.count(rank => rank >= 128) - 5, 0)
-  Note.of(9, 7, u32(sample_count), stages) else panic("the ranks are out of order")
+  Note.of(9, 7, u32(sample_count), [stages]) else panic("the ranks are out of order")
 }
 
 fn planned(plan: NotePlan) -> Note {

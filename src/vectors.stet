@@ -6,8 +6,20 @@ import ./blocks { Block, block_size }
 
 pub inline fn length(vector: Block) -> F32 { math.dot(vector, vector).sqrt() }
 
+pub inline fn is_silent(vector: Block) -> Bool {
+  var has_sound = false
+  for i in 0..block_size { has_sound |= vector[i] != 0.0 }
+  not has_sound
+}
+
 pub inline fn add_scaled(edit sum: Block, vector: Block, factor: F32) {
   for i in 0..block_size { sum[i] += vector[i] * factor }
+}
+
+pub inline fn scaled(vector: Block, factor: F32) -> Block {
+  var product = blocks.silence
+  for i in 0..block_size { product[i] = vector[i] * factor }
+  product
 }
 
 // Returns the vector scaled to a length of 1. Silence has no direction, and stays as it is.
@@ -16,6 +28,73 @@ pub inline fn direction(vector: Block) -> Block {
   size = length(vector)
   if size > 0.0 { add_scaled(edit unit, vector, 1.0 / size) }
   unit
+}
+
+// Work on many vectors goes this many at a time, so that their lengths fill a register.
+pub const group_size = 16
+
+// A number for each vector of a group.
+pub type Row = [F32; group_size]
+
+// Returns exactly what math.dot gives for each pair, and zeros after those. A whole group's sums
+// are finished side by side, which takes a third of the instructions.
+pub simd fn dots(a: [Block], b: [Block]) -> Row {
+  require a.size == b.size, a.size <= group_size
+
+  if a.size < group_size {
+    var sums = [F32(0); group_size]
+    for n in 0..a.size { sums[n] = math.dot(a[n], b[n]) }
+    return sums
+  }
+
+  var rows = [[F32(0); group_size]; group_size]
+  for n in 0..group_size {
+    for k in 0..16 {
+      even = a[n][k] * b[n][k] + a[n][k + 32] * b[n][k + 32]
+      odd = a[n][k + 16] * b[n][k + 16] + a[n][k + 48] * b[n][k + 48]
+      rows[n][k] = even + odd
+    }
+  }
+
+  for n in 0..8 { rows[n] = add_halves(rows[2 * n], rows[2 * n + 1], 8) }
+  for n in 0..4 { rows[n] = add_halves(rows[2 * n], rows[2 * n + 1], 4) }
+  for n in 0..2 { rows[n] = add_halves(rows[2 * n], rows[2 * n + 1], 2) }
+  add_halves(rows[0], rows[1], 1)
+}
+
+// Returns the factor that scales each vector of a group to a length of 1, or 0 for silence.
+pub inline fn unit_factors(group: [Block]) -> Row {
+  var factors = dots(group, group)
+  for n in 0..group_size {
+    size = factors[n].sqrt()
+    factors[n] = if size > 0.0 { 1.0 / size } else { 0.0 }
+  }
+
+  factors
+}
+
+inline fn add_halves(front: Row, back: Row, half: Int) -> Row {
+  (low, high) = halves(front, back, half)
+  var sums = [F32(0); group_size]
+  for k in 0..group_size { sums[k] = low[k] + high[k] }
+  sums
+}
+
+// Takes two rows that hold runs of 2 * half items. Returns a row of the runs' first halves, and a
+// row of their second halves.
+pub inline fn halves<T: Plain>(
+  front: [T; group_size],
+  back: [T; group_size],
+  half: Int,
+) -> ([T; group_size], [T; group_size]) {
+  var low = copy front, high = copy back
+  for k in 0..group_size {
+    at = (k / half * 2 * half + k % half) % group_size
+    low[k] = if k < 8 { front[at] } else { back[at] }
+    high[k] = if k < 8 { front[at + half] } else { back[at + half] }
+  }
+
+  (low, high)
 }
 
 pub fn noise(deviation: F64, edit rng: random.Rng) -> Block {
