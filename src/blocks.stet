@@ -92,36 +92,39 @@ simd fn block_near_end(samples: [i16], start: Size) -> Block {
   block
 }
 
-// Returns the sound of a series of blocks, calling next_block once for each.
-pub inline fn join<E>(sample_count: Size, next_block: fn() -> Block fails E) -> List<i16> fails E {
-  var samples = List<i16>()
-  if sample_count == 0 { return samples }
+// Fills the samples from a run of blocks. The first `skipped` blocks, and any that are left over at
+// the end, are only there for their neighbors to fade into.
+pub simd fn join(take blocks: List<Block>, skipped: Size, edit samples: [i16]) {
+  require skipped + block_count(samples.size) <= blocks.size
 
-  var earlier = next_block()
-  for _ in 1..block_count(sample_count) {
-    var later = next_block()
-    unfold(edit earlier, edit later)
-    samples.extend(to_samples(earlier))
-    earlier = copy later
+  for i in 1..blocks.size { unfold(edit blocks[i - 1], edit blocks[i]) }
+
+  whole = samples.size / block_size
+  for i in 0..whole {
+    samples.chunk(i, block_size).copy_from(to_samples(blocks[skipped + i]))
   }
 
-  samples.extend(to_samples(earlier))
-  samples.truncate(sample_count)
-  samples
+  edit rest = samples[whole * block_size..]
+  if rest.size > 0 {
+    rest.copy_from(to_samples(blocks[skipped + whole])[..rest.size])
+  }
 }
 
-simd fn unfold(edit earlier: Block, edit later: Block) {
-  for distance in 0..reach {
-    (cosine, sine) = (cosines[distance], sines[distance])
-    before = earlier[block_size - 1 - distance]
-    after = later[distance]
-    earlier[block_size - 1 - distance] = cosine * before + sine * after
-    later[distance] = cosine * after - sine * before
+inline fn unfold(edit earlier: Block, edit later: Block) {
+  var before = [F32(0); reach], after = [F32(0); reach]
+  for i in 0..reach { (before[i], after[i]) = (earlier[reach + i], later[i]) }
+  (mirrored_before, mirrored_after) = (mirrored(before), mirrored(after))
+  for i in 0..reach {
+    earlier[reach + i] = mirrored_cosines[i] * before[i] + mirrored_sines[i] * mirrored_after[i]
+  }
+
+  for i in 0..reach {
+    later[i] = cosines[i] * after[i] - sines[i] * mirrored_before[i]
   }
 }
 
 // A loud block can come back a little louder than a sample can hold, and then it's clipped.
-simd fn to_samples(block: Block) -> [i16; block_size] {
+inline fn to_samples(block: Block) -> [i16; block_size] {
   var samples = [i16(0); block_size]
   for i in 0..block_size {
     samples[i] = i16(block[i].round_half_even().to_int_clamped(-32768, 32767))

@@ -6,13 +6,8 @@ fn split(samples: [i16]) -> List<Block> {
 }
 
 fn joined(sample_count: Size, blocks: [Block]) -> List<i16> {
-  var taken = 0
-  samples = join(sample_count, () => {
-    taken += 1
-    blocks[taken - 1]
-  })
-
-  expect taken == blocks.size
+  var samples = List.filled(sample_count, i16(0))
+  join(blocks, 0, edit samples)
   samples
 }
 

@@ -6,8 +6,9 @@ import parallel
 import ./blocks { Block }
 import ./levels { Scale }
 import ./notes { Note }
-import ./stages { Stage }
-import ./vectors
+import ./packed
+import ./stages { Stage, stage_size }
+import ./vectors { group_size }
 
 // A note's length is stored in 32 bits, which is six days at 8 kHz.
 pub data TooLong {}
@@ -22,8 +23,9 @@ pub WrongCodec is Shown {
   fn text(self) -> Text { "the note was made with another codec" }
 }
 
-// Each core takes this many blocks at a time.
+// Each core encodes a batch of blocks at a time, or decodes a span.
 const batch_size = 64
+const span_size = 64
 
 // Codes mono sound with every stage that helps. It should have the sample rate of the recordings
 // that the codec was trained on.
@@ -102,21 +104,49 @@ pub fn Codec.decode(self, note: Note) -> List<i16> fails WrongCodec {
 
   if note.codec_id != @id { fail WrongCodec {} }
 
-  scale = Scale(note.loudness())
-  stages = note.stages()
-  var at: Size = 0
-  blocks.join(note.sample_count, () => @decode_block(stages, edit at, scale))
-}
-
-// Plays the block that begins at a position in the stages, and moves the position to the next.
-fn Codec.decode_block(self, stages: [Stage], edit at: Size, scale: Scale) -> Block {
-  var block = blocks.silence
-  start = at
-  while at < stages.size and (at == start or not stages[at].is_first()) {
-    coder = @coders.get(at - start) else fail WrongCodec {}
-    coder.play(stages[at], scale, edit block)
-    at += 1
+  // A span also needs the block on each side of it, which it fades into.
+  stages = note.packed_stages()
+  var starts: List<Size> = [0]
+  for span in 0..blocks.block_count(note.sample_count).ceil_div(span_size) {
+    starts.push(packed.skip_blocks(stages, starts[span], span_size - Int(span == 0)))
   }
 
-  block
+  scale = Scale(note.loudness())
+  var samples = List.filled(note.sample_count, i16(0))
+  samples.parallel_chunks(span_size * block_size, (first_sample, edit sound) => {
+    span = first_sample / (span_size * block_size)
+    end = packed.skip_blocks(stages, starts[span + 1], 2)
+    played = @play(stages[stage_size * starts[span]..stage_size * end], scale)
+    blocks.join(played, skipped: Int(span > 0), samples: edit sound)
+  })
+
+  samples
+}
+
+// Returns the blocks that some of a note's stages make up.
+simd fn Codec.play(self, stages: [u8], scale: Scale) -> List<Block> {
+  count = packed.count(stages)
+  var played = List.filled(1 + packed.survey(stages, stages).first_count, blocks.silence)
+  var sums = [blocks.silence; group_size], depth: Size = 0, block = -1
+  for start in 0..count by group_size {
+    size = min(group_size, count - start)
+
+    // A trimmed note's blocks have any number of stages, so nothing branches on where one ends.
+    for n in 0..size {
+      stage = packed.stage_at(stages, start + n)
+      depth = (depth + 1) * Int(not stage.is_first())
+      coder = @coders.get(depth) else fail WrongCodec {}
+      sums[n] = coder.sum_of(stage.codes())
+    }
+
+    factors = vectors.unit_factors(sums)
+    for n in 0..size {
+      stage = packed.stage_at(stages, start + n)
+      block += Int(stage.is_first())
+      shape = vectors.scaled(sums[n], factors[n])
+      vectors.add_scaled(edit played[block], shape, scale.gain(stage.level()))
+    }
+  }
+
+  played
 }

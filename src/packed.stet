@@ -54,6 +54,24 @@ pub simd fn survey(bytes: [u8], destination: [u8]) -> Survey {
   Survey { first_count, has_rise }
 }
 
+// Returns where the block that's this many after the one at `start` begins, or else the end.
+pub simd fn skip_blocks(bytes: [u8], start: Size, blocks: Size) -> Size {
+  var at = start, left: Int = blocks
+  while at + row_size <= count(bytes) {
+    firsts = count_in_row(row_of_ranks(bytes, at), level_count)
+    if firsts > left { break }
+    left -= firsts
+    at += row_size
+  }
+
+  for i in at..count(bytes) {
+    left -= Int(stage_at(bytes, i).is_first())
+    if left < 0 { return i }
+  }
+
+  count(bytes)
+}
+
 pub const tally_size = 4
 
 // How many stages rank at least as high as a level, and as each of the next few.

@@ -47,3 +47,13 @@ test "any choice of eight stages can be kept" {
     expect_plain_keep(bytes, Cutoff { level: 0, ties: 0 })
   }
 }
+
+test "skipping blocks matches a plain search" (seed: u16) {
+  var rng = random.new(seed)
+  bytes = stages_around(125, rng.below(120), edit rng)
+  starts = List.filled_by(count(bytes), i => i).filter(i => bytes[4 * i] >= 128)
+  for block, start in starts {
+    skipped = rng.below(20)
+    expect skip_blocks(bytes, start, skipped) == (starts.get(block + skipped) else count(bytes))
+  }
+}

@@ -1,4 +1,4 @@
-// Codes one stage of many blocks, and plays it back.
+// Codes one stage of many blocks at once.
 
 import ./blocks { Block }
 import ./codebooks { Codebook }
@@ -81,14 +81,6 @@ pub simd fn StageCoder.set_levels(
       vectors.add_scaled(edit residuals[start + n], shapes[n], -gain)
     }
   }
-}
-
-pub simd fn StageCoder.play(self, stage: Stage, scale: Scale, edit block: Block) {
-  vectors.add_scaled(
-    edit block,
-    vectors.direction(@sum_of(stage.codes())),
-    scale.gain(stage.level()),
-  )
 }
 
 // A stage's shape is the direction of this.

@@ -25,7 +25,8 @@ test "a stage helps by at least the square of its gain, and seldom by much more"
     expect stage.is_first() == (previous is none)
 
     error_before = squared_error(played, original)
-    coder.play(stage, scale, edit played)
+    shape = vectors.direction(coder.sum_of(stage.codes()))
+    vectors.add_scaled(edit played, shape, scale.gain(stage.level()))
     help = error_before - squared_error(played, original)
     recorded = scale.gain(stage.level()).powi(2)
 

@@ -49,3 +49,9 @@ test "any short sound is coded as the plain version does it" (seed: u16) {
   var rng = random.new(seed)
   expect_plain_coding(untrained_codec(2, seed), odd_sound(rng.below(400), edit rng))
 }
+
+test "a sound that ends near the edge of a batch is coded as the plain version does it" {
+  var rng = random.new(1)
+  size = each(63 * 64, 63 * 64 + 1, 64 * 64, 64 * 64 + 1, 65 * 64 + 1, 128 * 64 + 1)
+  expect_plain_coding(untrained_codec(2), odd_sound(size, edit rng))
+}
