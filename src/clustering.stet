@@ -13,7 +13,7 @@ const batch_size = 256
 const starting_size = 0.01
 
 pub fn learn(targets: [Block], weights: [F32], rounds: Size, edit rng: random.Rng) -> Codebook {
-  var entries = [blocks.silence; entry_count]
+  var entries = List.filled(entry_count, blocks.silence)
   for edit entry in entries { entry = vectors.noise(starting_size, edit rng) }
 
   var codebook = Codebook(entries)

@@ -18,35 +18,36 @@ pub const entry_count = 128
 const row_count = entry_count / 16
 
 pub type EntryIndex = Int where 0 <= it < entry_count
-pub type Entries = [Block; entry_count]
+pub type Entries = List<Block> where it.size == entry_count
 
 pub type Codebook {
   pub readonly entries: Entries,
   half_energies: [F32; entry_count],
   bands: List<Band>,
   max_length: F32,
-  padding: [F32; 9] = [0.0; 9],  // This keeps the next one in a list on a cache line's edge.
 }
 
-pub simd fn Codebook.new(entries: Entries) -> Codebook {
+pub simd fn Codebook.new(take entries: Entries) -> Codebook {
   var half_energies = [F32(0); entry_count], max_energy = F32(0)
   for start in 0..entry_count by group_size {
     group = entries[start..start + group_size]
-    for k, energy in vectors.dots(group, group) {
-      half_energies[start + k] = energy / 2.0
-      max_energy = larger(energy, max_energy)
-    }
+    energies = vectors.energies(group)
+    for k in 0..group_size { half_energies[start + k] = energies[k] / 2.0 }
+    max_energy = larger(largest_of(energies), max_energy)
   }
 
   max_length = larger(max_energy.sqrt(), min_length)
   var bands = List.filled(band_count, [[[i16(0); 32]; band_pairs]; row_count])
-  for index, entry in entries {
-    values = sketch(entry, F32(sketch_length) / max_length)
+  var sketches = [[i16(0); block_size]; 16]
+  for row in 0..row_count {
+    for k in 0..16 {
+      sketches[k] = sketch(entries[16 * row + k], F32(sketch_length) / max_length)
+    }
+
     for pair in 0..block_size / 2 {
-      for k in 0..2 {
-        bands[pair / band_pairs][index / 16][pair % band_pairs][index % 16 * 2 + k] =
-          values[2 * pair + k]
-      }
+      var pairs = [i16(0); 32]
+      for k in 0..32 { pairs[k] = sketches[k / 2][2 * pair + k % 2] }
+      bands[pair / band_pairs][row][pair % band_pairs] = pairs
     }
   }
 
@@ -82,7 +83,7 @@ pub simd fn Codebook.find_nearest(self, targets: [Block], edit codes: [u8]) {
     group = targets[start..].first_items(group_size)
 
     // Counting the entries' length too keeps their half energies within a dot product's range.
-    length = larger(largest_of(vectors.dots(group, group)).sqrt(), @max_length / 2.0)
+    length = larger(largest_of(vectors.energies(group)).sqrt(), @max_length / 2.0)
     factor = F32(sketch_length) / length
     for n, target in group { sketches[n] = sketch(target, factor) }
     handicaps = @handicaps(factor)

@@ -10,7 +10,7 @@ fn random_block(edit rng: random.Rng) -> Block {
 }
 
 fn random_codebook(edit rng: random.Rng) -> Codebook {
-  var entries = [blocks.silence; entry_count]
+  var entries = List.filled(entry_count, blocks.silence)
   for edit entry in entries { entry = random_block(edit rng) }
   Codebook(entries)
 }
@@ -50,7 +50,7 @@ fn expect_plain_codes(entries: Entries, targets: [Block]) {
 }
 
 test "the search gives the plain one's codes, however close the entries are" {
-  var rng = random.new(2), entries = [blocks.silence; entry_count]
+  var rng = random.new(2), entries = List.filled(entry_count, blocks.silence)
   spread = each(0.0, 1e-7, 1e-6, 1e-5, 1e-4, 1e-3, 0.1)
   centers = List.filled_by(40, _ => vectors.noise(0.05, edit rng))
   for index in 0..entry_count {
@@ -62,7 +62,7 @@ test "the search gives the plain one's codes, however close the entries are" {
 }
 
 test "the search gives the plain one's codes, whatever the sizes of the entries and targets" {
-  var rng = random.new(3), entries = [blocks.silence; entry_count]
+  var rng = random.new(3), entries = List.filled(entry_count, blocks.silence)
   sizes = [0.0, 1e-30, 1e-11, 1e-5, 0.1, 10_000.0]
   size = sizes[each(0..6)]
   for edit entry in entries { entry = vectors.noise(size, edit rng) }
@@ -76,7 +76,7 @@ test "the search gives the plain one's codes, whatever the sizes of the entries 
 }
 
 test "a dot product's error nearly reaches its bound when every value is rounded the same way" {
-  var entries = [[F32(3999.49); block_size]; entry_count]
+  var entries = List.filled(entry_count, [F32(3999.49); block_size])
   entries[1] = [4000.0; block_size]  // This one's length is sketch_length, so nothing is scaled.
   rounded = sketch(entries[0], 1.0)
   (dots, _) = Codebook(entries).dots_of_two(rounded, rounded)

@@ -7,7 +7,7 @@
 part coding
 
 import crc
-import ./blocks { block_size }
+import ./blocks { Block, block_size }
 import ./codebooks { Codebook, entry_count }
 import ./envelope { Unreadable }
 import ./stage_coders { StageCoder }
@@ -53,19 +53,18 @@ fn append_coders(coders: [StageCoder], edit bytes: List<u8>) {
   }
 }
 
-fn append_codebook(codebook: Codebook, edit bytes: List<u8>) {
-  for entry in codebook.entries {
-    for value in entry { bytes.put_le16(value.half_bits()) }
-  }
+simd fn append_codebook(codebook: Codebook, edit bytes: List<u8>) {
+  for entry in codebook.entries { bytes.put_le16s(entry, value => value.half_bits()) }
 }
 
 fn from_body(body: [u8]) -> Codec fails Unreadable {
   if body.size < coder_size or body.size % coder_size != 0 { fail :malformed }
+  if not are_finite(body) { fail :malformed }
 
-  coders = List.filled_by(body.size / coder_size, stage => {
+  coders = parallel.filled_by(body.size / coder_size, stage => {
     codebooks = List.filled_by(
       codes_per_stage,
-      i => read_codebook(body[stage * coder_size + i * codebook_size..]),
+      i => Codebook(read_entries(body.chunk(stage * codes_per_stage + i, codebook_size))),
     )
     StageCoder { codebooks }
   })
@@ -73,17 +72,29 @@ fn from_body(body: [u8]) -> Codec fails Unreadable {
   Codec { id: crc.crc32(0, body), silent_stage: coders[0].encode_silence(), coders }
 }
 
-fn read_codebook(bytes: [u8]) -> Codebook fails Unreadable {
-  require bytes.size >= codebook_size
-
-  var entries = [blocks.silence; entry_count]
+fn read_entries(bytes: [u8]) -> List<Block> {
+  var entries = List.filled(entry_count, blocks.silence)
   for index in 0..entry_count {
-    for i in 0..block_size {
-      value = F32.from_half_bits(bytes.load_le16((index * block_size + i) * value_size))
-      if not value.is_finite() { fail :malformed }
-      entries[index][i] = value
-    }
+    read_entry(bytes.chunk(index, block_size * value_size), edit entries[index])
   }
 
-  Codebook(entries)
+  entries
+}
+
+simd fn read_entry(bytes: [u8], edit entry: [F32]) {
+  require bytes.size == entry.size * value_size
+
+  for i in 0..entry.size {
+    entry[i] = F32.from_half_bits(bytes.load_le16(i * value_size))
+  }
+}
+
+// An infinity or a NaN has every bit of its exponent set.
+simd fn are_finite(body: [u8]) -> Bool {
+  var highest_exponent = u16(0)
+  for i in 0..body.size / value_size {
+    highest_exponent = max(highest_exponent, body.load_le16(i * value_size) & 0x7c00)
+  }
+
+  highest_exponent != 0x7c00
 }

@@ -38,7 +38,7 @@ pub type Row = [F32; group_size]
 
 // Returns exactly what math.dot gives for each pair, and zeros after those. A whole group's sums
 // are finished side by side, which takes a third of the instructions.
-pub simd fn dots(a: [Block], b: [Block]) -> Row {
+pub inline fn dots(a: [Block], b: [Block]) -> Row {
   require a.size == b.size, a.size <= group_size
 
   if a.size < group_size {
@@ -62,9 +62,15 @@ pub simd fn dots(a: [Block], b: [Block]) -> Row {
   add_halves(rows[0], rows[1], 1)
 }
 
+pub simd fn energies(group: [Block]) -> Row {
+  require group.size <= group_size
+
+  dots(group, group)
+}
+
 // Returns the factor that scales each vector of a group to a length of 1, or 0 for silence.
 pub inline fn unit_factors(group: [Block]) -> Row {
-  var factors = dots(group, group)
+  var factors = energies(group)
   for n in 0..group_size {
     size = factors[n].sqrt()
     factors[n] = if size > 0.0 { 1.0 / size } else { 0.0 }
