@@ -67,14 +67,19 @@ pub inline fn Codebook.add_to(self, edit sum: Block, code: u8, factor: F32) {
   for i in 0..block_size { sum[i] = entry[i].mul_add(signed, sum[i]) }
 }
 
-// Leaves in each target what its code misses.
 pub simd fn Codebook.subtract_from(self, edit targets: [Block], codes: [u8]) {
   require codes.size == targets.size
 
   for n, code in codes { @add_to(edit targets[n], code, -1.0) }
 }
 
-pub simd fn Codebook.find_nearest(self, targets: [Block], edit codes: [u8]) {
+// If the caller is about to read the entries that are found, it can have them fetched meanwhile.
+pub simd fn Codebook.find_nearest(
+  self,
+  targets: [Block],
+  edit codes: [u8],
+  should_fetch: Bool = false,
+) {
   require codes.size == targets.size
 
   var sketches = [[i16(0); block_size]; group_size], dots = [[[i32(0); 16]; row_count]; group_size]
@@ -100,7 +105,7 @@ pub simd fn Codebook.find_nearest(self, targets: [Block], edit codes: [u8]) {
     Leaders { best, second } = leaders_by_target(leaders)
     for n, target in group {
       index = Int(best[n] & 127)
-      @entries.prefetch(index)  // The caller is likely to subtract it.
+      if should_fetch { @entries.prefetch(index) }
       dot = Int(dots[n][index / 16][index % 16])
       floor = Int(best[n]) - clear_lead
       codes[start + n] = if (second[n] < floor) & (dot.abs() > max_error) {

@@ -29,13 +29,7 @@ pub simd fn StageCoder.encode(
     for n, residual in group { scratch[start + n] = vectors.scaled(residual, factors[n]) }
   }
 
-  var codes = List.filled(residuals.size, u8(0))
-  for i, codebook in @codebooks {
-    codebook.find_nearest(scratch, edit codes)
-    if i + 1 < codes_per_stage { codebook.subtract_from(edit scratch, codes) }
-    for n, code in codes { latest[n] = latest[n].with_code(i, code) }
-  }
-
+  for position, codebook in @codebooks { set_codes(codebook, position, edit scratch, edit latest) }
   @set_levels(edit residuals, edit latest, is_first, scales, edit scratch)
 }
 
@@ -43,6 +37,22 @@ pub fn StageCoder.encode_silence(self) -> Stage {
   var residuals = [blocks.silence], latest = [Stage { word: 0 }], scratch = [blocks.silence]
   @encode(edit residuals, edit latest, true, [Scale(0)], edit scratch)
   latest[0]
+}
+
+// Gives each stage its target's nearest code. If another codebook follows, it leaves in the target
+// what that code misses.
+pub simd fn set_codes(
+  codebook: Codebook,
+  position: Int,
+  edit targets: [Block],
+  edit stages: [Stage],
+) {
+  require stages.size == targets.size, 0 <= position < codes_per_stage
+
+  var codes = List.filled(targets.size, u8(0))
+  codebook.find_nearest(targets, edit codes, should_fetch: true)
+  for n, code in codes { stages[n] = stages[n].with_code(position, code) }
+  if position + 1 < codes_per_stage { codebook.subtract_from(edit targets, codes) }
 }
 
 // Finishes stages that have their codes, but still have the rank of the stage before.

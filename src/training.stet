@@ -131,10 +131,13 @@ fn learn_stage(
   var codebooks = List<Codebook>()
   for position in 0..codes_per_stage {
     codebook = clustering.learn(targets, weights, rounds, edit rng)
-    codes = clustering.nearest_codes(codebook, targets)
-    for n, code in codes { stages[n] = stages[n].with_code(position, code) }
-    targets.parallel_chunks(batch_size, (start, edit batch) => {
-      codebook.subtract_from(edit batch, codes[start..start + batch.size])
+    parallel.each_index(targets.size.ceil_div(batch_size), batch => {
+      stage_coders.set_codes(
+        codebook,
+        position,
+        edit targets.chunk_up_to(batch, batch_size),
+        edit stages.chunk_up_to(batch, batch_size),
+      )
     })
 
     codebooks.push(codebook)
