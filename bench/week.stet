@@ -92,16 +92,19 @@ fn arrivals(sent: [List<u8>], edit rng: random.Rng) -> List<List<u8>> {
   })
 }
 
+fn link_bytes(day: Int, waiting: [List<u8>]) -> Int {
+  percent = 20 + 70 * (day * 3 % days) / (days - 1)
+  waiting.sum(bytes => bytes.size) * percent / 100
+}
+
 fn run_relay(sent: [List<u8>]) {
   var reading = Part { name: "relay reads" }, trimming = Part { name: "relay trims" }
   var writing = Part { name: "relay writes" }, rng = random.new(1), checksum = u32(0)
   for day in 0..days {
     waiting = arrivals(sent, edit rng)
-    percent = 20 + 70 * (day * 3 % days) / (days - 1)
-    link_bytes = waiting.sum(bytes => bytes.size) * percent / 100
-
+    room = link_bytes(day, waiting)
     var queue = reading.time(() => waiting.map(bytes => Note.from_bytes(bytes)))
-    trimming.time(() => voicetrim.trim_queue(edit queue, link_bytes))
+    trimming.time(() => voicetrim.trim_queue(edit queue, room))
     forwarded = writing.time(() => queue.map(note => note.to_bytes()))
     for bytes in forwarded { checksum = add_to_checksum(checksum, bytes) }
   }
@@ -109,4 +112,26 @@ fn run_relay(sent: [List<u8>]) {
   report([reading, trimming, writing], checksum)
 }
 
-fn main() { run_relay(run_handsets(train())) }
+// The same week, for a relay that gives its bytes away so that nothing is copied.
+fn run_frugal_relay(sent: [List<u8>]) {
+  var relaying = Part { name: "relay without copies" }, rng = random.new(1), checksum = u32(0)
+  for day in 0..days {
+    var waiting = arrivals(sent, edit rng), queue = List<Note>(), forwarded = List<List<u8>>()
+    room = link_bytes(day, waiting)
+    relaying.time(() => {
+      for bytes in take waiting.take() { queue.push(Note.from_owned_bytes(bytes)) }
+      voicetrim.trim_queue(edit queue, room)
+      for note in take queue.take() { forwarded.push(note.into_bytes()) }
+    })
+
+    for bytes in forwarded { checksum = add_to_checksum(checksum, bytes) }
+  }
+
+  report([relaying], checksum)
+}
+
+fn main() {
+  sent = run_handsets(train())
+  run_relay(sent)
+  run_frugal_relay(sent)
+}
