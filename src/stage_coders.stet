@@ -93,6 +93,22 @@ pub simd fn StageCoder.set_levels(
   }
 }
 
+// Takes what finished stages play off their blocks' residuals.
+pub simd fn StageCoder.subtract(self, edit residuals: [Block], stages: [Stage], scales: [Scale]) {
+  require stages.size == residuals.size, scales.size == residuals.size
+
+  var sums = [blocks.silence; group_size]
+  for start in 0..stages.size by group_size {
+    group = stages[start..].first_items(group_size)
+    for n, stage in group { sums[n] = @sum_of(stage.codes()) }
+    factors = vectors.unit_factors(sums)
+    for n, stage in group {
+      shape = vectors.scaled(sums[n], factors[n])
+      vectors.add_scaled(edit residuals[start + n], shape, -scales[start + n].gain(stage.level()))
+    }
+  }
+}
+
 // A stage's shape is the direction of this.
 pub inline fn StageCoder.sum_of(self, codes: Codes) -> Block {
   var sum = blocks.silence

@@ -13,10 +13,10 @@ import ./vectors
 
 type Count = Size where it >= 1
 
-// The time that training takes is proportional to each of the first three.
+// The time that training takes is roughly proportional to each of the first three.
 pub data TrainingOptions {
   stages: Count = 8,            // The most that a block can have. Each is 4 kbit/s at 8 kHz.
-  max_blocks: Count = 100_000,  // How many blocks to learn from. Each takes about 550 bytes.
+  max_blocks: Count = 100_000,  // How many blocks to learn from. Each takes about 340 bytes.
   rounds: Count = 12,           // How many times each codebook is improved.
   seed: Int = 0,
 }
@@ -32,24 +32,50 @@ const batch_size = 256
 
 type Place { recording: Size, start: Size }
 
+// One stage of the codec, and how it codes each block that's being learned from.
+type Learned { coder: StageCoder, stages: List<Stage> }
+
+// The blocks that are being learned from, partway through being encoded.
+type Material {
+  recordings: [List<i16>],
+  scales: List<Scale>,  // There's one for each recording.
+  places: List<Place>,
+  learned: List<Learned> = [],
+}
+
 // Learns codebooks from mono recordings that all have one sample rate. The same recordings and
 // options always give the same codec.
 pub fn train(recordings: [List<i16>], options: TrainingOptions = TrainingOptions {}) -> Codec
     fails NoSound {
   var rng = random.new(options.seed)
   places = choose_blocks(recordings, options.max_blocks, edit rng)
-  loudnesses = recordings.map(recording => levels.loudness_of(recording))
-  var residuals = List<Block>(), scales = List<Scale>()
-  residuals.reserve_exact(places.size)
-  for Place { recording, start } in places {
-    block = blocks.block_at(recordings[recording], start)
-    if vectors.is_silent(block) { continue }
-    residuals.push(block)
-    scales.push(Scale(loudnesses[recording]))
+  var material = Material {
+    recordings,
+    scales: parallel.map(recordings, samples => Scale(levels.loudness_of(samples))),
+    places: parallel.filter(places, place => has_sound(recordings[place.recording], place.start)),
   }
 
-  if residuals.is_empty() { fail NoSound {} }
-  Codec.of(learn_stages(residuals, scales, options, edit rng))
+  count = material.places.size
+  if count == 0 { fail NoSound {} }
+
+  var targets = parallel.filled_by(count, _ => blocks.silence), weights = List.filled(count, F32(0))
+  for _ in 0..options.stages {
+    parallel.each_index(count.ceil_div(batch_size), batch => {
+      material.make_examples(
+        batch,
+        edit targets.chunk_up_to(batch, batch_size),
+        edit weights.chunk_up_to(batch, batch_size),
+      )
+    })
+
+    material.learned.push(material.learn_stage(edit targets, weights, options.rounds, edit rng))
+  }
+
+  Codec.of(material.learned.map(stage => stage.coder))
+}
+
+simd fn has_sound(samples: [i16], start: Size) -> Bool {
+  not vectors.is_silent(blocks.block_at(samples, start))
 }
 
 // A block may begin at any sample, which gives 64 times as many to choose from as encoding would.
@@ -67,81 +93,67 @@ fn choose_blocks(recordings: [List<i16>], count: Size, edit rng: random.Rng) -> 
   chosen
 }
 
-fn learn_stages(
-  take residuals: List<Block>,
-  scales: [Scale],
-  options: TrainingOptions,
-  edit rng: random.Rng,
-) -> List<StageCoder> {
-  var targets = parallel.filled_by(residuals.size, _ => blocks.silence)
-  var weights = List.filled(residuals.size, F32(0))
-  var latest = List.filled(residuals.size, Stage { word: 0 }), coders = List<StageCoder>()
-  batch_count = residuals.size.ceil_div(batch_size)
-  for depth in 0..options.stages {
-    parallel.each_index(
-      batch_count,
-      batch => make_examples(
-        residuals.chunk_up_to(batch, batch_size),
-        scales.chunk_up_to(batch, batch_size),
-        edit targets.chunk_up_to(batch, batch_size),
-        edit weights.chunk_up_to(batch, batch_size),
-      ),
-    )
-
-    coder = learn_stage(edit targets, weights, edit latest, options.rounds, edit rng)
-    parallel.each_index(
-      batch_count,
-      batch => coder.set_levels(
-        edit residuals.chunk_up_to(batch, batch_size),
-        edit latest.chunk_up_to(batch, batch_size),
-        depth == 0,
-        scales.chunk_up_to(batch, batch_size),
-        edit targets.chunk_up_to(batch, batch_size),
-      ),
-    )
-
-    coders.push(coder)
+// Returns what the stages so far leave of a batch's blocks. Working that out again takes no longer
+// than fetching it from memory would, and keeping it would double what training needs.
+simd fn Material.residuals(self, batch: Size) -> List<Block> {
+  var residuals = @places.chunk_up_to(batch, batch_size)
+    .map(place => blocks.block_at(@recordings[place.recording], place.start))
+  scales = @scales_of(batch)
+  for Learned { coder, stages } in @learned {
+    coder.subtract(edit residuals, stages.chunk_up_to(batch, batch_size), scales)
   }
 
-  coders
+  residuals
+}
+
+fn Material.scales_of(self, batch: Size) -> List<Scale> {
+  @places.chunk_up_to(batch, batch_size).map(place => @scales[place.recording])
 }
 
 // Without a weight, the faint noise between words would take as many entries as the words do.
-simd fn make_examples(
-  residuals: [Block],
-  scales: [Scale],
-  edit targets: [Block],
-  edit weights: [F32],
-) {
-  for n, residual in residuals {
+simd fn Material.make_examples(self, batch: Size, edit targets: [Block], edit weights: [F32]) {
+  scales = @scales_of(batch)
+  for n, residual in @residuals(batch) {
     targets[n] = vectors.direction(residual)
     weights[n] = vectors.length(residual) / scales[n].gain(levels.typical_level)
   }
 }
 
-// The codes that the targets end up with are the ones that the encoder would find, so it leaves
-// them in the stages.
-fn learn_stage(
+// The codes that the targets choose here are those that the encoder would find for their blocks.
+fn Material.learn_stage(
+  self,
   edit targets: [Block],
   weights: [F32],
-  edit stages: [Stage],
   rounds: Size,
   edit rng: random.Rng,
-) -> StageCoder {
+) -> Learned {
+  batch_count = targets.size.ceil_div(batch_size)
+  var stages = copy (@learned.last()?.stages else List.filled(targets.size, Stage { word: 0 }))
   var codebooks = List<Codebook>()
   for position in 0..codes_per_stage {
     codebook = clustering.learn(targets, weights, rounds, edit rng)
-    parallel.each_index(targets.size.ceil_div(batch_size), batch => {
-      stage_coders.set_codes(
-        codebook,
-        position,
-        edit targets.chunk_up_to(batch, batch_size),
-        edit stages.chunk_up_to(batch, batch_size),
-      )
+    parallel.each_index(batch_count, batch => {
+      edit missed = targets.chunk_up_to(batch, batch_size)
+      edit latest = stages.chunk_up_to(batch, batch_size)
+      stage_coders.set_codes(codebook, position, edit missed, edit latest)
     })
 
     codebooks.push(codebook)
   }
 
-  StageCoder { codebooks }
+  coder = StageCoder { codebooks }
+  parallel.each_index(batch_count, batch => {
+    var residuals = @residuals(batch)
+    edit latest = stages.chunk_up_to(batch, batch_size)
+    edit scratch = targets.chunk_up_to(batch, batch_size)
+    coder.set_levels(
+      edit residuals,
+      edit latest,
+      @learned.is_empty(),
+      @scales_of(batch),
+      edit scratch,
+    )
+  })
+
+  Learned { coder, stages }
 }
