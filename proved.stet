@@ -16,3 +16,9 @@ pub fn trimming_twice_is_trimming_once(note: Note, first_size: Int, second_size:
   proof notes.size_decides_the_trim(note, once, twice)
   twice.to_bytes() == once.to_bytes()
 }
+
+pub fn a_note_reads_back(note: Note) -> Note {
+  claim succeeds and identical(result, note)
+
+  Note.from_bytes(note.to_bytes())
+}

@@ -1,5 +1,5 @@
 import math { pi }
-import ./fixtures { noise, squared_error, untrained_codec }
+import ./fixtures { noise, squared_error, stages_of, untrained_codec }
 
 // Plays a note from its bytes and the codec's, a number at a time, as the formats describe them.
 fn plain_decode(codec: [u8], note: [u8]) -> List<F64> {
@@ -63,7 +63,7 @@ test "each stage that's cut adds to the error" {
   codec = untrained_codec(4)
   samples = noise(256, 9000) + noise(256, 300)
   var note = codec.encode(samples), error = 0
-  expect note.stages().size == 4 * 8
+  expect stages_of(note).size == 4 * 8
   for stage_count in reverse 8..=32 {
     note.trim(16 + 4 * stage_count)
     worse = squared_error(codec.decode(note), samples)
@@ -82,10 +82,10 @@ test "a soft speaker keeps as many stages as a loud one" {
   codec = untrained_codec(4)
   soft = noise(640, 500)
   var queue: List<Note> = [codec.encode(soft.map(sample => sample * 32)), codec.encode(soft)]
-  expect queue[0].stages() == queue[1].stages()
+  expect stages_of(queue[0]) == stages_of(queue[1])
 
   notes.trim_queue(edit queue, 2 * (16 + 4 * 25))
-  expect queue[1].stages().size >= 20
+  expect stages_of(queue[1]).size >= 20
 }
 
 test "a note isn't played with another codec" {

@@ -18,9 +18,9 @@ pub spec fn count_at(stages: [Stage], level: Int) -> Int {
   stages.count(stage => stage.rank() == level)
 }
 
-// How many later stages are at the level or above it.
+// How many stages rank at the level or above it.
 pub spec fn count_from(stages: [Stage], level: Int) -> Int {
-  stages.count(stage => level <= stage.rank() < level_count)
+  stages.count(stage => stage.rank() >= level)
 }
 
 pub spec fn stays(stages: [Stage], at: Int, level: Int, ties: Int) -> Bool {
@@ -60,13 +60,20 @@ pub proof fn keeps_the_order(stages: [Stage], level: Level, ties: Int) {
 
 pub proof fn kept_size(stages: [Stage], level: Level, ties: Int) {
   claim kept(stages, level, ties).size
-    == first_stages(stages).size
-      + count_from(stages, level + 1)
-      + min(max(ties, 0), count_at(stages, level))
+    == count_from(stages, level + 1) + min(max(ties, 0), count_at(stages, level))
   claim count_from(stages, level) == count_from(stages, level + 1) + count_at(stages, level)
-  claim stages.size == first_stages(stages).size + count_from(stages, 0)
 
   if stages.size > 0 { kept_size(stages[..stages.size - 1], level, ties) }
+}
+
+pub proof fn counts_at_the_ends(stages: [Stage]) {
+  claim count_from(stages, 0) == stages.size
+  claim count_from(stages, level_count) == first_stages(stages).size
+  claim every past in 1..3 {
+    count_from(stages, level_count + past) <= first_stages(stages).size
+  }
+
+  if stages.size > 0 { counts_at_the_ends(stages[..stages.size - 1]) }
 }
 
 pub proof fn kept_join(front: [Stage], back: [Stage], level: Level, ties: Int) {
@@ -115,17 +122,23 @@ proof fn stricter_wins(
   }
 }
 
-proof fn shorter_or_same(stages: [Stage], level: Level, ties: Int) {
+pub proof fn shorter_or_same(stages: [Stage], level: Level, ties: Int) {
   claim kept(stages, level, ties).size < stages.size or kept(stages, level, ties) == stages
 
   if stages.size > 0 { shorter_or_same(stages[..stages.size - 1], level, ties) }
 }
 
 pub proof fn cutting_nothing_is_a_cut(stages: [Stage]) {
+  require stages.size <= Int.max_value()
   claim is_cut_from(stages, stages)
 
   kept_size(stages, 0, stages.size)
   shorter_or_same(stages, 0, stages.size)
+  keeping_is_a_cut(stages, Cutoff { level: 0, ties: stages.size })
+}
+
+pub proof fn keeping_is_a_cut(stages: [Stage], cutoff: Cutoff) {
+  claim is_cut_from(kept(stages, cutoff.level, cutoff.ties), stages)
 }
 
 pub proof fn two_cuts_are_a_cut(original: [Stage], once: [Stage], twice: [Stage]) {

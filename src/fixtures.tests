@@ -3,7 +3,9 @@ import ./blocks { Block }
 import ./clustering
 import ./codebooks { Codebook }
 import ./codecs { Codec }
+import ./notes { Note }
 import ./stage_coders { StageCoder }
+import ./stages { Stage }
 
 // Codebooks of noise code sound poorly, but every rule has to hold for them too.
 pub fn untrained_coder(edit rng: random.Rng) -> StageCoder {
@@ -17,6 +19,10 @@ pub fn untrained_codec(stage_count: Size, seed: Int = 1) -> Codec {
 
 pub fn nearest(codebook: Codebook, target: Block) -> u8 {
   clustering.nearest_codes(codebook, [target])[0]
+}
+
+pub fn stages_of(note: Note) -> List<Stage> {
+  note.to_bytes()[12..note.size() - 4].load_le32s(word => Stage { word })
 }
 
 pub fn noise(size: Size, amplitude: Int) -> List<i16> {

@@ -29,10 +29,10 @@ const piece_size = 512
 
 // A note is held as the bytes that carry it, so a relay never has to take it apart.
 pub type Note { pub readonly codec_id: u32, pub readonly sample_count: u32, bytes: List<u8> }
-  tested claim is_sealed(@bytes)
-  tested claim @codec_id == @bytes.load_le32(4) and @sample_count == @bytes.load_le32(8)
-  tested claim first_stages(@stages()).size == block_count(@sample_count)
-  tested claim in_order(@stages())
+  claim is_sealed(@bytes)
+  claim @codec_id == @bytes.load_le32(4) and @sample_count == @bytes.load_le32(8)
+  claim first_stages(@stages()).size == block_count(@sample_count)
+  claim in_order(@stages())
 
 // Whether the bytes are a header, a whole number of stages and the right checksum.
 spec fn is_sealed(bytes: [u8]) -> Bool {
@@ -40,7 +40,18 @@ spec fn is_sealed(bytes: [u8]) -> Bool {
   bytes.starts_with(magic)
     and bytes.size >= overhead
     and bytes.size % stage_size == 0
-    and bytes.load_le32(end) == crc.crc32(0, bytes[..end])
+    and bytes.load_le32(end) == crc.crc32_of(0, bytes[..end])
+}
+
+spec fn stages_in(bytes: [u8]) -> [Stage] {
+  if bytes.size < overhead { return [] }
+  packed.unpack(bytes[header_size..bytes.size - checksum_size])
+}
+
+spec fn is_note(bytes: [u8]) -> Bool {
+  if not is_sealed(bytes) { return false }
+  stages = stages_in(bytes)
+  in_order(stages) and first_stages(stages).size == block_count(bytes.load_le32(8))
 }
 
 // Returns none unless the batches of stages make up the blocks of that many samples.
@@ -65,7 +76,7 @@ internal fn Note.loudness(self) -> u8 { @bytes[magic.size] }
 
 internal fn Note.packed_stages(self) -> [u8] { @bytes[header_size..@bytes.size - checksum_size] }
 
-internal fn Note.stages(self) -> List<Stage> { packed.unpack(@packed_stages()) }
+internal spec fn Note.stages(self) -> [Stage] { stages_in(@bytes) }
 
 // The size in bytes of what to_bytes returns.
 pub fn Note.size(self) -> Size { @bytes.size }
@@ -84,8 +95,9 @@ pub fn Note.to_bytes(self) -> List<u8> {
 pub fn Note.into_bytes(take self) -> List<u8> { @bytes }
 
 pub fn Note.from_bytes(bytes: [u8]) -> Note fails Unreadable {
-  tested claim never panics
-  tested claim if succeeds { result.size() == bytes.size }
+  claim never panics
+  claim succeeds == is_note(bytes)
+  claim if succeeds { result.size() == bytes.size and result.bytes == bytes }
 
   var copied = List<u8>()
   check(bytes, should_copy: true, copied: edit copied)
@@ -94,7 +106,9 @@ pub fn Note.from_bytes(bytes: [u8]) -> Note fails Unreadable {
 
 // Like from_bytes, but keeps the caller's list instead of copying it.
 pub fn Note.from_owned_bytes(take bytes: List<u8>) -> Note fails Unreadable {
-  tested claim never panics
+  claim never panics
+  claim succeeds == is_note(old bytes)
+  claim if succeeds { result.bytes == old bytes }
 
   var unused = List<u8>()
   check(bytes, should_copy: false, copied: edit unused)
@@ -104,6 +118,11 @@ pub fn Note.from_owned_bytes(take bytes: List<u8>) -> Note fails Unreadable {
 // Fails unless the bytes are a note. Trimming goes by rank alone, so it's the order checked here
 // that stops it from keeping a stage without those before it.
 fn check(bytes: [u8], should_copy: Bool, edit copied: List<u8>) fails Unreadable {
+  require copied.is_empty()
+  claim never panics
+  claim succeeds == is_note(bytes)
+  claim if succeeds and should_copy { copied == bytes }
+
   if not bytes.starts_with(magic) or bytes.size < overhead or bytes.size % stage_size != 0 {
     _ = envelope.open(magic, bytes)
     fail :malformed
@@ -111,23 +130,51 @@ fn check(bytes: [u8], should_copy: Bool, edit copied: List<u8>) fails Unreadable
 
   end = bytes.size - checksum_size
   stages = bytes[header_size..end]
-  var first_count = Int(stages.size > 0 and packed.stage_at(stages, 0).is_first())
-  var is_in_order = stages.size == 0 or first_count == 1
+  count = packed.count(stages)
+  opens_a_block = count > 0 and packed.stage_at(stages, 0).is_first()
 
   if should_copy { copied.reserve_exact(bytes.size) }
+  spec unpacked = packed.unpack(stages)
+  var first_count = Int(opens_a_block), has_rise = false, surveyed = min(count, 1)
   var checksum = u32(0), done: Size = 0
-  for start in 0..stages.size by stage_size * piece_size {
-    found = packed.survey(stages[start..].first_items(stage_size * (piece_size + 1)), copied)
-    first_count += found.first_count
-    is_in_order &= not found.has_rise
+  proof crc.crc32_of_concatenation(0, [], [])
+  while surveyed < count {
+    invariant min(count, 1) <= surveyed <= count and done <= header_size + stage_size * surveyed
+    invariant first_count == count_from(unpacked[..surveyed], level_count)
+    invariant has_rise == not packed.never_rises(unpacked, surveyed)
+    invariant checksum == crc.crc32_of(0, bytes[..done])
+    invariant if should_copy { copied == bytes[..done] }
 
-    piece = bytes[done..end].first_items(stage_size * piece_size)
+    next = min(surveyed + piece_size, count)
+    found = packed.survey(stages[stage_size * (surveyed - 1)..stage_size * next], copied)
+    proof packed.unpacks_a_part(stages, surveyed - 1, next)
+    proof packed.surveys_add_up(unpacked, surveyed - 1, next)
+    first_count += found.first_count
+    has_rise |= found.has_rise
+    surveyed = next
+
+    piece = bytes[done..header_size + stage_size * next]
     if should_copy { copied.extend(piece) }
+    proof checksum_goes_on(bytes, done, done + piece.size)
     checksum = crc.crc32(checksum, piece)
     done += piece.size
   }
 
   if should_copy { copied.extend(bytes[done..]) }
+  proof checksum_goes_on(bytes, done, end)
   if crc.crc32(checksum, bytes[done..end]) != bytes.load_le32(end) { fail :damaged }
-  if not is_in_order or first_count != block_count(bytes.load_le32(8)) { fail :malformed }
+
+  proof packed.never_rising_is_order(unpacked, count)
+  proof cutoffs.counts_at_the_ends(unpacked)
+  if has_rise or (count > 0 and not opens_a_block) { fail :malformed }
+  if first_count != block_count(bytes.load_le32(8)) { fail :malformed }
+}
+
+proof fn checksum_goes_on(bytes: [u8], start: Int, end: Int) {
+  require 0 <= start <= end <= bytes.size
+  claim crc.crc32_of(crc.crc32_of(0, bytes[..start]), bytes[start..end])
+    == crc.crc32_of(0, bytes[..end])
+
+  crc.crc32_of_concatenation(0, bytes[..start], bytes[start..end])
+  prove bytes[..start] + bytes[start..end] == bytes[..end]
 }

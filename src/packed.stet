@@ -1,7 +1,9 @@
 // Works on stages where they lie in a note's bytes, a row of them at a time.
 
+part packed_rules
+
 import masks
-import ./cutoffs { Cutoff, kept }
+import ./cutoffs { Cutoff, count_at, count_from, kept }
 import ./stages { Level, Stage, level_count, stage_size }
 
 // This many stages fill a cache line.
@@ -13,14 +15,16 @@ const read_ahead = 4096
 pub inline fn count(bytes: [u8]) -> Size { bytes.size / stage_size }
 
 pub inline fn stage_at(bytes: [u8], index: Int) -> Stage {
+  require 0 <= index < count(bytes)
+  claim result == unpack(bytes)[index]
+
   Stage { word: bytes.load_le32(stage_size * index) }
 }
 
-pub fn unpack(bytes: [u8]) -> List<Stage> {
-  List.filled_by(count(bytes), index => stage_at(bytes, index))
-}
-
 inline fn row_of_ranks(bytes: [u8], start: Int) -> [i32; row_size] {
+  require 0 <= start <= count(bytes) - row_size
+  claim every k in 0..row_size { result[k] == unpack(bytes)[start + k].rank() }
+
   var ranks = [i32(0); row_size]
   for k in 0..row_size { ranks[k] = stage_at(bytes, start + k).rank() }
   ranks
@@ -32,20 +36,30 @@ pub data Survey { first_count: Int, has_rise: Bool }
 // Surveys all but the opening stage, which is only there for the next to be compared with.
 // Meanwhile it fetches the memory after the destination's end, for a caller that's copying to it.
 pub simd fn survey(bytes: [u8], destination: [u8]) -> Survey {
+  require count(bytes) >= 1
+  claim result.first_count
+    == count_from(unpack(bytes), level_count) - Int(unpack(bytes)[0].is_first())
+  claim result.has_rise == not never_rises(unpack(bytes), count(bytes))
+
+  spec stages = unpack(bytes)
   var first_count = 0, rises = u16(0), at: Size = 1
   while at + row_size <= count(bytes) {
+    invariant 1 <= at <= count(bytes)
+    invariant first_count == count_from(stages[..at], level_count) - Int(stages[0].is_first())
+    invariant (rises == 0) == never_rises(stages, at)
+
     bytes.prefetch(stage_size * at + read_ahead)
     destination.prefetch(destination.size + stage_size * at + read_ahead)
-    ranks = row_of_ranks(bytes, at)
-    before = row_of_ranks(bytes, at - 1)
-    firsts = masks.bitmask_x16(k => ranks[k] >= level_count)
-    first_count += firsts.count_ones()
-    rises |= masks.bitmask_x16(k => ranks[k] > before[k]) & ~firsts
+    first_count += count_in_row(bytes, at, level_count)
+    rises |= rises_in_row(bytes, at)
     at += row_size
   }
 
   var has_rise = rises != 0
   for i in at..count(bytes) {
+    invariant first_count == count_from(stages[..i], level_count) - Int(stages[0].is_first())
+    invariant has_rise == not never_rises(stages, i)
+
     stage = stage_at(bytes, i)
     first_count += Int(stage.is_first())
     has_rise |= (not stage.is_first()) & (stage.rank() > stage_at(bytes, i - 1).rank())
@@ -54,11 +68,28 @@ pub simd fn survey(bytes: [u8], destination: [u8]) -> Survey {
   Survey { first_count, has_rise }
 }
 
+inline fn rises_in_row(bytes: [u8], start: Size) -> u16 {
+  require 1 <= start <= count(bytes) - row_size
+  claim never_rises(unpack(bytes), start + row_size)
+    == (never_rises(unpack(bytes), start) and result == 0)
+
+  ranks = row_of_ranks(bytes, start)
+  before = row_of_ranks(bytes, start - 1)
+  proof rises_by_ranks(unpack(bytes), start, ranks, before, row_size)
+  rising_lanes(ranks, before)
+}
+
+inline fn rising_lanes(ranks: [i32; row_size], before: [i32; row_size]) -> u16 {
+  claim (result == 0) == every k in 0..16 { ranks[k] >= level_count or ranks[k] <= before[k] }
+
+  masks.bitmask_x16(k => ranks[k] > before[k]) & ~masks.bitmask_x16(k => ranks[k] >= level_count)
+}
+
 // Returns where the block that's this many after the one at `start` begins, or else the end.
 pub simd fn skip_blocks(bytes: [u8], start: Size, blocks: Size) -> Size {
   var at = start, left: Int = blocks
   while at + row_size <= count(bytes) {
-    firsts = count_in_row(row_of_ranks(bytes, at), level_count)
+    firsts = count_in_row(bytes, at, level_count)
     if firsts > left { break }
     left -= firsts
     at += row_size
@@ -78,31 +109,48 @@ pub const tally_size = 4
 pub type Tally = [Int; tally_size]
 
 pub simd fn tally(bytes: [u8], level: Level) -> Tally {
-  tested claim every j in 0..tally_size {
-    result[j] == unpack(bytes).count(stage => stage.rank() >= level + j)
-  }
+  claim every j in 0..tally_size { result[j] == count_from(unpack(bytes), level + j) }
 
   // As an array, these would be moved into a vector on every pass.
   var first = 0, second = 0, third = 0, fourth = 0, at: Size = 0
   while at + row_size <= count(bytes) {
+    invariant at <= count(bytes)
+    invariant first == count_from(unpack(bytes)[..at], level)
+    invariant second == count_from(unpack(bytes)[..at], level + 1)
+    invariant third == count_from(unpack(bytes)[..at], level + 2)
+    invariant fourth == count_from(unpack(bytes)[..at], level + 3)
+
     bytes.prefetch(stage_size * at + read_ahead)
-    ranks = row_of_ranks(bytes, at)
-    first += count_in_row(ranks, i32(level))
-    second += count_in_row(ranks, i32(level + 1))
-    third += count_in_row(ranks, i32(level + 2))
-    fourth += count_in_row(ranks, i32(level + 3))
+    first += count_in_row(bytes, at, i32(level))
+    second += count_in_row(bytes, at, i32(level + 1))
+    third += count_in_row(bytes, at, i32(level + 2))
+    fourth += count_in_row(bytes, at, i32(level + 3))
     at += row_size
   }
 
   var counts: Tally = [first, second, third, fourth]
   for i in at..count(bytes) {
+    invariant every j in 0..tally_size { counts[j] == count_from(unpack(bytes)[..i], level + j) }
+
     for j in 0..tally_size { counts[j] += Int(stage_at(bytes, i).rank() >= level + j) }
   }
 
   counts
 }
 
-inline fn count_in_row(ranks: [i32; row_size], lowest: i32) -> Int {
+inline fn count_in_row(bytes: [u8], start: Size, lowest: i32) -> Int {
+  require start + row_size <= count(bytes)
+  claim count_from(unpack(bytes)[..start + row_size], lowest)
+    == count_from(unpack(bytes)[..start], lowest) + result
+
+  ranks = row_of_ranks(bytes, start)
+  proof count_by_ranks(unpack(bytes), start, ranks, lowest)
+  count_lanes(ranks, lowest)
+}
+
+inline fn count_lanes(ranks: [i32; row_size], lowest: i32) -> Int {
+  claim result == ranks.count(rank => rank >= lowest)
+
   masks.bitmask_x16(k => ranks[k] >= lowest).count_ones()
 }
 
@@ -122,59 +170,146 @@ const lanes_in = List.filled_by(256, mask => {
 
 // Moves the stages that the cutoff keeps to the front, and returns how many they are.
 pub simd fn keep(edit bytes: [u8], cutoff: Cutoff) -> Size {
-  tested claim unpack(bytes)[..result] == kept(unpack(old bytes), cutoff.level, cutoff.ties)
+  claim result <= count(bytes)
+  claim unpack(bytes)[..result] == kept(unpack(old bytes), cutoff.level, cutoff.ties)
 
+  spec original = unpack(bytes)
   level = cutoff.level
   var size: Size = 0, at: Size = 0, ties = cutoff.ties
   while at + 8 <= count(bytes) and ties >= 8 {
-    ties -= mask_of(eight_at(bytes, at), rank => rank == i32(level)).count_ones()
-    size += keep_eight(edit bytes, at, size, level - 1)
+    invariant is_kept_up_to(at, size, unpack(bytes), original, cutoff)
+    invariant ties == cutoff.ties - count_at(original[..at], level)
+
+    spec before = unpack(bytes)
+    ties -= ties_in_eight(bytes, at, level)
+    added = keep_eight(edit bytes, at, size, level - 1)
+    proof keeps_more(at, size, before, original, cutoff, 8, added, unpack(bytes), level - 1)
+    size += added
     at += 8
   }
 
   while at < count(bytes) and ties > 0 {
-    size += keep_one(edit bytes, at, size, level - 1)
+    invariant is_kept_up_to(at, size, unpack(bytes), original, cutoff)
+    invariant ties == cutoff.ties - count_at(original[..at], level)
+
+    spec before = unpack(bytes)
     ties -= Int(stage_at(bytes, at).rank() == level)
+    added = keep_one(edit bytes, at, size, level - 1)
+    proof keeps_more(at, size, before, original, cutoff, 1, added, unpack(bytes), level - 1)
+    size += added
     at += 1
   }
 
   while at + 8 <= count(bytes) {
-    size += keep_eight(edit bytes, at, size, level)
+    invariant is_kept_up_to(at, size, unpack(bytes), original, cutoff)
+    invariant at == original.size or cutoff.ties <= count_at(original[..at], level)
+
+    spec before = unpack(bytes)
+    added = keep_eight(edit bytes, at, size, level)
+    proof keeps_more(at, size, before, original, cutoff, 8, added, unpack(bytes), level)
+    size += added
     at += 8
   }
 
-  for i in at..count(bytes) { size += keep_one(edit bytes, i, size, level) }
+  while at < count(bytes) {
+    invariant is_kept_up_to(at, size, unpack(bytes), original, cutoff)
+    invariant at == original.size or cutoff.ties <= count_at(original[..at], level)
+
+    spec before = unpack(bytes)
+    added = keep_one(edit bytes, at, size, level)
+    proof keeps_more(at, size, before, original, cutoff, 1, added, unpack(bytes), level)
+    size += added
+    at += 1
+  }
+
   size
 }
 
+type Threshold = Int where -1 <= it < level_count
+
 // The stage is copied whether or not it stays, since a branch here would be hard to predict.
-inline fn keep_one(edit bytes: [u8], from: Size, to: Size, above: Int) -> Size {
+inline fn keep_one(edit bytes: [u8], from: Size, to: Size, above: Threshold) -> Size {
+  require to <= from < count(bytes)
+  claim is_moved(unpack(bytes), unpack(old bytes), from, 1, to, result, above)
+
   stage = stage_at(bytes, from)
-  bytes.store_le32(stage_size * to, stage.word)
+  store(edit bytes, to, stage.word)
   Int(stage.rank() > above)
 }
 
+inline fn store(edit bytes: [u8], index: Size, word: u32) {
+  require index < count(bytes)
+  claim unpack(bytes) == unpack(old bytes).with_item_at(index, Stage { word })
+
+  bytes.store_le32(stage_size * index, word)
+  prove word_at(bytes, index) == word
+  prove every i in 0..count(bytes) { i == index or word_at(bytes, i) == word_at(old bytes, i) }
+}
+
 // One shuffle brings the stages that stay together. What's stored after them is overwritten later.
-inline fn keep_eight(edit bytes: [u8], from: Size, to: Size, above: Int) -> Size {
+inline fn keep_eight(edit bytes: [u8], from: Size, to: Size, above: Threshold) -> Size {
+  require to <= from, from + 8 <= count(bytes)
+  claim is_moved(unpack(bytes), unpack(old bytes), from, 8, to, result, above)
+
+  spec before = unpack(bytes)
   bytes.prefetch(stage_size * from + read_ahead)
   words = eight_at(bytes, from)
-  mask = mask_of(words, rank => rank > i32(above))
-  var gathered = [u32(0); 8]
-  for k in 0..8 { gathered[k] = words[lanes_in[mask][k]] }
-  for k in 0..8 { bytes.store_le32(stage_size * (to + k), gathered[k]) }
+  mask = mask_above(words, i32(above))
+  gathered = gather(words, mask)
+  store_eight(edit bytes, to, gathered)
+  proof gathers_in_order(before[from..from + 8], words, mask, gathered, above, 8)
+  proof counts_the_bits(mask)
+  proof storing_moves(unpack(bytes), before, from, to, mask.count_ones(), above, gathered)
   mask.count_ones()
 }
 
+inline fn gather(words: [u32; 8], mask: u8) -> [u32; 8] {
+  claim every k in 0..8 { result[k] == words[lanes_in[mask][k]] }
+
+  var gathered = [u32(0); 8]
+  for k in 0..8 { gathered[k] = words[lanes_in[mask][k]] }
+  gathered
+}
+
+inline fn store_eight(edit bytes: [u8], to: Size, words: [u32; 8]) {
+  require to + 8 <= count(bytes)
+  claim is_stored(unpack(bytes), unpack(old bytes), to, words, 8)
+
+  for k in 0..8 {
+    invariant is_stored(unpack(bytes), unpack(old bytes), to, words, k)
+
+    store(edit bytes, to + k, words[k])
+  }
+}
+
 inline fn eight_at(bytes: [u8], start: Size) -> [u32; 8] {
+  require start + 8 <= count(bytes)
+  claim every k in 0..8 { result[k] == unpack(bytes)[start + k].word }
+
   var words = [u32(0); 8]
   for k in 0..8 { words[k] = stage_at(bytes, start + k).word }
   words
 }
 
-inline fn mask_of(words: [u32; 8], is_wanted: fn(i32) -> Bool) -> u8 {
+inline fn ties_in_eight(bytes: [u8], start: Size, level: Level) -> Int {
+  require start + 8 <= count(bytes)
+  claim result == count_at(unpack(bytes)[start..start + 8], level)
+
+  spec stages = unpack(bytes)[start..start + 8]
+  words = eight_at(bytes, start)
+  (from_level, above_level) = (mask_above(words, i32(level - 1)), mask_above(words, i32(level)))
+  proof counts_the_ties(stages, words, from_level, above_level, level, 8)
+  proof counts_the_bits(from_level)
+  proof counts_the_bits(above_level)
+  from_level.count_ones() - above_level.count_ones()
+}
+
+inline fn mask_above(words: [u32; 8], above: i32) -> u8 {
+  claim is_mask_above(result, words, above)
+
   var mask = u32(0)
   for k in 0..8 {
-    mask |= if is_wanted(Stage { word: words[k] }.rank()) { u32(1) << k } else { 0 }
+    mask |= if i32(Stage { word: words[k] }.rank()) > above { u32(1) << k } else { 0 }
   }
 
   u8(mask)

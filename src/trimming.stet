@@ -8,7 +8,7 @@
 part of notes
 
 import parallel
-import ./cutoffs { Cutoff, first_stages, in_order, is_cut_from, kept }
+import ./cutoffs { Cutoff, count_at, count_from, first_stages, in_order, is_cut_from, kept }
 import ./packed { Tally, row_size, tally_size }
 import ./searches { Search }
 import ./stages { Level, level_count }
@@ -26,36 +26,42 @@ const large_queue_size = 256 * 1024
 // Cuts the least helpful stages until the note fits in max_size bytes. If even its first stages
 // don't fit, it fails and changes nothing.
 pub fn Note.trim(edit self, max_size: Int) fails NoRoom {
-  tested claim never panics
-  tested claim fails == (max_size < (old self).min_size())
-  tested claim if fails { identical(self, old self) }
-  tested claim @is_trimmed_from(old self)
-  tested claim if succeeds { @size() == min((old self).size(), max_size - max_size % 4) }
+  claim never panics
+  claim fails == (max_size < (old self).min_size())
+  claim if fails { identical(self, old self) }
+  claim @is_trimmed_from(old self)
+  claim if succeeds { @size() == min((old self).size(), max_size - max_size % 4) }
 
   proof cutoffs.cutting_nothing_is_a_cut(@stages())
   if max_size < @min_size() { fail NoRoom { min_size: @min_size() } }
   if @size() <= max_size { return }
 
   var search = Search((max_size - overhead) / stage_size)
+  proof cutoffs.counts_at_the_ends(@stages())
   loop {
+    invariant search.surrounds_cutoff_of(@stages())
+    decreases search.high - search.low
+
+    proof searches.counts_fall(@stages(), search.high + 1, search.level + tally_size - 1)
     cutoff = search.narrow(packed.tally(@packed_stages(), search.level)) else continue
+    proof cutoffs.kept_size(@stages(), cutoff.level, cutoff.ties)
     @cut(cutoff)
     return
   }
 }
 
 pub fn trim_queue(edit queue: [Note], max_size: Int) fails NoRoom {
-  tested claim fails == (max_size < total_min_size(old queue))
-  tested claim if fails or total_size(old queue) <= max_size { identical(queue, old queue) }
-  tested claim every i, note in queue { note.is_trimmed_from(old queue[i]) }
+  claim fails == (max_size < total_min_size(old queue))
+  claim if fails or total_size(old queue) <= max_size { identical(queue, old queue) }
+  claim every i, note in queue { note.is_trimmed_from(old queue[i]) }
 
   // It fits, with no room for another stage.
-  tested claim if succeeds and total_size(old queue) > max_size {
+  claim if succeeds and total_size(old queue) > max_size {
     max_size - 4 < total_size(queue) <= max_size
   }
 
   // One cutoff serves the whole queue, so no stage goes while one of a lower level stays.
-  tested claim identical(queue, old queue) or is_cut_from(all_stages(queue), all_stages(old queue))
+  claim identical(queue, old queue) or is_cut_from(all_stages(queue), all_stages(old queue))
 
   prove every note in queue { note.is_trimmed_from(note) } by {
     cutoffs.cutting_nothing_is_a_cut(note.stages())
@@ -73,7 +79,16 @@ pub fn trim_queue(edit queue: [Note], max_size: Int) fails NoRoom {
     level = search.level
     tallies = tally_each(queue, level, is_large)
     cutoff = search.narrow(total_of(tallies)) else continue
-    cut_each(edit queue, share_out(cutoff, tallies, level), is_large)
+    spec original = queue
+    proof sizes_add_up(queue)
+    proof tallies_add_up(queue, tallies, level, cutoff.level - level)
+    proof tallies_add_up(queue, tallies, level, cutoff.level - level + 1)
+    proof cutoffs.kept_size(all_stages(queue), cutoff.level, cutoff.ties)
+    proof cutoffs.keeping_is_a_cut(all_stages(queue), cutoff)
+    shares = share_out(cutoff, tallies, level)
+    cut_each(edit queue, shares, is_large)
+    proof shares_make_one_cut(original, queue, tallies, shares, level, cutoff)
+    proof sizes_add_up(queue)
     return
   }
 }
@@ -108,6 +123,8 @@ fn guess_level(queue: [Note], room: Int) -> Level {
 }
 
 fn tally_each(queue: [Note], level: Level, in_parallel: Bool) -> List<Tally> {
+  claim are_tallies_of(queue, result, level)
+
   if in_parallel {
     return parallel.map(queue, note => packed.tally(note.packed_stages(), level))
   }
@@ -116,8 +133,12 @@ fn tally_each(queue: [Note], level: Level, in_parallel: Bool) -> List<Tally> {
 }
 
 fn total_of(tallies: [Tally]) -> Tally {
+  claim every j in 0..tally_size { result[j] == total_at(tallies, j) }
+
   var total: Tally = [0; tally_size]
-  for tally in tallies {
+  for i, tally in tallies {
+    invariant every j in 0..tally_size { total[j] == total_at(tallies[..i], j) }
+
     for j in 0..tally_size { total[j] += tally[j] }
   }
 
@@ -126,9 +147,15 @@ fn total_of(tallies: [Tally]) -> Tally {
 
 // Gives each note the ties that those before it leave.
 fn share_out(cutoff: Cutoff, tallies: [Tally], tallied_from: Level) -> List<Cutoff> {
+  require 0 <= cutoff.level - tallied_from < tally_size - 1
+  claim are_shares_of(cutoff, result, tallies, tallied_from)
+
   j = cutoff.level - tallied_from
   var shares = List<Cutoff>(), ties = cutoff.ties
-  for tally in tallies {
+  for i, tally in tallies {
+    invariant are_shares_of(cutoff, shares, tallies[..i], tallied_from)
+    invariant ties == cutoff.ties - total_at(tallies[..i], j) + total_at(tallies[..i], j + 1)
+
     shares.push(Cutoff { level: cutoff.level, ties })
     ties -= tally[j] - tally[j + 1]
   }
@@ -137,6 +164,10 @@ fn share_out(cutoff: Cutoff, tallies: [Tally], tallied_from: Level) -> List<Cuto
 }
 
 fn cut_each(edit queue: [Note], shares: [Cutoff], in_parallel: Bool) {
+  require shares.size == queue.size
+  claim are_cut_by(shares, queue, old queue)
+  claim every i, note in queue { note.is_trimmed_from(old queue[i]) }
+
   if in_parallel {
     queue.parallel_each((i, edit note) => note.cut(shares[i]))
   } else {
@@ -145,12 +176,37 @@ fn cut_each(edit queue: [Note], shares: [Cutoff], in_parallel: Bool) {
 }
 
 fn Note.cut(edit self, cutoff: Cutoff) {
-  tested claim @stages() == kept((old self).stages(), cutoff.level, cutoff.ties)
-  tested claim @is_trimmed_from(old self)
+  claim @stages() == kept((old self).stages(), cutoff.level, cutoff.ties)
+  claim @is_trimmed_from(old self)
 
-  count = packed.keep(edit @bytes[header_size..@bytes.size - checksum_size], cutoff)
+  proof cutoffs.keeps_first_stages(@stages(), cutoff.level, cutoff.ties)
+  proof cutoffs.keeps_the_order(@stages(), cutoff.level, cutoff.ties)
+  proof cutoffs.keeping_is_a_cut(@stages(), cutoff)
+  cut_bytes(edit @bytes, cutoff)
+}
+
+fn cut_bytes(edit bytes: List<u8>, cutoff: Cutoff) {
+  proved require is_sealed(bytes)
+  claim never panics
+  claim is_sealed(bytes) and every i in 0..header_size { bytes[i] == old bytes[i] }
+  claim stages_in(bytes) == kept(stages_in(old bytes), cutoff.level, cutoff.ties)
+
+  old_end = bytes.size - checksum_size
+  spec original = bytes[header_size..old_end]
+  count = packed.keep(edit bytes[header_size..old_end], cutoff)
+  spec compacted = bytes[header_size..old_end]
   end = header_size + stage_size * count
-  if end + checksum_size == @bytes.size { return }
-  @bytes.truncate(end)
-  @bytes.put_le32(crc.crc32(0, @bytes))
+  if end == old_end {
+    proof cutoffs.shorter_or_same(packed.unpack(original), cutoff.level, cutoff.ties)
+    proof packed.stages_decide_the_bytes(compacted, original)
+    prove bytes == old bytes
+    return
+  }
+
+  proof packed.unpacks_a_part(compacted, 0, count)
+  bytes.truncate(end)
+  spec unsealed = bytes
+  bytes.put_le32(crc.crc32(0, bytes))
+  prove bytes[..end] == unsealed
+  prove bytes[header_size..end] == compacted[..stage_size * count]
 }

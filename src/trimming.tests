@@ -1,3 +1,5 @@
+import ./fixtures { stages_of }
+
 // With only a few levels, generated notes are full of ties.
 type FewLevels = lowest | low | high | highest
 type BlockPlan { first: FewLevels, later: List<FewLevels> }
@@ -29,7 +31,7 @@ fn planned(plan: NotePlan) -> Note {
   with_ranks(ranks)
 }
 
-fn ranks_of(note: Note) -> List<u8> { note.stages().map(stage => stage.rank()) }
+fn ranks_of(note: Note) -> List<u8> { stages_of(note).map(stage => stage.rank()) }
 
 // A size from the smallest that the queue can be, to a little more than it is.
 fn size_between(queue: [Note], pick: u16) -> Int {
@@ -39,7 +41,7 @@ fn size_between(queue: [Note], pick: u16) -> Int {
 
 // Cuts one stage at a time. It's the least helpful of those that end a block and don't begin it.
 fn plain_trim(queue: [Note], max_size: Int) -> List<List<Stage>> {
-  var left = queue.map(note => note.stages())
+  var left = queue.map(note => stages_of(note))
   while left.sum(stages => 16 + 4 * stages.size) > max_size {
     var candidates = List<(Int, Int)>()
     for n, stages in left {
@@ -95,7 +97,7 @@ test "trimming a note matches a plain version" (plan: NotePlan, pick: u16) {
   max_size = size_between([original], pick)
   var note = copy original
   note.trim(max_size)
-  expect note.stages() == plain_trim([original], max_size)[0]
+  expect stages_of(note) == plain_trim([original], max_size)[0]
   expect note.to_bytes()[..12] == original.to_bytes()[..12]
 }
 
@@ -104,7 +106,7 @@ test "trimming a queue matches a plain version" (plans: QueuePlan, pick: u16) {
   max_size = size_between(original, pick)
   var queue = copy original
   trim_queue(edit queue, max_size)
-  expect queue.map(note => note.stages()) == plain_trim(original, max_size)
+  expect queue.map(note => stages_of(note)) == plain_trim(original, max_size)
   expect queue.sum(note => note.to_bytes().size) <= max_size
   for n, note in queue {
     expect note.to_bytes()[..12] == original[n].to_bytes()[..12]

@@ -26,6 +26,20 @@ pub proof fn size_decides_the_trim(original: Note, a: Note, b: Note) {
   claim identical(a, b)
 
   cutoffs.size_decides_the_cut(original.stages(), a.stages(), b.stages())
+  end = a.size() - checksum_size
+  packed.stages_decide_the_bytes(a.bytes[header_size..end], b.bytes[header_size..end])
+  same_word_same_bytes(a.bytes, b.bytes, 4)
+  same_word_same_bytes(a.bytes, b.bytes, 8)
+  prove a.bytes[..end] == b.bytes[..end]
+  same_word_same_bytes(a.bytes, b.bytes, end)
+}
+
+proof fn same_word_same_bytes(a: [u8], b: [u8], at: Int) {
+  require 0 <= at <= a.size - 4,
+    a.size == b.size,
+    a.size <= 1 << 48,
+    a.load_le32(at) == b.load_le32(at)
+  claim every i in at..at + 4 { a[i] == b[i] }
 }
 
 pub proof fn two_trims_are_a_trim(original: Note, once: Note, twice: Note) {
@@ -35,10 +49,71 @@ pub proof fn two_trims_are_a_trim(original: Note, once: Note, twice: Note) {
   cutoffs.two_cuts_are_a_cut(original.stages(), once.stages(), twice.stages())
 }
 
-pub proof fn sizes_add_up(queue: [Note]) {
+proof fn sizes_add_up(queue: [Note]) {
   claim total_size(queue) == overhead * queue.size + stage_size * all_stages(queue).size
   claim total_min_size(queue)
     == overhead * queue.size + stage_size * first_stages(all_stages(queue)).size
 
   if queue.size > 0 { sizes_add_up(queue[..queue.size - 1]) }
+}
+
+spec fn are_tallies_of(queue: [Note], tallies: [Tally], level: Int) -> Bool {
+  tallies.size == queue.size and every i, note in queue {
+    every j in 0..tally_size { tallies[i][j] == count_from(note.stages(), level + j) }
+  }
+}
+
+spec fn total_at(tallies: [Tally], j: Int) -> Int {
+  last = tallies.last() else return 0
+  total_at(tallies[..tallies.size - 1], j) + (last.get(j) else 0)
+}
+
+proof fn tallies_add_up(queue: [Note], tallies: [Tally], level: Int, j: Int) {
+  require are_tallies_of(queue, tallies, level), 0 <= j < tally_size
+  claim total_at(tallies, j) == count_from(all_stages(queue), level + j)
+
+  if queue.size > 0 {
+    tallies_add_up(queue[..queue.size - 1], tallies[..queue.size - 1], level, j)
+  }
+}
+
+// Whether each share has the cutoff's level, and the ties that the notes before it leave.
+spec fn are_shares_of(cutoff: Cutoff, shares: [Cutoff], tallies: [Tally], level: Int) -> Bool {
+  if shares.size != tallies.size { return false }
+  last = shares.last() else return true
+  earlier = tallies[..tallies.size - 1]
+  j = cutoff.level - level
+  are_shares_of(cutoff, shares[..shares.size - 1], earlier, level)
+    and last.level == cutoff.level
+    and last.ties == cutoff.ties - total_at(earlier, j) + total_at(earlier, j + 1)
+}
+
+spec fn are_cut_by(shares: [Cutoff], trimmed: [Note], original: [Note]) -> Bool {
+  shares.size == trimmed.size and trimmed.size == original.size and every i, note in trimmed {
+    note.stages() == kept(original[i].stages(), shares[i].level, shares[i].ties)
+  }
+}
+
+// Cutting each note by its share is the same as cutting all of their stages as one list.
+proof fn shares_make_one_cut(
+  original: [Note],
+  trimmed: [Note],
+  tallies: [Tally],
+  shares: [Cutoff],
+  level: Int,
+  cutoff: Cutoff,
+) {
+  require are_tallies_of(original, tallies, level), 0 <= cutoff.level - level < tally_size - 1
+  require are_shares_of(cutoff, shares, tallies, level), are_cut_by(shares, trimmed, original)
+  claim all_stages(trimmed) == kept(all_stages(original), cutoff.level, cutoff.ties)
+
+  if original.size > 0 {
+    last = original.size - 1
+    earlier = original[..last]
+    shares_make_one_cut(earlier, trimmed[..last], tallies[..last], shares[..last], level, cutoff)
+    tallies_add_up(earlier, tallies[..last], level, cutoff.level - level)
+    tallies_add_up(earlier, tallies[..last], level, cutoff.level - level + 1)
+    cutoffs.kept_size(all_stages(earlier), cutoff.level, cutoff.ties)
+    cutoffs.kept_join(all_stages(earlier), original[last].stages(), cutoff.level, cutoff.ties)
+  }
 }
