@@ -18,6 +18,8 @@ import ./packed
 import ./stages { Stage, stage_size }
 
 const magic = "VN1"
+const codec_id_at = 4
+const sample_count_at = 8
 const header_size = 12
 
 // The size in bytes of a note with no stages.
@@ -30,7 +32,8 @@ const piece_size = 512
 // A note is held as the bytes that carry it, so a relay never has to take it apart.
 pub type Note { pub readonly codec_id: u32, pub readonly sample_count: u32, bytes: List<u8> }
   claim is_sealed(@bytes)
-  claim @codec_id == @bytes.load_le32(4) and @sample_count == @bytes.load_le32(8)
+  claim @codec_id == @bytes.load_le32(codec_id_at)
+    and @sample_count == @bytes.load_le32(sample_count_at)
   claim first_stages(@stages()).size == block_count(@sample_count)
   claim in_order(@stages())
 
@@ -51,7 +54,7 @@ spec fn stages_in(bytes: [u8]) -> [Stage] {
 spec fn is_note(bytes: [u8]) -> Bool {
   if not is_sealed(bytes) { return false }
   stages = stages_in(bytes)
-  in_order(stages) and first_stages(stages).size == block_count(bytes.load_le32(8))
+  in_order(stages) and first_stages(stages).size == block_count(bytes.load_le32(sample_count_at))
 }
 
 // Returns none unless the batches of stages make up the blocks of that many samples.
@@ -61,12 +64,17 @@ internal fn Note.of(
   sample_count: u32,
   batches: [List<Stage>],
 ) -> Note? {
+  claim if result is some(note) {
+    note.codec_id == codec_id and note.sample_count == sample_count
+  }
+
   sealed = envelope.seal(magic, (edit bytes) => {
     bytes.reserve_exact(overhead + stage_size * batches.sum(stages => stages.size) - bytes.size)
-    bytes.push(loudness)
-    bytes.put_le32(codec_id)
-    bytes.put_le32(sample_count)
+    bytes.grow_to(header_size, 0)
     for stages in batches { bytes.put_le32s(stages, stage => stage.word) }
+    bytes[magic.size] = loudness
+    bytes.store_le32(codec_id_at, codec_id)
+    bytes.store_le32(sample_count_at, sample_count)
   })
 
   Note.from_owned_bytes(sealed) catch _ { return none }
@@ -101,7 +109,11 @@ pub fn Note.from_bytes(bytes: [u8]) -> Note fails Unreadable {
 
   var copied = List<u8>()
   check(bytes, should_copy: true, copied: edit copied)
-  Note { codec_id: bytes.load_le32(4), sample_count: bytes.load_le32(8), bytes: copied }
+  Note {
+    codec_id: bytes.load_le32(codec_id_at),
+    sample_count: bytes.load_le32(sample_count_at),
+    bytes: copied,
+  }
 }
 
 // Like from_bytes, but keeps the caller's list instead of copying it.
@@ -112,7 +124,11 @@ pub fn Note.from_owned_bytes(take bytes: List<u8>) -> Note fails Unreadable {
 
   var unused = List<u8>()
   check(bytes, should_copy: false, copied: edit unused)
-  Note { codec_id: bytes.load_le32(4), sample_count: bytes.load_le32(8), bytes }
+  Note {
+    codec_id: bytes.load_le32(codec_id_at),
+    sample_count: bytes.load_le32(sample_count_at),
+    bytes,
+  }
 }
 
 // Fails unless the bytes are a note. Trimming goes by rank alone, so it's the order checked here
@@ -167,7 +183,7 @@ fn check(bytes: [u8], should_copy: Bool, edit copied: List<u8>) fails Unreadable
   proof packed.never_rising_is_order(unpacked, count)
   proof cutoffs.counts_at_the_ends(unpacked)
   if has_rise or (count > 0 and not opens_a_block) { fail :malformed }
-  if first_count != block_count(bytes.load_le32(8)) { fail :malformed }
+  if first_count != block_count(bytes.load_le32(sample_count_at)) { fail :malformed }
 }
 
 proof fn checksum_goes_on(bytes: [u8], start: Int, end: Int) {
