@@ -134,11 +134,6 @@ pub proof fn cutting_nothing_is_a_cut(stages: [Stage]) {
 
   kept_size(stages, 0, stages.size)
   shorter_or_same(stages, 0, stages.size)
-  keeping_is_a_cut(stages, Cutoff { level: 0, ties: stages.size })
-}
-
-pub proof fn keeping_is_a_cut(stages: [Stage], cutoff: Cutoff) {
-  claim is_cut_from(kept(stages, cutoff.level, cutoff.ties), stages)
 }
 
 pub proof fn two_cuts_are_a_cut(original: [Stage], once: [Stage], twice: [Stage]) {

@@ -153,13 +153,10 @@ fn check(bytes: [u8], should_copy: Bool, edit copied: List<u8>) fails Unreadable
   spec unpacked = packed.unpack(stages)
   var first_count = Int(opens_a_block), has_rise = false, surveyed = min(count, 1)
   var checksum = u32(0), done: Size = 0
-  proof crc.crc32_of_concatenation(0, [], [])
   while surveyed < count {
-    invariant min(count, 1) <= surveyed <= count and done <= header_size + stage_size * surveyed
     invariant first_count == count_from(unpacked[..surveyed], level_count)
     invariant has_rise == not packed.never_rises(unpacked, surveyed)
     invariant checksum == crc.crc32_of(0, bytes[..done])
-    invariant if should_copy { copied == bytes[..done] }
 
     next = min(surveyed + piece_size, count)
     found = packed.survey(stages[stage_size * (surveyed - 1)..stage_size * next], copied)
@@ -171,26 +168,15 @@ fn check(bytes: [u8], should_copy: Bool, edit copied: List<u8>) fails Unreadable
 
     piece = bytes[done..header_size + stage_size * next]
     if should_copy { copied.extend(piece) }
-    proof checksum_goes_on(bytes, done, done + piece.size)
     checksum = crc.crc32(checksum, piece)
     done += piece.size
   }
 
   if should_copy { copied.extend(bytes[done..]) }
-  proof checksum_goes_on(bytes, done, end)
   if crc.crc32(checksum, bytes[done..end]) != bytes.load_le32(end) { fail :damaged }
 
   proof packed.never_rising_is_order(unpacked, count)
   proof cutoffs.counts_at_the_ends(unpacked)
   if has_rise or (count > 0 and not opens_a_block) { fail :malformed }
   if first_count != block_count(bytes.load_le32(sample_count_at)) { fail :malformed }
-}
-
-proof fn checksum_goes_on(bytes: [u8], start: Int, end: Int) {
-  require 0 <= start <= end <= bytes.size
-  claim crc.crc32_of(crc.crc32_of(0, bytes[..start]), bytes[start..end])
-    == crc.crc32_of(0, bytes[..end])
-
-  crc.crc32_of_concatenation(0, bytes[..start], bytes[start..end])
-  prove bytes[..start] + bytes[start..end] == bytes[..end]
 }

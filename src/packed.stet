@@ -44,7 +44,6 @@ pub simd fn survey(bytes: [u8], destination: [u8]) -> Survey {
   spec stages = unpack(bytes)
   var first_count = 0, rises = u16(0), at: Size = 1
   while at + row_size <= count(bytes) {
-    invariant 1 <= at <= count(bytes)
     invariant first_count == count_from(stages[..at], level_count) - Int(stages[0].is_first())
     invariant (rises == 0) == never_rises(stages, at)
 
@@ -57,7 +56,6 @@ pub simd fn survey(bytes: [u8], destination: [u8]) -> Survey {
 
   var has_rise = rises != 0
   for i in at..count(bytes) {
-    invariant first_count == count_from(stages[..i], level_count) - Int(stages[0].is_first())
     invariant has_rise == not never_rises(stages, i)
 
     stage = stage_at(bytes, i)
@@ -114,7 +112,6 @@ pub simd fn tally(bytes: [u8], level: Level) -> Tally {
   // As an array, these would be moved into a vector on every pass.
   var first = 0, second = 0, third = 0, fourth = 0, at: Size = 0
   while at + row_size <= count(bytes) {
-    invariant at <= count(bytes)
     invariant first == count_from(unpack(bytes)[..at], level)
     invariant second == count_from(unpack(bytes)[..at], level + 1)
     invariant third == count_from(unpack(bytes)[..at], level + 2)
@@ -144,7 +141,6 @@ inline fn count_in_row(bytes: [u8], start: Size, lowest: i32) -> Int {
     == count_from(unpack(bytes)[..start], lowest) + result
 
   ranks = row_of_ranks(bytes, start)
-  proof count_by_ranks(unpack(bytes), start, ranks, lowest)
   count_lanes(ranks, lowest)
 }
 
@@ -213,11 +209,8 @@ pub simd fn keep(edit bytes: [u8], cutoff: Cutoff) -> Size {
 
   while at < count(bytes) {
     invariant is_kept_up_to(at, size, unpack(bytes), original, cutoff)
-    invariant at == original.size or cutoff.ties <= count_at(original[..at], level)
 
-    spec before = unpack(bytes)
     added = keep_one(edit bytes, at, size, level)
-    proof keeps_more(at, size, before, original, cutoff, 1, added, unpack(bytes), level)
     size += added
     at += 1
   }
@@ -242,8 +235,6 @@ inline fn store(edit bytes: [u8], index: Size, word: u32) {
   claim unpack(bytes) == unpack(old bytes).with_item_at(index, Stage { word })
 
   bytes.store_le32(stage_size * index, word)
-  prove word_at(bytes, index) == word
-  prove every i in 0..count(bytes) { i == index or word_at(bytes, i) == word_at(old bytes, i) }
 }
 
 // One shuffle brings the stages that stay together. What's stored after them is overwritten later.
@@ -258,8 +249,6 @@ inline fn keep_eight(edit bytes: [u8], from: Size, to: Size, above: Threshold) -
   gathered = gather(words, mask)
   store_eight(edit bytes, to, gathered)
   proof gathers_in_order(before[from..from + 8], words, mask, gathered, above, 8)
-  proof counts_the_bits(mask)
-  proof storing_moves(unpack(bytes), before, from, to, mask.count_ones(), above, gathered)
   mask.count_ones()
 }
 
@@ -275,11 +264,7 @@ inline fn store_eight(edit bytes: [u8], to: Size, words: [u32; 8]) {
   require to + 8 <= count(bytes)
   claim is_stored(unpack(bytes), unpack(old bytes), to, words, 8)
 
-  for k in 0..8 {
-    invariant is_stored(unpack(bytes), unpack(old bytes), to, words, k)
-
-    store(edit bytes, to + k, words[k])
-  }
+  for k in 0..8 { store(edit bytes, to + k, words[k]) }
 }
 
 inline fn eight_at(bytes: [u8], start: Size) -> [u32; 8] {
@@ -299,8 +284,6 @@ inline fn ties_in_eight(bytes: [u8], start: Size, level: Level) -> Int {
   words = eight_at(bytes, start)
   (from_level, above_level) = (mask_above(words, i32(level - 1)), mask_above(words, i32(level)))
   proof counts_the_ties(stages, words, from_level, above_level, level, 8)
-  proof counts_the_bits(from_level)
-  proof counts_the_bits(above_level)
   from_level.count_ones() - above_level.count_ones()
 }
 

@@ -21,12 +21,6 @@ spec fn word_at(bytes: [u8], index: Int) -> u32 {
 pub proof fn stages_decide_the_bytes(a: [u8], b: [u8]) {
   require unpack(a) == unpack(b), a.size == b.size, a.size % stage_size == 0
   claim a == b
-
-  prove every at in 0..a.size { a[at] == b[at] } by {
-    prove unpack(a)[at / 4] == unpack(b)[at / 4]
-    prove word_at(a, at / 4) == word_at(b, at / 4)
-    cases at % 4
-  }
 }
 
 // Whether there's no rise among the first `size` stages.
@@ -49,17 +43,6 @@ proof fn rises_by_ranks(stages: [Stage], start: Int, ranks: [i32], before: [i32]
   if size > 0 { rises_by_ranks(stages, start, ranks, before, size - 1) }
 }
 
-proof fn count_by_ranks(stages: [Stage], start: Int, ranks: [i32], lowest: Int) {
-  require 0 <= start <= stages.size - ranks.size
-  require every k, rank in ranks { rank == stages[start + k].rank() }
-  claim count_from(stages[..start + ranks.size], lowest)
-    == count_from(stages[..start], lowest) + ranks.count(rank => rank >= lowest)
-
-  if ranks.size > 0 {
-    count_by_ranks(stages, start, ranks[..ranks.size - 1], lowest)
-  }
-}
-
 spec fn has_lane(mask: u8, lane: Int) -> Bool { 0 <= lane < 8 and (mask >> lane) & 1 == 1 }
 
 spec fn lanes_below(mask: u8, lane: Int) -> Int {
@@ -70,12 +53,6 @@ spec fn lanes_below(mask: u8, lane: Int) -> Int {
 
 spec fn is_mask_above(mask: u8, words: [u32; 8], above: Int) -> Bool {
   every k in 0..8 { has_lane(mask, k) == (words[k] % 256 > above) }
-}
-
-proof fn counts_the_bits(mask: u8) {
-  claim mask.count_ones() == lanes_below(mask, 8)
-
-  prove every m in 0..256 { u8(m).count_ones() == lanes_below(u8(m), 8) }
 }
 
 proof fn table_lists_the_lane(mask: u8, lane: Int) {
@@ -156,21 +133,6 @@ spec fn is_moved(
     and after[..to + added] == before[..to] + ranked_above(before[from..from + taken], above)
 }
 
-proof fn storing_moves(
-  after: [Stage],
-  before: [Stage],
-  from: Int,
-  to: Int,
-  added: Int,
-  above: Int,
-  words: [u32; 8],
-) {
-  require 0 <= to <= from <= before.size - 8, is_stored(after, before, to, words, 8)
-  require ranked_above(before[from..from + 8], above).size == added, added <= 8
-  require every k, stage in ranked_above(before[from..from + 8], above) { stage.word == words[k] }
-  claim is_moved(after, before, from, 8, to, added, above)
-}
-
 // Whether the first `size` stages are what the cutoff keeps of the original's first `at`, and those
 // after `at` are untouched.
 spec fn is_kept_up_to(
@@ -205,8 +167,6 @@ proof fn keeps_more(
     == count_at(original[..at], cutoff.level) + count_at(before[at..at + taken], cutoff.level)
 
   next = before[at..at + taken]
-  prove next == before[at..][..taken]
-  prove original[..at + taken] == original[..at] + next
   cutoffs.kept_join(original[..at], next, cutoff.level, cutoff.ties)
   kept_is_a_filter(next, cutoff.level, cutoff.ties - count_at(original[..at], cutoff.level), above)
 }
@@ -228,10 +188,6 @@ proof fn kept_is_a_filter(stages: [Stage], level: Level, ties: Int, above: Int) 
 pub proof fn unpacks_a_part(bytes: [u8], start: Int, end: Int) {
   require 0 <= start <= end <= bytes.size / stage_size
   claim unpack(bytes[stage_size * start..stage_size * end]) == unpack(bytes)[start..end]
-
-  prove every i in 0..end - start {
-    word_at(bytes[stage_size * start..stage_size * end], i) == word_at(bytes, start + i)
-  }
 }
 
 // Pieces that overlap by one stage can be surveyed separately.

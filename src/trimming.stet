@@ -80,11 +80,9 @@ pub fn trim_queue(edit queue: [Note], max_size: Int) fails NoRoom {
     tallies = tally_each(queue, level, is_large)
     cutoff = search.narrow(total_of(tallies)) else continue
     spec original = queue
-    proof sizes_add_up(queue)
     proof tallies_add_up(queue, tallies, level, cutoff.level - level)
     proof tallies_add_up(queue, tallies, level, cutoff.level - level + 1)
     proof cutoffs.kept_size(all_stages(queue), cutoff.level, cutoff.ties)
-    proof cutoffs.keeping_is_a_cut(all_stages(queue), cutoff)
     shares = share_out(cutoff, tallies, level)
     cut_each(edit queue, shares, is_large)
     proof shares_make_one_cut(original, queue, tallies, shares, level, cutoff)
@@ -136,9 +134,7 @@ fn total_of(tallies: [Tally]) -> Tally {
   claim every j in 0..tally_size { result[j] == total_at(tallies, j) }
 
   var total: Tally = [0; tally_size]
-  for i, tally in tallies {
-    invariant every j in 0..tally_size { total[j] == total_at(tallies[..i], j) }
-
+  for tally in tallies {
     for j in 0..tally_size { total[j] += tally[j] }
   }
 
@@ -153,7 +149,7 @@ fn share_out(cutoff: Cutoff, tallies: [Tally], tallied_from: Level) -> List<Cuto
   j = cutoff.level - tallied_from
   var shares = List<Cutoff>(), ties = cutoff.ties
   for i, tally in tallies {
-    invariant are_shares_of(cutoff, shares, tallies[..i], tallied_from)
+    // The stages at the level are those that reach it, less those that reach the next.
     invariant ties == cutoff.ties - total_at(tallies[..i], j) + total_at(tallies[..i], j + 1)
 
     shares.push(Cutoff { level: cutoff.level, ties })
@@ -181,7 +177,6 @@ fn Note.cut(edit self, cutoff: Cutoff) {
 
   proof cutoffs.keeps_first_stages(@stages(), cutoff.level, cutoff.ties)
   proof cutoffs.keeps_the_order(@stages(), cutoff.level, cutoff.ties)
-  proof cutoffs.keeping_is_a_cut(@stages(), cutoff)
   cut_bytes(edit @bytes, cutoff)
 }
 
@@ -199,14 +194,9 @@ fn cut_bytes(edit bytes: List<u8>, cutoff: Cutoff) {
   if end == old_end {
     proof cutoffs.shorter_or_same(packed.unpack(original), cutoff.level, cutoff.ties)
     proof packed.stages_decide_the_bytes(compacted, original)
-    prove bytes == old bytes
     return
   }
 
-  proof packed.unpacks_a_part(compacted, 0, count)
   bytes.truncate(end)
-  spec unsealed = bytes
   bytes.put_le32(crc.crc32(0, bytes))
-  prove bytes[..end] == unsealed
-  prove bytes[header_size..end] == compacted[..stage_size * count]
 }

@@ -28,10 +28,7 @@ pub proof fn size_decides_the_trim(original: Note, a: Note, b: Note) {
   cutoffs.size_decides_the_cut(original.stages(), a.stages(), b.stages())
   end = a.size() - checksum_size
   packed.stages_decide_the_bytes(a.bytes[header_size..end], b.bytes[header_size..end])
-  same_word_same_bytes(a.bytes, b.bytes, codec_id_at)
   same_word_same_bytes(a.bytes, b.bytes, sample_count_at)
-  prove a.bytes[..end] == b.bytes[..end]
-  same_word_same_bytes(a.bytes, b.bytes, end)
 }
 
 proof fn same_word_same_bytes(a: [u8], b: [u8], at: Int) {
