@@ -27,6 +27,7 @@ const large_queue_size = 256 * 1024
 // don't fit, it fails and changes nothing.
 pub fn Note.trim(edit self, max_size: Int) fails NoRoom {
   claim never panics
+  claim terminates
   claim fails == (max_size < (old self).min_size())
   claim if fails { identical(self, old self) }
   claim @is_trimmed_from(old self)
@@ -51,6 +52,7 @@ pub fn Note.trim(edit self, max_size: Int) fails NoRoom {
 }
 
 pub fn trim_queue(edit queue: [Note], max_size: Int) fails NoRoom {
+  claim terminates
   claim fails == (max_size < total_min_size(old queue))
   claim if fails or total_size(old queue) <= max_size { identical(queue, old queue) }
   claim every i, note in queue { note.is_trimmed_from(old queue[i]) }
@@ -75,13 +77,23 @@ pub fn trim_queue(edit queue: [Note], max_size: Int) fails NoRoom {
   room = (max_size - overhead * queue.size) / stage_size
   is_large = size >= large_queue_size
   var search = if is_large { Search(room, guess_level(queue, room)) } else { Search(room) }
+  proof sizes_add_up(queue)
+  proof cutoffs.counts_at_the_ends(all_stages(queue))
   loop {
+    invariant search.surrounds_cutoff_of(all_stages(queue))
+    decreases search.high - search.low
+
     level = search.level
     tallies = tally_each(queue, level, is_large)
+    prove every j in 0..tally_size {
+      total_at(tallies, j) == count_from(all_stages(queue), level + j)
+    } by {
+      tallies_add_up(queue, tallies, level, j)
+    }
+
+    proof searches.counts_fall(all_stages(queue), search.high + 1, level + tally_size - 1)
     cutoff = search.narrow(total_of(tallies)) else continue
     spec original = queue
-    proof tallies_add_up(queue, tallies, level, cutoff.level - level)
-    proof tallies_add_up(queue, tallies, level, cutoff.level - level + 1)
     proof cutoffs.kept_size(all_stages(queue), cutoff.level, cutoff.ties)
     shares = share_out(cutoff, tallies, level)
     cut_each(edit queue, shares, is_large)
