@@ -91,7 +91,6 @@ pub fn trim_queue(edit queue: [Note], max_size: Int) fails NoRoom {
       tallies_add_up(queue, tallies, level, j)
     }
 
-    proof searches.counts_fall(all_stages(queue), search.high + 1, level + tally_size - 1)
     cutoff = search.narrow(total_of(tallies)) else continue
     spec original = queue
     proof cutoffs.kept_size(all_stages(queue), cutoff.level, cutoff.ties)
