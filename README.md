@@ -43,6 +43,7 @@ fn main() {
 | `note.size()`, `note.min_size()` | Its bytes now, and with only its first stages. | |
 | `note.sample_count`, `note.codec_id`, `codec.id` | Its length, and which codec plays it. | |
 | `to_bytes()`, `from_bytes(bytes)` | Writes or reads a `Note` or a `Codec`, with a checksum. | `Unreadable` |
+| `Note.from_owned_bytes(bytes)`, `note.into_bytes()` | The same with no copy, for a relay that's finished with the list or the note, as in `for bytes in take waiting`. | `Unreadable` |
 
 A note doesn't record its sample rate, so use the one that the codec was trained at. The checksum catches accidents, and doesn't stop forgery. The formats are described at the top of src/notes.stet and src/codecs.stet.
 
@@ -65,7 +66,22 @@ At 8 kHz, a note takes from 4 kbit/s with only its first stages to 32 kbit/s wit
 
 Real speech is harder, and has hardly been tried. One second of it, with a codec trained on two more, gave 7 dB at 8 kbit/s and 14 dB at 16.
 
-On a server with four cores, training takes 2 seconds. An hour of speech is encoded in 1 second and decoded in 0.1. A queue that holds a whole day, 345 MB, is trimmed in 0.14 seconds on one core, and reading and writing its bytes take 0.6 more.
+bench/week.stet times a valley's busy week. These are medians on a shared server with four cores and AVX-512, and runs vary by a fifth or more. The bytes and samples are the same as before tuning.
+
+| Job | Before tuning | Now |
+|-|-|-|
+| A relay reads 7 queues, each of 3,000 notes that last 24 hours | 630 ms | 300 ms |
+| It trims them | 950 ms | 110 ms, or 290 on one core |
+| It writes them | 200 ms | 130 ms |
+| All three, with `from_owned_bytes` and `into_bytes` | | 250 ms, in about half the memory |
+| 500 handsets read the codec | 260 ms | 85 ms |
+| They encode four hours | 4,500 ms | 860 ms |
+| They decode it whole, at 16 kbit/s and at 8 | 930 ms | 210 ms |
+| Training on 30 minutes | 2,400 ms | 770 ms |
+
+A note takes as much memory as its bytes did before it was trimmed. A codec takes 1.2 MB, and training takes about 37 MB beside its recordings. Without AVX-512, encoding takes about twice as long.
+
+bench/odd.stet times tiny and unusual inputs. One is slower than before tuning: a made-up codec whose entries are all alike encodes 12 times more slowly, which is still 700 times faster than speech.
 
 ## What's proved
 
@@ -75,12 +91,14 @@ On a server with four cores, training takes 2 seconds. An hour of speech is enco
 - What's trimmed fits the bytes given, with no room for a stage that was cut. A trim fails exactly when the headers and first stages don't fit, and then changes nothing.
 - No stage is cut while a later stage that records less help stays anywhere in the queue.
 - A note that decodes has as many samples as were encoded, and one that names another codec is refused.
-- No bytes can make reading a note panic, and no size can make trimming a single note panic.
+- A note reads back exactly as it was written (proved.stet). Bytes are accepted as a note exactly when their format, checksum, order of stages and number of blocks are right.
+- No bytes can make reading a note panic, and no size can make trimming a single note panic. Trimming never runs forever.
 
 ## What's only tested
 
-- Notes and codecs read back as they were written, so trimming at two relays is also the same as trimming once. Damaged bytes are refused.
-- A codec decodes its own notes, to the samples that a plain decoder gives.
+- Codecs read back as they were written, and `into_bytes` gives what `to_bytes` does. The checksum catches flipped bits and missing bytes.
+- Training, encoding and decoding give exactly what the plain versions in tests/plain.tests do. The search's bound on its rounding errors is argued in src/estimates.stet, and isn't proved.
+- A codec decodes its own notes.
 - A stage helps at least as much as it records, the search finds the nearest code, and training improves the sound.
 - Training, encoding, decoding and trimming a queue don't panic.
 

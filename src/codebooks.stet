@@ -126,7 +126,7 @@ inline fn Codebook.nearest_of(self, candidates: [u64; 2], target: Block) -> u8 {
   var highest = u32(0), code = u8(0), low = candidates[0], high = candidates[1]
   while low | high != 0 {
     index = masks.first_set_bit(low) + Int(low == 0) * masks.first_set_bit(high)
-    high &= high - u64(low == 0)
+    high &= high - u64(low == 0)  // This clears its first bit, once low has none.
     low = masks.clear_first_set_bit(low)
 
     var dot = F32(0)

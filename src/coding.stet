@@ -83,6 +83,8 @@ simd fn Codec.encode_batch(
       scales[..left],
       edit scratch[..left],
     )
+
+    // A block is finished once a later stage comes out silent.
     for n in reverse 0..left {
       slots[first_slots[n] + depth] = latest[n]
       if latest[n].rank() > 0 { continue }
