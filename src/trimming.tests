@@ -1,3 +1,5 @@
+import random
+import ../tests/odd_queues { OddQueue }
 import ./fixtures { stages_of }
 
 // With only a few levels, generated notes are full of ties.
@@ -137,4 +139,44 @@ test "a note trimmed in a queue is that note trimmed alone" (plans: QueuePlan, p
 test "the guess at a cutoff's level is close" {
   note = with_ranks([u8(200)] + List.filled_by(100, i => u8(100 - i)))
   expect (guess_level(List.filled(100, note), 100 * 41) - 60).abs() <= 1
+}
+
+fn expect_plain_bytes(waiting: [List<u8>], notes: [Note], max_size: Int) {
+  var queue = copy notes
+  trim_queue(edit queue, max_size)
+  expect queue.map(note => note.to_bytes()) == odd_queues.plain_trim(waiting, max_size)
+}
+
+test "an odd, large queue is trimmed as a plain version does it" {
+  waiting = each(OddQueue.all).waiting()
+  queue = waiting.map(bytes => Note.from_bytes(bytes))
+  size = queue.sum(note => note.size())
+  expect size >= large_queue_size
+  for max_size in odd_queues.sizes_to_try(queue.sum(note => note.min_size()), size) {
+    expect_plain_bytes(waiting, queue, max_size)
+  }
+}
+
+// If the guess comes to sample other rows, those two queues have to change with it.
+test "the queues that are made to mislead the guess do" {
+  (odd, guess) = each((OddQueue.looks_too_helpful, 127), (OddQueue.looks_too_unhelpful, 0))
+  expect guess_level(odd.waiting().map(bytes => Note.from_bytes(bytes)), 30_000) == guess
+}
+
+test "a queue of any notes that's only just large, or not quite, matches too" (seed: u16) {
+  var rng = random.new(seed), waiting = List<List<u8>>()
+  lowest = rng.below(128)
+  highest = min(lowest + [0, 1, 4, 127][rng.below(4)], 127)
+  var left = large_queue_size + 4 * rng.between(-1, 2)
+  while left > 0 {
+    var count = rng.below([1, 3, 40, 9000][rng.below(4)])
+    if left - 4 * count < 2 * 16 { count = (left - 16) / 4 }
+    ranks = odd_queues.random_ranks(count, lowest, highest, edit rng)
+    waiting.push(odd_queues.note_with(ranks, edit rng))
+    left -= 16 + 4 * count
+  }
+
+  queue = waiting.map(bytes => Note.from_bytes(bytes))
+  max_size = rng.between(queue.sum(note => note.min_size()), large_queue_size)
+  expect_plain_bytes(waiting, queue, max_size)
 }

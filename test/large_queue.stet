@@ -1,48 +1,21 @@
-// Checks the rules on ten hours of notes, which is far more than the other tests can hold.
+// Checks the rules with real cores and vectors, on odd queues and on ten hours of notes.
 
-import crc
 import error
 import voicetrim { Note, TrainingOptions }
 import ../demo/voices
+import ../tests/odd_queues { OddQueue, plain_trim, sizes_to_try }
 
 fn ensure(holds: Bool, rule: Str) {
   if not holds { fail error.other("broken rule: {rule}") }
 }
 
-// Trims notes' bytes on one core, a stage at a time.
-fn plain_trim(waiting: [List<u8>], max_size: Int) -> List<List<u8>> {
-  var counts = [0; 256]
-  for bytes in waiting {
-    for at in 12..bytes.size - 4 by 4 { counts[bytes[at]] += 1 }
-  }
-
-  var allowed = [0; 256], room = (max_size - 16 * waiting.size) / 4
-  for rank in reverse 0..256 {
-    allowed[rank] = min(counts[rank], room)
-    room -= allowed[rank]
-  }
-
-  waiting.map(bytes => {
-    var left = copy bytes[..12]
-    for stage in bytes[12..bytes.size - 4].chunks(4) {
-      if allowed[stage[0]] > 0 { left.extend(stage) }
-      allowed[stage[0]] -= 1
-    }
-
-    left.put_le32(crc.crc32(0, left))
-    left
-  })
-}
-
-fn compare_with_plain(notes: [Note]) {
-  smallest = notes.sum(note => note.min_size())
-  spare = notes.sum(note => note.size()) - smallest
-  waiting = notes.map(note => note.to_bytes())
-  for extra in [0, 5, spare / 10, spare / 3, spare * 9 / 10, spare - 1] {
+fn compare_with_plain(waiting: [List<u8>], name: Str) {
+  notes = waiting.map(bytes => Note.from_bytes(bytes))
+  for size in sizes_to_try(notes.sum(note => note.min_size()), notes.sum(note => note.size())) {
     var queue = copy notes
-    voicetrim.trim_queue(edit queue, smallest + extra)
+    voicetrim.trim_queue(edit queue, size)
     sent = queue.map(note => note.to_bytes())
-    ensure(sent == plain_trim(waiting, smallest + extra), "several cores trim as one would")
+    ensure(sent == plain_trim(waiting, size), "several cores trim as one would ({name}, {size})")
   }
 }
 
@@ -51,7 +24,8 @@ fn main() {
   codec = voicetrim.train(recordings, TrainingOptions { max_blocks: 4000, rounds: 3 })
   messages = List.filled_by(4, speaker => voices.babble(100 + speaker, seconds: 30))
   notes = messages.map(samples => codec.encode(samples))
-  compare_with_plain(notes.repeat(10))
+  compare_with_plain(notes.map(note => note.to_bytes()).repeat(10), "speech")
+  for odd in OddQueue.all { compare_with_plain(odd.waiting(), odd.name) }
 
   // Ten hours at 8 kbit/s.
   link_bytes = 36_000_000
