@@ -90,7 +90,12 @@ internal spec fn Note.stages(self) -> [Stage] { stages_in(@bytes) }
 pub fn Note.size(self) -> Size { @bytes.size }
 
 // The smallest size that the note can be trimmed to, with one stage left in each block.
-pub fn Note.min_size(self) -> Size { overhead + stage_size * block_count(@sample_count) }
+pub fn Note.min_size(self) -> Size {
+  claim result == 16 + 4 * first_stages(@stages()).size
+  claim result <= @size()
+
+  overhead + stage_size * block_count(@sample_count)
+}
 
 pub fn Note.to_bytes(self) -> List<u8> {
   claim result.size == @size()

@@ -29,6 +29,7 @@ pub fn Note.trim(edit self, max_size: Int) fails NoRoom {
   claim never panics
   claim terminates
   claim fails == (max_size < (old self).min_size())
+  claim if fails NoRoom { min_size } { min_size == (old self).min_size() }
   claim if fails { identical(self, old self) }
   claim @is_trimmed_from(old self)
   claim if succeeds { @size() == min((old self).size(), max_size - max_size % 4) }
@@ -54,6 +55,7 @@ pub fn Note.trim(edit self, max_size: Int) fails NoRoom {
 pub fn trim_queue(edit queue: [Note], max_size: Int) fails NoRoom {
   claim terminates
   claim fails == (max_size < total_min_size(old queue))
+  claim if fails NoRoom { min_size: needed } { needed == total_min_size(old queue) }
   claim if fails or total_size(old queue) <= max_size { identical(queue, old queue) }
   claim every i, note in queue { note.is_trimmed_from(old queue[i]) }
 
