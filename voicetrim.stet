@@ -32,5 +32,7 @@ pub fn train(recordings: [List<i16>], options: TrainingOptions = TrainingOptions
 // Cuts the least helpful stages, whichever notes they're in, until the notes' sizes add up to at
 // most max_size bytes. If even their first stages don't fit, it fails and changes nothing.
 pub fn trim_queue(edit queue: [Note], max_size: Int) fails NoRoom {
+  claim never panics except [notes.exceeds_any_memory]
+
   notes.trim_queue(edit queue, max_size)
 }

@@ -23,6 +23,10 @@ pub NoRoom is Shown {
 // A queue of fewer bytes is trimmed before other cores could wake up to help.
 const large_queue_size = 256 * 1024
 
+// No machine can address more bytes than this. A proof has to be told so, or a queue's sizes and
+// counts might overflow.
+const max_queue_size = 1 << 56
+
 // Cuts the least helpful stages until the note fits in max_size bytes. If even its first stages
 // don't fit, it fails and changes nothing.
 pub fn Note.trim(edit self, max_size: Int) fails NoRoom {
@@ -53,6 +57,7 @@ pub fn Note.trim(edit self, max_size: Int) fails NoRoom {
 }
 
 pub fn trim_queue(edit queue: [Note], max_size: Int) fails NoRoom {
+  claim never panics except [exceeds_any_memory]
   claim terminates
   claim fails == (max_size < total_min_size(old queue))
   claim if fails NoRoom { min_size: needed } { needed == total_min_size(old queue) }
@@ -71,15 +76,16 @@ pub fn trim_queue(edit queue: [Note], max_size: Int) fails NoRoom {
     cutoffs.cutting_nothing_is_a_cut(note.stages())
   }
 
+  size = size_of(queue)
+  proof sizes_add_up(queue)
+  prove total_min_size(queue) <= size
   min_size = queue.sum(note => note.min_size())
   if max_size < min_size { fail NoRoom { min_size } }
-  size = queue.sum(note => note.size())
   if size <= max_size { return }
 
   room = (max_size - overhead * queue.size) / stage_size
   is_large = size >= large_queue_size
   var search = if is_large { Search(room, guess_level(queue, room)) } else { Search(room) }
-  proof sizes_add_up(queue)
   proof cutoffs.counts_at_the_ends(all_stages(queue))
   loop {
     invariant search.surrounds_cutoff_of(all_stages(queue))
@@ -93,6 +99,7 @@ pub fn trim_queue(edit queue: [Note], max_size: Int) fails NoRoom {
       tallies_add_up(queue, tallies, level, j)
     }
 
+    proof tallies_can_be_added(queue, tallies, level)
     cutoff = search.narrow(total_of(tallies)) else continue
     spec original = queue
     proof cutoffs.kept_size(all_stages(queue), cutoff.level, cutoff.ties)
@@ -104,17 +111,49 @@ pub fn trim_queue(edit queue: [Note], max_size: Int) fails NoRoom {
   }
 }
 
+fn size_of(queue: [Note]) -> Int {
+  claim result == total_size(queue) and result <= max_queue_size
+
+  size = queue.sum(note => i128(note.size()))
+  if size > max_queue_size { exceeds_any_memory(queue) }
+  Int(size)
+}
+
+// This is trimming's only panic, and a caller has to prove that no real queue leads here.
+pub fn exceeds_any_memory(queue: [Note]) -> never {
+  proved require total_size(queue) > 1 << 56
+
+  panic("{queue.size} notes can't take more bytes than a machine can address")
+}
+
 // Estimates the cutoff's level from evenly spaced rows. A bad guess only costs time.
 fn guess_level(queue: [Note], room: Int) -> Level {
-  stage_count = queue.sum(note => packed.count(note.packed_stages()))
+  proved require total_size(queue) <= max_queue_size
+  claim never panics
+
+  stage_count = (queue.sum(note => note.size()) - overhead * queue.size) / stage_size
   spacing = 1 + stage_count.isqrt() / row_size
-  var counts = [0; 2 * level_count], at = 0
-  for note in queue {
+
+  // The last count is of the first stages.
+  var counts = [0; level_count + 1], at = 0
+  for n, note in queue {
+    invariant every count in counts { count >= 0 }
+    invariant counts.sum() <= total_size(queue[..n])
+    invariant -row_size <= at <= spacing * row_size
+
     bytes = note.packed_stages()
     count = packed.count(bytes)
+    prove total_size(queue[..n]) + count <= total_size(queue[..n + 1]) <= total_size(queue)
     while at < count {
+      invariant every each in counts { each >= 0 }
+      invariant counts.sum() <= total_size(queue[..n]) + min(max(at, 0), count)
+      invariant -row_size <= at <= count + spacing * row_size
+
       for i in max(at, 0)..min(at + row_size, count) {
-        counts[packed.stage_at(bytes, i).rank()] += spacing
+        invariant every each in counts { each >= 0 }
+        invariant counts.sum() <= total_size(queue[..n]) + i
+
+        counts[min(Int(packed.stage_at(bytes, i).rank()), level_count)] += 1
       }
 
       if at + row_size > count { break }  // The rest of the row is in the next note.
@@ -124,10 +163,13 @@ fn guess_level(queue: [Note], room: Int) -> Level {
     at -= count
   }
 
-  var estimate = counts[level_count..].sum()
+  // Each stage that was counted stands for `spacing` of them.
+  var counted = counts[level_count]
   for level in reverse 0..level_count {
-    estimate += counts[level]
-    if estimate > room { return level }
+    invariant counted == counts[level..].sum()
+
+    counted += counts[level]
+    if counted > room / spacing { return level }
   }
 
   0
@@ -144,6 +186,8 @@ fn tally_each(queue: [Note], level: Level, in_parallel: Bool) -> List<Tally> {
 }
 
 fn total_of(tallies: [Tally]) -> Tally {
+  proved require can_be_added(tallies)
+  claim never panics
   claim every j in 0..tally_size { result[j] == total_at(tallies, j) }
 
   var total: Tally = [0; tally_size]
@@ -157,6 +201,8 @@ fn total_of(tallies: [Tally]) -> Tally {
 // Gives each note the ties that those before it leave.
 fn share_out(cutoff: Cutoff, tallies: [Tally], tallied_from: Level) -> List<Cutoff> {
   require 0 <= cutoff.level - tallied_from < tally_size - 1
+  proved require can_be_added(tallies), 0 <= cutoff.ties <= max_queue_size
+  claim never panics
   claim are_shares_of(cutoff, result, tallies, tallied_from)
 
   j = cutoff.level - tallied_from

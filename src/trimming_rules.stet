@@ -65,6 +65,26 @@ spec fn total_at(tallies: [Tally], j: Int) -> Int {
   total_at(tallies[..tallies.size - 1], j) + (last.get(j) else 0)
 }
 
+spec fn can_be_added(tallies: [Tally]) -> Bool {
+  every n in 0..tallies.size + 1 {
+    every j in 0..tally_size { 0 <= total_at(tallies[..n], j) <= max_queue_size }
+  }
+}
+
+proof fn tallies_can_be_added(queue: [Note], tallies: [Tally], level: Int) {
+  require are_tallies_of(queue, tallies, level), total_size(queue) <= max_queue_size
+  claim can_be_added(tallies)
+
+  sizes_add_up(queue)
+  prove every j in 0..tally_size { 0 <= total_at(tallies, j) <= max_queue_size } by {
+    tallies_add_up(queue, tallies, level, j)
+  }
+
+  if queue.size > 0 {
+    tallies_can_be_added(queue[..queue.size - 1], tallies[..queue.size - 1], level)
+  }
+}
+
 proof fn tallies_add_up(queue: [Note], tallies: [Tally], level: Int, j: Int) {
   require are_tallies_of(queue, tallies, level), 0 <= j < tally_size
   claim total_at(tallies, j) == count_from(all_stages(queue), level + j)
