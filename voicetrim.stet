@@ -8,8 +8,9 @@
 pub module
 
 import ./src/codecs
+import ./src/cutoffs
 import ./src/envelope
-import ./src/notes
+import ./src/notes { all_stages, total_min_size, total_size }
 import ./src/training
 
 pub type Codec = codecs.Codec
@@ -34,5 +35,21 @@ pub fn train(recordings: [List<i16>], options: TrainingOptions = TrainingOptions
 pub fn trim_queue(edit queue: [Note], max_size: Int) fails NoRoom {
   claim never panics except [notes.exceeds_any_memory]
 
+  claim terminates
+  claim fails == (max_size < total_min_size(old queue))
+  claim if fails NoRoom { min_size } { min_size == total_min_size(old queue) }
+  claim if fails or total_size(old queue) <= max_size { identical(queue, old queue) }
+
+  // It fits, with no room for a stage that was cut.
+  claim if succeeds {
+    total_size(queue) == min(total_size(old queue), max_size - max_size % 4)
+  }
+
+  // Each note keeps its header and its first stages, and one cutoff decides the rest.
+  claim notes.are_trimmed_from(queue, old queue)
+  claim cutoffs.lost_only_the_lowest(all_stages(queue), all_stages(old queue))
+
+  spec original = all_stages(queue)
   notes.trim_queue(edit queue, max_size)
+  proof cutoffs.a_cut_loses_the_lowest(all_stages(queue), original)
 }

@@ -166,3 +166,34 @@ pub proof fn size_decides_the_cut(original: [Stage], a: [Stage], b: [Stage]) {
     shorter_or_same(a, y.level, y.ties)
   }
 }
+
+// Whether nothing is left that ranks below a stage that was cut. It doesn't rest on `kept`, so it
+// would catch a slip there.
+pub spec fn lost_only_the_lowest(trimmed: [Stage], original: [Stage]) -> Bool {
+  every rank in 0..2 * level_count {
+    count_at(trimmed, rank) == count_at(original, rank)
+      or every stage in trimmed { stage.rank() >= rank }
+  }
+}
+
+pub proof fn a_cut_loses_the_lowest(trimmed: [Stage], original: [Stage]) {
+  require is_cut_from(trimmed, original)
+  claim lost_only_the_lowest(trimmed, original)
+
+  prove every x: Cutoff {
+    if trimmed == kept(original, x.level, x.ties) { lost_only_the_lowest(trimmed, original) }
+  } by {
+    keeps_nothing_lower(original, x.level, x.ties)
+    prove every rank in x.level + 1..2 * level_count {
+      count_at(trimmed, rank) == count_at(original, rank)
+    } by {
+      kept_count(original, x.level, x.ties, rank)
+    }
+  }
+}
+
+proof fn keeps_nothing_lower(stages: [Stage], level: Level, ties: Int) {
+  claim every stage in kept(stages, level, ties) { stage.rank() >= level }
+
+  if stages.size > 0 { keeps_nothing_lower(stages[..stages.size - 1], level, ties) }
+}

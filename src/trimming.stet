@@ -62,15 +62,10 @@ pub fn trim_queue(edit queue: [Note], max_size: Int) fails NoRoom {
   claim fails == (max_size < total_min_size(old queue))
   claim if fails NoRoom { min_size: needed } { needed == total_min_size(old queue) }
   claim if fails or total_size(old queue) <= max_size { identical(queue, old queue) }
-  claim every i, note in queue { note.is_trimmed_from(old queue[i]) }
-
-  // It fits, with no room for another stage.
-  claim if succeeds and total_size(old queue) > max_size {
-    max_size - 4 < total_size(queue) <= max_size
+  claim are_trimmed_from(queue, old queue)
+  claim if succeeds {
+    total_size(queue) == min(total_size(old queue), max_size - max_size % 4)
   }
-
-  // One cutoff serves the whole queue, so no stage goes while one of a lower level stays.
-  claim identical(queue, old queue) or is_cut_from(all_stages(queue), all_stages(old queue))
 
   prove every note in queue { note.is_trimmed_from(note) } by {
     cutoffs.cutting_nothing_is_a_cut(note.stages())
@@ -79,6 +74,7 @@ pub fn trim_queue(edit queue: [Note], max_size: Int) fails NoRoom {
   size = size_of(queue)
   proof sizes_add_up(queue)
   prove total_min_size(queue) <= size
+  proof cutoffs.cutting_nothing_is_a_cut(all_stages(queue))
   min_size = queue.sum(note => note.min_size())
   if max_size < min_size { fail NoRoom { min_size } }
   if size <= max_size { return }

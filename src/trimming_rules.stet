@@ -2,11 +2,11 @@
 
 part of notes
 
-spec fn total_size(queue: [Note]) -> Int { queue.sum(note => note.size()) }
+pub spec fn total_size(queue: [Note]) -> Int { queue.sum(note => note.size()) }
 
-spec fn total_min_size(queue: [Note]) -> Int { queue.sum(note => note.min_size()) }
+pub spec fn total_min_size(queue: [Note]) -> Int { queue.sum(note => note.min_size()) }
 
-spec fn all_stages(queue: [Note]) -> [Stage] {
+pub spec fn all_stages(queue: [Note]) -> [Stage] {
   last = queue.last() else return []
   all_stages(queue[..queue.size - 1]) + last.stages()
 }
@@ -44,6 +44,15 @@ pub proof fn two_trims_are_a_trim(original: Note, once: Note, twice: Note) {
   claim twice.is_trimmed_from(original)
 
   cutoffs.two_cuts_are_a_cut(original.stages(), once.stages(), twice.stages())
+}
+
+// Whether each note is trimmed from its original, and one cutoff served them all.
+pub spec fn are_trimmed_from(queue: [Note], original: [Note]) -> Bool {
+  each_is_trimmed_from(queue, original) and is_cut_from(all_stages(queue), all_stages(original))
+}
+
+spec fn each_is_trimmed_from(queue: [Note], original: [Note]) -> Bool {
+  queue.size == original.size and every i, note in queue { note.is_trimmed_from(original[i]) }
 }
 
 proof fn sizes_add_up(queue: [Note]) {
