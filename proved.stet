@@ -1,6 +1,8 @@
 // Rules about several calls, as functions that make them. Nothing imports this file.
 
-import ./src/notes { Note }
+import ./src/cutoffs
+import ./src/notes { Note, total_min_size, total_size }
+import ./voicetrim
 
 pub fn trimming_twice_is_trimming_once(note: Note, first_size: Int, second_size: Int) -> Bool {
   claim fails == (min(first_size, second_size) < note.min_size())
@@ -21,4 +23,126 @@ pub fn a_note_reads_back(note: Note) -> Note {
   claim succeeds and identical(result, note)
 
   Note.from_bytes(note.to_bytes())
+}
+
+pub fn trimming_a_queue_twice_is_trimming_once(
+  queue: [Note],
+  first_size: Int,
+  second_size: Int,
+) -> Bool {
+  claim fails == (min(first_size, second_size) < total_min_size(queue))
+  claim if succeeds { result }
+
+  var once = copy queue, twice = copy queue
+  voicetrim.trim_queue(edit once, min(first_size, second_size))
+  voicetrim.trim_queue(edit twice, first_size)
+  spec halfway = twice
+  proof notes.trimming_keeps_the_min_size(queue, halfway)
+  voicetrim.trim_queue(edit twice, second_size)
+
+  proof notes.two_queue_trims_are_a_trim(queue, halfway, twice)
+  proof notes.size_decides_the_queue(queue, once, twice)
+  twice == once
+}
+
+// The bytes that a link has room for, and whether each end uses the call that copies.
+pub data Link { max_size: Int, writer_copies: Bool, reader_copies: Bool }
+
+pub fn a_note_crosses_a_link(note: Note, link: Link) -> Note {
+  claim never panics
+  claim succeeds and identical(result, note)
+
+  bytes = if link.writer_copies { note.to_bytes() } else { (copy note).into_bytes() }
+  if link.reader_copies { Note.from_bytes(bytes) } else { Note.from_owned_bytes(bytes) }
+}
+
+fn sent_over(link: Link, queue: [Note]) -> List<Note> {
+  claim succeeds and identical(result, queue)
+
+  var arrived = List<Note>()
+  for i, note in queue {
+    invariant identical(arrived, queue[..i])
+
+    arrived.push(a_note_crosses_a_link(note, link))
+  }
+
+  arrived
+}
+
+// Each relay trims the queue for its link, and sends the bytes to the next.
+pub fn a_journey_is_one_trim_for_its_narrowest_link(sent: [Note], links: [Link]) -> Bool {
+  require links.size > 0
+  claim never panics except [notes.exceeds_any_memory]
+  claim fails == any link in links { link.max_size < total_min_size(sent) }
+  claim if succeeds { result }
+
+  var queue = copy sent, narrowest = links[0].max_size
+  for i, link in links {
+    invariant if i == 0 {
+      identical(queue, sent) and narrowest == links[0].max_size
+    } else {
+      notes.are_trimmed_from(queue, sent)
+        and total_size(queue) == min(total_size(sent), narrowest - narrowest % 4)
+        and narrowest >= total_min_size(sent)
+    }
+
+    invariant total_min_size(queue) == total_min_size(sent)
+    invariant every k in 0..i { links[k].max_size >= total_min_size(sent) }
+
+    spec waiting = queue
+    voicetrim.trim_queue(edit queue, link.max_size)
+    proof notes.trimming_keeps_the_min_size(waiting, queue)
+    proof if i > 0 { notes.two_queue_trims_are_a_trim(sent, waiting, queue) }
+    queue = sent_over(link, queue)
+    narrowest = min(narrowest, link.max_size)
+  }
+
+  var once = copy sent
+  voicetrim.trim_queue(edit once, narrowest)
+  proof notes.size_decides_the_queue(sent, once, queue)
+  queue == once
+}
+
+// Where a note waits among others, which differ from one relay to the next.
+pub data Relay { ahead: List<Note>, behind: List<Note>, link: Link }
+
+spec fn Relay.has_room_for(self, note: Note) -> Bool {
+  total_min_size(@ahead) + note.min_size() + total_min_size(@behind) <= @link.max_size
+}
+
+fn relayed(sent: Note, relays: [Relay]) -> Note {
+  claim succeeds == every relay in relays { relay.has_room_for(sent) }
+  claim if succeeds { result.is_trimmed_from(sent) }
+
+  proof cutoffs.cutting_nothing_is_a_cut(notes.all_stages([sent]))
+  var note = copy sent
+  for i, relay in relays {
+    invariant note.is_trimmed_from(sent)
+    invariant every k in 0..i { relays[k].has_room_for(sent) }
+
+    spec received = note
+    var queue = copy relay.ahead
+    queue.push(note)
+    queue.extend(relay.behind)
+    prove total_min_size(queue)
+      == total_min_size(relay.ahead) + sent.min_size() + total_min_size(relay.behind)
+    voicetrim.trim_queue(edit queue, relay.link.max_size)
+    proof notes.two_trims_are_a_trim(sent, received, queue[relay.ahead.size])
+    note = a_note_crosses_a_link(queue[relay.ahead.size], relay.link)
+  }
+
+  note
+}
+
+pub fn a_note_arrives_as_if_trimmed_once(sent: Note, relays: [Relay]) -> Bool {
+  claim never panics except [notes.exceeds_any_memory]
+  claim succeeds == every relay in relays { relay.has_room_for(sent) }
+  claim if succeeds { result }
+
+  arrived = relayed(sent, relays)
+  var once = copy sent
+  once.trim(arrived.size())
+
+  proof notes.size_decides_the_trim(sent, once, arrived)
+  arrived.to_bytes() == once.to_bytes()
 }

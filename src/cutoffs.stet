@@ -197,3 +197,21 @@ proof fn keeps_nothing_lower(stages: [Stage], level: Level, ties: Int) {
 
   if stages.size > 0 { keeps_nothing_lower(stages[..stages.size - 1], level, ties) }
 }
+
+// Of two endings of one list that have as many first stages, one that opens a block is no longer.
+pub proof fn as_many_blocks_reach_as_far(
+  front_a: [Stage],
+  a: [Stage],
+  front_b: [Stage],
+  b: [Stage],
+) {
+  require front_a + a == front_b + b, in_order(a), first_stages(a).size == first_stages(b).size
+  claim a.size <= b.size
+
+  if a.size > b.size {
+    extra = a.size - b.size
+    prove a[extra..] == b
+    prove a[0].is_first()
+    prove first_stages(a).size == first_stages(a[..extra]).size + first_stages(a[extra..]).size
+  }
+}

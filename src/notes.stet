@@ -98,14 +98,18 @@ pub fn Note.min_size(self) -> Size {
 }
 
 pub fn Note.to_bytes(self) -> List<u8> {
-  claim result.size == @size()
+  claim result.size == @size() and result == @bytes
 
   copy @bytes
 }
 
 // Like to_bytes, but uses the note up instead of copying it. The list keeps the memory that the
 // note had before it was trimmed.
-pub fn Note.into_bytes(take self) -> List<u8> { @bytes }
+pub fn Note.into_bytes(take self) -> List<u8> {
+  claim result == (old self).bytes
+
+  @bytes
+}
 
 pub fn Note.from_bytes(bytes: [u8]) -> Note fails Unreadable {
   claim never panics

@@ -55,6 +55,53 @@ spec fn each_is_trimmed_from(queue: [Note], original: [Note]) -> Bool {
   queue.size == original.size and every i, note in queue { note.is_trimmed_from(original[i]) }
 }
 
+pub proof fn two_queue_trims_are_a_trim(original: [Note], once: [Note], twice: [Note]) {
+  require are_trimmed_from(once, original), are_trimmed_from(twice, once)
+  claim are_trimmed_from(twice, original)
+
+  prove every i, note in twice { note.is_trimmed_from(original[i]) } by {
+    two_trims_are_a_trim(original[i], once[i], note)
+  }
+
+  cutoffs.two_cuts_are_a_cut(all_stages(original), all_stages(once), all_stages(twice))
+}
+
+pub proof fn size_decides_the_queue(original: [Note], a: [Note], b: [Note]) {
+  require are_trimmed_from(a, original), are_trimmed_from(b, original)
+  require total_size(a) == total_size(b)
+  claim identical(a, b)
+
+  sizes_add_up(a)
+  sizes_add_up(b)
+  cutoffs.size_decides_the_cut(all_stages(original), all_stages(a), all_stages(b))
+  stages_decide_the_queue(original, a, b)
+}
+
+// Each note has a known number of blocks, so there's only one way to divide the stages among them.
+proof fn stages_decide_the_queue(original: [Note], a: [Note], b: [Note]) {
+  require each_is_trimmed_from(a, original), each_is_trimmed_from(b, original)
+  require all_stages(a) == all_stages(b)
+  claim identical(a, b)
+
+  if original.size > 0 {
+    last = original.size - 1
+    (front_a, front_b) = (all_stages(a[..last]), all_stages(b[..last]))
+    cutoffs.as_many_blocks_reach_as_far(front_a, a[last].stages(), front_b, b[last].stages())
+    cutoffs.as_many_blocks_reach_as_far(front_b, b[last].stages(), front_a, a[last].stages())
+    size_decides_the_trim(original[last], a[last], b[last])
+    stages_decide_the_queue(original[..last], a[..last], b[..last])
+  }
+}
+
+pub proof fn trimming_keeps_the_min_size(original: [Note], trimmed: [Note]) {
+  require each_is_trimmed_from(trimmed, original)
+  claim total_min_size(trimmed) == total_min_size(original)
+
+  if original.size > 0 {
+    trimming_keeps_the_min_size(original[..original.size - 1], trimmed[..original.size - 1])
+  }
+}
+
 proof fn sizes_add_up(queue: [Note]) {
   claim total_size(queue) == overhead * queue.size + stage_size * all_stages(queue).size
   claim total_min_size(queue)
