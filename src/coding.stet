@@ -4,9 +4,11 @@ part of codecs
 
 import parallel
 import ./blocks { Block }
+import ./cutoffs
 import ./levels { Scale }
 import ./notes { Note }
 import ./packed
+import ./stacks { begins_block, blocks_before, blocks_in }
 import ./stages { Stage, stage_size }
 import ./vectors { group_size }
 
@@ -101,36 +103,74 @@ simd fn Codec.encode_batch(
 
 // Returns as many samples as were encoded, however the note has been trimmed.
 pub fn Codec.decode(self, note: Note) -> List<i16> fails WrongCodec {
+  claim never panics
+  claim terminates
   claim if succeeds { result.size == note.sample_count }
   claim if note.codec_id != @id { fails }
 
   if note.codec_id != @id { fail WrongCodec {} }
 
-  // A span also needs the block on each side of it, which it fades into.
-  stages = note.packed_stages()
-  var starts: List<Size> = [0]
-  for span in 0..blocks.block_count(note.sample_count).ceil_div(span_size) {
-    starts.push(packed.skip_blocks(stages, starts[span], span_size - Int(span == 0)))
-  }
-
-  scale = Scale(note.loudness())
+  starts = span_starts(note)
   var samples = List.filled(note.sample_count, i16(0))
   samples.parallel_chunks(span_size * block_size, (first_sample, edit sound) => {
-    span = first_sample / (span_size * block_size)
-    end = packed.skip_blocks(stages, starts[span + 1], 2)
-    played = @play(stages[stage_size * starts[span]..stage_size * end], scale)
-    blocks.join(played, skipped: Int(span > 0), samples: edit sound)
+    @decode_span(note, starts, first_sample / (span_size * block_size), edit sound)
   })
 
   samples
 }
 
+// A span also needs the block on each side of it, which it fades into, so it starts a block early.
+spec fn are_span_starts(starts: [Size], stages: [Stage]) -> Bool {
+  every span, start in starts { begins_block(stages, start, max(span * span_size - 1, 0)) }
+}
+
+fn span_starts(note: Note) -> List<Size> {
+  claim never panics
+  claim result.size == blocks.block_count(note.sample_count).ceil_div(span_size) + 1
+  claim are_span_starts(result, note.stages())
+
+  var starts: List<Size> = [0]
+  for span in 0..blocks.block_count(note.sample_count).ceil_div(span_size) {
+    invariant starts.size == span + 1 and are_span_starts(starts, note.stages())
+
+    starts.push(packed.skip_blocks(note.packed_stages(), starts[span], span_size - Int(span == 0)))
+  }
+
+  starts
+}
+
+fn Codec.decode_span(self, note: Note, starts: [Size], span: Size, edit sound: [i16])
+    fails WrongCodec {
+  proved require span + 1 < starts.size, are_span_starts(starts, note.stages())
+  proved require 0 < sound.size <= span_size * block_size
+  proved require span * span_size * block_size + sound.size <= note.sample_count
+  claim never panics
+
+  stages = note.packed_stages()
+  start = starts[span]
+  end = packed.skip_blocks(stages, starts[span + 1], 2)
+  proof cutoffs.counts_at_the_ends(note.stages())
+  prove blocks_before(note.stages(), start) < blocks_before(note.stages(), end)
+  proof if end < start { stacks.blocks_between(note.stages(), end, start) }
+  proof stacks.blocks_between(note.stages(), start, end)
+  proof packed.unpacks_a_part(stages, start, end)
+  played = @play(stages[stage_size * start..stage_size * end], Scale(note.loudness()))
+  blocks.join(played, skipped: Int(span > 0), samples: edit sound)
+}
+
 // Returns the blocks that some of a note's stages make up.
 simd fn Codec.play(self, stages: [u8], scale: Scale) -> List<Block> {
+  proved require stages.size >= stage_size and packed.unpack(stages)[0].is_first()
+  claim never panics
+  claim if succeeds { result.size == blocks_in(packed.unpack(stages)) }
+
+  spec unpacked = packed.unpack(stages)
   count = packed.count(stages)
   var played = List.filled(1 + packed.survey(stages, stages).first_count, blocks.silence)
   var sums = [blocks.silence; group_size], depth: Size = 0, block = -1
   for start in 0..count by group_size {
+    invariant block == blocks_before(unpacked, start) - 1
+
     size = min(group_size, count - start)
 
     // A trimmed note's blocks have any number of stages, so nothing branches on where one ends.
@@ -143,6 +183,8 @@ simd fn Codec.play(self, stages: [u8], scale: Scale) -> List<Block> {
 
     factors = vectors.unit_factors(sums)
     for n in 0..size {
+      invariant block == blocks_before(unpacked, start + n) - 1
+
       stage = packed.stage_at(stages, start + n)
       block += Int(stage.is_first())
       shape = vectors.scaled(sums[n], factors[n])

@@ -4,6 +4,7 @@ part packed_rules
 
 import masks
 import ./cutoffs { Cutoff, count_at, count_from, kept }
+import ./stacks { begins_block, blocks_before }
 import ./stages { Level, Stage, level_count, stage_size }
 
 // This many stages fill a cache line.
@@ -85,8 +86,18 @@ inline fn rising_lanes(ranks: [i32; row_size], before: [i32; row_size]) -> u16 {
 
 // Returns where the block that's this many after the one at `start` begins, or else the end.
 pub simd fn skip_blocks(bytes: [u8], start: Size, blocks: Size) -> Size {
+  proved require start <= count(bytes)
+  claim never panics
+  claim start <= result
+  claim begins_block(unpack(bytes), result, blocks_before(unpack(bytes), start) + blocks)
+
+  spec stages = unpack(bytes)
+  spec wanted = blocks_before(stages, start) + blocks
   var at = start, left: Int = blocks
   while at + row_size <= count(bytes) {
+    invariant start <= at <= count(bytes)
+    invariant left >= 0 and left == wanted - blocks_before(stages, at)
+
     firsts = count_in_row(bytes, at, level_count)
     if firsts > left { break }
     left -= firsts
@@ -94,6 +105,8 @@ pub simd fn skip_blocks(bytes: [u8], start: Size, blocks: Size) -> Size {
   }
 
   for i in at..count(bytes) {
+    invariant left >= 0 and left == wanted - blocks_before(stages, i)
+
     left -= Int(stage_at(bytes, i).is_first())
     if left < 0 { return i }
   }
