@@ -8,7 +8,7 @@ import ./cutoffs
 import ./levels { Scale }
 import ./notes { Note }
 import ./packed
-import ./stacks { begins_block, blocks_before, blocks_in }
+import ./stacks { begins_block, blocks_before, blocks_in, last_depth, max_depth_of }
 import ./stages { Stage, stage_size }
 import ./vectors { group_size }
 
@@ -101,21 +101,36 @@ simd fn Codec.encode_batch(
   slots
 }
 
+// Whether the note names this codec, and no block has more stages than there are coders for.
+pub spec fn Codec.can_play(self, note: Note) -> Bool {
+  note.codec_id == @id and max_depth_of(note.stages()) <= @stage_count()
+}
+
 // Returns as many samples as were encoded, however the note has been trimmed.
 pub fn Codec.decode(self, note: Note) -> List<i16> fails WrongCodec {
   claim never panics
   claim terminates
   claim if succeeds { result.size == note.sample_count }
   claim if note.codec_id != @id { fails }
+  claim succeeds == @can_play(note)
 
   if note.codec_id != @id { fail WrongCodec {} }
 
   starts = span_starts(note)
   var samples = List.filled(note.sample_count, i16(0))
-  samples.parallel_chunks(span_size * block_size, (first_sample, edit sound) => {
-    @decode_span(note, starts, first_sample / (span_size * block_size), edit sound)
+
+  // The passes don't fail themselves, since a proof couldn't then say when the call does.
+  var were_played = List.filled(starts.size - 1, false)
+  parallel.each_index(were_played.size, span => {
+    invariant (every k in 0..span { were_played[k] }) or not @can_play(note)
+    invariant if every k in 0..span { were_played[k] } { @can_play_spans(note, starts, span) }
+
+    edit sound = samples.chunk_up_to(span, span_size * block_size)
+    were_played[span] = @decode_span(note, starts, span, edit sound)
   })
 
+  proof cutoffs.counts_at_the_ends(note.stages())
+  if were_played.has(false) { fail WrongCodec {} }
   samples
 }
 
@@ -139,12 +154,24 @@ fn span_starts(note: Note) -> List<Size> {
   starts
 }
 
-fn Codec.decode_span(self, note: Note, starts: [Size], span: Size, edit sound: [i16])
-    fails WrongCodec {
+// Whether no block is too deep for the codec, in the first few spans.
+spec fn Codec.can_play_spans(self, note: Note, starts: [Size], count: Int) -> Bool {
+  if count * span_size * block_size >= note.sample_count { return @can_play(note) }
+  end = min(starts.get(count) else 0, note.stages().size)
+  max_depth_of(note.stages()[..end]) <= @coders.size
+}
+
+// Returns false if a block is too deep for the codec.
+fn Codec.decode_span(self, note: Note, starts: [Size], span: Size, edit sound: [i16]) -> Bool {
+  proved require note.codec_id == @id
   proved require span + 1 < starts.size, are_span_starts(starts, note.stages())
   proved require 0 < sound.size <= span_size * block_size
   proved require span * span_size * block_size + sound.size <= note.sample_count
   claim never panics
+  claim if @can_play(note) { result }
+  claim if result and @can_play_spans(note, starts, span) {
+    @can_play_spans(note, starts, span + 1)
+  }
 
   stages = note.packed_stages()
   start = starts[span]
@@ -154,14 +181,21 @@ fn Codec.decode_span(self, note: Note, starts: [Size], span: Size, edit sound: [
   proof if end < start { stacks.blocks_between(note.stages(), end, start) }
   proof stacks.blocks_between(note.stages(), start, end)
   proof packed.unpacks_a_part(stages, start, end)
-  played = @play(stages[stage_size * start..stage_size * end], Scale(note.loudness()))
+  proof stacks.a_part_is_no_deeper(note.stages(), start, end)
+  proof stacks.depth_of_a_join(note.stages()[..start], note.stages()[start..end])
+  proof stacks.a_part_is_no_deeper(note.stages()[..end], 0, starts[span + 1])
+
+  scale = Scale(note.loudness())
+  played = @play(stages[stage_size * start..stage_size * end], scale) catch _ { return false }
   blocks.join(played, skipped: Int(span > 0), samples: edit sound)
+  true
 }
 
 // Returns the blocks that some of a note's stages make up.
 simd fn Codec.play(self, stages: [u8], scale: Scale) -> List<Block> {
   proved require stages.size >= stage_size and packed.unpack(stages)[0].is_first()
   claim never panics
+  claim succeeds == (max_depth_of(packed.unpack(stages)) <= @coders.size)
   claim if succeeds { result.size == blocks_in(packed.unpack(stages)) }
 
   spec unpacked = packed.unpack(stages)
@@ -170,13 +204,19 @@ simd fn Codec.play(self, stages: [u8], scale: Scale) -> List<Block> {
   var sums = [blocks.silence; group_size], depth: Size = 0, block = -1
   for start in 0..count by group_size {
     invariant block == blocks_before(unpacked, start) - 1
+    invariant start == 0 or depth + 1 == last_depth(unpacked[..start])
+    invariant max_depth_of(unpacked[..start]) <= @coders.size
 
     size = min(group_size, count - start)
 
     // A trimmed note's blocks have any number of stages, so nothing branches on where one ends.
     for n in 0..size {
+      invariant start + n == 0 or depth + 1 == last_depth(unpacked[..start + n])
+      invariant max_depth_of(unpacked[..start + n]) <= @coders.size
+
       stage = packed.stage_at(stages, start + n)
       depth = (depth + 1) * Int(not stage.is_first())
+      proof stacks.a_part_is_no_deeper(unpacked, 0, start + n + 1)
       coder = @coders.get(depth) else fail WrongCodec {}
       sums[n] = coder.sum_of(stage.codes())
     }

@@ -100,6 +100,16 @@ test "a block with more stages than the codec has is refused, even under the rig
   expect codec.decode(note) fails WrongCodec {}
 }
 
+test "one block that's too deep is refused wherever it is, and plays once it's trimmed" {
+  codec = untrained_codec(1)
+  var stages = List.filled(130, Stage.first(9, [0, 0, 0]))
+  stages.insert(1 + each(0, 62, 63, 64, 65, 127, 128, 129), Stage.later(9, [0, 0, 0]))
+  var note = Note.of(0, codec.id, 130 * 64, [stages]) else panic("it's well formed")
+  expect codec.decode(note) fails WrongCodec {}
+  note.trim(note.min_size())
+  expect codec.decode(note).size == 130 * 64
+}
+
 test "codebooks of the smallest and largest values can be used" {
   var body = List<u8>()
   value: u16 = each(0x0000, 0x0001, 0x7bff)

@@ -1,7 +1,7 @@
 // Says how a note's stages stack up into blocks. The decoder's claims are in these terms.
 
-import ./cutoffs { count_from }
-import ./stages { Stage, level_count }
+import ./cutoffs { count_from, is_cut_from, kept, Cutoff }
+import ./stages { Level, Stage, level_count }
 
 pub spec fn blocks_in(stages: [Stage]) -> Int { count_from(stages, level_count) }
 
@@ -19,4 +19,56 @@ pub spec fn begins_block(stages: [Stage], at: Int, block: Int) -> Bool {
 pub proof fn blocks_between(stages: [Stage], start: Int, end: Int) {
   require 0 <= start <= end <= stages.size
   claim blocks_in(stages[start..end]) == blocks_before(stages, end) - blocks_before(stages, start)
+}
+
+// How many stages the last block has.
+pub spec fn last_depth(stages: [Stage]) -> Int {
+  claim 0 <= result <= stages.size
+
+  last = stages.last() else return 0
+  if last.is_first() { 1 } else { last_depth(stages[..stages.size - 1]) + 1 }
+}
+
+// The most stages that any block has.
+pub spec fn max_depth_of(stages: [Stage]) -> Int {
+  claim last_depth(stages) <= result <= stages.size
+
+  if stages.size == 0 { return 0 }
+  max(max_depth_of(stages[..stages.size - 1]), last_depth(stages))
+}
+
+pub proof fn a_part_is_no_deeper(stages: [Stage], start: Int, end: Int) {
+  require 0 <= start <= end <= stages.size
+  claim max_depth_of(stages[start..end]) <= max_depth_of(stages)
+  claim if end == stages.size { last_depth(stages[start..end]) <= last_depth(stages) }
+
+  if start < stages.size {
+    a_part_is_no_deeper(stages[..stages.size - 1], start, min(end, stages.size - 1))
+  }
+}
+
+pub proof fn depth_of_a_join(front: [Stage], back: [Stage]) {
+  require back.size == 0 or back[0].is_first()
+  claim max_depth_of(front + back) == max(max_depth_of(front), max_depth_of(back))
+  claim back.size == 0 or last_depth(front + back) == last_depth(back)
+
+  if back.size > 0 { depth_of_a_join(front, back[..back.size - 1]) }
+}
+
+pub proof fn a_cut_is_no_deeper(trimmed: [Stage], original: [Stage]) {
+  require is_cut_from(trimmed, original)
+  claim max_depth_of(trimmed) <= max_depth_of(original)
+
+  prove every x: Cutoff {
+    max_depth_of(kept(original, x.level, x.ties)) <= max_depth_of(original)
+  } by {
+    kept_is_no_deeper(original, x.level, x.ties)
+  }
+}
+
+proof fn kept_is_no_deeper(stages: [Stage], level: Level, ties: Int) {
+  claim last_depth(kept(stages, level, ties)) <= last_depth(stages)
+  claim max_depth_of(kept(stages, level, ties)) <= max_depth_of(stages)
+
+  if stages.size > 0 { kept_is_no_deeper(stages[..stages.size - 1], level, ties) }
 }
