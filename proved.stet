@@ -1,5 +1,6 @@
 // Rules about several calls, as functions that make them. Nothing imports this file.
 
+import ./src/codecs { Codec }
 import ./src/cutoffs
 import ./src/notes { Note, total_min_size, total_size }
 import ./voicetrim
@@ -106,19 +107,20 @@ pub fn a_journey_is_one_trim_for_its_narrowest_link(sent: [Note], links: [Link])
 // Where a note waits among others, which differ from one relay to the next.
 pub data Relay { ahead: List<Note>, behind: List<Note>, link: Link }
 
-spec fn Relay.has_room_for(self, note: Note) -> Bool {
-  total_min_size(@ahead) + note.min_size() + total_min_size(@behind) <= @link.max_size
+spec fn Relay.has_room_for(self, sample_count: Int) -> Bool {
+  needed = 16 + 4 * ((sample_count + 63) / 64)
+  total_min_size(@ahead) + needed + total_min_size(@behind) <= @link.max_size
 }
 
 fn relayed(sent: Note, relays: [Relay]) -> Note {
-  claim succeeds == every relay in relays { relay.has_room_for(sent) }
+  claim succeeds == every relay in relays { relay.has_room_for(sent.sample_count) }
   claim if succeeds { result.is_trimmed_from(sent) }
 
   proof cutoffs.cutting_nothing_is_a_cut(notes.all_stages([sent]))
   var note = copy sent
   for i, relay in relays {
     invariant note.is_trimmed_from(sent)
-    invariant every k in 0..i { relays[k].has_room_for(sent) }
+    invariant every k in 0..i { relays[k].has_room_for(sent.sample_count) }
 
     spec received = note
     var queue = copy relay.ahead
@@ -136,7 +138,7 @@ fn relayed(sent: Note, relays: [Relay]) -> Note {
 
 pub fn a_note_arrives_as_if_trimmed_once(sent: Note, relays: [Relay]) -> Bool {
   claim never panics except [notes.exceeds_any_memory]
-  claim succeeds == every relay in relays { relay.has_room_for(sent) }
+  claim succeeds == every relay in relays { relay.has_room_for(sent.sample_count) }
   claim if succeeds { result }
 
   arrived = relayed(sent, relays)
@@ -145,4 +147,15 @@ pub fn a_note_arrives_as_if_trimmed_once(sent: Note, relays: [Relay]) -> Bool {
 
   proof notes.size_decides_the_trim(sent, once, arrived)
   arrived.to_bytes() == once.to_bytes()
+}
+
+pub fn what_arrives_is_played(codec: Codec, samples: [i16], relays: [Relay]) -> List<i16> {
+  claim succeeds
+    == (samples.size < 1 << 32 and every relay in relays { relay.has_room_for(samples.size) })
+  claim if succeeds { result.size == samples.size }
+
+  sent = codec.encode(samples)
+  arrived = relayed(sent, relays)
+  proof codecs.a_trimmed_note_still_plays(codec, sent, arrived)
+  codec.decode(arrived)
 }

@@ -24,6 +24,7 @@ pub type Codec {
   coders: List<StageCoder>,
   silent_stage: Stage,  // This is all that a block of zeros is coded as.
 } where coders.size >= 1
+  claim @silent_stage.is_first()
 
 // The codebooks are rounded as their bytes would be, so that every copy of a codec plays alike.
 internal fn Codec.of(coders: [StageCoder]) -> Codec {

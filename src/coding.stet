@@ -8,7 +8,9 @@ import ./cutoffs
 import ./levels { Scale }
 import ./notes { Note }
 import ./packed
-import ./stacks { begins_block, blocks_before, blocks_in, last_depth, max_depth_of }
+import ./stacks {
+  are_blocks, begins_block, blocks_before, blocks_in, is_first_slot, last_depth, max_depth_of,
+}
 import ./stages { Stage, stage_size }
 import ./vectors { group_size }
 
@@ -34,7 +36,7 @@ const span_size = 64
 pub fn Codec.encode(self, samples: [i16]) -> Note fails TooLong {
   claim fails == (samples.size >= 1 << 32)
   claim if succeeds {
-    result.sample_count == samples.size and result.codec_id == @id
+    result.sample_count == samples.size and result.codec_id == @id and @can_play(result)
   }
 
   sample_count = u32.of(samples.size) else fail TooLong {}
@@ -46,7 +48,13 @@ pub fn Codec.encode(self, samples: [i16]) -> Note fails TooLong {
     @encode_batch(samples, first, min(batch_size, block_count - first), scale)
   })
 
+  proof stacks.batches_join_up(batches, @coders.size)
   Note.of(loudness, @id, sample_count, batches) else panic("stages are coded in order")
+}
+
+// Whether the slot has a first stage, if it's meant for one.
+spec fn Codec.is_filled(self, slots: [Stage], at: Int) -> Bool {
+  not is_first_slot(at, @coders.size) or (0 <= at < slots.size and slots[at].is_first())
 }
 
 // Codes the blocks side by side, a stage at a time.
@@ -57,12 +65,21 @@ simd fn Codec.encode_batch(
   count: Size,
   scale: Scale,
 ) -> List<Stage> {
+  claim are_blocks(result, @coders.size)
+
   // A block has a slot for each stage. Those that it doesn't need keep a rank of 0.
   var slots = List.filled(count * @coders.size, Stage { word: 0 })
   var residuals = List<Block>(), first_slots = List<Size>()
   residuals.reserve_exact(count)
   first_slots.reserve_exact(count)
   for n in 0..count {
+    invariant is_first_slot(n * @coders.size, @coders.size)
+    invariant every slot in first_slots { is_first_slot(slot, @coders.size) }
+    invariant every i in 0..min(n * @coders.size, slots.size) {
+      @is_filled(slots, i) or first_slots.has(i)
+    }
+
+    proof stacks.first_slots_are_apart(n * @coders.size, @coders.size)
     block = blocks.block_at(samples, (first + n) * block_size)
     if vectors.is_silent(block) {
       slots[n * @coders.size] = @silent_stage
@@ -76,6 +93,12 @@ simd fn Codec.encode_batch(
   var scratch = List.filled(residuals.size, blocks.silence)
   scales = List.filled(count, scale)
   for depth, coder in @coders {
+    invariant first_slots.size == residuals.size
+    invariant every slot in first_slots { is_first_slot(slot, @coders.size) }
+    invariant every i in 0..slots.size {
+      @is_filled(slots, i) or (depth == 0 and first_slots.has(i))
+    }
+
     left = residuals.size
     if left == 0 { break }
     coder.encode(
@@ -88,6 +111,14 @@ simd fn Codec.encode_batch(
 
     // A block is finished once a later stage comes out silent.
     for n in reverse 0..left {
+      invariant first_slots.size == residuals.size and n <= first_slots.size
+      invariant every slot in first_slots { is_first_slot(slot, @coders.size) }
+      invariant depth > 0 or every k in 0..n { latest[k].is_first() }
+      invariant every i in 0..slots.size {
+        @is_filled(slots, i) or (depth == 0 and first_slots[..n].has(i))
+      }
+
+      proof stacks.first_slots_are_apart(first_slots[n], @coders.size)
       slots[first_slots[n] + depth] = latest[n]
       if latest[n].rank() > 0 { continue }
       residuals.swap_remove(n)
@@ -96,6 +127,7 @@ simd fn Codec.encode_batch(
     }
   }
 
+  proof stacks.slots_make_blocks(slots, @coders.size)
   slots.retain(stage => stage.rank() > 0)
   slots.shrink_to_fit()
   slots
@@ -104,6 +136,13 @@ simd fn Codec.encode_batch(
 // Whether the note names this codec, and no block has more stages than there are coders for.
 pub spec fn Codec.can_play(self, note: Note) -> Bool {
   note.codec_id == @id and max_depth_of(note.stages()) <= @stage_count()
+}
+
+pub proof fn a_trimmed_note_still_plays(codec: Codec, original: Note, trimmed: Note) {
+  require codec.can_play(original), trimmed.is_trimmed_from(original)
+  claim codec.can_play(trimmed)
+
+  stacks.a_cut_is_no_deeper(trimmed.stages(), original.stages())
 }
 
 // Returns as many samples as were encoded, however the note has been trimmed.

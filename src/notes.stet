@@ -65,19 +65,40 @@ internal fn Note.of(
   batches: [List<Stage>],
 ) -> Note? {
   claim if result is some(note) {
-    note.codec_id == codec_id and note.sample_count == sample_count
+    note.codec_id == codec_id
+      and note.sample_count == sample_count
+      and note.stages() == batches.flat_map(stages => stages)
   }
 
   sealed = envelope.seal(magic, (edit bytes) => {
     bytes.reserve_exact(overhead + stage_size * batches.sum(stages => stages.size) - bytes.size)
-    bytes.grow_to(header_size, 0)
-    for stages in batches { bytes.put_le32s(stages, stage => stage.word) }
-    bytes[magic.size] = loudness
-    bytes.store_le32(codec_id_at, codec_id)
-    bytes.store_le32(sample_count_at, sample_count)
+    bytes.push(loudness)
+    bytes.put_le32(codec_id)
+    bytes.put_le32(sample_count)
+    append_batches(batches, edit bytes)
   })
 
   Note.from_owned_bytes(sealed) catch _ { return none }
+}
+
+fn append_batches(batches: [List<Stage>], edit bytes: List<u8>) {
+  proved require bytes.size == header_size
+  claim bytes.size >= header_size and bytes[..header_size] == old bytes
+  claim packed.unpack(bytes[header_size..]) == batches.flat_map(stages => stages)
+
+  for i, batch in batches {
+    invariant bytes.size >= header_size
+      and bytes.size % stage_size == 0
+      and bytes[..header_size] == old bytes
+    invariant packed.unpack(bytes[header_size..]) == batches[..i].flat_map(stages => stages)
+
+    spec before = bytes[header_size..]
+    bytes.put_le32s(batch, stage => stage.word)
+    spec added = bytes[header_size + before.size..]
+    prove packed.unpack(added) == batch
+    prove bytes[header_size..] == before + added
+    proof packed.unpacks_a_join(before, added)
+  }
 }
 
 internal fn Note.loudness(self) -> u8 { @bytes[magic.size] }

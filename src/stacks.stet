@@ -72,3 +72,44 @@ proof fn kept_is_no_deeper(stages: [Stage], level: Level, ties: Int) {
 
   if stages.size > 0 { kept_is_no_deeper(stages[..stages.size - 1], level, ties) }
 }
+
+// Whether the stages are whole blocks, with no more than `depth` in any.
+pub spec fn are_blocks(stages: [Stage], depth: Int) -> Bool {
+  (stages.size == 0 or stages[0].is_first()) and max_depth_of(stages) <= depth
+}
+
+pub proof fn batches_join_up(batches: [List<Stage>], depth: Size) {
+  require every batch in batches { are_blocks(batch, depth) }
+  claim max_depth_of(batches.flat_map(stages => stages)) <= depth
+
+  if batches.last() is some(last) {
+    earlier = batches[..batches.size - 1]
+    batches_join_up(earlier, depth)
+    depth_of_a_join(earlier.flat_map(stages => stages), last)
+  }
+}
+
+// The encoder gives each block `depth` slots in a row.
+pub spec fn is_first_slot(slot: Int, depth: Int) -> Bool {
+  opaque
+
+  depth > 0 and slot % depth == 0
+}
+
+pub proof fn first_slots_are_apart(slot: Int, depth: Int) {
+  require slot >= 0, is_first_slot(slot, depth)
+  claim is_first_slot(slot + depth, depth)
+  claim every other in slot + 1..slot + depth { not is_first_slot(other, depth) }
+}
+
+pub spec fn used_slots(slots: [Stage]) -> [Stage] { slots.filter(stage => stage.rank() > 0) }
+
+pub proof fn slots_make_blocks(slots: [Stage], depth: Int) {
+  require depth > 0, every i, stage in slots { stage.is_first() or not is_first_slot(i, depth) }
+  claim are_blocks(used_slots(slots), depth)
+  claim if slots.size > 0 {
+    used_slots(slots).size > 0 and last_depth(used_slots(slots)) <= (slots.size - 1) % depth + 1
+  }
+
+  if slots.size > 0 { slots_make_blocks(slots[..slots.size - 1], depth) }
+}

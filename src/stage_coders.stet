@@ -22,6 +22,9 @@ pub simd fn StageCoder.encode(
   require latest.size == residuals.size,
     scales.size == residuals.size,
     scratch.size == residuals.size
+  claim if is_first {
+    every stage in latest { stage.is_first() }
+  }
 
   for start in 0..residuals.size by group_size {
     group = residuals[start..].first_items(group_size)
@@ -34,6 +37,8 @@ pub simd fn StageCoder.encode(
 }
 
 pub fn StageCoder.encode_silence(self) -> Stage {
+  claim result.is_first()
+
   var residuals = [blocks.silence], latest = [Stage { word: 0 }], scratch = [blocks.silence]
   @encode(edit residuals, edit latest, true, [Scale(0)], edit scratch)
   latest[0]
@@ -67,8 +72,15 @@ pub simd fn StageCoder.set_levels(
   require latest.size == residuals.size,
     scales.size == residuals.size,
     scratch.size == residuals.size
+  claim if is_first {
+    every stage in latest { stage.is_first() }
+  }
 
   for start in 0..residuals.size by group_size {
+    invariant if is_first {
+      every i in 0..start { latest[i].is_first() }
+    }
+
     size = min(group_size, residuals.size - start)
     edit shapes = scratch[..size]
     for n in 0..size { shapes[n] = @sum_of(latest[start + n].codes()) }
@@ -77,6 +89,10 @@ pub simd fn StageCoder.set_levels(
 
     best_gains = vectors.dots(residuals[start..start + size], shapes)
     for n in 0..size {
+      invariant if is_first {
+        every i in 0..start + n { latest[i].is_first() }
+      }
+
       edit stage = latest[start + n]
       level = scales[start + n].level_for(best_gains[n])
 

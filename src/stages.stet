@@ -35,7 +35,11 @@ pub fn Stage.codes(self) -> Codes {
   [a, b, c]
 }
 
-pub fn Stage.with_rank(self, rank: u8) -> Stage { Stage { word: (@word & ~u32(255)) | u32(rank) } }
+pub fn Stage.with_rank(self, rank: u8) -> Stage {
+  claim result.rank() == rank
+
+  Stage { word: (@word & ~u32(255)) | u32(rank) }
+}
 
 pub fn Stage.with_code(self, position: Int, code: u8) -> Stage {
   require 0 <= position < codes_per_stage
