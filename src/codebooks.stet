@@ -111,7 +111,7 @@ pub simd fn Codebook.find_nearest(
       codes[start + n] = if (second[n] < floor) & (dot.abs() > max_error) {
         code_of(index, is_negated: dot < 0)
       } else {
-        @nearest_of(shortlist(dots[n], handicaps, i32(floor)), target)
+        @nearest_of(shortlist(dots[n], handicaps, floor), target)
       }
     }
   }
@@ -125,6 +125,8 @@ inline fn code_of(index: EntryIndex, is_negated: Bool) -> u8 {
 inline fn Codebook.nearest_of(self, candidates: [u64; 2], target: Block) -> u8 {
   var highest = u32(0), code = u8(0), low = candidates[0], high = candidates[1]
   while low | high != 0 {
+    decreases (low, high)
+
     index = masks.first_set_bit(low) + Int(low == 0) * masks.first_set_bit(high)
     high &= high - u64(low == 0)  // This clears its first bit, once low has none.
     low = masks.clear_first_set_bit(low)

@@ -44,7 +44,30 @@ pub fn Codec.to_bytes(self) -> List<u8> {
   envelope.seal(magic, (edit bytes) => append_coders(@coders, edit bytes))
 }
 
+spec fn is_codec(bytes: [u8]) -> Bool {
+  end = bytes.size - envelope.checksum_size
+  bytes.starts_with(magic)
+    and end >= magic.size
+    and bytes.load_le32(end) == crc.crc32_of(0, bytes[..end])
+    and is_body(bytes[magic.size..end])
+}
+
+spec fn is_body(body: [u8]) -> Bool {
+  body.size > 0 and body.size % coder_size == 0 and are_finite_up_to(body, body.size / value_size)
+}
+
+spec fn are_finite_up_to(body: [u8], count: Int) -> Bool {
+  count <= body.size / value_size
+    and every i in 0..count { body.load_le16(i * value_size) & 0x7c00 != 0x7c00 }
+}
+
 pub fn Codec.from_bytes(bytes: [u8]) -> Codec fails Unreadable {
+  claim never panics
+  claim terminates
+  claim succeeds == is_codec(bytes)
+  claim if succeeds { result.id == crc.crc32_of(0, bytes[3..bytes.size - 4]) }
+  claim if succeeds { bytes.size == 7 + result.stage_count() * coder_size }
+
   from_body(envelope.open(magic, bytes))
 }
 
@@ -59,6 +82,11 @@ simd fn append_codebook(codebook: Codebook, edit bytes: List<u8>) {
 }
 
 fn from_body(body: [u8]) -> Codec fails Unreadable {
+  claim succeeds == is_body(body)
+  claim if succeeds {
+    result.id == crc.crc32_of(0, body) and body.size == result.stage_count() * coder_size
+  }
+
   if body.size < coder_size or body.size % coder_size != 0 { fail :malformed }
   if not are_finite(body) { fail :malformed }
 
@@ -74,6 +102,8 @@ fn from_body(body: [u8]) -> Codec fails Unreadable {
 }
 
 fn read_entries(bytes: [u8]) -> List<Block> {
+  require bytes.size == codebook_size
+
   var entries = List.filled(entry_count, blocks.silence)
   for index in 0..entry_count {
     read_entry(bytes.chunk(index, block_size * value_size), edit entries[index])
@@ -92,8 +122,13 @@ simd fn read_entry(bytes: [u8], edit entry: [F32]) {
 
 // An infinity or a NaN has every bit of its exponent set.
 simd fn are_finite(body: [u8]) -> Bool {
+  claim result == are_finite_up_to(body, body.size / value_size)
+
   var highest_exponent = u16(0)
   for i in 0..body.size / value_size {
+    invariant highest_exponent <= 0x7c00
+    invariant (highest_exponent != 0x7c00) == are_finite_up_to(body, i)
+
     highest_exponent = max(highest_exponent, body.load_le16(i * value_size) & 0x7c00)
   }
 

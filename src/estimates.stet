@@ -146,11 +146,12 @@ inline fn merge_halves(front: Leaders, back: Leaders, half: Int) -> Leaders {
 }
 
 // Returns a bit for each entry whose estimate reaches the floor.
-inline fn shortlist(dots: Table, handicaps: Table, floor: i32) -> [u64; 2] {
+inline fn shortlist(dots: Table, handicaps: Table, floor: Int) -> [u64; 2] {
+  lowest = i32(max(floor, Int(i32.min_value())))  // Every estimate reaches a floor below that.
   var words = [u64(0); 2]
   for row in 0..row_count {
     scores = estimates(dots[row], handicaps[row])
-    words[row / 4] |= u64(masks.bitmask_x16(k => scores[k] >= floor)) << (row % 4 * 16)
+    words[row / 4] |= u64(masks.bitmask_x16(k => scores[k] >= lowest)) << (row % 4 * 16)
   }
 
   words
