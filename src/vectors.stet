@@ -1,5 +1,7 @@
 // Arithmetic on blocks, as vectors.
 
+part vectors_rules
+
 import math
 import random
 import ./blocks { Block, block_size }
@@ -36,34 +38,91 @@ pub const group_size = 16
 // A number for each vector of a group.
 pub type Row = [F32; group_size]
 
+// This gives what math.dot does, whose claims don't say in which order it adds.
+inline fn dot(a: Block, b: Block) -> F32 {
+  claim identical(result, partial_dot(a, b, 0, 1)) by { unfold partial_dot(a, b, 0, 1) 5 }
+
+  row = dot_by_lane(a, b)
+  var eight = [F32(0); 8], four = [F32(0); 4]
+  for k in 0..8 { eight[k] = row[k] + row[k + 8] }
+  for k in 0..4 { four[k] = eight[k] + eight[k + 4] }
+  (four[0] + four[2]) + (four[1] + four[3])
+}
+
+inline fn dot_by_lane(a: Block, b: Block) -> Row {
+  claim every k in 0..16 { identical(result[k], partial_dot(a, b, k, 16)) }
+
+  var row = [F32(0); group_size]
+  for k in 0..16 {
+    invariant every j in 0..k { identical(row[j], partial_dot(a, b, j, 16)) }
+
+    even = a[k] * b[k] + a[k + 32] * b[k + 32]
+    odd = a[k + 16] * b[k + 16] + a[k + 48] * b[k + 48]
+    prove identical(even + odd, partial_dot(a, b, k, 16)) by { unfold partial_dot(a, b, k, 16) 3 }
+    row[k] = even + odd
+  }
+
+  row
+}
+
 // Returns exactly what math.dot gives for each pair, and zeros after those. A whole group's sums
 // are finished side by side, which takes a third of the instructions.
 pub inline fn dots(a: [Block], b: [Block]) -> Row {
   require a.size == b.size, a.size <= group_size
+  claim every n, sum in result {
+    identical(sum, if n < a.size { partial_dot(a[n], b[n], 0, 1) } else { 0.0 })
+  }
 
   if a.size < group_size {
     var sums = [F32(0); group_size]
-    for n in 0..a.size { sums[n] = math.dot(a[n], b[n]) }
+    for n in 0..a.size { sums[n] = dot(a[n], b[n]) }
     return sums
   }
 
   var rows = [[F32(0); group_size]; group_size]
   for n in 0..group_size {
-    for k in 0..16 {
-      even = a[n][k] * b[n][k] + a[n][k + 32] * b[n][k + 32]
-      odd = a[n][k + 16] * b[n][k + 16] + a[n][k + 48] * b[n][k + 48]
-      rows[n][k] = even + odd
-    }
+    invariant every i in 0..n { is_row(rows[i], i, 16, a, b) }
+
+    rows[n] = dot_by_lane(a[n], b[n])
   }
 
-  for n in 0..8 { rows[n] = add_halves(rows[2 * n], rows[2 * n + 1], 8) }
-  for n in 0..4 { rows[n] = add_halves(rows[2 * n], rows[2 * n + 1], 4) }
-  for n in 0..2 { rows[n] = add_halves(rows[2 * n], rows[2 * n + 1], 2) }
-  add_halves(rows[0], rows[1], 1)
+  for n in 0..8 {
+    invariant every i in 0..n { is_row(rows[i], i, 8, a, b) }
+    invariant every i in 2 * n..16 { is_row(rows[i], i, 16, a, b) }
+
+    spec before = rows
+    rows[n] = add_halves(rows[2 * n], rows[2 * n + 1], 8)
+    proof halves_add_up(rows[n], before[2 * n], before[2 * n + 1], n, 8, a, b)
+  }
+
+  for n in 0..4 {
+    invariant every i in 0..n { is_row(rows[i], i, 4, a, b) }
+    invariant every i in 2 * n..8 { is_row(rows[i], i, 8, a, b) }
+
+    spec before = rows
+    rows[n] = add_halves(rows[2 * n], rows[2 * n + 1], 4)
+    proof halves_add_up(rows[n], before[2 * n], before[2 * n + 1], n, 4, a, b)
+  }
+
+  for n in 0..2 {
+    invariant every i in 0..n { is_row(rows[i], i, 2, a, b) }
+    invariant every i in 2 * n..4 { is_row(rows[i], i, 4, a, b) }
+
+    spec before = rows
+    rows[n] = add_halves(rows[2 * n], rows[2 * n + 1], 2)
+    proof halves_add_up(rows[n], before[2 * n], before[2 * n + 1], n, 2, a, b)
+  }
+
+  sums = add_halves(rows[0], rows[1], 1)
+  proof halves_add_up(sums, rows[0], rows[1], 0, 1, a, b)
+  sums
 }
 
 pub simd fn energies(group: [Block]) -> Row {
   require group.size <= group_size
+  claim every n, energy in result {
+    identical(energy, if n < group.size { energy_of(group[n]) } else { 0.0 })
+  }
 
   dots(group, group)
 }
@@ -80,6 +139,9 @@ pub inline fn unit_factors(group: [Block]) -> Row {
 }
 
 inline fn add_halves(front: Row, back: Row, half: Int) -> Row {
+  proved require half is 1 | 2 | 4 | 8
+  claim are_halves_added(result, front, back, half)
+
   (low, high) = halves(front, back, half)
   var sums = [F32(0); group_size]
   for k in 0..group_size { sums[k] = low[k] + high[k] }
