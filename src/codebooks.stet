@@ -8,11 +8,15 @@
 // their time on those. So they're first estimated in 16-bit integers, at twice the speed of floats,
 // and only worked out in floats when the estimates are too close to call, about once in a hundred.
 
-part estimates
+part estimates, estimates_rules
 
 import masks
 import ./blocks { Block, block_size }
-import ./vectors { Row, group_size }
+import ./sketches {
+  Sketch, are_moderate, exact_dot, factor_for, fits, is_energy, is_length, is_short, is_sketch,
+  max_dot, min_length, sketch, sketch_length,
+}
+import ./vectors { Row, energy_of, group_size }
 
 pub const entry_count = 128
 const row_count = entry_count / 16
@@ -26,32 +30,48 @@ pub type Codebook {
   bands: List<Band>,
   max_length: F32,
 }
+  claim @bands.size == band_count
+  claim every i, entry in @entries { identical(@half_energies[i], energy_of(entry) / 2.0) }
+  claim hold_sketches(@bands, @entries, factor_for(@max_length), entry_count)
+  claim if are_moderate(@entries) {
+    is_length(@max_length)
+      and @max_length >= min_length
+      and every entry in @entries { fits(entry, factor_for(@max_length)) }
+  }
 
 pub simd fn Codebook.new(take entries: Entries) -> Codebook {
+  claim identical(result.entries, old entries)
+
+  proof if are_moderate(entries) { energies_are_moderate(entries) }
   var half_energies = [F32(0); entry_count], max_energy = F32(0)
   for start in 0..entry_count by group_size {
+    invariant every i in 0..start { identical(half_energies[i], energy_of(entries[i]) / 2.0) }
+    invariant if are_moderate(entries) {
+      is_energy(max_energy) and every i in 0..start { energy_of(entries[i]) <= max_energy }
+    }
+
     group = entries[start..start + group_size]
     energies = vectors.energies(group)
-    for k in 0..group_size { half_energies[start + k] = energies[k] / 2.0 }
+    prove every i in start..start + group_size {
+      identical(energies[i - start], energy_of(entries[i]))
+    }
+
+    for k in 0..group_size {
+      invariant every i in 0..start + k { identical(half_energies[i], energy_of(entries[i]) / 2.0) }
+
+      half_energies[start + k] = energies[k] / 2.0
+    }
+
+    prove if are_moderate(entries) {
+      every energy in energies { is_energy(energy) }
+    }
+
     max_energy = larger(largest_of(energies), max_energy)
   }
 
-  max_length = larger(max_energy.sqrt(), min_length)
-  var bands = List.filled(band_count, [[[i16(0); 32]; band_pairs]; row_count])
-  var sketches = [[i16(0); block_size]; 16]
-  for row in 0..row_count {
-    for k in 0..16 {
-      sketches[k] = sketch(entries[16 * row + k], F32(sketch_length) / max_length)
-    }
-
-    for pair in 0..block_size / 2 {
-      var pairs = [i16(0); 32]
-      for k in 0..32 { pairs[k] = sketches[k / 2][2 * pair + k % 2] }
-      bands[pair / band_pairs][row][pair % band_pairs] = pairs
-    }
-  }
-
-  Codebook { entries, half_energies, max_length, bands }
+  max_length = length_for(max_energy, at_least: min_length)
+  proof if are_moderate(entries) { all_fit(entries, max_energy, max_length) }
+  Codebook { bands: bands_of(entries, factor_for(max_length)), entries, half_energies, max_length }
 }
 
 pub fn index_of(code: u8) -> EntryIndex { code % entry_count }
@@ -82,21 +102,18 @@ pub simd fn Codebook.find_nearest(
 ) {
   require codes.size == targets.size
 
-  var sketches = [[i16(0); block_size]; group_size], dots = [[[i32(0); 16]; row_count]; group_size]
+  var sketched = [[i16(0); block_size]; group_size], dots = [[[i32(0); 16]; row_count]; group_size]
   var leaders = [Leaders { best: [0; 16], second: [0; 16] }; group_size]
   for start in 0..targets.size by group_size {
     group = targets[start..].first_items(group_size)
-
-    // Counting the entries' length too keeps their half energies within a dot product's range.
-    length = larger(largest_of(vectors.energies(group)).sqrt(), @max_length / 2.0)
-    factor = F32(sketch_length) / length
-    for n, target in group { sketches[n] = sketch(target, factor) }
+    factor = @factor_for_targets(group)
+    for n, target in group { sketched[n] = sketch(target, factor) }
     handicaps = @handicaps(factor)
 
     for n in 0..group.size by 2 {
       targets.prefetch(start + group_size + n)
       targets.prefetch(start + group_size + n + 1)
-      (even, odd) = @dots_of_two(sketches[n], sketches[n + 1])
+      (even, odd) = @dots_of_two(sketched[n], sketched[n + 1])
       for row in 0..row_count { (dots[n][row], dots[n + 1][row]) = (even[row], odd[row]) }
       leaders[n] = leaders_by_lane(even, handicaps)
       leaders[n + 1] = leaders_by_lane(odd, handicaps)

@@ -2,12 +2,6 @@
 
 part of codebooks
 
-// A sketch is a vector that's scaled to at most this length, and rounded. So its values fit in 16
-// bits, and a dot product of two, or any part of one, fits in 31.
-const sketch_length = 32_000
-
-type Sketch = [i16; block_size]
-
 // Rounding moves a sketch by at most 0.5 * sqrt(64) = 4, and so a dot product by 8 * sketch_length.
 // The roundings of floats, here and in the score that it stands for, add under 0.25 to that 8.
 const max_error = 33 * sketch_length / 4
@@ -15,9 +9,6 @@ const max_error = 33 * sketch_length / 4
 // An entry whose estimate is this far behind another's can't be the nearest. Both may be off, and
 // the search in floats ignores up to 2^-16 of a score, which is under half of sketch_length.
 const clear_lead = 2 * max_error + sketch_length / 2
-
-// Lengths are taken to be at least this, since the squares of a smaller one's values may underflow.
-const min_length: F32 = 1e-10
 
 // A number for each of 16 entries, or for each target of a group.
 type Lanes = [i32; 16]
@@ -37,21 +28,90 @@ inline fn larger(a: F32, b: F32) -> F32 {
   if a > b { a } else { b }
 }
 
-// Adding 1.5 * 2^23 rounds a float to a whole number, and leaves that in its lowest bits.
-inline fn sketch(vector: Block, factor: F32) -> Sketch {
-  var values = [i16(0); block_size]
-  for i in 0..block_size {
-    values[i] = i16.wrap(vector[i].mul_add(factor, 12_582_912.0).bits())
+inline fn length_for(energy: F32, at_least: F32) -> F32 {
+  claim if is_energy(energy) and is_length(at_least) {
+    is_length(result) and result >= at_least and sketches.is_within(energy, result)
   }
 
-  values
+  larger(energy.sqrt(), at_least)
+}
+
+// Counting the entries' length too keeps their half energies within a dot product's range.
+inline fn Codebook.factor_for_targets(self, group: [Block]) -> F32 {
+  require group.size <= group_size
+  claim if are_moderate(@entries) and are_moderate(group) {
+    suits(result, @max_length) and every target in group { fits(target, result) }
+  }
+
+  energies = vectors.energies(group)
+  proof if are_moderate(group) { energies_are_moderate(group) }
+  max_energy = largest_of(energies)
+  length = length_for(max_energy, at_least: @max_length / 2.0)
+  proof if are_moderate(@entries) and are_moderate(group) {
+    prove is_length(@max_length / 2.0)
+    half_the_length_suits(length, @max_length)
+    prove every n, target in group { energy_of(target) <= max_energy } by {
+      prove energies[n] <= max_energy
+    }
+
+    all_fit(group, max_energy, length)
+  }
+
+  factor_for(length)
 }
 
 inline fn largest_of(row: Row) -> F32 {
+  claim if every energy in row { is_energy(energy) } {
+    is_energy(result) and every energy in row { energy <= result }
+  }
+
   var eight = [F32(0); 8], four = [F32(0); 4]
   for k in 0..8 { eight[k] = larger(row[k], row[k + 8]) }
   for k in 0..4 { four[k] = larger(eight[k], eight[k + 4]) }
   larger(larger(four[0], four[1]), larger(four[2], four[3]))
+}
+
+inline fn bands_of(entries: [Block], factor: F32) -> List<Band> {
+  require entries.size == entry_count
+  claim result.size == band_count
+  claim hold_sketches(result, entries, factor, entry_count)
+
+  var bands = List.filled(band_count, [[[i16(0); 32]; band_pairs]; row_count])
+  var sketched = [[i16(0); block_size]; 16]
+  for row in 0..row_count {
+    invariant bands.size == band_count and hold_sketches(bands, entries, factor, 16 * row)
+
+    for k in 0..16 {
+      invariant every j in 0..k {
+        is_sketch(sketched[j], entries[16 * row + j], factor)
+          or not fits(entries[16 * row + j], factor)
+      }
+
+      sketched[k] = sketch(entries[16 * row + k], factor)
+    }
+
+    spec before = bands
+    store_row(edit bands, row, sketched)
+    prove every index in 0..16 * row { sketch_in(bands, index) == sketch_in(before, index) }
+    prove every index in 16 * row..16 * row + 16 {
+      sketch_in(bands, index) == sketched[index - 16 * row]
+    }
+  }
+
+  bands
+}
+
+inline fn store_row(edit bands: [Band], row: Int, sketched: [Sketch; 16]) {
+  require bands.size == band_count, 0 <= row < row_count
+  claim is_stored(bands, old bands, row, sketched, block_size)
+
+  for pair in 0..block_size / 2 {
+    invariant is_stored(bands, old bands, row, sketched, 2 * pair)
+
+    var pairs = [i16(0); 32]
+    for k in 0..32 { pairs[k] = sketched[k / 2][2 * pair + k % 2] }
+    bands[pair / band_pairs][row][pair % band_pairs] = pairs
+  }
 }
 
 // The half energies, on the scale of the dot products with targets that were sketched by a factor.
@@ -71,13 +131,29 @@ inline fn Codebook.handicaps(self, target_factor: F32) -> Table {
 
 // Two targets share each row that's loaded.
 inline fn Codebook.dots_of_two(self, a: Sketch, b: Sketch) -> (Table, Table) {
+  claim are_exact(result.0, @bands, a) and are_exact(result.1, @bands, b)
+
   var with_a = [[i32(0); 16]; row_count], with_b = [[i32(0); 16]; row_count]
   for number, band in @bands.first_items(band_count) {
+    spec done = 2 * number * band_pairs
+
+    invariant are_summed(with_a, @bands, a, done, 0, 0)
+      and are_summed(with_b, @bands, b, done, 0, 0)
+
     for row in 0..row_count {
+      invariant are_summed(with_a, @bands, a, done, row, 0)
+      invariant are_summed(with_b, @bands, b, done, row, 0)
+
       for pair in 0..band_pairs {
+        invariant are_summed(with_a, @bands, a, done, row, pair)
+        invariant are_summed(with_b, @bands, b, done, row, pair)
+
         at = 2 * (number * band_pairs + pair)
+        spec before = (with_a[row], with_b[row])
         add_products(edit with_a[row], band[row][pair], a[at], a[at + 1])
         add_products(edit with_b[row], band[row][pair], b[at], b[at + 1])
+        proof sums_never_wrap(with_a[row], before.0, @bands, a, number, row, pair)
+        proof sums_never_wrap(with_b[row], before.1, @bands, b, number, row, pair)
       }
     }
   }
@@ -85,9 +161,14 @@ inline fn Codebook.dots_of_two(self, a: Sketch, b: Sketch) -> (Table, Table) {
   (with_a, with_b)
 }
 
-// This is how one instruction (vpdpwssd) is spelled. The sums never do wrap: see sketch_length.
+// This is how one instruction (vpdpwssd) is spelled. The sums never do wrap: see sums_never_wrap.
 inline fn add_products(edit sums: Lanes, pairs: [i16; 32], first: i16, second: i16) {
+  claim are_added(sums, old sums, pairs, first, second, 16)
+
   for k in 0..16 {
+    invariant are_added(sums, old sums, pairs, first, second, k)
+    invariant every j in k..16 { sums[j] == old sums[j] }
+
     sums[k] +%= i32(pairs[2 * k]) * i32(first) +% i32(pairs[2 * k + 1]) * i32(second)
   }
 }
