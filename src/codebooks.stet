@@ -12,6 +12,7 @@ part estimates, estimates_rules
 
 import masks
 import ./blocks { Block, block_size }
+import ./scores { are_balanced, float_dot, max_error, score_of, stands_for }
 import ./sketches {
   Sketch, are_moderate, exact_dot, factor_for, fits, is_energy, is_length, is_short, is_sketch,
   max_dot, min_length, sketch, sketch_length,
@@ -107,20 +108,36 @@ pub simd fn Codebook.find_nearest(
   for start in 0..targets.size by group_size {
     group = targets[start..].first_items(group_size)
     factor = @factor_for_targets(group)
-    for n, target in group { sketched[n] = sketch(target, factor) }
+    spec is_covered = are_moderate(@entries) and are_moderate(targets)
+    prove if is_covered { are_moderate(group) }
+    for n, target in group {
+      invariant if is_covered {
+        every i in 0..n { is_sketch(sketched[i], group[i], factor) }
+      }
+
+      sketched[n] = sketch(target, factor)
+    }
+
     handicaps = @handicaps(factor)
 
     for n in 0..group.size by 2 {
+      invariant every i in 0..n { are_exact(dots[i], @bands, sketched[i]) }
+
       targets.prefetch(start + group_size + n)
       targets.prefetch(start + group_size + n + 1)
       (even, odd) = @dots_of_two(sketched[n], sketched[n + 1])
       for row in 0..row_count { (dots[n][row], dots[n + 1][row]) = (even[row], odd[row]) }
+      prove dots[n] == even and dots[n + 1] == odd
       leaders[n] = leaders_by_lane(even, handicaps)
       leaders[n + 1] = leaders_by_lane(odd, handicaps)
     }
 
     Leaders { best, second } = leaders_by_target(leaders)
     for n, target in group {
+      proof if is_covered {
+        estimates_are_close(self, dots[n], handicaps, sketched[n], target, factor)
+      }
+
       index = Int(best[n] & 127)
       if should_fetch { @entries.prefetch(index) }
       dot = Int(dots[n][index / 16][index % 16])

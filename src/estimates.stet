@@ -2,10 +2,6 @@
 
 part of codebooks
 
-// Rounding moves a sketch by at most 0.5 * sqrt(64) = 4, and so a dot product by 8 * sketch_length.
-// The roundings of floats, here and in the score that it stands for, add under 0.25 to that 8.
-const max_error = 33 * sketch_length / 4
-
 // An entry whose estimate is this far behind another's can't be the nearest. Both may be off, and
 // the search in floats ignores up to 2^-16 of a score, which is under half of sketch_length.
 const clear_lead = 2 * max_error + sketch_length / 2
@@ -40,7 +36,7 @@ inline fn length_for(energy: F32, at_least: F32) -> F32 {
 inline fn Codebook.factor_for_targets(self, group: [Block]) -> F32 {
   require group.size <= group_size
   claim if are_moderate(@entries) and are_moderate(group) {
-    suits(result, @max_length) and every target in group { fits(target, result) }
+    @suits(result) and every target in group { fits(target, result) }
   }
 
   energies = vectors.energies(group)
@@ -49,7 +45,7 @@ inline fn Codebook.factor_for_targets(self, group: [Block]) -> F32 {
   length = length_for(max_energy, at_least: @max_length / 2.0)
   proof if are_moderate(@entries) and are_moderate(group) {
     prove is_length(@max_length / 2.0)
-    half_the_length_suits(length, @max_length)
+    half_the_length_is_enough(length, @max_length)
     prove every n, target in group { energy_of(target) <= max_energy } by {
       prove energies[n] <= max_energy
     }
@@ -115,18 +111,50 @@ inline fn store_row(edit bands: [Band], row: Int, sketched: [Sketch; 16]) {
 }
 
 // The half energies, on the scale of the dot products with targets that were sketched by a factor.
-// Their lowest seven bits are set so that an estimate ends in its entry's index.
-inline fn Codebook.handicaps(self, target_factor: F32) -> Table {
-  factor = target_factor * (F32(sketch_length) / @max_length) / 128.0
+inline fn Codebook.handicaps(self, factor: F32) -> Table {
+  claim if @suits(factor) { @has_handicaps(result, factor, entry_count) }
+
+  entry_factor = factor_for(@max_length)
   var handicaps = [[i32(0); 16]; row_count]
   for row in 0..row_count {
+    invariant if @suits(factor) { @has_handicaps(handicaps, factor, 16 * row) }
+
     for k in 0..16 {
-      rounded = @half_energies[16 * row + k].mul_add(factor, 8_388_608.0).bits() & 0x007f_ffff
-      handicaps[row][k] = i32((rounded << 7) | u32(127 - 16 * row - k))
+      invariant if @suits(factor) { @has_handicaps(handicaps, factor, 16 * row + k) }
+
+      index = 16 * row + k
+      proof if @suits(factor) {
+        scores.a_half_energy_fits(@entries[index], entry_factor, factor)
+      }
+
+      handicaps[row][k] = handicap_of(@half_energies[index], entry_factor, factor, index)
     }
   }
 
   handicaps
+}
+
+// Its lowest seven bits are set so that an estimate ends in its entry's index.
+inline fn handicap_of(
+  half_energy: F32,
+  entry_factor: F32,
+  target_factor: F32,
+  index: EntryIndex,
+) -> i32 {
+  spec scale = sketches.times(entry_factor, target_factor)
+  spec is_covered = scores.half_fits(half_energy, entry_factor, target_factor)
+
+  claim if is_covered { is_handicap(result, half_energy, scale, index) }
+
+  units = (half_energy * (target_factor * entry_factor / 128.0)).to_int_clamped(0, 1 << 23)
+  handicap = i32(units) * 128 + i32(127 - index)
+  proof if is_covered {
+    prove scores.is_in_range(half_energy, scale)
+    prove 0.0 <= half_energy * (target_factor * entry_factor / 128.0) <= 8_009_000.0
+    whole_units_are_close(handicap, units, half_energy, scale)
+  }
+
+  handicap
 }
 
 // Two targets share each row that's loaded.
@@ -173,13 +201,20 @@ inline fn add_products(edit sums: Lanes, pairs: [i16; 32], first: i16, second: i
   }
 }
 
-inline fn estimates(dots: Lanes, handicaps: Lanes) -> Lanes {
-  var scores = [i32(0); 16]
-  for k in 0..16 {
-    scores[k] = (i32.wrap(Int(dots[k]).abs()) | 127) -% handicaps[k]
+inline fn estimate(dot: i32, handicap: i32) -> i32 {
+  claim if -max_dot <= dot <= max_dot and 0 <= handicap <= max_dot {
+    0 <= result - (max(dot, -dot) - handicap) <= 127 and result & 127 == 127 - handicap % 128
   }
 
-  scores
+  (i32.wrap(Int(dot).abs()) | 127) -% handicap
+}
+
+inline fn estimates(dots: Lanes, handicaps: Lanes) -> Lanes {
+  claim every k in 0..16 { result[k] == estimate(dots[k], handicaps[k]) }
+
+  var row = [i32(0); 16]
+  for k in 0..16 { row[k] = estimate(dots[k], handicaps[k]) }
+  row
 }
 
 // The two highest estimates.
@@ -198,10 +233,10 @@ inline fn Leaders.merged(self, other: Leaders) -> Leaders {
 inline fn leaders_by_lane(dots: Table, handicaps: Table) -> Leaders {
   var best = estimates(dots[0], handicaps[0]), second = [i32.min_value(); 16]
   for row in 1..row_count {
-    scores = estimates(dots[row], handicaps[row])
+    estimated = estimates(dots[row], handicaps[row])
     for k in 0..16 {
-      second[k] = max(second[k], min(best[k], scores[k]))
-      best[k] = max(best[k], scores[k])
+      second[k] = max(second[k], min(best[k], estimated[k]))
+      best[k] = max(best[k], estimated[k])
     }
   }
 
@@ -231,8 +266,8 @@ inline fn shortlist(dots: Table, handicaps: Table, floor: Int) -> [u64; 2] {
   lowest = i32(max(floor, Int(i32.min_value())))  // Every estimate reaches a floor below that.
   var words = [u64(0); 2]
   for row in 0..row_count {
-    scores = estimates(dots[row], handicaps[row])
-    words[row / 4] |= u64(masks.bitmask_x16(k => scores[k] >= lowest)) << (row % 4 * 16)
+    estimated = estimates(dots[row], handicaps[row])
+    words[row / 4] |= u64(masks.bitmask_x16(k => estimated[k] >= lowest)) << (row % 4 * 16)
   }
 
   words

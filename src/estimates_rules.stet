@@ -2,14 +2,9 @@
 
 part of codebooks
 
-// Whether targets' factor is small enough for the half energies of entries of that length.
-spec fn suits(factor: F32, max_length: F32) -> Bool {
-  sketches.is_factor(factor) and sketches.times(factor, max_length) <= 64_001.0
-}
-
-proof fn half_the_length_suits(length: F32, max_length: F32) {
+proof fn half_the_length_is_enough(length: F32, max_length: F32) {
   require is_length(length), is_length(max_length), length >= max_length / 2.0
-  claim suits(factor_for(length), max_length)
+  claim are_balanced(factor_for(max_length), factor_for(length))
 }
 
 proof fn energies_are_moderate(group: [Block]) {
@@ -143,5 +138,101 @@ proof fn sums_never_wrap(
     prove entry[at + 1] == bands[number][row][pair][2 * k + 1]
     unfold exact_dot(entry, target, at + 2) 2
     if is_short(entry) and is_short(target) { sketches.dots_are_small(entry, target, at + 2) }
+  }
+}
+
+spec fn is_handicap(handicap: i32, half_energy: F32, scale: F64, index: Int) -> Bool {
+  opaque
+
+  0 <= handicap <= max_dot
+    and handicap % 128 == 127 - index
+    and 0.0 <= half_energy <= 2e14
+    and stands_for(handicap, half_energy, scale, scores.handicap_error)
+}
+
+proof fn whole_units_are_close(handicap: i32, units: Int, half_energy: F32, scale: F64) {
+  require 0 <= units <= 8_010_000, 0 <= handicap - 128 * units <= 127
+  require scores.is_in_range(half_energy, scale)
+  require (128.0 * F64(units) - F64(half_energy) * scale).abs() <= 330.0
+  claim stands_for(handicap, half_energy, scale, scores.handicap_error)
+
+  prove (F64(handicap) - 128.0 * F64(units)).abs() <= 128.0
+}
+
+spec fn number_at(table: Table, index: Int) -> i32 {
+  if 0 <= index < entry_count { table[index / 16][index % 16] } else { 0 }
+}
+
+// Whether the proofs cover targets that are sketched by the factor.
+spec fn Codebook.suits(self, factor: F32) -> Bool {
+  are_moderate(@entries) and are_balanced(factor_for(@max_length), factor)
+}
+
+spec fn Codebook.scale_for(self, factor: F32) -> F64 {
+  sketches.times(factor_for(@max_length), factor)
+}
+
+spec fn Codebook.has_handicaps(self, handicaps: Table, factor: F32, count: Int) -> Bool {
+  count <= entry_count and every index in 0..count {
+    is_handicap(number_at(handicaps, index), @half_energies[index], @scale_for(factor), index)
+  }
+}
+
+spec fn estimate_at(dots: Table, handicaps: Table, index: Int) -> i32 {
+  estimate(number_at(dots, index), number_at(handicaps, index))
+}
+
+// The error bound. Each estimate is within max_error of its entry's score, and ends in its index.
+spec fn Codebook.has_estimates(
+  self,
+  dots: Table,
+  handicaps: Table,
+  target: Block,
+  scale: F64,
+) -> Bool {
+  opaque
+
+  every index, entry in @entries {
+    estimate_at(dots, handicaps, index) & 127 == index
+      and stands_for(estimate_at(dots, handicaps, index), score_of(entry, target), scale, max_error)
+  }
+}
+
+proof fn estimates_are_close(
+  codebook: Codebook,
+  dots: Table,
+  handicaps: Table,
+  sketched: Sketch,
+  target: Block,
+  factor: F32,
+) {
+  spec scale = codebook.scale_for(factor)
+
+  require codebook.suits(factor), codebook.has_handicaps(handicaps, factor, entry_count)
+  require is_sketch(sketched, target, factor), are_exact(dots, codebook.bands, sketched)
+
+  claim codebook.has_estimates(dots, handicaps, target, scale)
+
+  entry_factor = factor_for(codebook.max_length)
+  prove every index, entry in codebook.entries {
+    estimate_at(dots, handicaps, index) & 127 == index
+      and stands_for(estimate_at(dots, handicaps, index), score_of(entry, target), scale, max_error)
+  } by {
+    values = sketch_in(codebook.bands, index)
+    (dot, handicap) = (number_at(dots, index), number_at(handicaps, index))
+    prove is_sketch(values, entry, entry_factor)
+    prove is_exact_row(dots[index / 16], codebook.bands, index / 16, sketched, block_size)
+    prove dot == exact_dot(values, sketched, block_size)
+    prove is_handicap(handicap, energy_of(entry) / 2.0, scale, index)
+    sketches.dots_are_small(values, sketched, block_size)
+    scores.dots_are_close(values, sketched, entry, target, entry_factor, factor)
+    scores.an_estimate_is_close(
+      estimate(dot, handicap),
+      dot,
+      handicap,
+      float_dot(entry, target, block_size),
+      energy_of(entry) / 2.0,
+      scale,
+    )
   }
 }

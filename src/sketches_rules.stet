@@ -290,7 +290,7 @@ proof fn products_are_below_squares(a: [i16], b: [i16], size: Int) {
   }
 }
 
-proof fn squares_only_add(values: [i16], fewer: Int, more: Int) {
+pub proof fn squares_only_add(values: [i16], fewer: Int, more: Int) {
   require 0 <= fewer <= more <= values.size
   claim exact_dot(values, values, fewer) <= exact_dot(values, values, more)
   decreases more
