@@ -2,10 +2,6 @@
 
 part of codebooks
 
-// An entry whose estimate is this far behind another's can't be the nearest. Both may be off, and
-// the search in floats ignores up to 2^-16 of a score, which is under half of sketch_length.
-const clear_lead = 2 * max_error + sketch_length / 2
-
 // A number for each of 16 entries, or for each target of a group.
 type Lanes = [i32; 16]
 
@@ -221,6 +217,8 @@ inline fn estimates(dots: Lanes, handicaps: Lanes) -> Lanes {
 type Leaders { best: Lanes, second: Lanes }
 
 inline fn Leaders.merged(self, other: Leaders) -> Leaders {
+  claim every k in 0..16 { is_merged(result, k, self, k, other, k) }
+
   var best = [i32(0); 16], second = [i32(0); 16]
   for k in 0..16 {
     best[k] = max(@best[k], other.best[k])
@@ -231,31 +229,83 @@ inline fn Leaders.merged(self, other: Leaders) -> Leaders {
 }
 
 inline fn leaders_by_lane(dots: Table, handicaps: Table) -> Leaders {
-  var best = estimates(dots[0], handicaps[0]), second = [i32.min_value(); 16]
+  claim lead_lanes(result, dots, handicaps, entry_count)
+
+  var leaders = Leaders { best: estimates(dots[0], handicaps[0]), second: [i32.min_value(); 16] }
+  proof the_first_row_leads(leaders, dots, handicaps)
   for row in 1..row_count {
+    invariant lead_lanes(leaders, dots, handicaps, 16 * row)
+
+    spec before = leaders
     estimated = estimates(dots[row], handicaps[row])
-    for k in 0..16 {
-      second[k] = max(second[k], min(best[k], estimated[k]))
-      best[k] = max(best[k], estimated[k])
-    }
+    leaders = leaders.joined_by(estimated)
+    proof a_row_joins(leaders, before, estimated, dots, handicaps, row)
+  }
+
+  leaders
+}
+
+inline fn Leaders.joined_by(self, estimated: Lanes) -> Leaders {
+  claim are_joined(result, self, estimated)
+
+  var best = [i32(0); 16], second = [i32(0); 16]
+  for k in 0..16 {
+    second[k] = max(@second[k], min(@best[k], estimated[k]))
+    best[k] = max(@best[k], estimated[k])
   }
 
   Leaders { best, second }
 }
 
 // Merges each target's 16 lanes into one.
-inline fn leaders_by_target(by_lane: [Leaders; group_size]) -> Leaders {
-  var rows = [by_lane[0]; 8]
-  for n in 0..8 {
-    rows[n] = merge_halves(by_lane[2 * n], by_lane[2 * n + 1], 8)
+inline fn leaders_by_target(
+  by_lane: [Leaders; group_size],
+  contest: ProofOnly<Contest>,
+) -> Leaders {
+  proved require contest.size <= group_size and every n in 0..contest.size {
+    lead_lanes(by_lane[n], contest.dots[n], contest.handicaps, entry_count)
   }
 
-  for n in 0..4 { rows[n] = merge_halves(rows[2 * n], rows[2 * n + 1], 4) }
-  for n in 0..2 { rows[n] = merge_halves(rows[2 * n], rows[2 * n + 1], 2) }
-  merge_halves(rows[0], rows[1], 1)
+  claim every n in 0..contest.size {
+    lead(result.best[n], result.second[n], contest.dots[n], contest.handicaps, 0, 1, entry_count)
+  }
+
+  prove every n in 0..group_size { contest.has_row(by_lane[n], n, 16) }
+  var rows = [by_lane[0]; 8]
+  for n in 0..8 {
+    invariant every i in 0..n { contest.has_row(rows[i], i, 8) }
+
+    rows[n] = merge_halves(by_lane[2 * n], by_lane[2 * n + 1], 8)
+    proof halves_merge(contest, rows[n], by_lane[2 * n], by_lane[2 * n + 1], n, 8)
+  }
+
+  for n in 0..4 {
+    invariant every i in 0..n { contest.has_row(rows[i], i, 4) }
+    invariant every i in 2 * n..8 { contest.has_row(rows[i], i, 8) }
+
+    spec before = rows
+    rows[n] = merge_halves(rows[2 * n], rows[2 * n + 1], 4)
+    proof halves_merge(contest, rows[n], before[2 * n], before[2 * n + 1], n, 4)
+  }
+
+  for n in 0..2 {
+    invariant every i in 0..n { contest.has_row(rows[i], i, 2) }
+    invariant every i in 2 * n..4 { contest.has_row(rows[i], i, 4) }
+
+    spec before = rows
+    rows[n] = merge_halves(rows[2 * n], rows[2 * n + 1], 2)
+    proof halves_merge(contest, rows[n], before[2 * n], before[2 * n + 1], n, 2)
+  }
+
+  merged = merge_halves(rows[0], rows[1], 1)
+  proof halves_merge(contest, merged, rows[0], rows[1], 0, 1)
+  merged
 }
 
 inline fn merge_halves(front: Leaders, back: Leaders, half: Int) -> Leaders {
+  proved require half is 1 | 2 | 4 | 8
+  claim are_halves_merged(result, front, back, half)
+
   best = vectors.halves(front.best, back.best, half)
   second = vectors.halves(front.second, back.second, half)
   Leaders { best: best.0, second: second.0 }.merged(Leaders { best: best.1, second: second.1 })
@@ -263,12 +313,33 @@ inline fn merge_halves(front: Leaders, back: Leaders, half: Int) -> Leaders {
 
 // Returns a bit for each entry whose estimate reaches the floor.
 inline fn shortlist(dots: Table, handicaps: Table, floor: Int) -> [u64; 2] {
+  claim is_shortlist(result, dots, handicaps, floor, entry_count)
+
   lowest = i32(max(floor, Int(i32.min_value())))  // Every estimate reaches a floor below that.
   var words = [u64(0); 2]
   for row in 0..row_count {
+    invariant is_shortlist(words, dots, handicaps, floor, 16 * row)
+
     estimated = estimates(dots[row], handicaps[row])
-    words[row / 4] |= u64(masks.bitmask_x16(k => estimated[k] >= lowest)) << (row % 4 * 16)
+    mask = masks.bitmask_x16(k => estimated[k] >= lowest)
+    prove every index in 16 * row..16 * row + 16 {
+      estimate_at(dots, handicaps, index) < floor or has_bit(u64(mask), index - 16 * row)
+    }
+
+    add_row(edit words, row, mask)
   }
 
   words
+}
+
+inline fn add_row(edit words: [u64; 2], row: Int, mask: u16) {
+  require 0 <= row < row_count
+  claim every index in 0..entry_count {
+    has_entry(words[0], words[1], index)
+      == (has_entry(old words[0], old words[1], index)
+        or (index / 16 == row and has_bit(u64(mask), index - 16 * row)))
+  }
+
+  proof a_quarter_is_set(words[row / 4], mask, row % 4)
+  words[row / 4] |= u64(mask) << (row % 4 * 16)
 }

@@ -179,10 +179,31 @@ spec fn Codebook.has_handicaps(self, handicaps: Table, factor: F32, count: Int) 
 }
 
 spec fn estimate_at(dots: Table, handicaps: Table, index: Int) -> i32 {
+  opaque
+
   estimate(number_at(dots, index), number_at(handicaps, index))
 }
 
-// The error bound. Each estimate is within max_error of its entry's score, and ends in its index.
+// The error bound. An entry's estimate is within max_error of its score, and ends in its index. Its
+// dot product is as close.
+spec fn is_estimated(
+  dots: Table,
+  handicaps: Table,
+  index: Int,
+  entry: Block,
+  target: Block,
+  scale: F64,
+) -> Bool {
+  estimate_at(dots, handicaps, index) & 127 == index
+    and stands_for(estimate_at(dots, handicaps, index), score_of(entry, target), scale, max_error)
+    and stands_for(
+      number_at(dots, index),
+      float_dot(entry, target, block_size),
+      scale,
+      scores.dot_error,
+    )
+}
+
 spec fn Codebook.has_estimates(
   self,
   dots: Table,
@@ -192,10 +213,7 @@ spec fn Codebook.has_estimates(
 ) -> Bool {
   opaque
 
-  every index, entry in @entries {
-    estimate_at(dots, handicaps, index) & 127 == index
-      and stands_for(estimate_at(dots, handicaps, index), score_of(entry, target), scale, max_error)
-  }
+  every index, entry in @entries { is_estimated(dots, handicaps, index, entry, target, scale) }
 }
 
 proof fn estimates_are_close(
@@ -215,8 +233,7 @@ proof fn estimates_are_close(
 
   entry_factor = factor_for(codebook.max_length)
   prove every index, entry in codebook.entries {
-    estimate_at(dots, handicaps, index) & 127 == index
-      and stands_for(estimate_at(dots, handicaps, index), score_of(entry, target), scale, max_error)
+    is_estimated(dots, handicaps, index, entry, target, scale)
   } by {
     values = sketch_in(codebook.bands, index)
     (dot, handicap) = (number_at(dots, index), number_at(handicaps, index))

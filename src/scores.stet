@@ -9,6 +9,10 @@ import ./vectors { energy_of }
 // The roundings of floats, there and in the score that it stands for, add under 0.5 to that 8.
 pub const max_error = 17 * sketch_length / 2
 
+// An entry whose estimate is this far behind another's can't be the nearest. Both may be off, and
+// the search in floats ignores up to 2^-16 of a score, which comes to under 17,000.
+pub const clear_lead = 2 * max_error + 17_000
+
 // The dot product of the first `size` values, as the search in floats rounds it.
 pub spec fn float_dot(entry: Block, target: Block, size: Int) -> F32 {
   if size <= 0 or size > block_size { return 0.0 }
@@ -18,6 +22,9 @@ pub spec fn float_dot(entry: Block, target: Block, size: Int) -> F32 {
 pub spec fn score_of(entry: Block, target: Block) -> F32 {
   float_dot(entry, target, block_size).abs() - energy_of(entry) / 2.0
 }
+
+// Two scores that agree to about five digits have the same grade.
+pub inline fn grade_of(score: F32) -> u32 { score.ordered_bits() >> 7 }
 
 pub spec fn is_scale(scale: F64) -> Bool { 1e-7 <= scale <= 2e30 }
 
@@ -33,10 +40,9 @@ pub spec fn stands_for(whole: Int, value: F32, scale: F64, error: Int) -> Bool {
     and (F64(whole) - F64(value) * scale).abs() <= F64(error)
 }
 
-// The most that a handicap may be off by.
+// The most that a handicap and a dot product may be off by.
 pub const handicap_error = 500
-
-const dot_error = 270_500
+pub const dot_error = 270_500
 
 // Whether the targets' factor is small enough that the entries' half energies stay in range.
 pub spec fn are_balanced(entry_factor: F32, target_factor: F32) -> Bool {
@@ -319,4 +325,78 @@ proof fn one_rounding_is_small(sum: F32, x: F32, y: F32, scale: F64) {
   claim (F64(x.mul_add(y, sum)) * scale - F64(sum) * scale - times(x, y) * scale).abs() <= 128.0
 
   cases x >= 0.0, y >= 0.0, sum >= 0.0
+}
+
+pub proof fn a_clear_lead_wins(behind: Int, ahead: Int, low: F32, high: F32, scale: F64) {
+  require stands_for(behind, low, scale, max_error), stands_for(ahead, high, scale, max_error)
+  require behind < ahead - clear_lead
+  claim grade_of(low) < grade_of(high)
+
+  prove F64(behind) <= F64(ahead) - F64(clear_lead)
+
+  floats_lie_between(low, high, scale, 128)
+}
+
+spec fn are_steps_apart(low: F64, high: F64, count: Int) -> Bool {
+  0 <= count <= 128 and low + 130.0 * F64(count) + 1.0 <= high
+}
+
+proof fn one_step_is_taken(low: F64, next: F64, high: F64, count: Int) {
+  require low.abs() <= 1.04e9, high.abs() <= 1.04e9, low + 1.0 <= next <= low + 129.0
+  require count > 0, are_steps_apart(low, high, count)
+  claim next.abs() <= 1.04e9 and are_steps_apart(next, high, count - 1)
+}
+
+// A step of 65, once it's scaled, always reaches another float, and never goes further than 130.
+proof fn floats_lie_between(low: F32, high: F32, scale: F64, count: Int) {
+  require is_in_range(low, scale), is_in_range(high, scale), 0 <= count <= 128
+  require are_steps_apart(F64(low) * scale, F64(high) * scale, count)
+  claim Int(low.ordered_bits()) + count < high.ordered_bits()
+  decreases count
+
+  if count == 0 {
+    scaling_keeps_the_order(low, high, scale)
+  } else {
+    step = F32(65.0 / scale)
+    prove 0.0 <= step <= 1e10 and 64.9 <= F64(step) * scale <= 65.1
+    a_step_is_short(low, step, scale)
+    one_step_is_taken(F64(low) * scale, F64(low + step) * scale, F64(high) * scale, count)
+    scaling_keeps_the_order(low, low + step, scale)
+    floats_lie_between(low + step, high, scale, count - 1)
+  }
+}
+
+proof fn a_step_is_short(value: F32, step: F32, scale: F64) {
+  require is_in_range(value, scale), 0.0 <= step <= 1e10, 64.9 <= F64(step) * scale <= 65.1
+  claim (value + step).abs() <= 2e16
+  claim F64(value) * scale + 1.0 <= F64(value + step) * scale <= F64(value) * scale + 129.0
+
+  cases value >= 0.0
+  prove value.abs() <= 1.1e16
+}
+
+proof fn scaling_keeps_the_order(low: F32, high: F32, scale: F64) {
+  require is_in_range(low, scale), is_in_range(high, scale)
+  require F64(low) * scale + 0.5 <= F64(high) * scale
+  claim low.ordered_bits() < high.ordered_bits()
+
+  if high <= low { scaling_never_swaps(high, low, scale) }
+  prove low < high
+}
+
+proof fn scaling_never_swaps(low: F32, high: F32, scale: F64) {
+  require is_in_range(low, scale), is_in_range(high, scale), low <= high
+  claim F64(low) * scale < F64(high) * scale + 0.25
+
+  gap = F64(high) - F64(low)
+  prove gap >= 0.0
+  prove gap * scale >= 0.0
+  cases low >= 0.0, high >= 0.0
+}
+
+pub proof fn a_large_dot_has_its_sign(dot: Int, rounded_dot: F32, scale: F64) {
+  require stands_for(dot, rounded_dot, scale, dot_error)
+  claim -max_error <= dot <= max_error or (dot < 0) == (rounded_dot < 0.0)
+
+  cases dot < 0, rounded_dot < 0.0
 }
