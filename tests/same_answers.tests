@@ -1,9 +1,11 @@
 // Compares training, encoding and decoding with their plain versions, to the last bit.
 
+import crc
 import random
-import voicetrim { Codec, TrainingOptions }
+import voicetrim { Codec, Note, TrainingOptions }
 import ../demo/voices { babble }
 import ../src/fixtures { untrained_codec }
+import ./odd_queues
 import ./plain
 
 // Stretches of silence, of sound that's barely there, of noise and of clipping.
@@ -54,4 +56,41 @@ test "a sound that ends near the edge of a batch is coded as the plain version d
   var rng = random.new(1)
   size = each(63 * 64, 63 * 64 + 1, 64 * 64, 64 * 64 + 1, 65 * 64 + 1, 128 * 64 + 1)
   expect_plain_coding(untrained_codec(2), odd_sound(size, edit rng))
+}
+
+// Any finite half floats, or only the largest, or only the smallest.
+fn strangers_codec(edit rng: random.Rng) -> List<u8> {
+  (lowest, highest) = [(0, 0x7bff), (0x7bf0, 0x7bff), (0, 3)][rng.below(3)]
+  var bytes = copy "VC1".bytes
+  for _ in 0..2 * 3 * 128 * 64 {
+    bytes.put_le16(u16(rng.between(lowest, highest) + 0x8000 * rng.below(2)))
+  }
+
+  bytes.put_le32(crc.crc32(0, bytes))
+  bytes
+}
+
+test "a stranger's codec reads back, and codes as the plain version does" (seed: u16) {
+  var rng = random.new(seed)
+  shared = strangers_codec(edit rng)
+  codec = Codec.from_bytes(shared)
+  expect codec.to_bytes() == shared
+  expect_plain_coding(codec, odd_sound(rng.below(400), edit rng))
+}
+
+test "a stranger's note of any loudness plays as the plain version plays it" (seed: u16) {
+  var rng = random.new(seed), ranks = List<u8>()
+  for _ in 0..rng.below(140) {
+    ranks.push(u8(rng.between(128, 255)))
+    if rng.chance(0.5) { ranks.push(u8(rng.below(128))) }
+  }
+
+  shared = strangers_codec(edit rng)
+  codec = Codec.from_bytes(shared)
+  var bytes = odd_queues.note_with(ranks, edit rng)
+  bytes[3] = u8(rng.below(256))
+  bytes.store_le32(4, codec.id)
+  bytes.truncate(bytes.size - 4)
+  bytes.put_le32(crc.crc32(0, bytes))
+  expect codec.decode(Note.from_bytes(bytes)) == plain.decode(shared, bytes)
 }
