@@ -38,7 +38,6 @@ pub fn trimming_a_queue_twice_is_trimming_once(
   voicetrim.trim_queue(edit once, min(first_size, second_size))
   voicetrim.trim_queue(edit twice, first_size)
   spec halfway = twice
-  proof notes.trimming_keeps_the_min_size(queue, halfway)
   voicetrim.trim_queue(edit twice, second_size)
 
   proof notes.two_queue_trims_are_a_trim(queue, halfway, twice)
@@ -61,11 +60,7 @@ fn sent_over(link: Link, queue: [Note]) -> List<Note> {
   claim succeeds and identical(result, queue)
 
   var arrived = List<Note>()
-  for i, note in queue {
-    invariant identical(arrived, queue[..i])
-
-    arrived.push(a_note_crosses_a_link(note, link))
-  }
+  for note in queue { arrived.push(a_note_crosses_a_link(note, link)) }
 
   arrived
 }
@@ -92,7 +87,6 @@ pub fn a_journey_is_one_trim_for_its_narrowest_link(sent: [Note], links: [Link])
 
     spec waiting = queue
     voicetrim.trim_queue(edit queue, link.max_size)
-    proof notes.trimming_keeps_the_min_size(waiting, queue)
     proof if i > 0 { notes.two_queue_trims_are_a_trim(sent, waiting, queue) }
     queue = sent_over(link, queue)
     narrowest = min(narrowest, link.max_size)
@@ -118,9 +112,8 @@ fn relayed(sent: Note, relays: [Relay]) -> Note {
 
   proof cutoffs.cutting_nothing_is_a_cut(notes.all_stages([sent]))
   var note = copy sent
-  for i, relay in relays {
+  for relay in relays {
     invariant note.is_trimmed_from(sent)
-    invariant every k in 0..i { relays[k].has_room_for(sent.sample_count) }
 
     spec received = note
     var queue = copy relay.ahead

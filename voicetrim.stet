@@ -34,7 +34,6 @@ pub fn train(recordings: [List<i16>], options: TrainingOptions = TrainingOptions
 // most max_size bytes. If even their first stages don't fit, it fails and changes nothing.
 pub fn trim_queue(edit queue: [Note], max_size: Int) fails NoRoom {
   claim never panics except [notes.exceeds_any_memory]
-
   claim terminates
   claim fails == (max_size < total_min_size(old queue))
   claim if fails NoRoom { min_size } { min_size == total_min_size(old queue) }

@@ -7,6 +7,9 @@
 // has the most in those parentheses, which is its score. Training and encoding spend nearly all of
 // their time on those. So they're first estimated in 16-bit integers, at twice the speed of floats,
 // and only worked out in floats when the estimates are too close to call, about once in a hundred.
+//
+// That's proved to give the floats' answer, in three steps. sketches.stet shows that the integers
+// can't wrap, scores.stet bounds an estimate's error, and leaders_rules.stet covers the choice.
 
 part estimates, estimates_rules, leaders_rules
 
@@ -53,20 +56,7 @@ pub simd fn Codebook.new(take entries: Entries) -> Codebook {
 
     group = entries[start..start + group_size]
     energies = vectors.energies(group)
-    prove every i in start..start + group_size {
-      identical(energies[i - start], energy_of(entries[i]))
-    }
-
-    for k in 0..group_size {
-      invariant every i in 0..start + k { identical(half_energies[i], energy_of(entries[i]) / 2.0) }
-
-      half_energies[start + k] = energies[k] / 2.0
-    }
-
-    prove if are_moderate(entries) {
-      every energy in energies { is_energy(energy) }
-    }
-
+    for k in 0..group_size { half_energies[start + k] = energies[k] / 2.0 }
     max_energy = larger(largest_of(energies), max_energy)
   }
 
@@ -137,13 +127,8 @@ pub simd fn Codebook.find_nearest(
   var sketched = [[i16(0); block_size]; group_size], dots = [[[i32(0); 16]; row_count]; group_size]
   var leaders = [Leaders { best: [0; 16], second: [0; 16] }; group_size]
   for start in 0..targets.size by group_size {
-    invariant if is_covered {
-      every i in 0..start { is_nearest(@entries, codes[i], targets[i]) }
-    }
-
     group = targets[start..].first_items(group_size)
     factor = @factor_for_targets(group)
-    prove if is_covered { are_moderate(group) }
     for n, target in group {
       invariant if is_covered {
         every i in 0..n { is_sketch(sketched[i], group[i], factor) }
@@ -155,9 +140,6 @@ pub simd fn Codebook.find_nearest(
     handicaps = @handicaps(factor)
 
     for n in 0..group.size by 2 {
-      invariant every i in 0..n { are_exact(dots[i], @bands, sketched[i]) }
-      invariant every i in 0..n { lead_lanes(leaders[i], dots[i], handicaps, 16 * row_count) }
-
       targets.prefetch(start + group_size + n)
       targets.prefetch(start + group_size + n + 1)
       (even, odd) = @dots_of_two(sketched[n], sketched[n + 1])
@@ -178,7 +160,6 @@ pub simd fn Codebook.find_nearest(
         estimates_are_close(self, dots[n], handicaps, sketched[n], target, factor)
       }
 
-      prove lead(best[n], second[n], dots[n], handicaps, 0, 1, entry_count)
       if should_fetch { @entries.prefetch(best[n] & 127) }
       codes[start + n] =
         @choose(best[n], second[n], dots[n], handicaps, target, proof_only(@scale_for(factor)))

@@ -126,9 +126,6 @@ simd fn are_finite(body: [u8]) -> Bool {
 
   var highest_exponent = u16(0)
   for i in 0..body.size / value_size {
-    invariant highest_exponent <= 0x7c00
-    invariant (highest_exponent != 0x7c00) == are_finite_up_to(body, i)
-
     highest_exponent = max(highest_exponent, body.load_le16(i * value_size) & 0x7c00)
   }
 

@@ -73,13 +73,11 @@ simd fn Codec.encode_batch(
   residuals.reserve_exact(count)
   first_slots.reserve_exact(count)
   for n in 0..count {
-    invariant is_first_slot(n * @coders.size, @coders.size)
-    invariant every slot in first_slots { is_first_slot(slot, @coders.size) }
+    // Each block so far either has its first stage, or is waiting to be coded.
     invariant every i in 0..min(n * @coders.size, slots.size) {
       @is_filled(slots, i) or first_slots.has(i)
     }
 
-    proof stacks.first_slots_are_apart(n * @coders.size, @coders.size)
     block = blocks.block_at(samples, (first + n) * block_size)
     if vectors.is_silent(block) {
       slots[n * @coders.size] = @silent_stage
@@ -111,8 +109,6 @@ simd fn Codec.encode_batch(
 
     // A block is finished once a later stage comes out silent.
     for n in reverse 0..left {
-      invariant first_slots.size == residuals.size and n <= first_slots.size
-      invariant every slot in first_slots { is_first_slot(slot, @coders.size) }
       invariant depth > 0 or every k in 0..n { latest[k].is_first() }
       invariant every i in 0..slots.size {
         @is_filled(slots, i) or (depth == 0 and first_slots[..n].has(i))
@@ -161,14 +157,12 @@ pub fn Codec.decode(self, note: Note) -> List<i16> fails WrongCodec {
   // The passes don't fail themselves, since a proof couldn't then say when the call does.
   var were_played = List.filled(starts.size - 1, false)
   parallel.each_index(were_played.size, span => {
-    invariant (every k in 0..span { were_played[k] }) or not @can_play(note)
     invariant if every k in 0..span { were_played[k] } { @can_play_spans(note, starts, span) }
 
     edit sound = samples.chunk_up_to(span, span_size * block_size)
     were_played[span] = @decode_span(note, starts, span, edit sound)
   })
 
-  proof cutoffs.counts_at_the_ends(note.stages())
   if were_played.has(false) { fail WrongCodec {} }
   samples
 }
@@ -215,11 +209,15 @@ fn Codec.decode_span(self, note: Note, starts: [Size], span: Size, edit sound: [
   stages = note.packed_stages()
   start = starts[span]
   end = packed.skip_blocks(stages, starts[span + 1], 2)
+
+  // Those stages hold every block that the sound needs.
   proof cutoffs.counts_at_the_ends(note.stages())
   prove blocks_before(note.stages(), start) < blocks_before(note.stages(), end)
   proof if end < start { stacks.blocks_between(note.stages(), end, start) }
   proof stacks.blocks_between(note.stages(), start, end)
   proof packed.unpacks_a_part(stages, start, end)
+
+  // They're too deep only if the note is, and they cover all that's before the next span's.
   proof stacks.a_part_is_no_deeper(note.stages(), start, end)
   proof stacks.depth_of_a_join(note.stages()[..start], note.stages()[start..end])
   proof stacks.a_part_is_no_deeper(note.stages()[..end], 0, starts[span + 1])

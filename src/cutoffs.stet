@@ -212,6 +212,5 @@ pub proof fn as_many_blocks_reach_as_far(
     extra = a.size - b.size
     prove a[extra..] == b
     prove a[0].is_first()
-    prove first_stages(a).size == first_stages(a[..extra]).size + first_stages(a[extra..]).size
   }
 }

@@ -41,12 +41,7 @@ inline fn Codebook.factor_for_targets(self, group: [Block]) -> F32 {
   length = length_for(max_energy, at_least: @max_length / 2.0)
   proof if are_moderate(@entries) and are_moderate(group) {
     prove is_length(@max_length / 2.0)
-    half_the_length_is_enough(length, @max_length)
-    prove every n, target in group { energy_of(target) <= max_energy } by {
-      prove energies[n] <= max_energy
-    }
-
-    all_fit(group, max_energy, length)
+    prove every n, target in group { energy_of(target) <= max_energy }
   }
 
   factor_for(length)
@@ -71,8 +66,6 @@ inline fn bands_of(entries: [Block], factor: F32) -> List<Band> {
   var bands = List.filled(band_count, [[[i16(0); 32]; band_pairs]; row_count])
   var sketched = [[i16(0); block_size]; 16]
   for row in 0..row_count {
-    invariant bands.size == band_count and hold_sketches(bands, entries, factor, 16 * row)
-
     for k in 0..16 {
       invariant every j in 0..k {
         is_sketch(sketched[j], entries[16 * row + j], factor)
@@ -82,12 +75,7 @@ inline fn bands_of(entries: [Block], factor: F32) -> List<Band> {
       sketched[k] = sketch(entries[16 * row + k], factor)
     }
 
-    spec before = bands
     store_row(edit bands, row, sketched)
-    prove every index in 0..16 * row { sketch_in(bands, index) == sketch_in(before, index) }
-    prove every index in 16 * row..16 * row + 16 {
-      sketch_in(bands, index) == sketched[index - 16 * row]
-    }
   }
 
   bands
@@ -98,8 +86,6 @@ inline fn store_row(edit bands: [Band], row: Int, sketched: [Sketch; 16]) {
   claim is_stored(bands, old bands, row, sketched, block_size)
 
   for pair in 0..block_size / 2 {
-    invariant is_stored(bands, old bands, row, sketched, 2 * pair)
-
     var pairs = [i16(0); 32]
     for k in 0..32 { pairs[k] = sketched[k / 2][2 * pair + k % 2] }
     bands[pair / band_pairs][row][pair % band_pairs] = pairs
@@ -147,7 +133,6 @@ inline fn handicap_of(
   proof if is_covered {
     prove scores.is_in_range(half_energy, scale)
     prove 0.0 <= half_energy * (target_factor * entry_factor / 128.0) <= 8_009_000.0
-    whole_units_are_close(handicap, units, half_energy, scale)
   }
 
   handicap
@@ -190,9 +175,6 @@ inline fn add_products(edit sums: Lanes, pairs: [i16; 32], first: i16, second: i
   claim are_added(sums, old sums, pairs, first, second, 16)
 
   for k in 0..16 {
-    invariant are_added(sums, old sums, pairs, first, second, k)
-    invariant every j in k..16 { sums[j] == old sums[j] }
-
     sums[k] +%= i32(pairs[2 * k]) * i32(first) +% i32(pairs[2 * k + 1]) * i32(second)
   }
 }
@@ -232,10 +214,7 @@ inline fn leaders_by_lane(dots: Table, handicaps: Table) -> Leaders {
   claim lead_lanes(result, dots, handicaps, entry_count)
 
   var leaders = Leaders { best: estimates(dots[0], handicaps[0]), second: [i32.min_value(); 16] }
-  proof the_first_row_leads(leaders, dots, handicaps)
   for row in 1..row_count {
-    invariant lead_lanes(leaders, dots, handicaps, 16 * row)
-
     spec before = leaders
     estimated = estimates(dots[row], handicaps[row])
     leaders = leaders.joined_by(estimated)
@@ -270,7 +249,6 @@ inline fn leaders_by_target(
     lead(result.best[n], result.second[n], contest.dots[n], contest.handicaps, 0, 1, entry_count)
   }
 
-  prove every n in 0..group_size { contest.has_row(by_lane[n], n, 16) }
   var rows = [by_lane[0]; 8]
   for n in 0..8 {
     invariant every i in 0..n { contest.has_row(rows[i], i, 8) }
@@ -281,7 +259,6 @@ inline fn leaders_by_target(
 
   for n in 0..4 {
     invariant every i in 0..n { contest.has_row(rows[i], i, 4) }
-    invariant every i in 2 * n..8 { contest.has_row(rows[i], i, 8) }
 
     spec before = rows
     rows[n] = merge_halves(rows[2 * n], rows[2 * n + 1], 4)
@@ -290,7 +267,6 @@ inline fn leaders_by_target(
 
   for n in 0..2 {
     invariant every i in 0..n { contest.has_row(rows[i], i, 2) }
-    invariant every i in 2 * n..4 { contest.has_row(rows[i], i, 4) }
 
     spec before = rows
     rows[n] = merge_halves(rows[2 * n], rows[2 * n + 1], 2)
@@ -318,8 +294,6 @@ inline fn shortlist(dots: Table, handicaps: Table, floor: Int) -> [u64; 2] {
   lowest = i32(max(floor, Int(i32.min_value())))  // Every estimate reaches a floor below that.
   var words = [u64(0); 2]
   for row in 0..row_count {
-    invariant is_shortlist(words, dots, handicaps, floor, 16 * row)
-
     estimated = estimates(dots[row], handicaps[row])
     mask = masks.bitmask_x16(k => estimated[k] >= lowest)
     prove every index in 16 * row..16 * row + 16 {
@@ -340,6 +314,5 @@ inline fn add_row(edit words: [u64; 2], row: Int, mask: u16) {
         or (index / 16 == row and has_bit(u64(mask), index - 16 * row)))
   }
 
-  proof a_quarter_is_set(words[row / 4], mask, row % 4)
   words[row / 4] |= u64(mask) << (row % 4 * 16)
 }

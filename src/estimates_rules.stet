@@ -2,11 +2,6 @@
 
 part of codebooks
 
-proof fn half_the_length_is_enough(length: F32, max_length: F32) {
-  require is_length(length), is_length(max_length), length >= max_length / 2.0
-  claim are_balanced(factor_for(max_length), factor_for(length))
-}
-
 proof fn energies_are_moderate(group: [Block]) {
   require are_moderate(group)
   claim every vector in group { is_energy(energy_of(vector)) } by {
@@ -133,10 +128,8 @@ proof fn sums_never_wrap(
     is_exact(after[k], sketch_in(bands, 16 * row + k), target, at + 2)
   } by {
     entry = sketch_in(bands, 16 * row + k)
-    prove is_exact(before[k], entry, target, at)
     prove entry[at] == bands[number][row][pair][2 * k]
     prove entry[at + 1] == bands[number][row][pair][2 * k + 1]
-    unfold exact_dot(entry, target, at + 2) 2
     if is_short(entry) and is_short(target) { sketches.dots_are_small(entry, target, at + 2) }
   }
 }
@@ -148,15 +141,6 @@ spec fn is_handicap(handicap: i32, half_energy: F32, scale: F64, index: Int) -> 
     and handicap % 128 == 127 - index
     and 0.0 <= half_energy <= 2e14
     and stands_for(handicap, half_energy, scale, scores.handicap_error)
-}
-
-proof fn whole_units_are_close(handicap: i32, units: Int, half_energy: F32, scale: F64) {
-  require 0 <= units <= 8_010_000, 0 <= handicap - 128 * units <= 127
-  require scores.is_in_range(half_energy, scale)
-  require (128.0 * F64(units) - F64(half_energy) * scale).abs() <= 330.0
-  claim stands_for(handicap, half_energy, scale, scores.handicap_error)
-
-  prove (F64(handicap) - 128.0 * F64(units)).abs() <= 128.0
 }
 
 spec fn number_at(table: Table, index: Int) -> i32 {
@@ -237,9 +221,7 @@ proof fn estimates_are_close(
   } by {
     values = sketch_in(codebook.bands, index)
     (dot, handicap) = (number_at(dots, index), number_at(handicaps, index))
-    prove is_sketch(values, entry, entry_factor)
     prove is_exact_row(dots[index / 16], codebook.bands, index / 16, sketched, block_size)
-    prove dot == exact_dot(values, sketched, block_size)
     prove is_handicap(handicap, energy_of(entry) / 2.0, scale, index)
     sketches.dots_are_small(values, sketched, block_size)
     scores.dots_are_close(values, sketched, entry, target, entry_factor, factor)

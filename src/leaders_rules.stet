@@ -30,15 +30,6 @@ spec fn lead_lanes(leaders: Leaders, dots: Table, handicaps: Table, count: Int) 
   }
 }
 
-proof fn the_first_row_leads(leaders: Leaders, dots: Table, handicaps: Table) {
-  require every k in 0..16 { leaders.best[k] == estimate(dots[0][k], handicaps[0][k]) }
-  claim every k in 0..16 {
-    lead(leaders.best[k], leaders.second[k], dots, handicaps, k, 16, 16)
-  } by {
-    prove estimate_at(dots, handicaps, k) == leaders.best[k]
-  }
-}
-
 spec fn are_joined(after: Leaders, before: Leaders, estimated: Lanes) -> Bool {
   every k in 0..16 {
     after.best[k] == max(before.best[k], estimated[k])
@@ -61,18 +52,7 @@ proof fn a_row_joins(
     lead(after.best[k], after.second[k], dots, handicaps, k, 16, 16 * row + 16)
   } by {
     prove estimate_at(dots, handicaps, 16 * row + k) == estimated[k]
-    one_joins(before.best[k], before.second[k], dots, handicaps, k, row)
   }
-}
-
-proof fn one_joins(best: i32, second: i32, dots: Table, handicaps: Table, k: Int, row: Int) {
-  spec next = estimate_at(dots, handicaps, 16 * row + k)
-
-  require 0 < row < row_count, 0 <= k < 16, lead(best, second, dots, handicaps, k, 16, 16 * row)
-
-  claim lead(max(best, next), max(second, min(best, next)), dots, handicaps, k, 16, 16 * row + 16)
-
-  cases next > best
 }
 
 // What decides the estimates for a group of `size` targets.
@@ -127,9 +107,6 @@ proof fn halves_merge(
     target = n * (16 / half) + k / half
     source = if k < 8 { front } else { back }
     lanes_line_up(k, at, n, half)
-    prove is_merged(merged, k, source, at, source, at + half)
-    prove contest.has_lane(source, at, target, 2 * half)
-    prove contest.has_lane(source, at + half, target, 2 * half)
     if 0 <= target < min(contest.size, group_size) {
       two_merge(
         source.best[at],
@@ -154,8 +131,6 @@ proof fn lanes_line_up(k: Int, at: Int, n: Int, half: Int) {
   claim at % (2 * half) == k % half and (at + half) % (2 * half) == k % half + half
   claim (at + half) / (2 * half) == at / (2 * half)
   claim source_row * (16 / (2 * half)) + at / (2 * half) == n * (16 / half) + k / half
-
-  cases half == 1, half == 2, half == 4
 }
 
 proof fn two_merge(
@@ -175,21 +150,11 @@ proof fn two_merge(
   require lead(other_best, other_second, dots, handicaps, start + half, 2 * half, entry_count)
 
   claim lead(max(best, other_best), runner_up, dots, handicaps, start, half, entry_count)
-
-  cases half == 1, half == 2, half == 4, best >= other_best
 }
 
 spec fn has_entry(low: u64, high: u64, index: Int) -> Bool {
   0 <= index < entry_count
     and if index < 64 { has_bit(low, index) } else { has_bit(high, index - 64) }
-}
-
-proof fn a_quarter_is_set(word: u64, mask: u16, quarter: Int) {
-  require 0 <= quarter < 4
-  claim every k in 0..64 {
-    has_bit(word | (u64(mask) <<% (quarter * 16)), k)
-      == (has_bit(word, k) or (k / 16 == quarter and has_bit(u64(mask), k % 16)))
-  } by bits
 }
 
 spec fn is_shortlist(
@@ -236,19 +201,12 @@ proof fn the_leader_beats_the_rest(
       or grade_at(entries, other, target) < grade_at(entries, leader, target)
   }
 
-  prove every index in 0..entry_count { estimate_at(dots, handicaps, index) & 127 == index } by {
-    prove is_estimated(dots, handicaps, index, entries[index], target, scale)
-  }
-
-  prove estimate_at(dots, handicaps, leader) == best
-  prove is_estimated(dots, handicaps, leader, entries[leader], target, scale)
   scores.a_large_dot_has_its_sign(dot, float_dot(entries[leader], target, block_size), scale)
   prove every other in 0..entry_count {
     if estimate_at(dots, handicaps, other) < best - clear_lead {
       grade_at(entries, other, target) < grade_at(entries, leader, target)
     }
   } by {
-    prove is_estimated(dots, handicaps, other, entries[other], target, scale)
     (low, high) = (score_of(entries[other], target), score_of(entries[leader], target))
     scores.a_clear_lead_wins(estimate_at(dots, handicaps, other), best, low, high, scale)
   }

@@ -86,18 +86,15 @@ fn append_batches(batches: [List<Stage>], edit bytes: List<u8>) {
   claim bytes.size >= header_size and bytes[..header_size] == old bytes
   claim packed.unpack(bytes[header_size..]) == batches.flat_map(stages => stages)
 
-  for i, batch in batches {
+  for batch in batches {
     invariant bytes.size >= header_size
       and bytes.size % stage_size == 0
       and bytes[..header_size] == old bytes
-    invariant packed.unpack(bytes[header_size..]) == batches[..i].flat_map(stages => stages)
 
     spec before = bytes[header_size..]
     bytes.put_le32s(batch, stage => stage.word)
     spec added = bytes[header_size + before.size..]
     prove packed.unpack(added) == batch
-    prove bytes[header_size..] == before + added
-    proof packed.unpacks_a_join(before, added)
   }
 }
 

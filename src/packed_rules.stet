@@ -190,11 +190,6 @@ pub proof fn unpacks_a_part(bytes: [u8], start: Int, end: Int) {
   claim unpack(bytes[stage_size * start..stage_size * end]) == unpack(bytes)[start..end]
 }
 
-pub proof fn unpacks_a_join(front: [u8], back: [u8]) {
-  require front.size % stage_size == 0
-  claim unpack(front + back) == unpack(front) + unpack(back)
-}
-
 // Pieces that overlap by one stage can be surveyed separately.
 pub proof fn surveys_add_up(stages: [Stage], start: Int, end: Int) {
   require 0 <= start < end <= stages.size

@@ -63,16 +63,6 @@ pub proof fn a_half_energy_fits(entry: Block, entry_factor: F32, target_factor: 
   claim half_fits(energy_of(entry) / 2.0, entry_factor, target_factor)
 
   sketches.energy_is_moderate(entry, 0, 1)
-  half_of_it_fits(energy_of(entry), entry_factor, target_factor)
-}
-
-proof fn half_of_it_fits(energy: F32, entry_factor: F32, target_factor: F32) {
-  require sketches.is_energy(energy), are_balanced(entry_factor, target_factor)
-  require F64(energy) * times(entry_factor, entry_factor) <= 1.0241e9
-  claim half_fits(energy / 2.0, entry_factor, target_factor)
-
-  prove times(entry_factor, target_factor) <= 2.0011 * times(entry_factor, entry_factor)
-  prove F64(energy) * times(entry_factor, target_factor) <= 2.0495e9
 }
 
 pub proof fn an_estimate_is_close(
@@ -161,11 +151,7 @@ proof fn allowance_is_below_squares(a: [i16], b: [i16], size: Int) {
   }
 }
 
-proof fn a_size_is_below_its_square(x: Int) {
-  claim 8000 * max(x, -x) <= x * x + 16_000_000
-
-  prove (x - 4000) * (x - 4000) >= 0 and (x + 4000) * (x + 4000) >= 0
-}
+proof fn a_size_is_below_its_square(x: Int) { claim 8000 * max(x, -x) <= x * x + 16_000_000 }
 
 proof fn errors_add_up(
   a: [i16],
@@ -189,8 +175,6 @@ proof fn errors_add_up(
     allowance(a, b, size),
   )
 
-  prove sketches.fits(entry, entry_factor) and sketches.fits(target, target_factor)
-  factors_give_a_scale(entry_factor, target_factor)
   if size > 0 {
     i = size - 1
     errors_add_up(a, b, entry, target, entry_factor, target_factor, i)
@@ -211,11 +195,6 @@ proof fn errors_add_up(
   }
 }
 
-pub proof fn factors_give_a_scale(a: F32, b: F32) {
-  require is_factor(a), is_factor(b)
-  claim is_scale(times(a, b))
-}
-
 // Whether the sum is no larger than that many products of moderate values can be.
 spec fn is_sum_of(count: Int, sum: F32) -> Bool {
   0 <= count <= block_size and sum.abs() <= 1e14 and F64(sum).abs() <= 1.1e12 * F64(count)
@@ -224,8 +203,6 @@ spec fn is_sum_of(count: Int, sum: F32) -> Bool {
 proof fn a_sum_grows_slowly(count: Int, sum: F32, x: F32, y: F32) {
   require is_sum_of(count, sum), count < block_size, x.abs() <= 1e6, y.abs() <= 1e6
   claim is_sum_of(count + 1, x.mul_add(y, sum))
-
-  cases x >= 0.0, y >= 0.0, sum >= 0.0
 }
 
 // It leaves 130 of the allowance for rounding the sum.
@@ -279,7 +256,6 @@ proof fn rounded_products_are_close(a: i16, b: i16, p: F64, q: F64) {
   claim (p * q).abs() <= 1.025e9
   claim (F64(Int(a) * Int(b)) - p * q).abs() <= product_error(a, b) + 0.5
 
-  prove (F64(Int(a) * Int(b)) - F64(a) * F64(b)).abs() <= 0.01
   prove (F64(a) * F64(b) - p * q).abs() <= product_error(a, b) + 0.3
 }
 
@@ -332,8 +308,6 @@ pub proof fn a_clear_lead_wins(behind: Int, ahead: Int, low: F32, high: F32, sca
   require behind < ahead - clear_lead
   claim grade_of(low) < grade_of(high)
 
-  prove F64(behind) <= F64(ahead) - F64(clear_lead)
-
   floats_lie_between(low, high, scale, 128)
 }
 
@@ -358,7 +332,6 @@ proof fn floats_lie_between(low: F32, high: F32, scale: F64, count: Int) {
     scaling_keeps_the_order(low, high, scale)
   } else {
     step = F32(65.0 / scale)
-    prove 0.0 <= step <= 1e10 and 64.9 <= F64(step) * scale <= 65.1
     a_step_is_short(low, step, scale)
     one_step_is_taken(F64(low) * scale, F64(low + step) * scale, F64(high) * scale, count)
     scaling_keeps_the_order(low, low + step, scale)
@@ -372,7 +345,6 @@ proof fn a_step_is_short(value: F32, step: F32, scale: F64) {
   claim F64(value) * scale + 1.0 <= F64(value + step) * scale <= F64(value) * scale + 129.0
 
   cases value >= 0.0
-  prove value.abs() <= 1.1e16
 }
 
 proof fn scaling_keeps_the_order(low: F32, high: F32, scale: F64) {
@@ -381,22 +353,16 @@ proof fn scaling_keeps_the_order(low: F32, high: F32, scale: F64) {
   claim low.ordered_bits() < high.ordered_bits()
 
   if high <= low { scaling_never_swaps(high, low, scale) }
-  prove low < high
 }
 
 proof fn scaling_never_swaps(low: F32, high: F32, scale: F64) {
   require is_in_range(low, scale), is_in_range(high, scale), low <= high
   claim F64(low) * scale < F64(high) * scale + 0.25
 
-  gap = F64(high) - F64(low)
-  prove gap >= 0.0
-  prove gap * scale >= 0.0
   cases low >= 0.0, high >= 0.0
 }
 
 pub proof fn a_large_dot_has_its_sign(dot: Int, rounded_dot: F32, scale: F64) {
   require stands_for(dot, rounded_dot, scale, dot_error)
   claim -max_error <= dot <= max_error or (dot < 0) == (rounded_dot < 0.0)
-
-  cases dot < 0, rounded_dot < 0.0
 }

@@ -58,10 +58,6 @@ pub inline fn sketch(vector: Block, factor: F32) -> Sketch {
 
   var values = [i16(0); block_size]
   for i in 0..block_size {
-    invariant if fits(vector, factor) {
-      every j in 0..i { is_rounded(values[j], vector[j], factor) }
-    }
-
     proof if fits(vector, factor) { each_value_fits(vector, factor, i, 1) }
     values[i] = rounded(vector[i], factor)
   }

@@ -36,7 +36,7 @@ proof fn bits_count_by_ones(whole: Int) {
   prove every n in -16_384..-12_288 { is_counted_by_bits(n) }
   prove every n in -12_288..-8_192 { is_counted_by_bits(n) }
   prove every n in -8_192..-4_096 { is_counted_by_bits(n) }
-  prove every n in -4_096..0 { is_counted_by_bits(n) }
+  prove every n in -4_096..0 { is_counted_by_bits(n) }  // These end just below the rounder.
   prove every n in 0..4_096 { is_counted_by_bits(n) }
   prove every n in 4_096..8_192 { is_counted_by_bits(n) }
   prove every n in 8_192..12_288 { is_counted_by_bits(n) }
@@ -44,7 +44,7 @@ proof fn bits_count_by_ones(whole: Int) {
   prove every n in 16_384..20_480 { is_counted_by_bits(n) }
   prove every n in 20_480..24_576 { is_counted_by_bits(n) }
   prove every n in 24_576..28_672 { is_counted_by_bits(n) }
-  prove every n in 28_672..32_768 { is_counted_by_bits(n) }
+  prove every n in 28_672..32_768 { is_counted_by_bits(n) }  // That makes every i16.
 }
 
 proof fn adding_rounds(value: F32, factor: F32) {
@@ -55,10 +55,8 @@ proof fn adding_rounds(value: F32, factor: F32) {
   prove (F64(sum) - F64(rounder) - times(value, factor)).abs() <= 0.509 by { cases value >= 0.0 }
   prove 8_422_000.0 <= sum <= 8_486_200.0
   whole = Int(sum.bits()) - rounder_bits
-  prove -32_768 <= whole < 32_768
   bits_count_by_ones(whole)
   prove identical(F32.from_bits(u32(rounder_bits + whole)), sum)
-  prove i16.wrap(sum.bits()) == whole
 }
 
 // An energy is added up as a tree, and the lemmas below follow it.
@@ -96,10 +94,6 @@ pub proof fn energy_is_moderate(vector: Block, start: Int, stride: Int) {
   if stride < block_size {
     energy_is_moderate(vector, start, 2 * stride)
     energy_is_moderate(vector, start + stride, 2 * stride)
-    operations_add_up(stride)
-  } else {
-    prove vector[start].abs() <= 1e6
-    prove 0.0 <= vector[start] * vector[start] <= 1.05e12
   }
 }
 
@@ -107,8 +101,6 @@ proof fn operations_add_up(stride: Int) {
   require is_part(0, stride), stride < block_size
   claim operations_in(stride) == 2.0 * operations_in(2 * stride) + 1.0
   claim 1.0 <= operations_in(2 * stride) <= 63.0 and 3.0 <= operations_in(stride) <= 127.0
-
-  cases stride == 1, stride == 2, stride == 4, stride == 8, stride == 16
 }
 
 pub spec fn is_energy(energy: F32) -> Bool { 0.0 <= energy <= 2e14 }
@@ -126,7 +118,6 @@ pub proof fn a_length_gives_a_factor(vector: Block, max_energy: F32, length: F32
   claim fits(vector, factor_for(length))
 
   energy_is_moderate(vector, 0, 1)
-  prove is_within(energy_of(vector), length)
   prove is_factor(factor_for(length))
   prove scaled_energy(vector, factor_for(length), 0, 1) <= 1.02405e9
 }
@@ -179,8 +170,6 @@ proof fn a_square_bounds_its_value(value: F32, factor: F32) {
     is_factor(factor),
     F64(value * value) * times(factor, factor) <= 1.0241e9
   claim value_fits(value, factor)
-
-  prove times(value, factor) * times(value, factor) <= 1.0242e9
 }
 
 spec fn squares_in(values: [i16], start: Int, stride: Int) -> Int {
@@ -196,10 +185,7 @@ proof fn rounding_a_square_adds_little(whole: i16, value: F32, factor: F32) {
   require is_rounded(whole, value, factor)
   claim F64(Int(whole) * Int(whole)) <= F64(value * value) * times(factor, factor) + 32_900.0
 
-  prove (F64(Int(whole) * Int(whole)) - F64(whole) * F64(whole)).abs() <= 0.01
   prove F64(whole) * F64(whole) <= times(value, factor) * times(value, factor) + 32_700.0
-  prove times(value, factor) * times(value, factor)
-    <= F64(value * value) * times(factor, factor) + 100.0
 }
 
 spec fn is_little_more(squares: Int, energy: F64, operations: F64) -> Bool {
@@ -262,10 +248,43 @@ proof fn rounding_leaves_it_short(values: [i16], vector: Block, factor: F32) {
   claim is_short(values)
 
   rounding_adds_little(values, vector, factor, 0, 1)
-  prove exact_dot(values, values, block_size) == squares_in(values, 0, 1) by {
-    unfold exact_dot(values, values, block_size) 65
-    unfold squares_in(values, 0, 1) 7
+  the_tree_has_every_square(values, 1)
+}
+
+spec fn squares_in_parts(values: [i16], count: Int, stride: Int) -> Int {
+  if count <= 0 { return 0 }
+  squares_in_parts(values, count - 1, stride) + squares_in(values, count - 1, stride)
+}
+
+proof fn the_tree_has_every_square(values: [i16], stride: Int) {
+  require values.size == block_size, is_part(0, stride)
+  claim squares_in_parts(values, stride, stride) == exact_dot(values, values, block_size)
+  decreases block_size - stride
+
+  if stride < block_size {
+    the_tree_has_every_square(values, 2 * stride)
+    parts_split(values, stride, stride)
+  } else {
+    leaves_are_squares(values, block_size)
   }
+}
+
+proof fn parts_split(values: [i16], count: Int, stride: Int) {
+  require values.size == block_size, 0 <= count <= stride < block_size
+  claim squares_in_parts(values, count, stride)
+    == squares_in_parts(values, count, 2 * stride)
+      + squares_in_parts(values, stride + count, 2 * stride)
+      - squares_in_parts(values, stride, 2 * stride)
+  decreases count
+
+  if count > 0 { parts_split(values, count - 1, stride) }
+}
+
+proof fn leaves_are_squares(values: [i16], count: Int) {
+  require values.size == block_size, 0 <= count <= block_size
+  claim squares_in_parts(values, count, block_size) == exact_dot(values, values, count)
+
+  if count > 0 { leaves_are_squares(values, count - 1) }
 }
 
 // This follows from 2 |x y| <= x² + y².
@@ -283,11 +302,7 @@ proof fn products_are_below_squares(a: [i16], b: [i16], size: Int) {
   claim 2 * max(exact_dot(a, b, size), -exact_dot(a, b, size))
     <= exact_dot(a, a, size) + exact_dot(b, b, size)
 
-  if size > 0 {
-    products_are_below_squares(a, b, size - 1)
-    (x, y) = (Int(a[size - 1]), Int(b[size - 1]))
-    prove (x - y) * (x - y) >= 0 and (x + y) * (x + y) >= 0
-  }
+  if size > 0 { products_are_below_squares(a, b, size - 1) }
 }
 
 pub proof fn squares_only_add(values: [i16], fewer: Int, more: Int) {

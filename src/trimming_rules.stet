@@ -93,15 +93,6 @@ proof fn stages_decide_the_queue(original: [Note], a: [Note], b: [Note]) {
   }
 }
 
-pub proof fn trimming_keeps_the_min_size(original: [Note], trimmed: [Note]) {
-  require each_is_trimmed_from(trimmed, original)
-  claim total_min_size(trimmed) == total_min_size(original)
-
-  if original.size > 0 {
-    trimming_keeps_the_min_size(original[..original.size - 1], trimmed[..original.size - 1])
-  }
-}
-
 proof fn sizes_add_up(queue: [Note]) {
   claim total_size(queue) == overhead * queue.size + stage_size * all_stages(queue).size
   claim total_min_size(queue)

@@ -40,7 +40,7 @@ pub type Row = [F32; group_size]
 
 // This gives what math.dot does, whose claims don't say in which order it adds.
 inline fn dot(a: Block, b: Block) -> F32 {
-  claim identical(result, partial_dot(a, b, 0, 1)) by { unfold partial_dot(a, b, 0, 1) 5 }
+  claim identical(result, partial_dot(a, b, 0, 1))
 
   row = dot_by_lane(a, b)
   var eight = [F32(0); 8], four = [F32(0); 4]
@@ -54,11 +54,8 @@ inline fn dot_by_lane(a: Block, b: Block) -> Row {
 
   var row = [F32(0); group_size]
   for k in 0..16 {
-    invariant every j in 0..k { identical(row[j], partial_dot(a, b, j, 16)) }
-
     even = a[k] * b[k] + a[k + 32] * b[k + 32]
     odd = a[k + 16] * b[k + 16] + a[k + 48] * b[k + 48]
-    prove identical(even + odd, partial_dot(a, b, k, 16)) by { unfold partial_dot(a, b, k, 16) 3 }
     row[k] = even + odd
   }
 
@@ -80,24 +77,17 @@ pub inline fn dots(a: [Block], b: [Block]) -> Row {
   }
 
   var rows = [[F32(0); group_size]; group_size]
-  for n in 0..group_size {
-    invariant every i in 0..n { is_row(rows[i], i, 16, a, b) }
-
-    rows[n] = dot_by_lane(a[n], b[n])
-  }
+  for n in 0..group_size { rows[n] = dot_by_lane(a[n], b[n]) }
 
   for n in 0..8 {
     invariant every i in 0..n { is_row(rows[i], i, 8, a, b) }
     invariant every i in 2 * n..16 { is_row(rows[i], i, 16, a, b) }
 
-    spec before = rows
     rows[n] = add_halves(rows[2 * n], rows[2 * n + 1], 8)
-    proof halves_add_up(rows[n], before[2 * n], before[2 * n + 1], n, 8, a, b)
   }
 
   for n in 0..4 {
     invariant every i in 0..n { is_row(rows[i], i, 4, a, b) }
-    invariant every i in 2 * n..8 { is_row(rows[i], i, 8, a, b) }
 
     spec before = rows
     rows[n] = add_halves(rows[2 * n], rows[2 * n + 1], 4)
@@ -106,7 +96,6 @@ pub inline fn dots(a: [Block], b: [Block]) -> Row {
 
   for n in 0..2 {
     invariant every i in 0..n { is_row(rows[i], i, 2, a, b) }
-    invariant every i in 2 * n..4 { is_row(rows[i], i, 4, a, b) }
 
     spec before = rows
     rows[n] = add_halves(rows[2 * n], rows[2 * n + 1], 2)

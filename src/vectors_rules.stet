@@ -48,5 +48,5 @@ proof fn halves_add_up(
 ) {
   require half is 1 | 2 | 4 | 8, are_halves_added(sums, front, back, half)
   require is_row(front, 2 * n, 2 * half, a, b), is_row(back, 2 * n + 1, 2 * half, a, b)
-  claim is_row(sums, n, half, a, b) by { cases half == 1, half == 2, half == 4 }
+  claim is_row(sums, n, half, a, b)
 }
