@@ -8,13 +8,14 @@
 1. However hard my note is trimmed, every block keeps its first stage.
 2. My note plays for exactly as many samples as I recorded.
 3. A stage is never kept without those before it.
-4. Trimming my note twice gives the same bytes as trimming it once to the smaller size.
+4. Trimming my note, or a whole queue, twice gives the same bytes as trimming it once to the smaller size.
 5. A trimmed queue fits the bytes available, and loses no stage that there was room for.
 6. No stage is cut while a less helpful one stays anywhere in the queue.
 7. A damaged note, or one made with other codebooks, is refused. It never crashes a relay or plays as noise.
 
 ## Other rules
 - Of stages that help equally, the one that's later in the queue or in its note is cut first.
+- A note that has a block with more stages than the codec has is refused as `WrongCodec`, even under the right id.
 - Sizes go in steps of four bytes, so a trim may leave up to three unused. A note's header and checksum take 16.
 - A note that already fits is left alone, and an empty recording makes a note of no blocks.
 - The encoder leaves out a later stage whose gain would be below 1, so silence takes one stage a block.

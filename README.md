@@ -85,21 +85,41 @@ bench/odd.stet times tiny and unusual inputs. One is slower than before tuning: 
 
 ## What's proved
 
+Trimming (the claims are on `trim_queue` in voicetrim.stet, and on `Note.trim`):
+
 - Trimming a note or a queue leaves every first stage, and every note's length in samples, as they were.
 - A stage is never kept without those before it.
-- Trimming one note twice gives the same bytes as trimming it once to the smaller size (proved.stet).
-- What's trimmed fits the bytes given, with no room for a stage that was cut. A trim fails exactly when the headers and first stages don't fit, and then changes nothing.
+- What's trimmed fits the bytes given, with no room for a stage that was cut.
+- A trim fails exactly when the headers and first stages don't fit. It then changes nothing, and `NoRoom.min_size` is the smallest size that would succeed.
 - No stage is cut while a later stage that records less help stays anywhere in the queue.
-- A note that decodes has as many samples as were encoded, and one that names another codec is refused.
-- A note reads back exactly as it was written (proved.stet). Bytes are accepted as a note exactly when their format, checksum, order of stages and number of blocks are right.
-- No bytes can make reading a note panic, and no size can make trimming a single note panic. Trimming never runs forever.
+
+Several calls in a row (proved.stet):
+
+- Trimming a note or a queue twice gives the same bytes as trimming it once to the smaller size.
+- A note reads back exactly as it was written, with either call for writing and either for reading.
+- A queue that crosses any number of relays arrives as if it had been trimmed once, for the narrowest link. A note that waits among different notes at each relay arrives as if it had been trimmed once, to the size that it arrives at.
+- If every relay has room for the first stages, the codec that encoded a note plays what arrives, for as many samples as were recorded. That a handset's copy of the codec is the same as the sender's is only tested.
+
+A stranger's bytes:
+
+- Reading a note or a codec, trimming a note or a queue, and decoding can't panic. The one exception is a queue of over 2^56 bytes, which no machine can hold. No proof covers running out of memory.
+- Reading a codec, trimming and decoding never run forever.
+- Bytes are accepted as a note exactly when their format, checksum, order of stages and number of blocks are right. They're accepted as a codec exactly when their format, checksum and size are right and every value is finite.
+- `decode` refuses exactly the notes that name another codec, or have a block with more stages than the codec has. A codec's id is a 32-bit checksum, so two codecs can share one.
+
+The search for the nearest code, if no value in its vectors is beyond a million:
+
+- Its integer sums never wrap, and each estimate is within `max_error` of the score that it stands for.
+- It finds the code that trying every entry in floats would, where scores that agree to about five digits count as equal.
+
+That the encoder and the trainer stay within that limit isn't proved. A codec's values stop at 65,504, and the tests include codecs of the largest.
 
 ## What's only tested
 
-- Codecs read back as they were written, and `into_bytes` gives what `to_bytes` does. The checksum catches flipped bits and missing bytes.
-- Training, encoding and decoding give exactly what the plain versions in tests/plain.tests do. The search's bound on its rounding errors is argued in src/estimates.stet, and isn't proved.
-- A codec decodes its own notes.
-- A stage helps at least as much as it records, the search finds the nearest code, and training improves the sound.
-- Training, encoding, decoding and trimming a queue don't panic.
+- Codecs read back as they were written. The checksum catches flipped bits and missing bytes.
+- The bytes are laid out as the formats describe.
+- What a note sounds like. Training, encoding and decoding give exactly what the plain versions in tests/plain.tests do, and so do a stranger's codecs and notes.
+- A stage helps at least as much as it records, and training improves the sound.
+- Training and encoding don't panic.
 
-That the encoder writes its stages in a valid order is checked on every call.
+That the encoder writes one first stage for each block, and its stages in a valid order, is checked on every call.
