@@ -29,6 +29,11 @@ test "silence can't be trained on" {
   expect train([[], [0, 0, 0]]) fails NoSound {}
 }
 
+test "a short word after a long silence can be trained on" {
+  recording = List.filled(80_000, i16(0)) + noise(200, 1000)
+  expect train([recording], tiny).stage_count() == 1
+}
+
 test "one sample is enough, even when the first stages leave nothing to learn" {
   sample: i16 = each(1, 1000, -32768)
   codec = train([[], [sample]], TrainingOptions { ..tiny, stages: 6 })
