@@ -27,6 +27,10 @@ pub type WrongCodec = codecs.WrongCodec
 // options always give the same codec.
 pub fn train(recordings: [List<i16>], options: TrainingOptions = TrainingOptions {}) -> Codec
     fails NoSound {
+  claim fails == every samples in recordings {
+    every sample in samples { sample == 0 }
+  }
+
   training.train(recordings, options)
 }
 

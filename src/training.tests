@@ -48,3 +48,31 @@ test "blocks are chosen from every recording, in proportion to its length" {
   expect chosen.size == 400 and 70 < chosen.count(block => block.recording == 2) < 130
   expect choose_blocks(recordings[1..], 5000, edit rng).size == 1000
 }
+
+// Noise that's broken by silences, from far shorter than a block to far longer.
+fn with_pauses(edit rng: random.Rng) -> List<i16> {
+  var samples = List<i16>()
+  for _ in 0..rng.below(6) {
+    size = rng.below([3, 140, 600][rng.below(3)])
+    if rng.chance(0.6) { samples.grow_by(size, 0) } else { samples.extend(noise(size, 1000)) }
+  }
+
+  samples
+}
+
+test "as many blocks are chosen as were asked for, from those that have sound" (seed: u16) {
+  var rng = random.new(seed), with_sound = Set<Place>()
+  recordings = List.filled_by(rng.below(4), _ => with_pauses(edit rng))
+  for recording, samples in recordings {
+    for start in 0..samples.size {
+      if blocks.block_at(samples, start) != blocks.silence {
+        with_sound.add(Place { recording, start })
+      }
+    }
+  }
+
+  count = 1 + rng.below(2 * with_sound.size + 1)
+  chosen = choose_blocks(recordings, count, edit rng)
+  expect chosen.size == min(count, with_sound.size)
+  expect Set.of(chosen).intersection(with_sound).size == chosen.size
+}
