@@ -46,6 +46,28 @@ pub inline fn block_at(samples: [i16], start: Size) -> Block {
   fold(around)
 }
 
+// Neighboring samples that a block could begin at.
+pub data Starts { first: Size, end: Size } where first < end
+
+// Returns, in order, the starts from which a block or its fades would reach a sample that isn't 0.
+pub fn starts_with_sound(samples: [i16]) -> List<Starts> {
+  claim result.is_empty() == every sample in samples { sample == 0 }
+
+  var runs = List<Starts>()
+  for at, sample in samples {
+    if sample == 0 { continue }
+    first = max(at + 1 - block_size - reach, 0)
+    end = min(at + 1 + reach, samples.size)
+    if edit runs.last() is some(last) and first <= last.end {
+      last.end = end
+    } else {
+      runs.push(Starts { first, end })
+    }
+  }
+
+  runs
+}
+
 // Takes a block's samples, with those that its fades reach on each side.
 inline fn fold(around: [i16]) -> Block {
   require around.size == 2 * block_size

@@ -2,7 +2,7 @@
 
 import parallel
 import random
-import ./blocks { Block }
+import ./blocks { Block, Starts }
 import ./clustering
 import ./codebooks { Codebook }
 import ./codecs { Codec }
@@ -16,7 +16,7 @@ type Count = Size where it >= 1
 // The time that training takes is roughly proportional to each of the first three.
 pub data TrainingOptions {
   stages: Count = 8,            // The most that a block can have. Each is 4 kbit/s at 8 kHz.
-  max_blocks: Count = 100_000,  // How many blocks to learn from. Each takes about 340 bytes.
+  max_blocks: Count = 100_000,  // How many blocks of sound to learn from, at 340 bytes each.
   rounds: Count = 12,           // How many times each codebook is improved.
   seed: Int = 0,
 }
@@ -48,11 +48,10 @@ type Material {
 pub fn train(recordings: [List<i16>], options: TrainingOptions = TrainingOptions {}) -> Codec
     fails NoSound {
   var rng = random.new(options.seed)
-  places = choose_blocks(recordings, options.max_blocks, edit rng)
   var material = Material {
     recordings,
     scales: parallel.map(recordings, samples => Scale(levels.loudness_of(samples))),
-    places: parallel.filter(places, place => has_sound(recordings[place.recording], place.start)),
+    places: choose_blocks(recordings, options.max_blocks, edit rng),
   }
 
   count = material.places.size
@@ -74,19 +73,38 @@ pub fn train(recordings: [List<i16>], options: TrainingOptions = TrainingOptions
   Codec.of(material.learned.map(stage => stage.coder))
 }
 
-simd fn has_sound(samples: [i16], start: Size) -> Bool {
-  not vectors.is_silent(blocks.block_at(samples, start))
-}
+spec fn start_count(runs: [Starts]) -> Int { runs.sum(run => run.end - run.first) }
 
+// Chooses among the blocks that have sound, since silence has nothing to teach.
+//
 // A block may begin at any sample, which gives 64 times as many to choose from as encoding would.
 // Each start is taken with the chance that leaves just enough to take from the rest.
-fn choose_blocks(recordings: [List<i16>], count: Size, edit rng: random.Rng) -> List<Place> {
-  var chosen = List<Place>(), starts_left = recordings.sum(samples => samples.size)
-  for recording, samples in recordings {
-    for start in 0..samples.size {
-      if rng.below(starts_left) < count - chosen.size { chosen.push(Place { recording, start }) }
+fn choose_blocks(recordings: [List<i16>], count: Count, edit rng: random.Rng) -> List<Place> {
+  claim result.is_empty() == every samples in recordings {
+    every sample in samples { sample == 0 }
+  }
 
-      starts_left -= 1
+  candidates = parallel.map(recordings, samples => blocks.starts_with_sound(samples))
+  total = candidates.sum(runs => runs.sum(run => run.end - run.first))
+  var chosen = List<Place>(), starts_left = total
+  for recording, runs in candidates {
+    invariant starts_left == candidates[recording..].sum(start_count)
+    invariant (chosen.size + starts_left == 0) == (total == 0)
+
+    spec after = candidates[recording + 1..].sum(start_count)
+    for n, run in runs {
+      invariant starts_left == after + start_count(runs[n..])
+      invariant (chosen.size + starts_left == 0) == (total == 0)
+
+      spec later = starts_left - (run.end - run.first)
+      for start in run.first..run.end {
+        invariant starts_left == later + run.end - start
+        invariant chosen.size + starts_left > 0
+
+        if rng.below(starts_left) < count - chosen.size { chosen.push(Place { recording, start }) }
+
+        starts_left -= 1
+      }
     }
   }
 

@@ -188,22 +188,29 @@ fn learn(targets: [Vector], weights: [F32], rounds: Int, edit rng: random.Rng) -
   book
 }
 
+fn starts_with_sound(recordings: [List<i16>]) -> List<(Int, Int)> {
+  var starts = List<(Int, Int)>()
+  for recording, samples in recordings {
+    for start in 0..samples.size {
+      reached = samples[max(start - 32, 0)..min(start + 96, samples.size)]
+      if reached.any(sample => sample != 0) { starts.push((recording, start)) }
+    }
+  }
+
+  starts
+}
+
 type Pending { residual: Vector, recording: Int, rank: u8? = none }
 
 pub fn train(recordings: [List<i16>], options: TrainingOptions) -> List<u8> {
   var rng = random.new(options.seed), pending = List<Pending>()
-  var starts_left = recordings.sum(samples => samples.size)
-  for recording, samples in recordings {
-    for start in 0..samples.size {
-      if rng.below(starts_left) < options.max_blocks - pending.size {
-        pending.push(Pending { residual: block_at(samples, start), recording })
-      }
-
-      starts_left -= 1
+  starts = starts_with_sound(recordings)
+  for i, (recording, start) in starts {
+    if rng.below(starts.size - i) < options.max_blocks - pending.size {
+      pending.push(Pending { residual: block_at(recordings[recording], start), recording })
     }
   }
 
-  pending.retain(block => block.residual != zero)
   gains = recordings.map(samples => gains_at(loudness_of(samples)))
   var books = List<Book>()
   for _ in 0..options.stages {
