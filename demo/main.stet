@@ -10,22 +10,26 @@ table Weather | link_bytes: Int {
   blizzard    | 6_000
 }
 
-// A relay has no codec. It sends the oldest notes whose first stages fit, and the rest wait.
-fn relay(waiting: [List<u8>], link_bytes: Int) -> List<List<u8>> {
-  var queue = List<Note>(), needed = 0
-  for bytes in waiting {
+// A relay has no codec. Oldest first, it sends each note whose first stages still fit, and the rest
+// wait. Returns the notes that it sends, by their positions among those that were waiting.
+fn relay(waiting: [List<u8>], link_bytes: Int) -> Map<Int, List<u8>> {
+  var queue = List<Note>(), positions = List<Int>(), room = link_bytes
+  for position, bytes in waiting {
     note = Note.from_bytes(bytes) catch problem {
       Log.line("skipped a note: {problem}")
       continue
     }
 
-    needed += note.min_size()
-    if needed > link_bytes { break }
+    if note.min_size() > room { continue }
+    room -= note.min_size()
     queue.push(note)
+    positions.push(position)
   }
 
   voicetrim.trim_queue(edit queue, link_bytes)
-  queue.map(note => note.to_bytes())
+  var sent = Map<Int, List<u8>>()
+  for n, note in queue { sent[positions[n]] = note.to_bytes() }
+  sent
 }
 
 fn main() {
