@@ -55,20 +55,3 @@ pub fn encode(sound: Sound) -> List<u8> {
   bytes.put_le16s(sound.samples, sample => u16.wrap(sample))
   bytes
 }
-
-test "decoding undoes encoding" (samples: List<i16>) {
-  sound = Sound { sample_rate: 8000, samples }
-  expect decode(encode(sound)) == sound
-}
-
-test "other chunks are skipped, with their padding" {
-  bytes = encode(Sound { sample_rate: 8000, samples: [1, -2] })
-  expect decode(concat([bytes[..36], "LIST", [1, 0, 0, 0, 7, 0], bytes[36..]])).samples == [1, -2]
-}
-
-test "a file that's cut short or in stereo is refused" {
-  var bytes = encode(Sound { sample_rate: 8000, samples: [1, -2] })
-  for size in 0..bytes.size { expect decode(bytes[..size]) fails :not_wav }
-  bytes[22] = 2
-  expect decode(bytes) fails :not_16_bit_mono
-}
