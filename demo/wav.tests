@@ -47,3 +47,16 @@ test "16-bit mono PCM is read in the extensible form too" {
   expect decode(file_with(encoding: 1, channels: 1, bits: 16, is_extensible: true)).samples
     == [1, -2]
 }
+
+test "a file is read exactly when it's 16-bit mono PCM, in either form" {
+  // The encodings are PCM, floats, A-law and mu-law.
+  encoding: u16 = each(1, 3, 6, 7)
+  channels: u16 = each(1, 2)
+  bits: u16 = each(8, 16, 24, 32)
+  bytes = file_with(encoding, channels, bits, is_extensible: each(false, true))
+  if encoding == 1 and channels == 1 and bits == 16 {
+    expect decode(bytes) == Sound { sample_rate: 8000, samples: [1, -2] }
+  } else {
+    expect decode(bytes) fails :not_16_bit_mono
+  }
+}
