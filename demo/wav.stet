@@ -23,11 +23,23 @@ pub fn decode(bytes: [u8]) -> Sound fails WavError {
   format = find_chunk(bytes[12..], "fmt ") catch _ { fail WavError.not_wav }
   sound = find_chunk(bytes[12..], "data") catch _ { fail WavError.not_wav }
   if format.size < 16 { fail :not_wav }
-  if format.le16(0) != 1 or format.le16(2) != 1 or format.le16(14) != 16 { fail :not_16_bit_mono }
+  if not is_pcm(format) or format.le16(2) != 1 or format.le16(14) != 16 { fail :not_16_bit_mono }
 
   sample_rate = format.load_le32(4)
   if sound.size % 2 != 0 or format.load_le32(8) != 2 * Int(sample_rate) { fail :not_wav }
   Sound { sample_rate, samples: sound.load_le16s(word => i16.wrap(word)) }
+}
+
+// A format chunk in the extensible form begins with this tag, and names its encoding by a GUID.
+const extensible = 0xfffe
+const pcm_guid: [u8; 16] = [1, 0, 0, 0, 0, 0, 0x10, 0, 0x80, 0, 0, 0xaa, 0, 0x38, 0x9b, 0x71]
+
+fn is_pcm(format: [u8]) -> Bool {
+  if format.le16(0) == extensible {
+    format.slice(24, 40) == pcm_guid[..]
+  } else {
+    format.le16(0) == 1
+  }
 }
 
 fn find_chunk(chunks: [u8], name: Str) -> [u8] {
