@@ -11,6 +11,7 @@ import ./src/codecs
 import ./src/cutoffs
 import ./src/envelope
 import ./src/notes { all_stages, total_min_size, total_size }
+import ./src/stacks
 import ./src/training
 
 pub type Codec = codecs.Codec
@@ -51,8 +52,11 @@ pub fn trim_queue(edit queue: [Note], max_size: Int) fails NoRoom {
   // Each note keeps its header and its first stages, and one cutoff decides the rest.
   claim notes.are_trimmed_from(queue, old queue)
   claim cutoffs.lost_only_the_lowest(all_stages(queue), all_stages(old queue))
+  claim stacks.lost_only_the_last(all_stages(queue), all_stages(old queue))
 
   spec original = all_stages(queue)
+  proof notes.a_queue_is_in_order(queue)
   notes.trim_queue(edit queue, max_size)
   proof cutoffs.a_cut_loses_the_lowest(all_stages(queue), original)
+  proof stacks.a_cut_loses_the_last(all_stages(queue), original)
 }

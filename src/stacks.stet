@@ -1,6 +1,6 @@
-// Says how a note's stages stack up into blocks. The decoder's claims are in these terms.
+// Says how a note's stages stack up into blocks. Claims on trimming and decoding use these terms.
 
-import ./cutoffs { count_from, is_cut_from, kept, Cutoff }
+import ./cutoffs { count_from, in_order, is_cut_from, kept, Cutoff }
 import ./stages { Level, Stage, level_count }
 
 pub spec fn blocks_in(stages: [Stage]) -> Int { count_from(stages, level_count) }
@@ -19,6 +19,61 @@ pub spec fn begins_block(stages: [Stage], at: Int, block: Int) -> Bool {
 pub proof fn blocks_between(stages: [Stage], start: Int, end: Int) {
   require 0 <= start <= end <= stages.size
   claim blocks_in(stages[start..end]) == blocks_before(stages, end) - blocks_before(stages, start)
+}
+
+// The stages of the block of that number.
+spec fn block_of(stages: [Stage], block: Int) -> [Stage] {
+  claim if block >= blocks_in(stages) { result.size == 0 }
+
+  last = stages.last() else return []
+  earlier = block_of(stages[..stages.size - 1], block)
+  if block == blocks_in(stages) - 1 { earlier + [last] } else { earlier }
+}
+
+spec fn is_front_of(front: [Stage], whole: [Stage]) -> Bool {
+  front.size <= whole.size and front == whole[..front.size]
+}
+
+// Whether no block has kept a stage without those before it. It doesn't rest on `kept` or on the
+// order of ranks, so it would catch a slip in either.
+pub spec fn lost_only_the_last(trimmed: [Stage], original: [Stage]) -> Bool {
+  every block in 0..blocks_in(trimmed) {
+    is_front_of(block_of(trimmed, block), block_of(original, block))
+  }
+}
+
+pub proof fn a_cut_loses_the_last(trimmed: [Stage], original: [Stage]) {
+  require in_order(original), is_cut_from(trimmed, original)
+  claim lost_only_the_last(trimmed, original)
+
+  prove every x: Cutoff {
+    if trimmed == kept(original, x.level, x.ties) { lost_only_the_last(trimmed, original) }
+  } by {
+    prove every block in 0..blocks_in(trimmed) {
+      is_front_of(block_of(kept(original, x.level, x.ties), block), block_of(original, block))
+    } by {
+      keeps_the_front(original, x.level, x.ties, block)
+    }
+  }
+}
+
+proof fn keeps_the_front(stages: [Stage], level: Level, ties: Int, block: Int) {
+  spec left = kept(stages, level, ties)
+
+  require in_order(stages)
+
+  claim blocks_in(left) == blocks_in(stages)
+  claim is_front_of(block_of(left, block), block_of(stages, block))
+  claim if block == blocks_in(stages) - 1 and cutoffs.stays(stages, stages.size - 1, level, ties) {
+    block_of(left, block) == block_of(stages, block)
+  }
+
+  if stages.last() is some(last) {
+    keeps_the_front(stages[..stages.size - 1], level, ties, block)
+    if not last.is_first() {
+      cutoffs.keeps_the_stage_before(stages, stages.size - 1, level, ties)
+    }
+  }
 }
 
 // How many stages the last block has.

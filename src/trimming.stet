@@ -11,6 +11,7 @@ import parallel
 import ./cutoffs { Cutoff, count_at, count_from, first_stages, in_order, is_cut_from, kept }
 import ./packed { Tally, row_size, tally_size }
 import ./searches { Search }
+import ./stacks
 import ./stages { Level, level_count }
 
 // Even the first stages don't fit. They need min_size bytes, with their notes' headers.
@@ -36,6 +37,8 @@ pub fn Note.trim(edit self, max_size: Int) fails NoRoom {
   claim if fails NoRoom { min_size } { min_size == (old self).min_size() }
   claim if fails { identical(self, old self) }
   claim @is_trimmed_from(old self)
+  claim cutoffs.lost_only_the_lowest(@stages(), (old self).stages())
+  claim stacks.lost_only_the_last(@stages(), (old self).stages())
   claim if succeeds { @size() == min((old self).size(), max_size - max_size % 4) }
 
   proof cutoffs.cutting_nothing_is_a_cut(@stages())
@@ -51,7 +54,10 @@ pub fn Note.trim(edit self, max_size: Int) fails NoRoom {
     proof searches.counts_fall(@stages(), search.high + 1, search.level + tally_size - 1)
     cutoff = search.narrow(packed.tally(@packed_stages(), search.level)) else continue
     proof cutoffs.kept_size(@stages(), cutoff.level, cutoff.ties)
+    spec original = @stages()
     @cut(cutoff)
+    proof cutoffs.a_cut_loses_the_lowest(@stages(), original)
+    proof stacks.a_cut_loses_the_last(@stages(), original)
     return
   }
 }

@@ -11,6 +11,12 @@ pub spec fn all_stages(queue: [Note]) -> [Stage] {
   all_stages(queue[..queue.size - 1]) + last.stages()
 }
 
+pub proof fn a_queue_is_in_order(queue: [Note]) {
+  claim in_order(all_stages(queue))
+
+  if queue.size > 0 { a_queue_is_in_order(queue[..queue.size - 1]) }
+}
+
 // Whether this is the original, with its header and first stages, after some cutoff was applied.
 pub spec fn Note.is_trimmed_from(self, original: Note) -> Bool {
   @sample_count == original.sample_count
