@@ -131,6 +131,7 @@ pub fn Note.into_bytes(take self) -> List<u8> {
 
 pub fn Note.from_bytes(bytes: [u8]) -> Note fails Unreadable {
   claim never panics
+  claim terminates
   claim succeeds == is_note(bytes)
   claim if succeeds { result.size() == bytes.size and result.bytes == bytes }
 
@@ -146,6 +147,7 @@ pub fn Note.from_bytes(bytes: [u8]) -> Note fails Unreadable {
 // Like from_bytes, but keeps the caller's list instead of copying it.
 pub fn Note.from_owned_bytes(take bytes: List<u8>) -> Note fails Unreadable {
   claim never panics
+  claim terminates
   claim succeeds == is_note(old bytes)
   claim if succeeds { result.bytes == old bytes }
 
