@@ -9,6 +9,16 @@ test "a codec is the same after a trip through its bytes" {
   expect Codec.from_bytes(bytes) == codec
 }
 
+test "every value that a codec can hold is written as it was read" {
+  var body = List<u8>()
+  for magnitude in 0..0x7c00 {
+    for sign in [0, 0x8000] { body.put_le16(u16(sign + magnitude)) }
+  }
+
+  body.grow_to(3 * 49_152, 0)
+  expect Codec.from_bytes(sealed(body)).to_bytes() == sealed(body)
+}
+
 test "the format, worked by hand" {
   // This is -2, as the second value of the fourth entry of the second stage's third codebook.
   var body = List.filled(2 * 49_152, u8(0))

@@ -76,3 +76,25 @@ test "as many blocks are chosen as were asked for, from those that have sound" (
   expect chosen.size == min(count, with_sound.size)
   expect Set.of(chosen).intersection(with_sound).size == chosen.size
 }
+
+// A steady level, a square wave or some clicks, from the faintest to the loudest. Their blocks
+// repeat, so the first stages leave the later ones next to nothing to learn.
+fn repetitive_sound(edit rng: random.Rng) -> List<i16> {
+  peak = [i16(-1), 100, 32767, -32768][rng.below(4)]
+  rest = [peak, 0, 32767][rng.below(3)]
+  period = rng.between(2, 130)
+  width = [1, period / 2][rng.below(2)]
+  List.filled_by(1 + rng.below(300), i => if i % period < width { peak } else { rest })
+}
+
+test "a codec that's trained on repetitive sound works on another handset" (seed: u16) {
+  var rng = random.new(seed)
+  recording = repetitive_sound(edit rng)
+  sender =
+    train([recording], TrainingOptions { stages: 3, max_blocks: 1 + rng.below(8), rounds: 2 })
+  receiver = Codec.from_bytes(sender.to_bytes())
+  expect receiver == sender
+  for samples in [recording, repetitive_sound(edit rng)] {
+    expect receiver.decode(sender.encode(samples)).size == samples.size
+  }
+}
