@@ -135,6 +135,9 @@ pub fn a_note_arrives_as_if_trimmed_once(sent: Note, relays: [Relay]) -> Bool {
   claim if succeeds { result }
 
   arrived = relayed(sent, relays)
+
+  // This is why a trim to the size that arrived leaves exactly that size.
+  prove arrived.size() <= sent.size() and arrived.size() % 4 == 0
   var once = copy sent
   once.trim(arrived.size())
 

@@ -29,6 +29,8 @@ pub spec fn stays(stages: [Stage], at: Int, level: Int, ties: Int) -> Bool {
 }
 
 pub spec fn kept(stages: [Stage], level: Int, ties: Int) -> [Stage] {
+  claim result.size <= stages.size
+
   last = stages.last() else return []
   earlier = kept(stages[..stages.size - 1], level, ties)
   if stays(stages, stages.size - 1, level, ties) { earlier + [last] } else { earlier }
