@@ -70,6 +70,8 @@ proof fn keeps_the_front(stages: [Stage], level: Level, ties: Int, block: Int) {
 
   if stages.last() is some(last) {
     keeps_the_front(stages[..stages.size - 1], level, ties, block)
+
+    // A later stage only stays if the one before it did, so its block has lost nothing yet.
     if not last.is_first() {
       cutoffs.keeps_the_stage_before(stages, stages.size - 1, level, ties)
     }
