@@ -45,6 +45,8 @@ fn main() {
 | `to_bytes()`, `from_bytes(bytes)` | Writes or reads a `Note` or a `Codec`, with a checksum. | `Unreadable` |
 | `Note.from_owned_bytes(bytes)`, `note.into_bytes()` | The same with no copy, for a relay that's finished with the list or the note, as in `for bytes in take waiting`. | `Unreadable` |
 
+Train on every kind of sound that notes will hold, since one that the recordings lack, such as a whistle, may arrive as near silence. Leave out recordings of nothing but room noise, since each counts as much as one of speech.
+
 A note doesn't record its sample rate, so use the one that the codec was trained at. The checksum catches accidents, and doesn't stop forgery. The formats are described at the top of src/notes.stet and src/codecs.stet.
 
 ## Demos
@@ -103,9 +105,11 @@ Several calls in a row (proved.stet):
 A stranger's bytes:
 
 - Reading a note or a codec, trimming a note or a queue, and decoding can't panic. The one exception is a queue of over 2^56 bytes, which no machine can hold. No proof covers running out of memory.
-- Reading a codec, trimming and decoding never run forever.
+- Reading a note or a codec, trimming and decoding never run forever.
 - Bytes are accepted as a note exactly when their format, checksum, order of stages and number of blocks are right. They're accepted as a codec exactly when their format, checksum and size are right and every value is finite.
 - `decode` refuses exactly the notes that name another codec, or have a block with more stages than the codec has. A codec's id is a 32-bit checksum, so two codecs can share one.
+
+Training fails with `NoSound` exactly when every sample of every recording is 0.
 
 The search for the nearest code, if no value in its vectors is beyond a million:
 
@@ -116,10 +120,11 @@ That the encoder and the trainer stay within that limit isn't proved. A codec's 
 
 ## What's only tested
 
-- Codecs read back as they were written. The checksum catches flipped bits and missing bytes.
+- Codecs read back as they were written. The checksum catches flipped bits and missing bytes, and `Unreadable` gives the right reason.
 - The bytes are laid out as the formats describe.
 - What a note sounds like. Training, encoding and decoding give exactly what the plain versions in tests/plain.tests do, and so do a stranger's codecs and notes.
-- A stage helps at least as much as it records, and training improves the sound.
-- Training and encoding don't panic.
+- A stage helps its block at least as much as it records. What's played may gain less, or even lose a little, where it's clipped or the note ends partway through a block.
+- Training learns from as many blocks of sound as were asked for, if there are that many, and improves the sound.
+- Training and encoding don't panic, and come to an end.
 
 That the encoder writes one first stage for each block, and its stages in a valid order, is checked on every call.

@@ -31,8 +31,8 @@ pub WrongCodec is Shown {
 const batch_size = 64
 const span_size = 64
 
-// Codes mono sound with every stage that helps. It should have the sample rate of the recordings
-// that the codec was trained on.
+// Codes mono sound, giving each block stages until one doesn't help. It should have the sample rate
+// of the recordings that the codec was trained on.
 pub fn Codec.encode(self, samples: [i16]) -> Note fails TooLong {
   claim fails == (samples.size >= 1 << 32)
   claim if succeeds {
