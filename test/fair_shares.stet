@@ -1,57 +1,141 @@
 // Checks how two notes share a link, with the demo's codec, when one has a knock or a pause in it.
 
 import error
+import random
 import voicetrim { Codec, Note, TrainingOptions }
 import ../demo/voices { babble, sample_rate, signal_to_noise }
 import ../tests/mishaps { knock, pause }
 
-const seconds = 10
+// A knock's error spreads into the blocks beside it, so this many samples aren't measured.
 const margin = 200
 
-data Case { name: Text, samples: List<i16>, speech_start: Size = 0, link_bytes: Int = 20_000 }
+// Something that gets into a note, ahead of one of the samples of its speech.
+data Mishap { at: Size, sound: List<i16> }
 
-fn quality(codec: Codec, note: Note, samples: [i16], speech_start: Size) -> F64 {
-  (start, end) = (speech_start + margin, speech_start + seconds * sample_rate - margin)
-  signal_to_noise(samples[start..end], codec.decode(note)[start..end])
+// A note that waits behind one of plain speech. Its mishaps are in order.
+data Case {
+  name: Text,
+  speech: List<i16>,
+  mishaps: List<Mishap> = [],
+  extra_bytes: Int = 0,  // These pay for a pause's first stages.
+  tolerance: F64 = 1.0,  // The decibels by which it may change either note.
 }
 
-// How well each note's speech arrives, when the case's note waits behind one of plain speech.
-fn qualities(codec: Codec, speech: [i16], case: Case) -> [F64; 2] {
-  var queue: List<Note> = [codec.encode(speech), codec.encode(case.samples)]
-  voicetrim.trim_queue(edit queue, case.link_bytes)
-  [quality(codec, queue[0], speech, 0), quality(codec, queue[1], case.samples, case.speech_start)]
+fn Case.samples(self) -> List<i16> {
+  var samples = copy @speech
+  for Mishap { at, sound } in reverse @mishaps { samples = samples[..at] + sound + samples[at..] }
+  samples
 }
 
-// Each case comes with the decibels by which it may change either note.
-fn cases(speaker: Int, speech: List<i16>) -> List<(Case, F64)> {
-  between_knocks = knock(1024) + speech + knock(1024)
+// Measures the speech alone.
+fn Case.quality(self, played: [i16]) -> F64 {
+  var said = List<i16>(), heard = List<i16>(), start = 0, delay = 0
+  for Mishap { at, sound } in @mishaps + [Mishap { at: @speech.size, sound: [] }] {
+    for i in start + margin..at - margin {
+      said.push(@speech[i])
+      heard.push(played[i + delay])
+    }
+
+    (start, delay) = (at, delay + sound.size)
+  }
+
+  signal_to_noise(said, heard)
+}
+
+// The link has 8 kbit/s for each note's speech.
+fn qualities(codec: Codec, first: Case, second: Case) -> [F64; 2] {
+  var queue: List<Note> = [codec.encode(first.samples()), codec.encode(second.samples())]
+  voicetrim.trim_queue(edit queue, 2000 * first.speech.size / sample_rate + second.extra_bytes)
+  [first.quality(codec.decode(queue[0])), second.quality(codec.decode(queue[1]))]
+}
+
+// Whether both notes arrive about as two copies of the speech would.
+fn is_fair(codec: Codec, speech: List<i16>, case: Case) -> Bool {
+  plain = Case { name: "plain speech", speech }
+  (baseline, arrived) = (qualities(codec, plain, plain), qualities(codec, plain, case))
+  changes = List.filled_by(2, i => arrived[i] - baseline[i])
+  if changes.all(change => change.abs() <= case.tolerance) { return true }
+  Log.line("{case.name} changes them by {changes[0].to_fixed(1)} and {changes[1].to_fixed(1)} dB")
+  false
+}
+
+fn examples(speaker: Int, speech: List<i16>) -> List<Case> {
+  at = speech.size
   [
-    (Case { name: "a short knock", samples: speech + knock(800) }, 2.0),
-    (Case { name: "a long knock", samples: speech + knock(2400) }, 2.0),
-    (Case { name: "two knocks", samples: between_knocks, speech_start: 1024 }, 2.0),
-    (Case { name: "silence", samples: speech + pause(480_000), link_bytes: 50_000 }, 1.0),
-    (Case { name: "room noise", samples: speech + pause(480_000, 8), link_bytes: 50_000 }, 1.0),
-    (Case { name: "a loud voice", samples: babble(speaker, seconds, peak: 25_000.0) }, 1.0),
+    Case { name: "a knock", speech, mishaps: [Mishap { at, sound: knock(800) }], tolerance: 2.0 },
+    Case {
+      name: "a long knock",
+      speech,
+      mishaps: [Mishap { at, sound: knock(2400) }],
+      tolerance: 2.0,
+    },
+    Case {
+      name: "two knocks",
+      speech,
+      mishaps: [Mishap { at: 0, sound: knock(1024) }, Mishap { at, sound: knock(1024) }],
+      tolerance: 2.0,
+    },
+    Case {
+      name: "silence",
+      speech,
+      mishaps: [Mishap { at, sound: pause(480_000) }],
+      extra_bytes: 30_000,
+    },
+    Case {
+      name: "room noise",
+      speech,
+      mishaps: [Mishap { at, sound: pause(480_000, room_noise: 8) }],
+      extra_bytes: 30_000,
+    },
+    Case { name: "a loud voice", speech: babble(speaker, seconds: 10, peak: 25_000.0) },
   ]
+}
+
+// Up to three knocks and two pauses, anywhere in the speech, within README.md's limits.
+fn drawn_case(seed: Int) -> Case {
+  var rng = random.new(seed)
+  peak = 300.0 * 100.0.pow(rng.float())
+  speech = babble(1000 + seed, seconds: rng.between(2, 20), peak: peak)
+  var case = Case { name: "seed {seed}", speech }
+
+  knock_count = rng.below(4)
+  for _ in 0..knock_count {
+    longest = min(2400, speech.size * 3 / 100) / knock_count
+    size = if rng.chance(0.5) { longest } else { rng.between(1, longest) }
+    amplitude = min(12.0 * peak, 32_767.0) * rng.float()
+    sound = knock(size, amplitude, hertz: 50.0 + 3000.0 * rng.float())
+    case.mishaps.push(Mishap { at: rng.between(0, speech.size), sound })
+    case.tolerance = 2.0
+  }
+
+  for _ in 0..rng.below(3) {
+    sound =
+      pause(rng.below(120 * sample_rate), rng.between(0, (peak / 100.0).to_int_clamped(0, 300)))
+    case.extra_bytes += 4 * sound.size / 64
+    case.mishaps.push(Mishap { at: rng.between(0, speech.size), sound })
+  }
+
+  case.mishaps.sort_by(mishap => mishap.at)
+  case
 }
 
 fn main() {
   recordings = List.filled_by(30, speaker => babble(speaker, seconds: 10))
   codec = voicetrim.train(recordings, TrainingOptions { max_blocks: 30_000 })
 
-  var unfair_count = 0
+  var unfair_examples = 0
   for speaker in [101, 102] {
-    speech = babble(speaker, seconds, peak: 2500.0)
-    baseline = qualities(codec, speech, Case { name: "a copy", samples: speech })
-    for (case, tolerance) in cases(speaker, speech) {
-      for i, arrived in qualities(codec, speech, case) {
-        change = arrived - baseline[i]
-        if change.abs() <= tolerance { continue }
-        Log.line("speaker {speaker}: {case.name} changes note {i + 1} by {change.to_fixed(1)} dB")
-        unfair_count += 1
-      }
-    }
+    speech = babble(speaker, seconds: 10, peak: 2500.0)
+    unfair_examples += examples(speaker, speech).count(case => not is_fair(codec, speech, case))
   }
 
-  if unfair_count > 0 { fail error.other("{unfair_count} notes got an unfair share") }
+  var unfair_draws = 0
+  for seed in 0..200 {
+    case = drawn_case(seed)
+    if not is_fair(codec, case.speech, case) { unfair_draws += 1 }
+  }
+
+  if unfair_examples + unfair_draws > 0 {
+    fail error.other("{unfair_examples} examples and {unfair_draws} drawn cases are unfair")
+  }
 }
