@@ -49,6 +49,24 @@ Train on every kind of sound that notes will hold, since one that the recordings
 
 A note doesn't record its sample rate, so use the one that the codec was trained at. The checksum catches accidents, and doesn't stop forgery. The formats are described at the top of src/notes.stet and src/codecs.stet.
 
+## How notes share a link
+
+A stage's help is measured against the loudness of its note's speech, so a soft speaker gets about the same share as a loud one. The encoder finds that loudness by one rule:
+
+1. Of the blocks that aren't silent, pass over the loudest 48 (0.38 s at 8 kHz), or the loudest quarter if that's fewer. The next is the note's loudest lasting sound.
+2. Speech is every block from 20 dB below that sound to 12 dB above it. What's softer is a pause, and what's louder is a knock.
+3. The note's loudness is that of the median block of speech.
+
+A knock or a pause is still coded and played like any other sound. Within the limits below, a pause changes how well anyone's speech arrives by up to about 1 dB, and a knock by up to about 2 dB. That was measured on pairs of synthetic notes at 8 kbit/s, each with 2 to 20 s of speech.
+
+- **Knocks may last 0.3 s in all, or 3% of the speech if that's less.** A knock keeps its own stages, at 400 bytes for each 0.1 s, and a short note feels that. A loud sound of over 0.38 s counts as speech, and softer speech in that note may be left with only its first stages.
+- **A knock may be 42 dB above the speech's loudness,** which is about 12 times the speech's peak. A note has no level for a block that's any louder, so its loudness is raised by the excess, and its speech loses about half as many decibels.
+- **A pause may be of any length,** if the link has room for its first stages, which take 500 bytes a second.
+- **The noise in a pause must be over 20 dB below the loudest lasting sound.** A hundredth of the speech's peak is soft enough. Louder noise counts as speech, and a long stretch of it takes bytes from the other notes.
+- **A note that's mostly room noise needs half a second of speech,** not counting the gaps between words. One shorter word is taken for a knock, and the noise for speech.
+
+A note that was encoded before this rule keeps the loudness that it recorded, which is the mean of all its blocks.
+
 ## Demos
 
 The first sends three made-up voices through a relay in four kinds of weather, and shows what to do when not every note fits. The second lets you hear your own WAV file trimmed.
@@ -124,6 +142,8 @@ That the encoder and the trainer stay within that limit isn't proved. A codec's 
 - The bytes are laid out as the formats describe.
 - What a note sounds like. Training, encoding and decoding give exactly what the plain versions in tests/plain.tests do, and so do a stranger's codecs and notes.
 - A stage helps its block at least as much as it records. What's played may gain less, or even lose a little, where it's clipped or the note ends partway through a block.
+- A soft speaker's share of a link, and all that's said above about knocks and pauses.
+- A note and a codec that an earlier version wrote still trim and play as they did.
 - Training learns from as many blocks of sound as were asked for, if there are that many, and improves the sound.
 - Training and encoding don't panic, and come to an end.
 

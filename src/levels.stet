@@ -1,7 +1,8 @@
 // What a stage's level means, as a gain.
 //
-// Levels are measured against their note's loudness. A relay compares levels across notes, and on
-// an absolute scale it would strip a soft speaker's note bare before it touched a loud one's.
+// Levels are measured against the loudness of their note's speech. A relay compares levels across
+// notes, and on an absolute scale it would strip a soft speaker's note bare before it touched a
+// loud one's.
 
 import ./blocks { block_size }
 import ./stages { Level, level_count }
@@ -10,11 +11,11 @@ import ./vectors
 // That makes a level about one decibel.
 const levels_per_doubling = 6.0
 
-// The level of a block that has its note's mean energy.
+// The level of a block that's as loud as its note.
 pub const typical_level = 84
 
-// A block may be this many times as long as a typical one, and still have a level.
-const headroom = (F64(level_count - 2 - typical_level) / levels_per_doubling).exp2()
+// A block may be this many levels louder than a typical one, and still have a level.
+const headroom = level_count - 2 - typical_level
 
 // The gain for each sum of a level and a loudness.
 const gains = List.filled_by(
@@ -48,27 +49,46 @@ pub inline fn Scale.level_for(self, gain: F32) -> Level {
 // Each core measures this many blocks at a time.
 const batch_size = 512
 
-simd fn measure_blocks(samples: [i16], first: Size, edit lengths: [F32]) {
-  for i in 0..lengths.size {
-    lengths[i] = vectors.length(blocks.block_at(samples, (first + i) * block_size))
+// A block's loudness is how many levels its length is above 1.
+simd fn measure_blocks(samples: [i16], first: Size, edit loudnesses: [u8]) {
+  absolute = Scale(typical_level)
+  for i in 0..loudnesses.size {
+    length = vectors.length(blocks.block_at(samples, (first + i) * block_size))
+    loudnesses[i] = u8(absolute.level_for(length))
   }
 }
 
-// How many levels a typical block's length is above 1.
+// The loudness of a note's speech, raised if its loudest block would otherwise have no level.
 pub fn loudness_of(samples: [i16]) -> u8 {
-  var lengths = List.filled(blocks.block_count(samples.size), F32(0))
-  lengths.parallel_chunks(
+  var loudnesses = List.filled(blocks.block_count(samples.size), u8(0))
+  loudnesses.parallel_chunks(
     batch_size,
     (first, edit batch) => measure_blocks(samples, first, edit batch),
   )
 
-  energy = lengths.sum(length => F64(length) * F64(length))
-  longest = F64(lengths.max() else return 0)
-  if energy == 0.0 { return 0 }
-  typical = max((energy / F64(lengths.size)).sqrt(), longest / headroom)
-  if typical < 1.0 { return 0 }
-  u8(
-    (levels_per_doubling * typical.log2()).floor().to_int(0, 255)
-      else panic("a block's length is below 2^19")
-  )
+  loudnesses.retain(loudness => loudness > 0)
+  loudnesses.sort()
+  loudest = loudnesses.last() else return 0
+  u8(max(Int(median_of_speech(loudnesses)), Int(loudest) - headroom))
+}
+
+// That's 0.3 s at 8 kHz, with room for the blocks that a few knocks fade into.
+const max_knock_blocks = 48
+
+// How many levels speech may be from a note's loudest lasting sound. What's softer is a pause, and
+// what's louder is a knock.
+const speech_below = 20
+const speech_above = 12
+
+// Takes the loudnesses of the blocks that have sound, softest first. A mean wouldn't do, since a
+// knock that's soft enough to pass for speech would still pull it up.
+fn median_of_speech(loudnesses: [u8]) -> u8 {
+  require loudnesses.size > 0
+
+  // In a short note, that many blocks could be all of the speech.
+  possible_knocks = min(max_knock_blocks, loudnesses.size / 4)
+  lasting = Int(loudnesses[loudnesses.size - 1 - possible_knocks])
+  first = loudnesses.partition_point(loudness => loudness < lasting - speech_below)
+  end = loudnesses.partition_point(loudness => loudness <= lasting + speech_above)
+  loudnesses[(first + end) / 2]
 }

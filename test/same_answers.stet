@@ -1,5 +1,5 @@
-// Checks that several cores and real vector instructions give the answers that this package gave
-// before it was tuned. The checksums are from that version, given today's choice of blocks.
+// Checks that several cores and real vector instructions give the answers that the untuned versions
+// in tests/plain.tests give. The checksums are from those.
 
 import crc
 import error
@@ -22,7 +22,7 @@ fn recording(speaker: Int, seconds: Size) -> List<i16> {
 fn main() {
   recordings = List.filled_by(8, speaker => recording(speaker, seconds: 2))
   codec = voicetrim.train(recordings, TrainingOptions { max_blocks: 5000, rounds: 3 })
-  ensure_checksum("the codec", codec.to_bytes(), 0x6d45_786f)
+  ensure_checksum("the codec", codec.to_bytes(), 0x5606_08c1)
 
   var sent = List<u8>(), played = List<u8>()
   for speaker in 8..16 {
@@ -34,6 +34,6 @@ fn main() {
     }
   }
 
-  ensure_checksum("the notes", sent, 0x7914_2e66)
-  ensure_checksum("the sound", played, 0x87cf_5ff0)
+  ensure_checksum("the notes", sent, 0xfcaa_172c)
+  ensure_checksum("the sound", played, 0x6ea1_2fbd)
 }

@@ -47,18 +47,22 @@ pub fn block_at(samples: [i16], start: Int) -> Vector {
   block
 }
 
+// README.md's rule, step by step.
 pub fn loudness_of(samples: [i16]) -> Int {
-  var energy = 0.0, longest = 0.0
+  var sound = List<Int>()
   for start in 0..samples.size by 64 {
-    size = F64(length(block_at(samples, start)))
-    energy += size * size
-    longest = max(longest, size)
+    decibels = level_for(absolute_gains, length(block_at(samples, start)))
+    if decibels > 0 { sound.push(decibels) }
   }
 
-  if energy == 0.0 { return 0 }
-  typical = max((energy / F64(samples.size.ceil_div(64))).sqrt(), longest / 128.0)
-  (6.0 * typical.log2()).floor().to_int_clamped(0, 255)
+  if sound.is_empty() { return 0 }
+  loudest_first = sound.sorted().reversed()
+  mark = loudest_first[min(48, sound.size / 4)]
+  speech = sound.filter(decibels => mark - 20 <= decibels <= mark + 12).sorted()
+  max(speech[speech.size / 2], loudest_first[0] - 42)
 }
+
+const absolute_gains = gains_at(84)
 
 pub fn gains_at(loudness: Int) -> List<F32> {
   List.filled_by(128, level => if level == 0 {
