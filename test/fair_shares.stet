@@ -119,7 +119,7 @@ fn drawn_case(seed: Int) -> Case {
   case
 }
 
-fn main() {
+pub fn check_shares(draw_count: Size) {
   recordings = List.filled_by(30, speaker => babble(speaker, seconds: 10))
   codec = voicetrim.train(recordings, TrainingOptions { max_blocks: 30_000 })
 
@@ -130,7 +130,7 @@ fn main() {
   }
 
   var unfair_draws = 0
-  for seed in 0..200 {
+  for seed in 0..draw_count {
     case = drawn_case(seed)
     if not is_fair(codec, case.speech, case) { unfair_draws += 1 }
   }
@@ -139,3 +139,6 @@ fn main() {
     fail error.other("{unfair_examples} examples and {unfair_draws} drawn cases are unfair")
   }
 }
+
+// slow/fair_shares.stet draws more.
+fn main() { check_shares(draw_count: 10) }
