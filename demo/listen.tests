@@ -25,3 +25,20 @@ test "an empty message is called silent, and is still saved" with scenarios {
   expect ended == CommandResult { stdout: "kept 16 of 16 bytes, the message is silent\n" }
   expect heard.is_empty()
 }
+
+test "what the demo says of a message is true of the sound that it saves" with scenarios {
+  amplitude = each(0, 1, 1000, -32768)
+  message = List.filled_by(each(1, 2, 65), i => i16(amplitude / (1 + i % 5)))
+  (ended, heard) = listen(message)
+  (_, said) = ended.stdout.cut_text(" bytes, ")
+
+  if message.all(sample => sample == 0) {
+    expect said == "the message is silent\n" and heard == message
+  } else if heard == message {
+    expect said == "the message arrives exactly\n"
+  } else {
+    figure = said?.strip_suffix(" dB above the noise\n")?.to_float()
+    expect figure is some(decibels)
+      and (decibels - voices.signal_to_noise(message, heard)).abs() <= 0.05
+  }
+}
