@@ -23,6 +23,13 @@ fn read_sound(file: cli.File) -> Sound {
   wav.decode(bytes) catch problem { fail error.other("can't use {file.path()}: {problem}") }
 }
 
+// There's no ratio to give unless there's both a signal and some noise.
+fn describe_quality(sent: [i16], played: [i16]) -> Text {
+  if sent.all(sample => sample == 0) { return "the message is silent" }
+  if played == sent { return "the message arrives exactly" }
+  "{voices.signal_to_noise(sent, played).to_fixed(1)} dB above the noise"
+}
+
 fn main() -> u8 {
   options = cli.read<Listen>("listen") catch e { return cli.report(e) }
   Sound { sample_rate, samples } = read_sound(options.message)
@@ -41,8 +48,7 @@ fn main() -> u8 {
   note.trim(options.bytes)
   played = codec.decode(note)
 
-  quality = voices.signal_to_noise(samples, played).to_fixed(1)
   io.save(options.out.path(), wav.encode(Sound { sample_rate, samples: played }))
-  Console.print("kept {note.size()} of {whole_size} bytes, {quality} dB above the noise")
+  Console.print("kept {note.size()} of {whole_size} bytes, {describe_quality(samples, played)}")
   0
 }
