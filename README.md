@@ -45,9 +45,13 @@ fn main() {
 | `to_bytes()`, `from_bytes(bytes)` | Writes or reads a `Note` or a `Codec`, with a checksum. | `Unreadable` |
 | `Note.from_owned_bytes(bytes)`, `note.into_bytes()` | The same with no copy, for a relay that's finished with the list or the note, as in `for bytes in take waiting`. | `Unreadable` |
 
-Train on every kind of sound that notes will hold, since one that the recordings lack, such as a whistle, may arrive as near silence. Leave out recordings of nothing but room noise, since each counts as much as one of speech.
+Train on every kind of sound that notes will hold, including the hiss of an "s". One weak stage may mute the rest of its block, so a sound that the recordings lack, such as a whistle, may arrive as near silence. Leave out recordings of nothing but room noise, since each counts as much as one of speech.
 
-A note doesn't record its sample rate, so use the one that the codec was trained at. The checksum catches accidents, and doesn't stop forgery. The formats are described at the top of src/notes.stet and src/codecs.stet.
+Neither a codec nor a note records a sample rate, so all who share a codec must use the rate that it was trained at. Sound at another rate is coded with no warning.
+
+Nothing here stops a dishonest sender. The checksums and a codec's id catch accidents, but they're easy to forge, and a note may then play as noise. A relay also trusts the help that a note records, so one that overstates it can push the others down to their first stages.
+
+The formats are described at the top of src/notes.stet and src/codecs.stet.
 
 ## How notes share a link
 
@@ -142,7 +146,7 @@ That the encoder and the trainer stay within that limit isn't proved. A codec's 
 - The bytes are laid out as the formats describe.
 - What a note sounds like. Training, encoding and decoding give exactly what the plain versions in tests/plain.tests do, and so do a stranger's codecs and notes.
 - A stage helps its block at least as much as it records. What's played may gain less, or even lose a little, where it's clipped or the note ends partway through a block.
-- A soft speaker's share of a link, and all that's said above about knocks and pauses.
+- A soft speaker's share of a link, and all that's said above about knocks and pauses. slow/fair_shares.stet tries more cases than `stet test --scripts` does.
 - A note and a codec that an earlier version wrote still trim and play as they did.
 - Training learns from as many blocks of sound as were asked for, if there are that many, and improves the sound.
 - Training and encoding don't panic, and come to an end.
