@@ -66,7 +66,7 @@ A knock or a pause is still coded and played like any other sound. Within the li
 - **Knocks may last 0.3 s in all, or 3% of the speech if that's less.** A knock keeps its own stages, at 400 bytes for each 0.1 s, and a short note feels that. A loud sound of over 0.38 s counts as speech, and softer speech in that note may be left with only its first stages.
 - **A knock may be 42 dB above the speech's loudness,** which is about 12 times the speech's peak. A note has no level for a block that's any louder, so its loudness is raised by the excess, and its speech loses about half as many decibels.
 - **A pause may be of any length,** if the link has room for its first stages, which take 500 bytes a second.
-- **The noise in a pause must be over 20 dB below the loudest lasting sound.** A hundredth of the speech's peak is soft enough. Louder noise counts as speech, and a long stretch of it takes bytes from the other notes.
+- **The noise in a pause must be over 20 dB below the loudest lasting sound.** With two seconds of speech or more, a hundredth of its peak is soft enough. Louder noise counts as speech, and a long stretch of it takes bytes from the other notes.
 - **A note that's mostly room noise needs half a second of speech,** not counting the gaps between words. One shorter word is taken for a knock, and the noise for speech.
 
 A note that was encoded before this rule keeps the loudness that it recorded, which is the mean of all its blocks.
@@ -90,7 +90,7 @@ At 8 kHz, a note takes from 4 kbit/s with only its first stages to 32 kbit/s wit
 
 Real speech is harder, and has hardly been tried. One second of it, with a codec trained on two more, gave 7 dB at 8 kbit/s and 14 dB at 16.
 
-bench/week.stet times a valley's busy week. These are medians on a shared server with four cores and AVX-512, and runs vary by a fifth or more. The bytes and samples are the same as before tuning.
+bench/week.stet times a valley's busy week. These are medians on a shared server with four cores and AVX-512, and runs vary by a fifth or more. Tuning changed no byte or sample.
 
 | Job | Before tuning | Now |
 |-|-|-|
