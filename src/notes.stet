@@ -26,8 +26,8 @@ const header_size = 12
 pub const overhead = header_size + checksum_size
 
 // A note is checked and copied this many stages at a time, so that it's only fetched from memory
-// once, and the next piece arrives during the work on this one.
-const piece_size = 512
+// once, and the next chunk arrives during the work on this one.
+const chunk_size = 512
 
 // A note is held as the bytes that carry it, so a relay never has to take it apart.
 pub type Note { pub readonly codec_id: u32, pub readonly sample_count: u32, bytes: List<u8> }
@@ -187,7 +187,7 @@ fn check(bytes: [u8], should_copy: Bool, edit copied: List<u8>) fails Unreadable
     invariant has_rise == not packed.never_rises(unpacked, surveyed)
     invariant checksum == crc.crc32_of(0, bytes[..done])
 
-    next = min(surveyed + piece_size, count)
+    next = min(surveyed + chunk_size, count)
     found = packed.survey(stages[stage_size * (surveyed - 1)..stage_size * next], copied)
     proof packed.unpacks_a_part(stages, surveyed - 1, next)
     proof packed.surveys_add_up(unpacked, surveyed - 1, next)
@@ -195,10 +195,10 @@ fn check(bytes: [u8], should_copy: Bool, edit copied: List<u8>) fails Unreadable
     has_rise |= found.has_rise
     surveyed = next
 
-    piece = bytes[done..header_size + stage_size * next]
-    if should_copy { copied.extend(piece) }
-    checksum = crc.crc32(checksum, piece)
-    done += piece.size
+    chunk = bytes[done..header_size + stage_size * next]
+    if should_copy { copied.extend(chunk) }
+    checksum = crc.crc32(checksum, chunk)
+    done += chunk.size
   }
 
   if should_copy { copied.extend(bytes[done..]) }

@@ -109,7 +109,7 @@ test "reading matches a plain version" (seed: u16) {
   expect_plain_answer(bytes)
 }
 
-test "a note may end, or break the order, at the edge of a row or a piece" {
+test "a note may end, or break the order, at the edge of a row or a chunk" {
   edges = [2, 15, 16, 17, 18, 252, 253, 254, 255, 256, 257, 258, 512, 513]
   for size in edges {
     ranks = List.filled_by(size, i => if i == 0 { u8(200) } else { 5 })

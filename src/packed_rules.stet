@@ -190,7 +190,7 @@ pub proof fn unpacks_a_part(bytes: [u8], start: Int, end: Int) {
   claim unpack(bytes[stage_size * start..stage_size * end]) == unpack(bytes)[start..end]
 }
 
-// Pieces that overlap by one stage can be surveyed separately.
+// Chunks that overlap by one stage can be surveyed separately.
 pub proof fn surveys_add_up(stages: [Stage], start: Int, end: Int) {
   require 0 <= start < end <= stages.size
   claim never_rises(stages, end)
