@@ -8,11 +8,18 @@
 //   4 bytes   the CRC-32 of all of the above
 //
 // A block runs from one first stage to the next, so cutting a stage leaves no count to correct.
+//
+// A piece is one or more consecutive blocks of a note. It begins with "VP1", its length is that of
+// the samples that it covers, and its header goes on with:
+//
+//   4 bytes   the sample of the whole note that it starts at
+//   4 bytes   the whole note's length in samples
+//   4 bytes   the whole note's id, which is the CRC-32 of that note's header and first stages
 
-part trimming, trimming_rules
+part pieces, trimming, trimming_rules
 
 import crc
-import ./blocks { block_count }
+import ./blocks { block_count, block_size }
 import ./envelope { Unreadable, checksum_size }
 import ./packed
 import ./stages { Stage, stage_size }
@@ -22,37 +29,63 @@ const codec_id_at = 4
 const sample_count_at = 8
 const header_size = 12
 
-// The size in bytes of a note with no stages.
-pub const overhead = header_size + checksum_size
+const piece_magic = "VP1"
+const start_at = 12
+const whole_count_at = 16
+const id_at = 20
+const piece_header_size = 24
 
 // A note is checked and copied this many stages at a time, so that it's only fetched from memory
 // once, and the next chunk arrives during the work on this one.
 const chunk_size = 512
 
-// A note is held as the bytes that carry it, so a relay never has to take it apart.
-pub type Note { pub readonly codec_id: u32, pub readonly sample_count: u32, bytes: List<u8> }
+// A whole note, or a piece of one. It's held as the bytes that carry it, so a relay never has to
+// take it apart.
+pub type Note {
+  pub readonly codec_id: u32,
+  pub readonly sample_count: u32,  // A piece counts only the samples that it covers.
+  pub readonly is_piece: Bool,
+  bytes: List<u8>,
+}
   claim is_sealed(@bytes)
+  claim @is_piece == @bytes.starts_with(piece_magic) and has_a_place(@bytes)
   claim @codec_id == @bytes.load_le32(codec_id_at)
     and @sample_count == @bytes.load_le32(sample_count_at)
   claim first_stages(@stages()).size == block_count(@sample_count)
   claim in_order(@stages())
 
+fn header_size_for(is_piece: Bool) -> Size {
+  if is_piece { piece_header_size } else { header_size }
+}
+
+spec fn header_size_in(bytes: [u8]) -> Int { header_size_for(bytes.starts_with(piece_magic)) }
+
 // Whether the bytes are a header, a whole number of stages and the right checksum.
 spec fn is_sealed(bytes: [u8]) -> Bool {
   end = bytes.size - checksum_size
-  bytes.starts_with(magic)
-    and bytes.size >= overhead
+  (bytes.starts_with(magic) or bytes.starts_with(piece_magic))
+    and end >= header_size_in(bytes)
     and bytes.size % stage_size == 0
     and bytes.load_le32(end) == crc.crc32_of(0, bytes[..end])
 }
 
 spec fn stages_in(bytes: [u8]) -> [Stage] {
-  if bytes.size < overhead { return [] }
-  packed.unpack(bytes[header_size..bytes.size - checksum_size])
+  if bytes.size < header_size_in(bytes) + checksum_size { return [] }
+  packed.unpack(bytes[header_size_in(bytes)..bytes.size - checksum_size])
+}
+
+// Whether the bytes, if they're a piece, cover whole blocks of their note.
+spec fn has_a_place(bytes: [u8]) -> Bool {
+  if not bytes.starts_with(piece_magic) { return true }
+  if bytes.size < piece_header_size { return false }
+  start = Int(bytes.load_le32(start_at))
+  end = start + bytes.load_le32(sample_count_at)
+  whole = bytes.load_le32(whole_count_at)
+  start < end <= whole and start % 64 == 0 and (end % 64 == 0 or end == whole)
 }
 
 spec fn is_note(bytes: [u8]) -> Bool {
-  if not is_sealed(bytes) { return false }
+  if not is_sealed(bytes) or not has_a_place(bytes) { return false }
   stages = stages_in(bytes)
   in_order(stages) and first_stages(stages).size == block_count(bytes.load_le32(sample_count_at))
 }
@@ -71,7 +104,8 @@ internal fn Note.of(
   }
 
   sealed = envelope.seal(magic, (edit bytes) => {
-    bytes.reserve_exact(overhead + stage_size * batches.sum(stages => stages.size) - bytes.size)
+    size = header_size + stage_size * batches.sum(stages => stages.size) + checksum_size
+    bytes.reserve_exact(size - bytes.size)
     bytes.push(loudness)
     bytes.put_le32(codec_id)
     bytes.put_le32(sample_count)
@@ -100,19 +134,24 @@ fn append_batches(batches: [List<Stage>], edit bytes: List<u8>) {
 
 internal fn Note.loudness(self) -> u8 { @bytes[magic.size] }
 
-internal fn Note.packed_stages(self) -> [u8] { @bytes[header_size..@bytes.size - checksum_size] }
+internal fn Note.packed_stages(self) -> [u8] {
+  @bytes[header_size_for(@is_piece)..@bytes.size - checksum_size]
+}
 
 internal spec fn Note.stages(self) -> [Stage] { stages_in(@bytes) }
 
 // The size in bytes of what to_bytes returns.
 pub fn Note.size(self) -> Size { @bytes.size }
 
+// The bytes that it takes beside its stages.
+fn Note.overhead(self) -> Size { header_size_for(@is_piece) + checksum_size }
+
 // The smallest size that the note can be trimmed to, with one stage left in each block.
 pub fn Note.min_size(self) -> Size {
-  claim result == 16 + 4 * first_stages(@stages()).size
+  claim result == (if @is_piece { 28 } else { 16 }) + 4 * first_stages(@stages()).size
   claim result <= @size()
 
-  overhead + stage_size * block_count(@sample_count)
+  @overhead() + stage_size * block_count(@sample_count)
 }
 
 pub fn Note.to_bytes(self) -> List<u8> {
@@ -140,6 +179,7 @@ pub fn Note.from_bytes(bytes: [u8]) -> Note fails Unreadable {
   Note {
     codec_id: bytes.load_le32(codec_id_at),
     sample_count: bytes.load_le32(sample_count_at),
+    is_piece: bytes.starts_with(piece_magic),
     bytes: copied,
   }
 }
@@ -156,6 +196,7 @@ pub fn Note.from_owned_bytes(take bytes: List<u8>) -> Note fails Unreadable {
   Note {
     codec_id: bytes.load_le32(codec_id_at),
     sample_count: bytes.load_le32(sample_count_at),
+    is_piece: bytes.starts_with(piece_magic),
     bytes,
   }
 }
@@ -168,13 +209,15 @@ fn check(bytes: [u8], should_copy: Bool, edit copied: List<u8>) fails Unreadable
   claim succeeds == is_note(bytes)
   claim if succeeds and should_copy { copied == bytes }
 
-  if not bytes.starts_with(magic) or bytes.size < overhead or bytes.size % stage_size != 0 {
-    _ = envelope.open(magic, bytes)
+  is_piece = bytes.starts_with(piece_magic)
+  start = header_size_for(is_piece)
+  end = bytes.size - checksum_size
+  if not (is_piece or bytes.starts_with(magic)) or end < start or bytes.size % stage_size != 0 {
+    _ = envelope.open(if is_piece { piece_magic } else { magic }, bytes)
     fail :malformed
   }
 
-  end = bytes.size - checksum_size
-  stages = bytes[header_size..end]
+  stages = bytes[start..end]
   count = packed.count(stages)
   opens_a_block = count > 0 and packed.stage_at(stages, 0).is_first()
 
@@ -195,7 +238,7 @@ fn check(bytes: [u8], should_copy: Bool, edit copied: List<u8>) fails Unreadable
     has_rise |= found.has_rise
     surveyed = next
 
-    chunk = bytes[done..header_size + stage_size * next]
+    chunk = bytes[done..start + stage_size * next]
     if should_copy { copied.extend(chunk) }
     checksum = crc.crc32(checksum, chunk)
     done += chunk.size
@@ -208,4 +251,5 @@ fn check(bytes: [u8], should_copy: Bool, edit copied: List<u8>) fails Unreadable
   proof cutoffs.counts_at_the_ends(unpacked)
   if has_rise or (count > 0 and not opens_a_block) { fail :malformed }
   if first_count != block_count(bytes.load_le32(sample_count_at)) { fail :malformed }
+  if is_piece and not covers_whole_blocks(bytes[..start]) { fail :malformed }
 }

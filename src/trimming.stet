@@ -45,7 +45,7 @@ pub fn Note.trim(edit self, max_size: Int) fails NoRoom {
   if max_size < @min_size() { fail NoRoom { min_size: @min_size() } }
   if @size() <= max_size { return }
 
-  var search = Search((max_size - overhead) / stage_size)
+  var search = Search((max_size - @overhead()) / stage_size)
   proof cutoffs.counts_at_the_ends(@stages())
   loop {
     invariant search.surrounds_cutoff_of(@stages())
@@ -85,7 +85,7 @@ pub fn trim_queue(edit queue: [Note], max_size: Int) fails NoRoom {
   if max_size < min_size { fail NoRoom { min_size } }
   if size <= max_size { return }
 
-  room = (max_size - overhead * queue.size) / stage_size
+  room = (max_size - queue.sum(note => note.overhead())) / stage_size
   is_large = size >= large_queue_size
   var search = if is_large { Search(room, guess_level(queue, room)) } else { Search(room) }
   proof cutoffs.counts_at_the_ends(all_stages(queue))
@@ -133,7 +133,7 @@ fn guess_level(queue: [Note], room: Int) -> Level {
   proved require total_size(queue) <= max_queue_size
   claim never panics
 
-  stage_count = (queue.sum(note => note.size()) - overhead * queue.size) / stage_size
+  stage_count = queue.sum(note => note.size() - note.overhead()) / stage_size
   spacing = 1 + stage_count.isqrt() / row_size
 
   // The last count is of the first stages.
@@ -238,20 +238,20 @@ fn Note.cut(edit self, cutoff: Cutoff) {
 
   proof cutoffs.keeps_first_stages(@stages(), cutoff.level, cutoff.ties)
   proof cutoffs.keeps_the_order(@stages(), cutoff.level, cutoff.ties)
-  cut_bytes(edit @bytes, cutoff)
+  cut_bytes(edit @bytes, header_size_for(@is_piece), cutoff)
 }
 
-fn cut_bytes(edit bytes: List<u8>, cutoff: Cutoff) {
-  proved require is_sealed(bytes)
+fn cut_bytes(edit bytes: List<u8>, start: Size, cutoff: Cutoff) {
+  proved require is_sealed(bytes), start == header_size_in(bytes)
   claim never panics
-  claim is_sealed(bytes) and every i in 0..header_size { bytes[i] == old bytes[i] }
+  claim is_sealed(bytes) and every i in 0..start { bytes[i] == old bytes[i] }
   claim stages_in(bytes) == kept(stages_in(old bytes), cutoff.level, cutoff.ties)
 
   old_end = bytes.size - checksum_size
-  spec original = bytes[header_size..old_end]
-  count = packed.keep(edit bytes[header_size..old_end], cutoff)
-  spec compacted = bytes[header_size..old_end]
-  end = header_size + stage_size * count
+  spec original = bytes[start..old_end]
+  count = packed.keep(edit bytes[start..old_end], cutoff)
+  spec compacted = bytes[start..old_end]
+  end = start + stage_size * count
   if end == old_end {
     proof cutoffs.shorter_or_same(packed.unpack(original), cutoff.level, cutoff.ties)
     proof packed.stages_decide_the_bytes(compacted, original)

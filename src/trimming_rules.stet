@@ -17,11 +17,15 @@ pub proof fn a_queue_is_in_order(queue: [Note]) {
   if queue.size > 0 { a_queue_is_in_order(queue[..queue.size - 1]) }
 }
 
+spec fn Note.header(self) -> [u8] { @bytes[..header_size_for(@is_piece)] }
+
 // Whether this is the original, with its header and first stages, after some cutoff was applied.
 pub spec fn Note.is_trimmed_from(self, original: Note) -> Bool {
   @sample_count == original.sample_count
     and @loudness() == original.loudness()
     and @codec_id == original.codec_id
+    and @is_piece == original.is_piece
+    and @header() == original.header()
     and first_stages(@stages()) == first_stages(original.stages())
     and is_cut_from(@stages(), original.stages())
 }
@@ -32,9 +36,7 @@ pub proof fn size_decides_the_trim(original: Note, a: Note, b: Note) {
   claim identical(a, b)
 
   cutoffs.size_decides_the_cut(original.stages(), a.stages(), b.stages())
-  end = a.size() - checksum_size
-  packed.stages_decide_the_bytes(a.bytes[header_size..end], b.bytes[header_size..end])
-  same_word_same_bytes(a.bytes, b.bytes, sample_count_at)
+  packed.stages_decide_the_bytes(a.packed_stages(), b.packed_stages())
 }
 
 proof fn same_word_same_bytes(a: [u8], b: [u8], at: Int) {
@@ -100,9 +102,10 @@ proof fn stages_decide_the_queue(original: [Note], a: [Note], b: [Note]) {
 }
 
 proof fn sizes_add_up(queue: [Note]) {
-  claim total_size(queue) == overhead * queue.size + stage_size * all_stages(queue).size
-  claim total_min_size(queue)
-    == overhead * queue.size + stage_size * first_stages(all_stages(queue)).size
+  spec overhead = queue.sum(note => note.overhead())
+
+  claim total_size(queue) == overhead + stage_size * all_stages(queue).size
+  claim total_min_size(queue) == overhead + stage_size * first_stages(all_stages(queue)).size
 
   if queue.size > 0 { sizes_add_up(queue[..queue.size - 1]) }
 }

@@ -1,0 +1,63 @@
+// Notes and pieces as lists of blocks, written from the formats alone. The tests and the scripts
+// compare the package with this.
+
+import crc
+import random
+
+// Each block is a list of stages, whose lowest bytes are their ranks.
+pub data PlainNote {
+  loudness: u8,
+  codec_id: u32,
+  whole_count: u32,
+  id: u32,
+  is_piece: Bool = false,
+  first_block: Int = 0,
+  blocks: List<List<u32>>,
+}
+
+pub fn PlainNote.new(
+  take blocks: List<List<u32>>,
+  sample_count: u32,
+  codec_id: u32 = 7,
+  loudness: u8 = 70,
+) -> PlainNote {
+  firsts = blocks.map(block => copy block[..1])
+  bare = PlainNote { loudness, codec_id, whole_count: sample_count, id: 0, blocks: firsts }
+  bytes = bare.to_bytes()
+  PlainNote { ..bare, id: bytes.load_le32(bytes.size - 4), blocks }
+}
+
+pub fn PlainNote.to_bytes(self) -> List<u8> {
+  start = 64 * @first_block
+  var bytes: List<u8> = ['V', if @is_piece { 'P' } else { 'N' }, '1', @loudness]
+  bytes.put_le32(@codec_id)
+  bytes.put_le32(u32(min(64 * @blocks.size, @whole_count - start)))
+  if @is_piece {
+    bytes.put_le32s([u32(start), @whole_count, @id], word => word)
+  }
+
+  for block in @blocks { bytes.put_le32s(block, stage => stage) }
+  bytes.put_le32(crc.crc32(0, bytes))
+  bytes
+}
+
+pub fn PlainNote.piece(self, first: Int, end: Int) -> PlainNote {
+  blocks = copy @blocks[first..end]
+  PlainNote { ..self, is_piece: true, first_block: @first_block + first, blocks }
+}
+
+// With only a few levels, it's full of ties. Its last block may be short.
+pub fn random_note(
+  block_count: Size,
+  max_stages: Size,
+  edit rng: random.Rng,
+  codec_id: u32 = 7,
+) -> PlainNote {
+  blocks = List.filled_by(block_count, _ => {
+    later = List.filled_by(rng.below(max_stages), _ => [0, 1, 60, 61, 127][rng.below(5)])
+    ranks = [rng.between(128, 255)] + later.sorted().reversed()
+    ranks.map(rank => u32(256 * rng.below(1 << 24) + rank))
+  })
+
+  PlainNote(blocks, u32(max(64 * block_count - [0, 1, 63][rng.below(3)], 0)), codec_id)
+}
