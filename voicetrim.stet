@@ -12,9 +12,11 @@ import ./src/cutoffs
 import ./src/envelope
 import ./src/notes { all_stages, total_min_size, total_size }
 import ./src/stacks
+import ./src/stages
 import ./src/training
 
 pub type Codec = codecs.Codec
+pub type LeastLevel = stages.LeastLevel
 pub type Note = notes.Note
 pub type TrainingOptions = training.TrainingOptions
 
@@ -59,4 +61,11 @@ pub fn trim_queue(edit queue: [Note], max_size: Int) fails NoRoom {
   notes.trim_queue(edit queue, max_size)
   proof cutoffs.a_cut_loses_the_lowest(all_stages(queue), original)
   proof stacks.a_cut_loses_the_last(all_stages(queue), original)
+}
+
+// Takes from the front of the queue what fits the link with all of its needed stages, and returns
+// that in order, trimmed to the link. A block needs its first stage, and each later stage that
+// records at least least_level. The first note that doesn't fit is cut in two, if any of it fits.
+pub fn send(edit queue: List<Note>, link_bytes: Int, least_level: LeastLevel) -> List<Note> {
+  notes.send(edit queue, link_bytes, least_level)
 }

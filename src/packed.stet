@@ -5,7 +5,7 @@ part packed_rules
 import masks
 import ./cutoffs { Cutoff, count_at, count_from, kept }
 import ./stacks { begins_block, blocks_before }
-import ./stages { Level, Stage, level_count, stage_size }
+import ./stages { LeastLevel, Level, Stage, level_count, stage_size }
 
 // This many stages fill a cache line.
 pub const row_size = 16
@@ -114,12 +114,32 @@ pub simd fn skip_blocks(bytes: [u8], start: Size, blocks: Size) -> Size {
   count(bytes)
 }
 
+// Returns how many leading stages can be taken, if only `limit` of them may rank as high as a
+// level.
+pub simd fn count_within(bytes: [u8], level: LeastLevel, limit: Size) -> Size {
+  var at: Size = 0, left: Int = limit
+  while at + row_size <= count(bytes) {
+    bytes.prefetch(stage_size * at + read_ahead)
+    found = count_in_row(bytes, at, i32(level))
+    if found > left { break }
+    left -= found
+    at += row_size
+  }
+
+  for i in at..count(bytes) {
+    left -= Int(stage_at(bytes, i).rank() >= level)
+    if left < 0 { return i }
+  }
+
+  count(bytes)
+}
+
 pub const tally_size = 4
 
 // How many stages rank at least as high as a level, and as each of the next few.
 pub type Tally = [Int; tally_size]
 
-pub simd fn tally(bytes: [u8], level: Level) -> Tally {
+pub simd fn tally(bytes: [u8], level: LeastLevel) -> Tally {
   claim every j in 0..tally_size { result[j] == count_from(unpack(bytes), level + j) }
 
   // As an array, these would be moved into a vector on every pass.

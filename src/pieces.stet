@@ -37,3 +37,37 @@ fn covers_whole_blocks(header: [u8]) -> Bool {
   left = header.load_le32(whole_count_at) - start
   start % block_size == 0 and count > 0 and count == min(block_size * block_count(count), left)
 }
+
+// Cuts this in two where a block begins. Returns the stages before that as a piece, and leaves the
+// rest as another.
+fn Note.split_off_front(edit self, stage_count: Size) -> Note {
+  id = @id()
+  taken = @packed_stages()[..stage_size * stage_count]
+  front_count = u32(block_size * packed.tally(taken, level_count)[0])
+  var front = @piece_header(id, @start(), front_count)
+  front.reserve_exact(taken.size + checksum_size)
+  front.extend(taken)
+  front.put_le32(crc.crc32(0, front))
+
+  // The rest may be far larger than a link, so it stays in the memory that it has.
+  rest_count = @sample_count - front_count
+  header = @piece_header(id, @start() + front_count, rest_count)
+  @bytes.truncate(@bytes.size - checksum_size)
+  @bytes.replace_range(0, header_size_for(@is_piece) + stage_size * stage_count, header)
+  @bytes.put_le32(crc.crc32(0, @bytes))
+  @sample_count = rest_count
+  @is_piece = true
+
+  Note { codec_id: @codec_id, sample_count: front_count, is_piece: true, bytes: front }
+}
+
+fn Note.piece_header(self, id: u32, start: u32, sample_count: u32) -> List<u8> {
+  var header = copy piece_magic.bytes
+  header.push(@loudness())
+  header.put_le32(@codec_id)
+  header.put_le32(sample_count)
+  header.put_le32(start)
+  header.put_le32(@whole_sample_count())
+  header.put_le32(id)
+  header
+}

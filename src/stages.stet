@@ -11,6 +11,9 @@ pub const level_count = 128
 pub type Level = Int where 0 <= it < level_count
 pub type Codes = [u8; codes_per_stage]
 
+// A block needs the stages that rank this high. At level_count, that's only its first.
+pub type LeastLevel = Int where 0 <= it <= level_count
+
 // The lowest byte is the rank, and the others are the codes. As one number, stages can be read,
 // checked and written a vector at a time.
 pub data Stage { word: u32 }

@@ -177,7 +177,7 @@ fn guess_level(queue: [Note], room: Int) -> Level {
   0
 }
 
-fn tally_each(queue: [Note], level: Level, in_parallel: Bool) -> List<Tally> {
+fn tally_each(queue: [Note], level: LeastLevel, in_parallel: Bool) -> List<Tally> {
   claim are_tallies_of(queue, result, level)
 
   if in_parallel {

@@ -61,3 +61,60 @@ pub fn random_note(
 
   PlainNote(blocks, u32(max(64 * block_count - [0, 1, 63][rng.below(3)], 0)), codec_id)
 }
+
+pub fn PlainNote.needed_size(self, least_level: Int) -> Int {
+  needed = @blocks.sum(block => 1 + block[1..].count(stage => stage % 256 >= least_level))
+  (if @is_piece { 28 } else { 16 }) + 4 * needed
+}
+
+// README.md's rules for sending, step by step.
+pub fn plain_send(
+  edit queue: List<PlainNote>,
+  link_bytes: Int,
+  least_level: Int,
+) -> List<PlainNote> {
+  var sent = List<PlainNote>(), room = link_bytes
+  while queue.size > 0 and queue[0].needed_size(least_level) <= room {
+    room -= queue[0].needed_size(least_level)
+    sent.push(queue.remove(0))
+  }
+
+  if queue.first() is some(next) {
+    var size = 28, count = 0
+    for block in 0..next.blocks.size {
+      size += next.piece(block, block + 1).needed_size(least_level) - 28
+      if size <= room { count += 1 }
+    }
+
+    if count > 0 {
+      sent.push(next.piece(0, count))
+      queue[0] = next.piece(count, next.blocks.size)
+    }
+  }
+
+  if sent.size > 0 { trim_together(edit sent, link_bytes) }
+  sent
+}
+
+fn trim_together(edit notes: [PlainNote], max_size: Int) {
+  var counts = [0; 256], room = max_size
+  for note in notes {
+    room -= if note.is_piece { 28 } else { 16 }
+    for stage in note.blocks.flatten() { counts[stage % 256] += 1 }
+  }
+
+  var allowed = [0; 256]
+  for rank in reverse 0..256 {
+    allowed[rank] = min(counts[rank], room / 4)
+    room -= 4 * allowed[rank]
+  }
+
+  for edit note in notes {
+    for edit block in note.blocks {
+      block.retain(stage => {
+        allowed[stage % 256] -= 1
+        allowed[stage % 256] >= 0
+      })
+    }
+  }
+}
