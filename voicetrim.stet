@@ -10,6 +10,7 @@ pub module
 import ./src/codecs
 import ./src/cutoffs
 import ./src/envelope
+import ./src/joining
 import ./src/notes { all_stages, total_min_size, total_size }
 import ./src/stacks
 import ./src/stages
@@ -20,6 +21,8 @@ pub type LeastLevel = stages.LeastLevel
 pub type Note = notes.Note
 pub type TrainingOptions = training.TrainingOptions
 
+pub type Mismatched = joining.Mismatched
+pub type Missing = joining.Missing
 pub type NoRoom = notes.NoRoom
 pub type NoSound = training.NoSound
 pub type TooLong = codecs.TooLong
@@ -69,3 +72,7 @@ pub fn trim_queue(edit queue: [Note], max_size: Int) fails NoRoom {
 pub fn send(edit queue: List<Note>, link_bytes: Int, least_level: LeastLevel) -> List<Note> {
   notes.send(edit queue, link_bytes, least_level)
 }
+
+// Makes a whole note of pieces, which may be in any order, and may repeat or overlap. Each block
+// gets the most stages that any copy of it has. A whole note counts as a piece that covers it all.
+pub fn join(pieces: [Note]) -> Note fails Mismatched | Missing { joining.join(pieces) }

@@ -1,6 +1,8 @@
 // The owner's cases for sending and joining, through the calls that another program has.
 
-import voicetrim { Note, NoRoom, send }
+import random
+import voicetrim { Mismatched, Missing, NoRoom, Note, join, send }
+import ../src/fixtures { untrained_codec }
 import ./plain_pieces { PlainNote }
 
 // Each stage's codes are its block's number.
@@ -121,9 +123,59 @@ test "a piece with a flipped bit, or with its end missing, is unreadable" {
   }
 }
 
-test "a note of no samples is sent whole, by a link with room for its header" {
+test "a note of no samples is sent whole, and joins into itself" {
   empty = Note.from_bytes(planned(0, []).to_bytes())
   var queue: List<Note> = [empty]
   expect send(edit queue, 15, 70).is_empty() and queue == [empty]
   expect send(edit queue, 16, 70) == [empty] and queue.is_empty()
+  expect join([empty]) == empty
+}
+
+test "pieces that lost no stage join, in any order, into the bytes that were sent" (seed: u16) {
+  var pieces = one_at_a_time([p()], 60, 0), rng = random.new(seed)
+  expect sizes(pieces) == [60; 5]
+  rng.shuffle(edit pieces)
+  expect join(pieces).to_bytes() == p().to_bytes()
+}
+
+test "pieces play the samples that they cover, and their note plays them all" {
+  codec = untrained_codec(4)
+  (a, b) = halves(Note.from_bytes(PlainNote(plain_p().blocks, 600, codec.id).to_bytes()), 100, 70)
+  joined = join([b, a])
+  expect joined.size() == 152 and not joined.is_piece and joined.id() == a.id()
+  expect [a, b, joined].map(note => codec.decode(note).size) == [384, 216, 600]
+}
+
+test "pieces may repeat or overlap, and each block gets the most stages of any copy" {
+  (a, b) = halves(p(), 100, 70)
+  (c, d) = halves(a, 60, 80)
+  expect join([c, d, b]).size() == 136
+  expect join([c, d, b, a, c]) == join([b, a])
+  expect join([c, p()]) == p()
+}
+
+test "a join that lacks a block gives the first missing sample" {
+  (a, b) = halves(p(), 100, 70)
+  (c, _) = halves(a, 60, 80)
+  expect join([c, b]) fails Missing { sample: 256 }
+  expect join([a]) fails Missing { sample: 384 }
+  expect join([b]) fails Missing { sample: 0 }
+  expect join([]) fails Missing { sample: 0 }
+}
+
+test "a piece of a trimmed note joins those of the original" {
+  var queue: List<Note> = [p()]
+  queue[0].trim(96)
+  sent = send(edit queue, 76, 70)
+  expect sent.map(extent) == [(76, 0, 383)]
+  expect join([sent[0], halves(p(), 100, 70).1]).size() == 128
+}
+
+test "pieces of notes that differ in one first stage don't belong together" {
+  var r = plain_p()
+  r.blocks[9][0] += 256
+  (a, _) = halves(p(), 100, 70)
+  (first, second) = halves(Note.from_bytes(r.to_bytes()), 100, 70)
+  expect join([a, second]) fails Mismatched {}
+  expect join([a, first]) fails Mismatched {}
 }
