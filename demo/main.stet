@@ -1,35 +1,34 @@
-// Three voice notes wait at a relay, and cross its link in four kinds of weather.
+// Three voice notes wait at a relay, and cross its link as a blizzard clears.
 
-import voicetrim { Codec, Note, TrainingOptions }
+import voicetrim { Codec, Missing, Note, TrainingOptions }
 import ./voices
 
 table Weather | link_bytes: Int {
-  clear       | 64_000
-  cloud       | 24_000
-  rain        | 12_000
   blizzard    | 6_000
+  rain        | 12_000
+  cloud       | 24_000
+  clear       | 64_000
 }
 
-// A relay has no codec. Oldest first, it sends each note whose first stages still fit, and the rest
-// wait. Returns the notes that it sends, by their positions among those that were waiting.
-fn relay(waiting: [List<u8>], link_bytes: Int) -> Map<Int, List<u8>> {
-  var queue = List<Note>(), positions = List<Int>(), room = link_bytes
-  for position, bytes in waiting {
-    note = Note.from_bytes(bytes) catch problem {
-      Log.line("skipped a note: {problem}")
-      continue
-    }
+// README.md has a table to choose this from.
+const least_level = 70
 
-    if note.min_size() > room { continue }
-    room -= note.min_size()
-    queue.push(note)
-    positions.push(position)
-  }
+// A relay has no codec. It sends what fits clearly, and the queue keeps the rest.
+fn relay(edit queue: List<Note>, link_bytes: Int) -> List<List<u8>> {
+  voicetrim.send(edit queue, link_bytes, least_level).map(note => note.to_bytes())
+}
 
-  voicetrim.trim_queue(edit queue, link_bytes)
-  var sent = Map<Int, List<u8>>()
-  for n, note in queue { sent[positions[n]] = note.to_bytes() }
-  sent
+// The pieces of the notes that haven't all arrived, by their ids.
+type Inbox { pieces: Map<u32, List<Note>> = Map() }
+
+// Returns the whole note, if this was the last piece that it lacked.
+fn Inbox.receive(edit self, take piece: Note) -> Note? {
+  id = piece.id()
+  edit group = @pieces.get_or_insert(id, [])
+  group.push(piece)
+  note = voicetrim.join(group) catch Missing(_) { return none }
+  _ = @pieces.swap_remove(id)
+  note
 }
 
 fn main() {
@@ -39,21 +38,28 @@ fn main() {
 
   // These speakers weren't in the recordings, and the second speaks very softly.
   messages = [
-    voices.babble(101, seconds: 5),
+    voices.babble(101, seconds: 60),
     voices.babble(102, seconds: 4, peak: 1500.0),
     voices.babble(103, seconds: 6),
   ]
 
-  waiting = messages.map(samples => sender.encode(samples).to_bytes())
+  var queue = messages.map(samples => sender.encode(samples)), inbox = Inbox {}
+  ids = queue.map(note => note.id())
   for weather in Weather.all {
-    sent = relay(waiting, weather.link_bytes)
+    sent = relay(edit queue, weather.link_bytes)
     Console.print(
-      "{weather.name}: {sent.size} of {waiting.size} notes fit in {weather.link_bytes} bytes"
+      "{weather.name}, {weather.link_bytes} bytes: {sent.size} sent, {queue.size} waiting"
     )
-    for i, bytes in sent {
-      played = receiver.decode(Note.from_bytes(bytes))
+    for bytes in sent {
+      piece = Note.from_bytes(bytes)
+      i = ids.find(piece.id()) else panic("a piece has its note's id")
+      end = piece.start() + piece.sample_count
+      Console.print("  note {i + 1}: samples {piece.start()} to {end - 1} in {bytes.size} bytes")
+
+      note = inbox.receive(piece) else continue
+      played = receiver.decode(note)
       quality = voices.signal_to_noise(messages[i], played).to_fixed(1)
-      Console.print("  {played.size} samples in {bytes.size} bytes, {quality} dB above the noise")
+      Console.print("    all {played.size} samples are here, {quality} dB above the noise")
     }
   }
 }

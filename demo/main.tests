@@ -1,28 +1,33 @@
 import random
 import ../tests/odd_queues { note_with }
 
-test "a note that's too long for the link doesn't hold up those behind it" {
-  var rng = random.new(1)
-  long = note_with(List.filled(100, u8(200)), edit rng)
-  short = note_with([200, 50], edit rng)
-  expect relay([long, short], link_bytes: 100) == Map.of_pairs([(1, short)])
+// Sends over one link, and returns the notes that it completes.
+fn cross(edit queue: List<Note>, edit inbox: Inbox, link_bytes: Int) -> List<Note> {
+  sent = relay(edit queue, link_bytes)
+  expect sent.sum(bytes => bytes.size) <= link_bytes
+  sent.filter_map(bytes => inbox.receive(Note.from_bytes(bytes)))
 }
 
-test "a note waits only if the older notes that are sent leave no room for it" (seed: u16) {
-  var rng = random.new(seed)
-  waiting =
-    List.filled_by(rng.below(8), _ => note_with([u8(200), 50].repeat(rng.below(40)), edit rng))
-  link_bytes = rng.below(600)
-  sent = relay(waiting, link_bytes)
-  expect sent.values().sum(bytes => bytes.size) <= link_bytes
+test "a note that's too long for the link crosses in pieces, and then those behind it do" {
+  var rng = random.new(1)
+  long = Note.from_bytes(note_with(List.filled(100, u8(200)), edit rng))
+  short = Note.from_bytes(note_with([200, 50], edit rng))
+  var queue: List<Note> = [long, short], inbox = Inbox {}
+  for _ in 0..5 { expect cross(edit queue, edit inbox, 100).is_empty() }
+  expect cross(edit queue, edit inbox, 100) == [long, short]
+}
 
-  var room = link_bytes
-  for position, bytes in waiting {
-    var note = Note.from_bytes(bytes)
-    expect sent.has(position) == (note.min_size() <= room)
-    arrived = sent.get(position) else continue
-    note.trim(arrived.size)
-    expect arrived == note.to_bytes()
-    room -= note.min_size()
+test "every note arrives once, in order and with its needed stages, in any weather" (seed: u16) {
+  var rng = random.new(seed)
+  notes = List.filled_by(
+    rng.below(8),
+    _ => Note.from_bytes(note_with([u8(200), least_level].repeat(rng.below(40)), edit rng)),
+  )
+
+  var queue = copy notes, inbox = Inbox {}, arrived = List<Note>()
+  while queue.size > 0 {
+    arrived.append(cross(edit queue, edit inbox, rng.below(600)))
   }
+
+  expect arrived == notes and inbox.pieces.is_empty()
 }
