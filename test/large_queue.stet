@@ -4,6 +4,7 @@ import error
 import voicetrim { Note, TrainingOptions }
 import ../demo/voices
 import ../tests/odd_queues { OddQueue, plain_trim, sizes_to_try }
+import ../tests/plain_pieces { PlainNote, plain_send }
 
 fn ensure(holds: Bool, rule: Str) {
   if not holds { fail error.other("broken rule: {rule}") }
@@ -16,6 +17,23 @@ fn compare_with_plain(waiting: [List<u8>], name: Str) {
     voicetrim.trim_queue(edit queue, size)
     sent = queue.map(note => note.to_bytes())
     ensure(sent == plain_trim(waiting, size), "several cores trim as one would ({name}, {size})")
+  }
+
+  compare_sending(waiting, name)
+}
+
+fn compare_sending(waiting: [List<u8>], name: Str) {
+  notes = waiting.map(bytes => PlainNote.from_bytes(bytes))
+  for level in [0, 55, 128] {
+    needed = notes.sum(note => note.needed_size(level))
+    for size in [needed / 2, needed - 1, needed] {
+      var queue = waiting.map(bytes => Note.from_bytes(bytes)), plain = copy notes
+      sent = voicetrim.send(edit queue, size, level).map(note => note.to_bytes())
+      expected = plain_send(edit plain, size, level).map(note => note.to_bytes())
+      rule = "several cores send as one would ({name}, {size}, {level})"
+      ensure(sent == expected, rule)
+      ensure(queue.map(note => note.to_bytes()) == plain.map(note => note.to_bytes()), rule)
+    }
   }
 }
 

@@ -27,6 +27,17 @@ pub fn PlainNote.new(
   PlainNote { ..bare, id: bytes.load_le32(bytes.size - 4), blocks }
 }
 
+// Reads a whole note.
+pub fn PlainNote.from_bytes(bytes: [u8]) -> PlainNote {
+  var blocks = List<List<u32>>()
+  for stage in bytes[12..bytes.size - 4].load_le32s(word => word) {
+    if stage % 256 >= 128 { blocks.push([]) }
+    blocks[blocks.size - 1].push(stage)
+  }
+
+  PlainNote(blocks, bytes.load_le32(8), bytes.load_le32(4), bytes[3])
+}
+
 pub fn PlainNote.to_bytes(self) -> List<u8> {
   start = 64 * @first_block
   var bytes: List<u8> = ['V', if @is_piece { 'P' } else { 'N' }, '1', @loudness]
