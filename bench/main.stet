@@ -40,4 +40,22 @@ fn main() {
 
     Console.print("at most {kilobits} kbit/s: {(total / F64(hour.size)).to_fixed(1)} dB")
   }
+
+  for least_level in [128, 80, 75, 70, 65, 60, 50, 0] {
+    var unsent = copy notes, arrived = List<Note>()
+    while unsent.size > 0 {
+      arrived.append(voicetrim.send(edit unsent, 6000, least_level))
+    }
+
+    var total = 0.0
+    for i, note in notes {
+      id = note.id()
+      joined = voicetrim.join(arrived.filter(piece => piece.id() == id))
+      total += voices.signal_to_noise(messages[i], codec.decode(joined))
+    }
+
+    rate = arrived.sum(piece => piece.size()) / 3600
+    quality = (total / F64(notes.size)).to_fixed(1)
+    Console.print("sent at level {least_level}: {rate} bytes a second, {quality} dB")
+  }
 }

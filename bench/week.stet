@@ -4,7 +4,7 @@
 import crc
 import parallel
 import random
-import voicetrim { Codec, Note }
+import voicetrim { Codec, LeastLevel, Note }
 import ../demo/voices { sample_rate }
 
 const days = 7
@@ -130,8 +130,25 @@ fn run_frugal_relay(sent: [List<u8>]) {
   report([relaying], checksum)
 }
 
+// The same week, for a relay that leaves waiting what wouldn't arrive clearly.
+fn run_sending_relay(sent: [List<u8>], least_level: LeastLevel) {
+  var sending = Part { name: "relay sends at level {least_level}" }
+  var rng = random.new(1), checksum = u32(0)
+  for day in 0..days {
+    waiting = arrivals(sent, edit rng)
+    room = link_bytes(day, waiting)
+    var queue = waiting.map(bytes => Note.from_bytes(bytes))
+    for note in sending.time(() => voicetrim.send(edit queue, room, least_level)) {
+      checksum = add_to_checksum(checksum, note.to_bytes())
+    }
+  }
+
+  report([sending], checksum)
+}
+
 fn main() {
   sent = run_handsets(train())
   run_relay(sent)
   run_frugal_relay(sent)
+  for least_level in [0, 50, 70] { run_sending_relay(sent, least_level) }
 }
