@@ -8,7 +8,7 @@ part of notes
 import ./stages { LeastLevel }
 
 pub fn send(edit queue: List<Note>, link_bytes: Int, level: LeastLevel) -> List<Note> {
-  if size_of(queue) <= link_bytes { return queue.take() }
+  if totals_of(queue).size <= link_bytes { return queue.take() }
 
   (count, room) = count_that_fit(queue, link_bytes, level)
   var sent = queue.take()
@@ -28,7 +28,7 @@ pub fn send(edit queue: List<Note>, link_bytes: Int, level: LeastLevel) -> List<
 // Returns how many notes at the front fit as they are, and the room that their needs leave.
 fn count_that_fit(queue: [Note], link_bytes: Int, level: LeastLevel) -> (Size, Int) {
   candidates = queue[..count_that_might_fit(queue, link_bytes)]
-  tallies = tally_each(candidates, level, size_of(candidates) >= large_queue_size)
+  tallies = tally_each(candidates, level, totals_of(candidates).size >= large_queue_size)
   var room = link_bytes
   for i, note in candidates {
     needed = note.overhead() + stage_size * tallies[i][0]

@@ -77,15 +77,14 @@ pub fn trim_queue(edit queue: [Note], max_size: Int) fails NoRoom {
     cutoffs.cutting_nothing_is_a_cut(note.stages())
   }
 
-  size = size_of(queue)
+  Totals { size, min_size, overhead } = totals_of(queue)
   proof sizes_add_up(queue)
   prove total_min_size(queue) <= size
   proof cutoffs.cutting_nothing_is_a_cut(all_stages(queue))
-  min_size = queue.sum(note => note.min_size())
   if max_size < min_size { fail NoRoom { min_size } }
   if size <= max_size { return }
 
-  room = (max_size - queue.sum(note => note.overhead())) / stage_size
+  room = (max_size - overhead) / stage_size
   is_large = size >= large_queue_size
   var search = if is_large { Search(room, guess_level(queue, room)) } else { Search(room) }
   proof cutoffs.counts_at_the_ends(all_stages(queue))
@@ -113,12 +112,26 @@ pub fn trim_queue(edit queue: [Note], max_size: Int) fails NoRoom {
   }
 }
 
-fn size_of(queue: [Note]) -> Int {
-  claim result == total_size(queue) and result <= max_queue_size
+data Totals { size: Int, min_size: Int, overhead: Int }
 
-  size = queue.sum(note => i128(note.size()))
-  if size > max_queue_size { exceeds_any_memory(queue) }
-  Int(size)
+// A pass for each of these would slow down a queue of tiny notes.
+fn totals_of(queue: [Note]) -> Totals {
+  claim never panics except [exceeds_any_memory]
+  claim result.size == total_size(queue) and result.size <= max_queue_size
+  claim result.min_size == total_min_size(queue)
+  claim result.overhead == queue.sum(note => note.overhead())
+
+  var size = 0, min_size = 0, overhead = 0
+  for note in queue {
+    invariant 0 <= overhead <= min_size <= size <= max_queue_size
+
+    size += note.size()
+    min_size += note.min_size()
+    overhead += note.overhead()
+    if size > max_queue_size { exceeds_any_memory(queue) }
+  }
+
+  Totals { size, min_size, overhead }
 }
 
 // This is trimming's only panic, and a caller has to prove that no real queue leads here.
