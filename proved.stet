@@ -101,13 +101,13 @@ pub fn a_journey_is_one_trim_for_its_narrowest_link(sent: [Note], links: [Link])
 // Where a note waits among others, which differ from one relay to the next.
 pub data Relay { ahead: List<Note>, behind: List<Note>, link: Link }
 
-spec fn Relay.has_room_for(self, sample_count: Int) -> Bool {
-  needed = 16 + 4 * ((sample_count + 63) / 64)
+spec fn Relay.has_room_for(self, sample_count: Int, is_piece: Bool) -> Bool {
+  needed = (if is_piece { 28 } else { 16 }) + 4 * ((sample_count + 63) / 64)
   total_min_size(@ahead) + needed + total_min_size(@behind) <= @link.max_size
 }
 
 fn relayed(sent: Note, relays: [Relay]) -> Note {
-  claim succeeds == every relay in relays { relay.has_room_for(sent.sample_count) }
+  claim succeeds == every relay in relays { relay.has_room_for(sent.sample_count, sent.is_piece) }
   claim if succeeds { result.is_trimmed_from(sent) }
 
   proof cutoffs.cutting_nothing_is_a_cut(notes.all_stages([sent]))
@@ -131,7 +131,7 @@ fn relayed(sent: Note, relays: [Relay]) -> Note {
 
 pub fn a_note_arrives_as_if_trimmed_once(sent: Note, relays: [Relay]) -> Bool {
   claim never panics except [notes.exceeds_any_memory]
-  claim succeeds == every relay in relays { relay.has_room_for(sent.sample_count) }
+  claim succeeds == every relay in relays { relay.has_room_for(sent.sample_count, sent.is_piece) }
   claim if succeeds { result }
 
   arrived = relayed(sent, relays)
@@ -147,7 +147,8 @@ pub fn a_note_arrives_as_if_trimmed_once(sent: Note, relays: [Relay]) -> Bool {
 
 pub fn what_arrives_is_played(codec: Codec, samples: [i16], relays: [Relay]) -> List<i16> {
   claim succeeds
-    == (samples.size < 1 << 32 and every relay in relays { relay.has_room_for(samples.size) })
+    == (samples.size < 1 << 32
+      and every relay in relays { relay.has_room_for(samples.size, is_piece: false) })
   claim if succeeds { result.size == samples.size }
 
   sent = codec.encode(samples)

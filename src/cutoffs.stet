@@ -47,6 +47,12 @@ pub proof fn keeps_first_stages(stages: [Stage], level: Level, ties: Int) {
   if stages.size > 0 { keeps_first_stages(stages[..stages.size - 1], level, ties) }
 }
 
+pub proof fn keeps_only_first_stages(stages: [Stage]) {
+  claim kept(stages, level_count - 1, 0) == first_stages(stages)
+
+  if stages.size > 0 { keeps_only_first_stages(stages[..stages.size - 1]) }
+}
+
 // A stage is never kept without those before it. Every Note's stages are in order.
 pub proof fn keeps_the_stage_before(stages: [Stage], at: Int, level: Level, ties: Int) {
   require in_order(stages), 0 <= at < stages.size, not stages[at].is_first()

@@ -117,8 +117,16 @@ pub simd fn skip_blocks(bytes: [u8], start: Size, blocks: Size) -> Size {
 // Returns how many leading stages can be taken, if only `limit` of them may rank as high as a
 // level.
 pub simd fn count_within(bytes: [u8], level: LeastLevel, limit: Size) -> Size {
+  spec stages = unpack(bytes)
+
+  claim never panics
+  claim result <= stages.size and count_from(stages[..result], level) <= limit
+  claim result == stages.size or count_from(stages[..result + 1], level) > limit
+
   var at: Size = 0, left: Int = limit
   while at + row_size <= count(bytes) {
+    invariant at <= count(bytes) and left >= 0 and left == limit - count_from(stages[..at], level)
+
     bytes.prefetch(stage_size * at + read_ahead)
     found = count_in_row(bytes, at, i32(level))
     if found > left { break }
@@ -127,6 +135,8 @@ pub simd fn count_within(bytes: [u8], level: LeastLevel, limit: Size) -> Size {
   }
 
   for i in at..count(bytes) {
+    invariant left >= 0 and left == limit - count_from(stages[..i], level)
+
     left -= Int(stage_at(bytes, i).rank() >= level)
     if left < 0 { return i }
   }

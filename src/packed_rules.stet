@@ -23,6 +23,18 @@ pub proof fn stages_decide_the_bytes(a: [u8], b: [u8]) {
   claim a == b
 }
 
+pub spec fn pack(stages: [Stage]) -> [u8] { stages.flat_map(stage => stage.word.le_bytes()) }
+
+pub proof fn packing_undoes_unpacking(bytes: [u8]) {
+  require bytes.size % stage_size == 0
+  claim pack(unpack(bytes)) == bytes
+
+  if bytes.size > 0 {
+    packing_undoes_unpacking(bytes[..bytes.size - stage_size])
+    unpacks_a_part(bytes, 0, bytes.size / stage_size - 1)
+  }
+}
+
 // Whether there's no rise among the first `size` stages.
 pub spec fn never_rises(stages: [Stage], size: Int) -> Bool {
   if size <= 1 or size > stages.size { return true }

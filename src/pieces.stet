@@ -15,17 +15,43 @@ pub fn Note.whole_sample_count(self) -> u32 {
 // A note, its trims and all their pieces have one id. It guards against accidents, not forgery.
 // A whole note doesn't store its id, so for one of those this takes a pass over its stages.
 pub fn Note.id(self) -> u32 {
+  claim never panics
+  claim terminates
+  claim result == @whole_id()
+
   if @is_piece { return @bytes.load_le32(id_at) }
 
-  var id = crc.crc32(0, @bytes[..header_size]), scratch = List<u8>()
-  for chunk in @packed_stages().chunks(stage_size * chunk_size) {
-    scratch.clear()
-    scratch.extend(chunk)
-    count = packed.keep(edit scratch, Cutoff { level: level_count - 1, ties: 0 })
-    id = crc.crc32(id, scratch[..stage_size * count])
+  stages = @packed_stages()
+  var id = crc.crc32(0, @bytes[..header_size]), done: Size = 0, firsts = List<u8>()
+  while done < packed.count(stages) {
+    invariant done <= packed.count(stages)
+    invariant id == crc.crc32_of(0, @header() + packed.pack(first_stages(@stages()[..done])))
+
+    next = min(done + chunk_size, packed.count(stages))
+    copy_first_stages(stages[stage_size * done..stage_size * next], edit firsts)
+    proof packed.unpacks_a_part(stages, done, next)
+    spec before = @header() + packed.pack(first_stages(@stages()[..done]))
+    prove first_stages(@stages()[..next])
+      == first_stages(@stages()[..done]) + first_stages(@stages()[done..next])
+    prove @header() + packed.pack(first_stages(@stages()[..next])) == before + firsts
+    id = crc.crc32(id, firsts)
+    done = next
   }
 
   id
+}
+
+fn copy_first_stages(stages: [u8], edit firsts: List<u8>) {
+  claim never panics
+  claim firsts == packed.pack(first_stages(packed.unpack(stages)))
+
+  firsts.clear()
+  firsts.extend(stages)
+  count = packed.keep(edit firsts, Cutoff { level: level_count - 1, ties: 0 })
+  proof cutoffs.keeps_only_first_stages(packed.unpack(stages))
+  proof packed.unpacks_a_part(firsts, 0, count)
+  firsts.truncate(stage_size * count)
+  proof packed.packing_undoes_unpacking(firsts)
 }
 
 // Only the last block of a note may be short.
@@ -41,27 +67,34 @@ fn covers_whole_blocks(header: [u8]) -> Bool {
 // Cuts this in two where a block begins. Returns the stages before that as a piece, and leaves the
 // rest as another.
 fn Note.split_off_front(edit self, stage_count: Size) -> Note {
-  id = @id()
+  proved require 0 < stage_count < @stages().size, @stages()[stage_count].is_first()
+  claim never panics
+  claim is_cut_in_two(old self, result, self) and result.stages().size == stage_count
+
   taken = @packed_stages()[..stage_size * stage_count]
+  proof packed.unpacks_a_part(@packed_stages(), 0, stage_count)
+  proof packed.unpacks_a_part(@packed_stages(), stage_count, @stages().size)
+  proof stacks.splits_into_blocks(@stages(), stage_count)
   front_count = u32(block_size * packed.tally(taken, level_count)[0])
-  var front = @piece_header(id, @start(), front_count)
-  front.reserve_exact(taken.size + checksum_size)
-  front.extend(taken)
-  front.put_le32(crc.crc32(0, front))
+  rest_count = @sample_count - front_count
+  id = @id()
+  front_header = @piece_header(id, @start(), front_count)
+  rest_header = @piece_header(id, @start() + front_count, rest_count)
+  front = sealed_piece(front_header, taken)
 
   // The rest may be far larger than a link, so it stays in the memory that it has.
-  rest_count = @sample_count - front_count
-  header = @piece_header(id, @start() + front_count, rest_count)
-  @bytes.truncate(@bytes.size - checksum_size)
-  @bytes.replace_range(0, header_size_for(@is_piece) + stage_size * stage_count, header)
-  @bytes.put_le32(crc.crc32(0, @bytes))
+  replace_front(edit @bytes, header_size_for(@is_piece) + stage_size * stage_count, rest_header)
   @sample_count = rest_count
   @is_piece = true
-
   Note { codec_id: @codec_id, sample_count: front_count, is_piece: true, bytes: front }
 }
 
 fn Note.piece_header(self, id: u32, start: u32, sample_count: u32) -> List<u8> {
+  claim is_piece_header(result) and result[magic.size] == @loudness()
+  claim result.load_le32(codec_id_at) == @codec_id and result.load_le32(id_at) == id
+  claim result.load_le32(start_at) == start and result.load_le32(sample_count_at) == sample_count
+  claim result.load_le32(whole_count_at) == @whole_sample_count()
+
   var header = copy piece_magic.bytes
   header.push(@loudness())
   header.put_le32(@codec_id)
@@ -70,4 +103,25 @@ fn Note.piece_header(self, id: u32, start: u32, sample_count: u32) -> List<u8> {
   header.put_le32(@whole_sample_count())
   header.put_le32(id)
   header
+}
+
+fn sealed_piece(header: [u8], stages: [u8]) -> List<u8> {
+  proved require is_piece_header(header), stages.size % stage_size == 0
+  claim is_piece_with(result, header, packed.unpack(stages))
+
+  var bytes = copy header
+  bytes.reserve_exact(stages.size + checksum_size)
+  bytes.extend(stages)
+  bytes.put_le32(crc.crc32(0, bytes))
+  bytes
+}
+
+// Puts the header in place of the first `size` bytes, and mends the checksum.
+fn replace_front(edit bytes: List<u8>, size: Size, header: [u8]) {
+  proved require is_piece_header(header), size < bytes.size, (bytes.size - size) % stage_size == 0
+  claim is_piece_with(bytes, header, packed.unpack((old bytes)[size..(old bytes).size - 4]))
+
+  bytes.truncate(bytes.size - checksum_size)
+  bytes.replace_range(0, size, header)
+  bytes.put_le32(crc.crc32(0, bytes))
 }

@@ -52,6 +52,8 @@ fn count_that_might_fit(queue: [Note], link_bytes: Int) -> Size {
 
 // How many stages are in the leading blocks that fit as a piece, of a note that doesn't all fit.
 fn Note.stages_that_fit(self, room: Int, level: LeastLevel) -> Size {
+  claim result == 0 or (result < @stages().size and @stages()[result].is_first())
+
   overhead = piece_header_size + checksum_size
   if room < overhead { return 0 }
 

@@ -1,6 +1,6 @@
 // Says how a note's stages stack up into blocks. Claims on trimming and decoding use these terms.
 
-import ./cutoffs { count_from, in_order, is_cut_from, kept, Cutoff }
+import ./cutoffs { count_from, first_stages, in_order, is_cut_from, kept, Cutoff }
 import ./stages { Level, Stage, level_count }
 
 pub spec fn blocks_in(stages: [Stage]) -> Int { count_from(stages, level_count) }
@@ -19,6 +19,19 @@ pub spec fn begins_block(stages: [Stage], at: Int, block: Int) -> Bool {
 pub proof fn blocks_between(stages: [Stage], start: Int, end: Int) {
   require 0 <= start <= end <= stages.size
   claim blocks_in(stages[start..end]) == blocks_before(stages, end) - blocks_before(stages, start)
+}
+
+pub proof fn splits_into_blocks(stages: [Stage], at: Int) {
+  require in_order(stages), 0 < at < stages.size, stages[at].is_first()
+  claim in_order(stages[..at]) and in_order(stages[at..])
+  claim 0 < blocks_in(stages[..at]) < first_stages(stages).size
+  claim first_stages(stages[..at]).size == blocks_in(stages[..at])
+  claim first_stages(stages[at..]).size == first_stages(stages).size - blocks_in(stages[..at])
+
+  cutoffs.counts_at_the_ends(stages)
+  cutoffs.counts_at_the_ends(stages[..at])
+  cutoffs.counts_at_the_ends(stages[at..])
+  prove stages[0].is_first()
 }
 
 // The stages of the block of that number.

@@ -119,7 +119,7 @@ fn totals_of(queue: [Note]) -> Totals {
   claim never panics except [exceeds_any_memory]
   claim result.size == total_size(queue) and result.size <= max_queue_size
   claim result.min_size == total_min_size(queue)
-  claim result.overhead == queue.sum(note => note.overhead())
+  claim result.overhead == total_overhead(queue)
 
   var size = 0, min_size = 0, overhead = 0
   for note in queue {
@@ -146,7 +146,9 @@ fn guess_level(queue: [Note], room: Int) -> Level {
   proved require total_size(queue) <= max_queue_size
   claim never panics
 
-  stage_count = queue.sum(note => note.size() - note.overhead()) / stage_size
+  proof sizes_add_up(queue)
+  overhead = queue.sum(note => note.overhead())
+  stage_count = (queue.sum(note => note.size()) - overhead) / stage_size
   spacing = 1 + stage_count.isqrt() / row_size
 
   // The last count is of the first stages.

@@ -39,14 +39,6 @@ pub proof fn size_decides_the_trim(original: Note, a: Note, b: Note) {
   packed.stages_decide_the_bytes(a.packed_stages(), b.packed_stages())
 }
 
-proof fn same_word_same_bytes(a: [u8], b: [u8], at: Int) {
-  require 0 <= at <= a.size - 4,
-    a.size == b.size,
-    a.size <= 1 << 48,
-    a.load_le32(at) == b.load_le32(at)
-  claim every i in at..at + 4 { a[i] == b[i] }
-}
-
 pub proof fn two_trims_are_a_trim(original: Note, once: Note, twice: Note) {
   require once.is_trimmed_from(original), twice.is_trimmed_from(once)
   claim twice.is_trimmed_from(original)
@@ -101,11 +93,13 @@ proof fn stages_decide_the_queue(original: [Note], a: [Note], b: [Note]) {
   }
 }
 
-proof fn sizes_add_up(queue: [Note]) {
-  spec overhead = queue.sum(note => note.overhead())
+spec fn total_overhead(queue: [Note]) -> Int { queue.sum(note => note.overhead()) }
 
-  claim total_size(queue) == overhead + stage_size * all_stages(queue).size
-  claim total_min_size(queue) == overhead + stage_size * first_stages(all_stages(queue)).size
+proof fn sizes_add_up(queue: [Note]) {
+  claim total_overhead(queue) % stage_size == 0
+  claim total_size(queue) == total_overhead(queue) + stage_size * all_stages(queue).size
+  claim total_min_size(queue)
+    == total_overhead(queue) + stage_size * first_stages(all_stages(queue)).size
 
   if queue.size > 0 { sizes_add_up(queue[..queue.size - 1]) }
 }
