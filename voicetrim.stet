@@ -11,7 +11,7 @@ import ./src/codecs
 import ./src/cutoffs
 import ./src/envelope
 import ./src/joining
-import ./src/notes { all_stages, total_min_size, total_size }
+import ./src/notes { all_stages, needed_in, total_min_size, total_size }
 import ./src/stacks
 import ./src/stages
 import ./src/training
@@ -70,6 +70,21 @@ pub fn trim_queue(edit queue: [Note], max_size: Int) fails NoRoom {
 // that in order, trimmed to the link. A block needs its first stage, and each later stage that
 // records at least least_level. The first note that doesn't fit is cut in two, if any of it fits.
 pub fn send(edit queue: List<Note>, link_bytes: Int, least_level: LeastLevel) -> List<Note> {
+  claim never panics except [notes.exceeds_any_memory]
+  claim terminates
+  claim result.is_empty() or total_size(result) <= link_bytes
+
+  // No needed stage is lost, repeated or moved. Those needed at 128 are one for each block.
+  claim needed_in(result, least_level) + needed_in(queue, least_level)
+    == needed_in(old queue, least_level)
+  claim needed_in(result, 128) + needed_in(queue, 128) == needed_in(old queue, 128)
+
+  // What waits loses no stage, and doesn't wait for a link that has room for a block.
+  claim notes.is_end_of(all_stages(queue), all_stages(old queue))
+  claim if (old queue).size > 0 and stacks.max_depth_of(all_stages((old queue)[..1])) <= 8 {
+    link_bytes < 60 or result.size > 0
+  }
+
   notes.send(edit queue, link_bytes, least_level)
 }
 

@@ -206,6 +206,37 @@ proof fn keeps_nothing_lower(stages: [Stage], level: Level, ties: Int) {
   if stages.size > 0 { keeps_nothing_lower(stages[..stages.size - 1], level, ties) }
 }
 
+pub spec fn ranked_from(stages: [Stage], lowest: Int) -> [Stage] {
+  stages.filter(stage => stage.rank() >= lowest)
+}
+
+// A cut that leaves room for the stages from some rank up has kept them all.
+pub proof fn a_cut_keeps_what_fits(trimmed: [Stage], original: [Stage], lowest: Int) {
+  require is_cut_from(trimmed, original), trimmed.size >= count_from(original, lowest)
+  claim ranked_from(trimmed, lowest) == ranked_from(original, lowest)
+
+  prove every x: Cutoff {
+    if trimmed == kept(original, x.level, x.ties) {
+      ranked_from(trimmed, lowest) == ranked_from(original, lowest)
+    }
+  } by {
+    keeps_what_fits(original, x.level, x.ties, lowest)
+  }
+}
+
+proof fn keeps_what_fits(stages: [Stage], level: Level, ties: Int, lowest: Int) {
+  spec left = kept(stages, level, ties)
+
+  claim level < lowest or left.size <= count_from(stages, lowest)
+  claim if level < lowest or left.size == count_from(stages, lowest) {
+    ranked_from(left, lowest) == ranked_from(stages, lowest)
+  }
+
+  if stages.size > 0 {
+    keeps_what_fits(stages[..stages.size - 1], level, ties, lowest)
+  }
+}
+
 // Of two endings of one list that have as many first stages, one that opens a block is no longer.
 pub proof fn as_many_blocks_reach_as_far(
   front_a: [Stage],
