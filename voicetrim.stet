@@ -16,6 +16,10 @@ import ./src/stacks
 import ./src/stages
 import ./src/training
 
+pub type Level = stages.Level
+
+pub type Stage = stages.Stage
+
 pub type Codec = codecs.Codec
 pub type LeastLevel = stages.LeastLevel
 pub type Note = notes.Note
@@ -90,4 +94,12 @@ pub fn send(edit queue: List<Note>, link_bytes: Int, least_level: LeastLevel) ->
 
 // Makes a whole note of pieces, which may be in any order, and may repeat or overlap. Each block
 // gets the most stages that any copy of it has. A whole note counts as a piece that covers it all.
-pub fn join(pieces: [Note]) -> Note fails Mismatched | Missing { joining.join(pieces) }
+pub fn join(pieces: [Note]) -> Note fails Mismatched | Missing {
+  claim never panics
+  claim terminates
+  claim (fails Mismatched) == not joining.belong_together(pieces)
+  claim if fails Missing { sample } { joining.is_first_missing(sample, pieces) }
+  claim if succeeds { joining.is_joined_from(result, pieces) }
+
+  joining.join(pieces)
+}

@@ -1,7 +1,9 @@
 // Puts a note together again from its pieces.
 
+part joining_rules
+
 import ./blocks { block_count, block_size }
-import ./notes { Note }
+import ./notes { Note, are_of_one_note }
 import ./packed
 import ./stages { Stage, stage_size }
 
@@ -20,19 +22,43 @@ pub Missing is Shown {
 }
 
 pub fn join(pieces: [Note]) -> Note fails Mismatched | Missing {
+  claim never panics
+  claim terminates
+  claim (fails Mismatched) == not belong_together(pieces)
+  claim if fails Missing { sample } { is_first_missing(sample, pieces) }
+  claim if succeeds { is_joined_from(result, pieces) }
+
   origins = pieces.map(origin_of)
   origin = origins.first() else fail Missing { sample: 0 }
+  prove every i, piece in pieces { (origins[i] == origin) == are_of_one_note(piece, pieces[0]) }
   if origins.any(other => other != origin) { fail Mismatched {} }
 
   var runs = pieces.map(piece => run_of(piece))
+  spec unsorted = runs
+  prove every i, piece in pieces { unsorted[i].is_run_of(piece) }
   runs.sort_by(run => run.first)
+  prove every i, piece in pieces {
+    any run in runs { run.is_run_of(piece) }
+  } by {
+    prove runs.has(unsorted[i])
+  }
+
+  prove every run in runs {
+    any piece in pieces { run.is_run_of(piece) }
+  } by {
+    prove unsorted.has(run)
+  }
+
+  proof runs_agree_as_pieces_do(runs, pieces)
   front = opening_run(runs)
+  proof opens_the_pieces(front, runs, pieces)
   if front.end() < block_count(origin.sample_count) {
     fail Missing { sample: front.end() * block_size }
   }
 
-  Note.of(origin.loudness, origin.codec_id, origin.sample_count, [front.stages()])
-    else panic("each block is in order, as it was in its piece")
+  prove every piece in pieces { piece.end_block() <= block_count(origin.sample_count) }
+  prove front.end() == block_count(origin.sample_count)
+  origin.note_of(front.stages())
 }
 
 // What all of a note's pieces have in common.
@@ -47,17 +73,36 @@ fn origin_of(piece: Note) -> Origin {
   }
 }
 
+fn Origin.note_of(self, take stages: List<Stage>) -> Note {
+  proved require cutoffs.in_order(stages)
+  proved require cutoffs.first_stages(stages).size == block_count(@sample_count)
+  claim never panics
+
+  Note.of(@loudness, @codec_id, @sample_count, [stages])
+    else panic("each block is in order, as it was in its piece")
+}
+
 // Consecutive blocks, from the one numbered `first`. Each is its stages' bytes, in some piece.
 data Run { first: Size, blocks: List<[u8]> }
 
 fn Run.end(self) -> Int { @first + @blocks.size }
 
 fn run_of(piece: Note) -> Run {
+  claim never panics
+  claim result.is_run_of(piece)
+
+  proof cutoffs.counts_at_the_ends(piece.stages())
   stages = piece.packed_stages()
   var run = Run { first: Int(piece.start()) / block_size, blocks: [] }, start: Size = 0
   run.blocks.reserve_exact(block_count(piece.sample_count))
-  for _ in 0..block_count(piece.sample_count) {
+  for i in 0..block_count(piece.sample_count) {
+    invariant stacks.begins_block(piece.stages(), start, i)
+    invariant run.first == piece.first_block() and run.blocks.size == i and run.is_sound()
+    invariant every n in run.first..run.end() { run.block(n) == piece.block(n) }
+
     end = packed.skip_blocks(stages, start, 1)
+    proof stacks.a_block_ends_at_the_next(piece.stages(), start, end, i)
+    proof packed.unpacks_a_part(stages, start, end)
     run.blocks.push(stages[stage_size * start..stage_size * end])
     start = end
   }
@@ -69,24 +114,55 @@ fn run_of(piece: Note) -> Run {
 // since copies may disagree there. Nothing here is sized by a length that a forged piece could
 // give.
 fn opening_run(sorted: [Run]) -> Run fails Mismatched {
+  proved require every run in sorted { run.is_sound() }
+  proved require every i, run in sorted {
+    every j in i..sorted.size { run.first <= sorted[j].first }
+  }
+
+  claim never panics
+  claim succeeds == all_agree(sorted)
+  claim if succeeds { result.is_opening_of(sorted) }
+
   var merged = Run { first: 0, blocks: [] }, opening = Run { first: 0, blocks: [] }
-  for run in sorted {
+  for i, run in sorted {
+    invariant all_agree(sorted[..i]) and merged.is_merged_from(sorted[..i])
+    invariant every j in 0..i { sorted[j].end() <= merged.end() }
+    invariant every j in i..sorted.size { merged.first <= sorted[j].first }
+    invariant merged.first == 0 or opening.is_opening_of(sorted)
+
     if run.first > merged.end() {
+      proof if merged.first == 0 { a_gap_ends_the_opening(merged, sorted, i) }
       if merged.first == 0 { opening = merged }
       merged = Run { first: run.first, blocks: [] }
     }
 
+    spec before = merged
+    proof the_longest_speaks_for_all(before, sorted[..i], run)
     merged = merged.with_run(run)
+    proof merges_one_more(before, merged, sorted[..i], run)
   }
 
   if merged.first == 0 { merged } else { opening }
 }
 
 fn Run.with_run(take self, other: Run) -> Run fails Mismatched {
-  require @first <= other.first <= @end()
+  proved require @first <= other.first <= @end(), @is_sound(), other.is_sound()
+  claim never panics
+  claim succeeds == (old self).agrees_with(other)
+  claim if succeeds { result.has_the_longer(old self, other, other.end()) }
 
   for i, block in other.blocks {
+    invariant @has_the_longer(old self, other, other.first + i)
+    invariant every n in other.first..other.first + i { agree((old self).block(n), other.block(n)) }
+
     at = other.first - @first + i
+    prove @block(other.first + i) == (old self).block(other.first + i)
+    prove other.block(other.first + i) == packed.unpack(block)
+    proof if at < @blocks.size {
+      fronts_match(block, @blocks[at])
+      fronts_match(@blocks[at], block)
+    }
+
     if at == @blocks.size {
       @blocks.push(block)
     } else if block.starts_with(@blocks[at]) {
@@ -100,11 +176,24 @@ fn Run.with_run(take self, other: Run) -> Run fails Mismatched {
 }
 
 fn Run.stages(self) -> List<Stage> {
+  proved require @is_sound(), @first == 0
+  claim @is_laid_out(result, @blocks.size)
+  claim cutoffs.first_stages(result).size == @blocks.size
+
   var stages = List<Stage>()
-  stages.reserve_exact(@blocks.sum(block => packed.count(block)))
-  for block in @blocks {
-    for i in 0..packed.count(block) { stages.push(packed.stage_at(block, i)) }
+  for n, block in @blocks {
+    invariant @is_laid_out(stages, n)
+
+    spec before = stages
+    for i in 0..packed.count(block) {
+      invariant stages == before + packed.unpack(block)[..i]
+
+      stages.push(packed.stage_at(block, i))
+    }
+
+    proof lays_out_one_more(self, before, n)
   }
 
+  proof cutoffs.counts_at_the_ends(stages)
   stages
 }

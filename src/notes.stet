@@ -91,17 +91,24 @@ spec fn is_note(bytes: [u8]) -> Bool {
 }
 
 // Returns none unless the batches of stages make up the blocks of that many samples.
-internal fn Note.of(
+internal inline fn Note.of(
   loudness: u8,
   codec_id: u32,
   sample_count: u32,
   batches: [List<Stage>],
 ) -> Note? {
+  spec all = batches.flat_map(stages => stages)
+
   claim if result is some(note) {
     note.codec_id == codec_id
       and note.sample_count == sample_count
-      and note.stages() == batches.flat_map(stages => stages)
+      and note.loudness() == loudness
+      and not note.is_piece
+      and note.stages() == all
   }
+
+  claim (result is not none)
+    == (in_order(all) and first_stages(all).size == block_count(sample_count))
 
   sealed = envelope.seal(magic, (edit bytes) => {
     size = header_size + stage_size * batches.sum(stages => stages.size) + checksum_size

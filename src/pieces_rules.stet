@@ -14,6 +14,15 @@ pub spec fn are_of_one_note(a: Note, b: Note) -> Bool {
     and a.whole_sample_count() == b.whole_sample_count()
 }
 
+// Blocks are numbered from the start of the whole note.
+pub spec fn Note.first_block(self) -> Int { @start() / 64 }
+
+pub spec fn Note.end_block(self) -> Int { @first_block() + block_count(@sample_count) }
+
+pub spec fn Note.covers(self, n: Int) -> Bool { @first_block() <= n < @end_block() }
+
+pub spec fn Note.block(self, n: Int) -> [Stage] { stacks.block_of(@stages(), n - @first_block()) }
+
 spec fn is_piece_header(header: [u8]) -> Bool {
   header.size == piece_header_size and header.starts_with(piece_magic)
 }

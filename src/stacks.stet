@@ -35,7 +35,7 @@ pub proof fn splits_into_blocks(stages: [Stage], at: Int) {
 }
 
 // The stages of the block of that number.
-spec fn block_of(stages: [Stage], block: Int) -> [Stage] {
+pub spec fn block_of(stages: [Stage], block: Int) -> [Stage] {
   claim if block >= blocks_in(stages) { result.size == 0 }
 
   last = stages.last() else return []
@@ -43,8 +43,42 @@ spec fn block_of(stages: [Stage], block: Int) -> [Stage] {
   if block == blocks_in(stages) - 1 { earlier + [last] } else { earlier }
 }
 
-spec fn is_front_of(front: [Stage], whole: [Stage]) -> Bool {
+pub spec fn is_front_of(front: [Stage], whole: [Stage]) -> Bool {
   front.size <= whole.size and front == whole[..front.size]
+}
+
+pub spec fn is_one_block(stages: [Stage]) -> Bool { in_order(stages) and blocks_in(stages) == 1 }
+
+pub proof fn the_only_block(stages: [Stage]) {
+  require is_one_block(stages)
+  claim block_of(stages, 0) == stages
+
+  prove stages[0].is_first()
+
+  if stages.size > 1 { the_only_block(stages[..stages.size - 1]) }
+}
+
+pub proof fn block_of_a_join(front: [Stage], back: [Stage], block: Int) {
+  require back.size == 0 or back[0].is_first()
+  claim block_of(front + back, block)
+    == if block < blocks_in(front) {
+      block_of(front, block)
+    } else {
+      block_of(back, block - blocks_in(front))
+    }
+
+  if back.size > 0 { block_of_a_join(front, back[..back.size - 1], block) }
+}
+
+pub proof fn a_block_ends_at_the_next(stages: [Stage], start: Int, end: Int, block: Int) {
+  require in_order(stages), 0 <= block < blocks_in(stages), start <= end
+  require begins_block(stages, start, block), begins_block(stages, end, block + 1)
+  claim block_of(stages, block) == stages[start..end] and is_one_block(stages[start..end])
+
+  blocks_between(stages, start, end)
+  the_only_block(stages[start..end])
+  block_of_a_join(stages[..start], stages[start..end], block)
+  block_of_a_join(stages[..end], stages[end..], block)
 }
 
 // Whether no block has kept a stage without those before it. It doesn't rest on `kept` or on the
