@@ -2,8 +2,10 @@
 
 import ./src/codecs { Codec }
 import ./src/cutoffs
-import ./src/notes { Note, total_min_size, total_size }
-import ./voicetrim
+import ./src/joining
+import ./src/notes { Note, all_stages, make_up, total_min_size, total_size }
+import ./src/stacks { is_front_of }
+import ./voicetrim { LeastLevel }
 
 pub fn trimming_twice_is_trimming_once(note: Note, first_size: Int, second_size: Int) -> Bool {
   claim fails == (min(first_size, second_size) < note.min_size())
@@ -155,4 +157,139 @@ pub fn what_arrives_is_played(codec: Codec, samples: [i16], relays: [Relay]) -> 
   arrived = relayed(sent, relays)
   proof codecs.a_trimmed_note_still_plays(codec, sent, arrived)
   codec.decode(arrived)
+}
+
+// What may happen to the notes and pieces in a valley. A relay's queue is the first `count` of
+// them, and swaps can make that any of them, in any order.
+pub type Event =
+  | swap(Size, Size)
+  | resend(Size)
+  | trim(count: Size, max_size: Int)
+  | send(count: Size, link_bytes: Int, least_level: LeastLevel)
+
+// Returns whether every stage is still there.
+fn apply(event: Event, edit all: List<Note>) -> Bool {
+  claim make_up(all, old all, result)
+
+  match event {
+    :swap(i, j) => if i < all.size and j < all.size { all.swap(i, j) }
+    :resend(i) => if i < all.size { all.push(all[i]) }
+    :trim(count, max_size) => return trim_some(edit all, min(count, all.size), max_size)
+    :send(count, link_bytes, level) =>
+      return send_some(edit all, min(count, all.size), link_bytes, level)
+  }
+
+  proof notes.order_and_repeats_change_nothing(all, old all)
+  true
+}
+
+fn stage_count(queue: [Note]) -> Int {
+  claim result == all_stages(queue).size
+
+  var count = 0
+  for i, note in queue {
+    invariant count == all_stages(queue[..i]).size
+
+    count += (note.size() - if note.is_piece { 28 } else { 16 }) / 4
+  }
+
+  count
+}
+
+fn trim_some(edit all: List<Note>, count: Size, max_size: Int) -> Bool {
+  require count <= all.size
+  claim make_up(all, old all, result)
+
+  elsewhere = all.split_off(count)
+  queue = copy all
+  voicetrim.trim_queue(edit all, max_size) catch _ {}
+  is_exact = stage_count(all) == stage_count(queue)
+
+  proof notes.trims_make_up_a_queue(all, queue)
+  proof notes.order_and_repeats_change_nothing(elsewhere, elsewhere)
+  proof notes.parts_side_by_side(all, queue, elsewhere, elsewhere, is_exact)
+  all.extend(elsewhere)
+  is_exact
+}
+
+fn send_some(edit all: List<Note>, count: Size, link_bytes: Int, level: LeastLevel) -> Bool {
+  require count <= all.size
+  claim make_up(all, old all, result)
+
+  elsewhere = all.split_off(count)
+  var waiting = copy all
+  sent = voicetrim.send(edit waiting, link_bytes, level)
+  is_exact = stage_count(sent) + stage_count(waiting) == stage_count(all)
+
+  proof notes.order_and_repeats_change_nothing(elsewhere, elsewhere)
+  proof notes.parts_side_by_side(sent + waiting, all, elsewhere, elsewhere, is_exact)
+  all = sent + waiting + elsewhere
+  is_exact
+}
+
+fn after_events(notes_sent: [Note], events: [Event]) -> (List<Note>, Bool) {
+  claim make_up(result.0, notes_sent, result.1)
+
+  var all = copy notes_sent, is_exact = true
+  proof notes.order_and_repeats_change_nothing(all, all)
+  for event in events {
+    invariant make_up(all, notes_sent, is_exact)
+
+    spec before = all
+    cut_no_stage = apply(event, edit all)
+    proof notes.parts_of_parts(all, before, notes_sent, cut_no_stage, is_exact)
+    is_exact = cut_no_stage and is_exact
+  }
+
+  (all, is_exact)
+}
+
+pub data Arrival { note: Note, no_stage_was_cut: Bool }
+
+// The note travels among any others, so long as none has its id by accident.
+pub fn pieces_join_up_after_any_journey(sent: Note, others: [Note], events: [Event]) -> Arrival {
+  require not sent.is_piece
+  claim succeeds and not result.note.is_piece and result.note.sample_count == sent.sample_count
+  claim succeeds and every n in 0..sent.end_block() {
+    result.note.block(n).size > 0 and is_front_of(result.note.block(n), sent.block(n))
+  }
+
+  claim if succeeds and result.no_stage_was_cut { identical(result.note, sent) }
+
+  id = sent.id()
+  valley = [sent] + others.filter(other => other.id() != id)
+  (all, is_exact) = after_events(valley, events)
+  pieces = all.filter(piece => piece.id() == id)
+  prove every other in valley { other == sent or other.whole_id() != id }
+  prove every piece in pieces { all.has(piece) and piece.whole_id() == sent.whole_id() }
+  prove every piece in all { piece.whole_id() != sent.whole_id() or pieces.has(piece) }
+  prove every piece in pieces { piece.is_part_of(sent, is_exact) }
+  prove valley[0] == sent and notes.has_all_of(all, sent)
+  prove notes.has_all_of(pieces, sent)
+  Arrival { note: joined_again(sent, pieces, is_exact), no_stage_was_cut: is_exact }
+}
+
+fn joined_again(sent: Note, pieces: [Note], is_exact: Bool) -> Note {
+  proved require not sent.is_piece, notes.has_all_of(pieces, sent)
+  proved require every piece in pieces { piece.is_part_of(sent, is_exact) }
+  claim succeeds and not result.is_piece and result.sample_count == sent.sample_count
+  claim succeeds and every n in 0..sent.end_block() {
+    result.block(n).size > 0 and is_front_of(result.block(n), sent.block(n))
+  }
+
+  claim if succeeds and is_exact { identical(result, sent) }
+
+  prove every a in pieces {
+    every b in pieces { joining.overlaps_agree(a, b) }
+  }
+
+  prove joining.belong_together(pieces)
+  prove every n in 0..sent.end_block() { joining.is_covered(n, pieces) } by {
+    prove notes.has_block_of(pieces, sent, n)
+  }
+
+  note = voicetrim.join(pieces)
+  proof joining.parts_join_into_a_part(note, pieces, sent, is_exact)
+  proof if is_exact { notes.blocks_decide_the_note(note, sent) }
+  note
 }

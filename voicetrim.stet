@@ -83,6 +83,9 @@ pub fn send(edit queue: List<Note>, link_bytes: Int, least_level: LeastLevel) ->
     == needed_in(old queue, least_level)
   claim needed_in(result, 128) + needed_in(queue, 128) == needed_in(old queue, 128)
 
+  // Each block stays at its place in its note, and loses only its last stages, if any.
+  claim notes.make_up(result + queue, old queue, notes.has_every_stage(result, queue, old queue))
+
   // What waits loses no stage, and doesn't wait for a link that has room for a block.
   claim notes.is_end_of(all_stages(queue), all_stages(old queue))
   claim if (old queue).size > 0 and stacks.max_depth_of(all_stages((old queue)[..1])) <= 8 {

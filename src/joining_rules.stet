@@ -194,3 +194,15 @@ proof fn opens_the_pieces(opening: Run, runs: [Run], pieces: [Note]) {
     is_covered(n, pieces) and is_longest_copy(opening.block(n), n, pieces)
   }
 }
+
+pub proof fn parts_join_into_a_part(note: Note, pieces: [Note], sent: Note, is_exact: Bool) {
+  require is_joined_from(note, pieces), every piece in pieces { piece.is_part_of(sent, is_exact) }
+  claim every n in 0..note.end_block() {
+    note.block(n).size > 0
+      and is_front_of(note.block(n), sent.block(n))
+      and (not is_exact or note.block(n) == sent.block(n))
+  } by {
+    cutoffs.counts_at_the_ends(note.stages())
+    prove is_longest_copy(note.block(n), n, pieces)
+  }
+}

@@ -45,3 +45,144 @@ spec fn is_cut_in_two(original: Note, front: Note, rest: Note) -> Bool {
     and front.sample_count + rest.sample_count == original.sample_count
     and front.stages() + rest.stages() == original.stages()
 }
+
+// Whether this is some of the original's blocks, in their places, with none but their last stages
+// lost. If it's exact, they've lost none at all.
+pub spec fn Note.is_part_of(self, original: Note, is_exact: Bool) -> Bool {
+  are_of_one_note(self, original)
+    and original.first_block() <= @first_block()
+    and @end_block() <= original.end_block()
+    and every n in @first_block()..@end_block() {
+      stacks.is_front_of(@block(n), original.block(n))
+        and (not is_exact or @block(n) == original.block(n))
+    }
+}
+
+pub spec fn has_block_of(pieces: [Note], original: Note, n: Int) -> Bool {
+  any piece in pieces { are_of_one_note(piece, original) and piece.covers(n) }
+}
+
+// The first line is for a note of no blocks.
+pub spec fn has_all_of(pieces: [Note], original: Note) -> Bool {
+  any piece in pieces { are_of_one_note(piece, original) }
+    and every n in original.first_block()..original.end_block() {
+      has_block_of(pieces, original, n)
+    }
+}
+
+pub spec fn is_part_of_one(piece: Note, originals: [Note], is_exact: Bool) -> Bool {
+  any original in originals { piece.is_part_of(original, is_exact) }
+}
+
+// Whether the pieces hold every block of the originals, and nothing else.
+pub spec fn make_up(pieces: [Note], originals: [Note], is_exact: Bool) -> Bool {
+  every piece in pieces { is_part_of_one(piece, originals, is_exact) }
+    and every original in originals { has_all_of(pieces, original) }
+}
+
+pub proof fn order_and_repeats_change_nothing(pieces: [Note], originals: [Note]) {
+  require every piece in pieces { originals.has(piece) }
+  require every original in originals { pieces.has(original) }
+  claim make_up(pieces, originals, true)
+
+  prove every piece in pieces { piece.is_part_of(piece, true) }
+}
+
+pub proof fn parts_of_parts(a: [Note], b: [Note], c: [Note], a_is_exact: Bool, b_is_exact: Bool) {
+  require make_up(a, b, a_is_exact), make_up(b, c, b_is_exact)
+  claim make_up(a, c, a_is_exact and b_is_exact)
+
+  prove every x in a { is_part_of_one(x, c, a_is_exact and b_is_exact) } by {
+    if b.first_where(y => x.is_part_of(y, a_is_exact)) is some(y)
+        and c.first_where(z => y.is_part_of(z, b_is_exact)) is some(z) {
+      prove x.is_part_of(z, a_is_exact and b_is_exact)
+    }
+  }
+}
+
+pub proof fn parts_side_by_side(a: [Note], of_a: [Note], b: [Note], of_b: [Note], is_exact: Bool) {
+  require make_up(a, of_a, is_exact), make_up(b, of_b, true)
+  claim make_up(a + b, of_a + of_b, is_exact)
+
+  prove every piece in a { is_part_of_one(piece, of_a + of_b, is_exact) }
+  prove every piece in b { is_part_of_one(piece, of_a + of_b, is_exact) }
+  prove every original in of_a { has_all_of(a + b, original) }
+  prove every original in of_b { has_all_of(a + b, original) }
+}
+
+proof fn two_pieces_make_up_a_note(original: Note, front: Note, rest: Note) {
+  require is_cut_in_two(original, front, rest)
+  claim make_up([front, rest], [original], true)
+
+  cutoffs.counts_at_the_ends(front.stages())
+  prove front.end_block() == rest.first_block() and rest.end_block() == original.end_block()
+  prove every n in original.first_block()..original.end_block() {
+    original.block(n) == if n < front.end_block() { front.block(n) } else { rest.block(n) }
+  } by {
+    stacks.block_of_a_join(front.stages(), rest.stages(), n - original.first_block())
+  }
+
+  prove front.is_part_of(original, true) and rest.is_part_of(original, true)
+}
+
+proof fn a_trim_is_a_part(trimmed: Note, original: Note) {
+  require trimmed.is_trimmed_from(original)
+  claim trimmed.is_part_of(original, false)
+  claim trimmed.first_block() == original.first_block()
+    and trimmed.end_block() == original.end_block()
+
+  cutoffs.counts_at_the_ends(trimmed.stages())
+  stacks.a_cut_loses_the_last(trimmed.stages(), original.stages())
+}
+
+pub proof fn trims_make_up_a_queue(trimmed: [Note], queue: [Note]) {
+  require are_trimmed_from(trimmed, queue)
+  claim make_up(trimmed, queue, all_stages(trimmed).size == all_stages(queue).size)
+
+  if all_stages(trimmed).size == all_stages(queue).size {
+    prove every note in queue { note.is_trimmed_from(note) } by {
+      cutoffs.cutting_nothing_is_a_cut(note.stages())
+    }
+
+    cutoffs.a_cut_of_nothing(all_stages(trimmed), all_stages(queue))
+    stages_decide_the_queue(queue, trimmed, queue)
+    order_and_repeats_change_nothing(trimmed, queue)
+  } else {
+    prove every i, note in trimmed { is_part_of_one(note, queue, false) } by {
+      a_trim_is_a_part(note, queue[i])
+    }
+
+    prove every i, note in queue { has_all_of(trimmed, note) } by {
+      a_trim_is_a_part(trimmed[i], note)
+    }
+  }
+}
+
+pub proof fn blocks_decide_the_note(a: Note, b: Note) {
+  require not a.is_piece, not b.is_piece, a.sample_count == b.sample_count
+  require a.codec_id == b.codec_id, a.loudness() == b.loudness()
+  require every n in 0..a.end_block() { a.block(n) == b.block(n) }
+  claim identical(a, b)
+
+  cutoffs.counts_at_the_ends(a.stages())
+  cutoffs.counts_at_the_ends(b.stages())
+  prove every n in 0..a.end_block() {
+    stacks.block_of(a.stages(), n) == stacks.block_of(b.stages(), n)
+  } by {
+    prove a.block(n) == b.block(n)
+  }
+
+  stacks.blocks_decide_the_stages(a.stages(), b.stages())
+  packed.stages_decide_the_bytes(a.packed_stages(), b.packed_stages())
+  same_word_same_bytes(a.bytes, b.bytes, codec_id_at)
+  same_word_same_bytes(a.bytes, b.bytes, sample_count_at)
+  prove a.header() == b.header()
+}
+
+proof fn same_word_same_bytes(a: [u8], b: [u8], at: Int) {
+  require 0 <= at <= a.size - 4,
+    a.size == b.size,
+    a.size <= 1 << 48,
+    a.load_le32(at) == b.load_le32(at)
+  claim every i in at..at + 4 { a[i] == b[i] }
+}

@@ -16,12 +16,13 @@ pub fn send(edit queue: List<Note>, link_bytes: Int, level: LeastLevel) -> List<
   }
 
   claim is_end_of(all_stages(queue), all_stages(old queue))
+  claim make_up(result + queue, old queue, has_every_stage(result, queue, old queue))
   claim if has_room_for_a_block(old queue, link_bytes) { result.size > 0 }
 
   spec original = queue
   var sent = take_what_fits(edit queue, link_bytes, level)
   spec taken = sent
-  proof dividing_keeps_the_stages(original, taken, queue)
+  proof dividing_loses_nothing(original, taken, queue)
   if sent.is_empty() { return sent }
 
   proof sizes_add_up(taken)
@@ -35,6 +36,11 @@ pub fn send(edit queue: List<Note>, link_bytes: Int, level: LeastLevel) -> List<
     cutoffs.a_cut_keeps_what_fits(all_stages(sent), all_stages(taken), lowest)
   }
 
+  proof trims_make_up_a_queue(sent, taken)
+  spec is_exact = all_stages(sent).size == all_stages(taken).size
+  proof order_and_repeats_change_nothing(queue, queue)
+  proof parts_side_by_side(sent, taken, queue, queue, is_exact)
+  proof parts_of_parts(sent + queue, taken + queue, original, is_exact, true)
   sent
 }
 

@@ -26,6 +26,10 @@ pub spec fn is_end_of(end: [Stage], whole: [Stage]) -> Bool {
   end.size <= whole.size and end == whole[whole.size - end.size..]
 }
 
+pub spec fn has_every_stage(sent: [Note], waiting: [Note], queue: [Note]) -> Bool {
+  all_stages(sent).size + all_stages(waiting).size == all_stages(queue).size
+}
+
 // Whether something waits, and any one block of it would fit the link as a piece.
 spec fn has_room_for_a_block(queue: [Note], link_bytes: Int) -> Bool {
   queue.size > 0 and link_bytes >= 28 + 4 * stacks.max_depth_of(queue[0].stages())
@@ -49,14 +53,26 @@ proof fn stages_of_two_queues(front: [Note], back: [Note]) {
   if back.size > 0 { stages_of_two_queues(front, back[..back.size - 1]) }
 }
 
-proof fn dividing_keeps_the_stages(queue: [Note], taken: [Note], waiting: [Note]) {
+proof fn dividing_loses_nothing(queue: [Note], taken: [Note], waiting: [Note]) {
   require is_divided(queue, taken, waiting)
   claim all_stages(taken) + all_stages(waiting) == all_stages(queue)
+  claim make_up(taken + waiting, queue, true)
 
   if taken.size + waiting.size == queue.size {
     stages_of_two_queues(taken, waiting)
+    order_and_repeats_change_nothing(queue, queue)
   } else {
     stages_of_two_queues(queue[..taken.size], queue[taken.size..])
     stages_of_two_queues(waiting[..1], waiting[1..])
+
+    cut = taken.size - 1
+    (ahead, behind) = (queue[..cut], queue[cut + 1..])
+    order_and_repeats_change_nothing(ahead, ahead)
+    order_and_repeats_change_nothing(behind, behind)
+    two_pieces_make_up_a_note(queue[cut], taken[cut], waiting[0])
+    parts_side_by_side(ahead, ahead, [taken[cut], waiting[0]], [queue[cut]], true)
+    prove identical(ahead + [taken[cut], waiting[0]] + behind, taken + waiting)
+    prove identical(ahead + [queue[cut]] + behind, queue)
+    parts_side_by_side(ahead + [taken[cut], waiting[0]], ahead + [queue[cut]], behind, behind, true)
   }
 }

@@ -37,6 +37,7 @@ pub proof fn splits_into_blocks(stages: [Stage], at: Int) {
 // The stages of the block of that number.
 pub spec fn block_of(stages: [Stage], block: Int) -> [Stage] {
   claim if block >= blocks_in(stages) { result.size == 0 }
+  claim if 0 <= block < blocks_in(stages) { result.size > 0 }
 
   last = stages.last() else return []
   earlier = block_of(stages[..stages.size - 1], block)
@@ -79,6 +80,28 @@ pub proof fn a_block_ends_at_the_next(stages: [Stage], start: Int, end: Int, blo
   the_only_block(stages[start..end])
   block_of_a_join(stages[..start], stages[start..end], block)
   block_of_a_join(stages[..end], stages[end..], block)
+}
+
+pub proof fn blocks_decide_the_stages(a: [Stage], b: [Stage]) {
+  require in_order(a), in_order(b), blocks_in(a) == blocks_in(b)
+  require every block in 0..blocks_in(a) { block_of(a, block) == block_of(b, block) }
+  claim a == b
+
+  prove a.size == 0 or (a[0].is_first() and blocks_in(a) > 0)
+  prove b.size == 0 or (b[0].is_first() and blocks_in(b) > 0)
+
+  if a.size > 0 {
+    (earlier_a, earlier_b) = (a[..a.size - 1], b[..b.size - 1])
+    last = block_of(a, blocks_in(a) - 1)
+    prove a[a.size - 1] == last[last.size - 1] and b[b.size - 1] == last[last.size - 1]
+    prove every block in 0..blocks_in(earlier_a) {
+      block_of(earlier_a, block) == block_of(earlier_b, block)
+    } by {
+      prove block_of(a, block) == block_of(b, block)
+    }
+
+    blocks_decide_the_stages(earlier_a, earlier_b)
+  }
 }
 
 // Whether no block has kept a stage without those before it. It doesn't rest on `kept` or on the
