@@ -187,9 +187,7 @@ fn stage_count(queue: [Note]) -> Int {
   claim result == all_stages(queue).size
 
   var count = 0
-  for i, note in queue {
-    invariant count == all_stages(queue[..i]).size
-
+  for note in queue {
     count += (note.size() - if note.is_piece { 28 } else { 16 }) / 4
   }
 
@@ -206,8 +204,6 @@ fn trim_some(edit all: List<Note>, count: Size, max_size: Int) -> Bool {
   is_exact = stage_count(all) == stage_count(queue)
 
   proof notes.trims_make_up_a_queue(all, queue)
-  proof notes.order_and_repeats_change_nothing(elsewhere, elsewhere)
-  proof notes.parts_side_by_side(all, queue, elsewhere, elsewhere, is_exact)
   all.extend(elsewhere)
   is_exact
 }
@@ -221,7 +217,6 @@ fn send_some(edit all: List<Note>, count: Size, link_bytes: Int, level: LeastLev
   sent = voicetrim.send(edit waiting, link_bytes, level)
   is_exact = stage_count(sent) + stage_count(waiting) == stage_count(all)
 
-  proof notes.order_and_repeats_change_nothing(elsewhere, elsewhere)
   proof notes.parts_side_by_side(sent + waiting, all, elsewhere, elsewhere, is_exact)
   all = sent + waiting + elsewhere
   is_exact
@@ -231,10 +226,7 @@ fn after_events(notes_sent: [Note], events: [Event]) -> (List<Note>, Bool) {
   claim make_up(result.0, notes_sent, result.1)
 
   var all = copy notes_sent, is_exact = true
-  proof notes.order_and_repeats_change_nothing(all, all)
   for event in events {
-    invariant make_up(all, notes_sent, is_exact)
-
     spec before = all
     cut_no_stage = apply(event, edit all)
     proof notes.parts_of_parts(all, before, notes_sent, cut_no_stage, is_exact)
@@ -262,10 +254,11 @@ pub fn pieces_join_up_after_any_journey(sent: Note, others: [Note], events: [Eve
   pieces = all.filter(piece => piece.id() == id)
   prove every other in valley { other == sent or other.whole_id() != id }
   prove every piece in pieces { all.has(piece) and piece.whole_id() == sent.whole_id() }
-  prove every piece in all { piece.whole_id() != sent.whole_id() or pieces.has(piece) }
-  prove every piece in pieces { piece.is_part_of(sent, is_exact) }
   prove valley[0] == sent and notes.has_all_of(all, sent)
+
+  // Grouping by id finds all of the note's pieces, and nothing else.
   prove notes.has_all_of(pieces, sent)
+    and every piece in pieces { piece.is_part_of(sent, is_exact) }
   Arrival { note: joined_again(sent, pieces, is_exact), no_stage_was_cut: is_exact }
 }
 
@@ -284,10 +277,6 @@ fn joined_again(sent: Note, pieces: [Note], is_exact: Bool) -> Note {
   }
 
   prove joining.belong_together(pieces)
-  prove every n in 0..sent.end_block() { joining.is_covered(n, pieces) } by {
-    prove notes.has_block_of(pieces, sent, n)
-  }
-
   note = voicetrim.join(pieces)
   proof joining.parts_join_into_a_part(note, pieces, sent, is_exact)
   proof if is_exact { notes.blocks_decide_the_note(note, sent) }

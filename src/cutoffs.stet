@@ -144,17 +144,6 @@ pub proof fn cutting_nothing_is_a_cut(stages: [Stage]) {
   shorter_or_same(stages, 0, stages.size)
 }
 
-pub proof fn a_cut_of_nothing(trimmed: [Stage], original: [Stage]) {
-  require is_cut_from(trimmed, original), trimmed.size == original.size
-  claim trimmed == original
-
-  prove every x: Cutoff {
-    if trimmed == kept(original, x.level, x.ties) { trimmed == original }
-  } by {
-    shorter_or_same(original, x.level, x.ties)
-  }
-}
-
 pub proof fn two_cuts_are_a_cut(original: [Stage], once: [Stage], twice: [Stage]) {
   require is_cut_from(once, original), is_cut_from(twice, once)
   claim is_cut_from(twice, original)

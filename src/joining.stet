@@ -30,24 +30,10 @@ pub fn join(pieces: [Note]) -> Note fails Mismatched | Missing {
 
   origins = pieces.map(origin_of)
   origin = origins.first() else fail Missing { sample: 0 }
-  prove every i, piece in pieces { (origins[i] == origin) == are_of_one_note(piece, pieces[0]) }
   if origins.any(other => other != origin) { fail Mismatched {} }
 
   var runs = pieces.map(piece => run_of(piece))
-  spec unsorted = runs
-  prove every i, piece in pieces { unsorted[i].is_run_of(piece) }
   runs.sort_by(run => run.first)
-  prove every i, piece in pieces {
-    any run in runs { run.is_run_of(piece) }
-  } by {
-    prove runs.has(unsorted[i])
-  }
-
-  prove every run in runs {
-    any piece in pieces { run.is_run_of(piece) }
-  } by {
-    prove unsorted.has(run)
-  }
 
   proof runs_agree_as_pieces_do(runs, pieces)
   front = opening_run(runs)
@@ -56,8 +42,6 @@ pub fn join(pieces: [Note]) -> Note fails Mismatched | Missing {
     fail Missing { sample: front.end() * block_size }
   }
 
-  prove every piece in pieces { piece.end_block() <= block_count(origin.sample_count) }
-  prove front.end() == block_count(origin.sample_count)
   origin.note_of(front.stages())
 }
 
@@ -98,7 +82,6 @@ fn run_of(piece: Note) -> Run {
   for i in 0..block_count(piece.sample_count) {
     invariant stacks.begins_block(piece.stages(), start, i)
     invariant run.first == piece.first_block() and run.blocks.size == i and run.is_sound()
-    invariant every n in run.first..run.end() { run.block(n) == piece.block(n) }
 
     end = packed.skip_blocks(stages, start, 1)
     proof stacks.a_block_ends_at_the_next(piece.stages(), start, end, i)
@@ -111,8 +94,7 @@ fn run_of(piece: Note) -> Run {
 }
 
 // Returns the longest copy of each block before the first gap. The runs after a gap are merged too,
-// since copies may disagree there. Nothing here is sized by a length that a forged piece could
-// give.
+// since copies may disagree there. Nothing is sized by the whole length, which could be forged.
 fn opening_run(sorted: [Run]) -> Run fails Mismatched {
   proved require every run in sorted { run.is_sound() }
   proved require every i, run in sorted {
@@ -125,13 +107,10 @@ fn opening_run(sorted: [Run]) -> Run fails Mismatched {
 
   var merged = Run { first: 0, blocks: [] }, opening = Run { first: 0, blocks: [] }
   for i, run in sorted {
+    // `merged` has the longest copy so far of each block that a later run could overlap.
     invariant all_agree(sorted[..i]) and merged.is_merged_from(sorted[..i])
-    invariant every j in 0..i { sorted[j].end() <= merged.end() }
-    invariant every j in i..sorted.size { merged.first <= sorted[j].first }
-    invariant merged.first == 0 or opening.is_opening_of(sorted)
 
     if run.first > merged.end() {
-      proof if merged.first == 0 { a_gap_ends_the_opening(merged, sorted, i) }
       if merged.first == 0 { opening = merged }
       merged = Run { first: run.first, blocks: [] }
     }
@@ -153,11 +132,8 @@ fn Run.with_run(take self, other: Run) -> Run fails Mismatched {
 
   for i, block in other.blocks {
     invariant @has_the_longer(old self, other, other.first + i)
-    invariant every n in other.first..other.first + i { agree((old self).block(n), other.block(n)) }
 
     at = other.first - @first + i
-    prove @block(other.first + i) == (old self).block(other.first + i)
-    prove other.block(other.first + i) == packed.unpack(block)
     proof if at < @blocks.size {
       fronts_match(block, @blocks[at])
       fronts_match(@blocks[at], block)
@@ -182,8 +158,6 @@ fn Run.stages(self) -> List<Stage> {
 
   var stages = List<Stage>()
   for n, block in @blocks {
-    invariant @is_laid_out(stages, n)
-
     spec before = stages
     for i in 0..packed.count(block) {
       invariant stages == before + packed.unpack(block)[..i]
@@ -194,6 +168,5 @@ fn Run.stages(self) -> List<Stage> {
     proof lays_out_one_more(self, before, n)
   }
 
-  proof cutoffs.counts_at_the_ends(stages)
   stages
 }

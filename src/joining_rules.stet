@@ -136,7 +136,6 @@ proof fn fronts_match(front: [u8], whole: [u8]) {
   if front.size <= whole.size {
     packed.unpacks_a_part(whole, 0, front.size / stage_size)
     packed.packing_undoes_unpacking(front)
-    packed.packing_undoes_unpacking(whole[..front.size])
   }
 }
 
@@ -145,19 +144,6 @@ proof fn the_longest_speaks_for_all(merged: Run, runs: [Run], next: Run) {
   require all_agree(runs), merged.is_merged_from(runs), merged.first <= next.first
   require every run in runs { run.end() <= merged.end() }
   claim all_agree(runs + [next]) == merged.agrees_with(next)
-
-  if merged.agrees_with(next) {
-    prove every run in runs { run.agrees_with(next) } by {
-      prove every n in next.first..next.end() { agree(run.block(n), next.block(n)) } by {
-        prove is_front_of(run.block(n), merged.block(n))
-      }
-    }
-
-    prove every run in runs { next.agrees_with(run) }
-  } else {
-    prove any run in runs { not run.agrees_with(next) }
-    prove (runs + [next])[runs.size] == next
-  }
 }
 
 proof fn merges_one_more(before: Run, after: Run, runs: [Run], next: Run) {
@@ -165,20 +151,6 @@ proof fn merges_one_more(before: Run, after: Run, runs: [Run], next: Run) {
   require every run in runs { run.end() <= before.end() }
   require before.agrees_with(next), after.has_the_longer(before, next, next.end())
   claim after.is_merged_from(runs + [next])
-
-  prove (runs + [next])[runs.size] == next
-  prove every n in after.first..after.end() { is_longest_of(after.block(n), n, runs + [next]) } by {
-    prove is_front_of(before.block(n), after.block(n))
-      and is_front_of(next.block(n), after.block(n))
-    prove every run in runs { is_front_of(run.block(n), before.block(n)) }
-  }
-}
-
-proof fn a_gap_ends_the_opening(merged: Run, runs: [Run], count: Int) {
-  require 0 <= count <= runs.size, merged.first == 0, merged.is_merged_from(runs[..count])
-  require every j in 0..count { runs[j].end() <= merged.end() }
-  require every j in count..runs.size { runs[j].first > merged.end() }
-  claim merged.is_opening_of(runs)
 }
 
 proof fn runs_agree_as_pieces_do(runs: [Run], pieces: [Note]) {
@@ -203,6 +175,5 @@ pub proof fn parts_join_into_a_part(note: Note, pieces: [Note], sent: Note, is_e
       and (not is_exact or note.block(n) == sent.block(n))
   } by {
     cutoffs.counts_at_the_ends(note.stages())
-    prove is_longest_copy(note.block(n), n, pieces)
   }
 }

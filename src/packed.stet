@@ -135,8 +135,6 @@ pub simd fn count_within(bytes: [u8], level: LeastLevel, limit: Size) -> Size {
   }
 
   for i in at..count(bytes) {
-    invariant left >= 0 and left == limit - count_from(stages[..i], level)
-
     left -= Int(stage_at(bytes, i).rank() >= level)
     if left < 0 { return i }
   }

@@ -24,16 +24,11 @@ pub fn Note.id(self) -> u32 {
   stages = @packed_stages()
   var id = crc.crc32(0, @bytes[..header_size]), done: Size = 0, firsts = List<u8>()
   while done < packed.count(stages) {
-    invariant done <= packed.count(stages)
     invariant id == crc.crc32_of(0, @header() + packed.pack(first_stages(@stages()[..done])))
 
     next = min(done + chunk_size, packed.count(stages))
     copy_first_stages(stages[stage_size * done..stage_size * next], edit firsts)
     proof packed.unpacks_a_part(stages, done, next)
-    spec before = @header() + packed.pack(first_stages(@stages()[..done]))
-    prove first_stages(@stages()[..next])
-      == first_stages(@stages()[..done]) + first_stages(@stages()[done..next])
-    prove @header() + packed.pack(first_stages(@stages()[..next])) == before + firsts
     id = crc.crc32(id, firsts)
     done = next
   }

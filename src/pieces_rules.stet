@@ -84,8 +84,6 @@ pub proof fn order_and_repeats_change_nothing(pieces: [Note], originals: [Note])
   require every piece in pieces { originals.has(piece) }
   require every original in originals { pieces.has(original) }
   claim make_up(pieces, originals, true)
-
-  prove every piece in pieces { piece.is_part_of(piece, true) }
 }
 
 pub proof fn parts_of_parts(a: [Note], b: [Note], c: [Note], a_is_exact: Bool, b_is_exact: Bool) {
@@ -103,11 +101,6 @@ pub proof fn parts_of_parts(a: [Note], b: [Note], c: [Note], a_is_exact: Bool, b
 pub proof fn parts_side_by_side(a: [Note], of_a: [Note], b: [Note], of_b: [Note], is_exact: Bool) {
   require make_up(a, of_a, is_exact), make_up(b, of_b, true)
   claim make_up(a + b, of_a + of_b, is_exact)
-
-  prove every piece in a { is_part_of_one(piece, of_a + of_b, is_exact) }
-  prove every piece in b { is_part_of_one(piece, of_a + of_b, is_exact) }
-  prove every original in of_a { has_all_of(a + b, original) }
-  prove every original in of_b { has_all_of(a + b, original) }
 }
 
 proof fn two_pieces_make_up_a_note(original: Note, front: Note, rest: Note) {
@@ -121,8 +114,6 @@ proof fn two_pieces_make_up_a_note(original: Note, front: Note, rest: Note) {
   } by {
     stacks.block_of_a_join(front.stages(), rest.stages(), n - original.first_block())
   }
-
-  prove front.is_part_of(original, true) and rest.is_part_of(original, true)
 }
 
 proof fn a_trim_is_a_part(trimmed: Note, original: Note) {
@@ -131,7 +122,6 @@ proof fn a_trim_is_a_part(trimmed: Note, original: Note) {
   claim trimmed.first_block() == original.first_block()
     and trimmed.end_block() == original.end_block()
 
-  cutoffs.counts_at_the_ends(trimmed.stages())
   stacks.a_cut_loses_the_last(trimmed.stages(), original.stages())
 }
 
@@ -144,9 +134,7 @@ pub proof fn trims_make_up_a_queue(trimmed: [Note], queue: [Note]) {
       cutoffs.cutting_nothing_is_a_cut(note.stages())
     }
 
-    cutoffs.a_cut_of_nothing(all_stages(trimmed), all_stages(queue))
     stages_decide_the_queue(queue, trimmed, queue)
-    order_and_repeats_change_nothing(trimmed, queue)
   } else {
     prove every i, note in trimmed { is_part_of_one(note, queue, false) } by {
       a_trim_is_a_part(note, queue[i])
@@ -166,23 +154,7 @@ pub proof fn blocks_decide_the_note(a: Note, b: Note) {
 
   cutoffs.counts_at_the_ends(a.stages())
   cutoffs.counts_at_the_ends(b.stages())
-  prove every n in 0..a.end_block() {
-    stacks.block_of(a.stages(), n) == stacks.block_of(b.stages(), n)
-  } by {
-    prove a.block(n) == b.block(n)
-  }
 
   stacks.blocks_decide_the_stages(a.stages(), b.stages())
   packed.stages_decide_the_bytes(a.packed_stages(), b.packed_stages())
-  same_word_same_bytes(a.bytes, b.bytes, codec_id_at)
-  same_word_same_bytes(a.bytes, b.bytes, sample_count_at)
-  prove a.header() == b.header()
-}
-
-proof fn same_word_same_bytes(a: [u8], b: [u8], at: Int) {
-  require 0 <= at <= a.size - 4,
-    a.size == b.size,
-    a.size <= 1 << 48,
-    a.load_le32(at) == b.load_le32(at)
-  claim every i in at..at + 4 { a[i] == b[i] }
 }

@@ -38,7 +38,6 @@ pub fn send(edit queue: List<Note>, link_bytes: Int, level: LeastLevel) -> List<
 
   proof trims_make_up_a_queue(sent, taken)
   spec is_exact = all_stages(sent).size == all_stages(taken).size
-  proof order_and_repeats_change_nothing(queue, queue)
   proof parts_side_by_side(sent, taken, queue, queue, is_exact)
   proof parts_of_parts(sent + queue, taken + queue, original, is_exact, true)
   sent
@@ -50,7 +49,6 @@ fn take_what_fits(edit queue: List<Note>, link_bytes: Int, level: LeastLevel) ->
   claim result.is_empty() or total_need(result, level) <= link_bytes
   claim if has_room_for_a_block(old queue, link_bytes) { result.size > 0 }
 
-  proof needs_add_up(queue, level)
   if totals_of(queue).size <= link_bytes { return queue.take() }
 
   (count, room) = count_that_fit(queue, link_bytes, level)
@@ -92,8 +90,6 @@ fn count_that_might_fit(queue: [Note], link_bytes: Int) -> Size {
 
   var room = link_bytes
   for i, note in queue {
-    invariant room == link_bytes - total_min_size(queue[..i])
-
     if note.min_size() > room { return i }
     room -= note.min_size()
   }

@@ -63,16 +63,11 @@ proof fn dividing_loses_nothing(queue: [Note], taken: [Note], waiting: [Note]) {
     order_and_repeats_change_nothing(queue, queue)
   } else {
     stages_of_two_queues(queue[..taken.size], queue[taken.size..])
-    stages_of_two_queues(waiting[..1], waiting[1..])
 
     cut = taken.size - 1
     (ahead, behind) = (queue[..cut], queue[cut + 1..])
     order_and_repeats_change_nothing(ahead, ahead)
-    order_and_repeats_change_nothing(behind, behind)
     two_pieces_make_up_a_note(queue[cut], taken[cut], waiting[0])
-    parts_side_by_side(ahead, ahead, [taken[cut], waiting[0]], [queue[cut]], true)
-    prove identical(ahead + [taken[cut], waiting[0]] + behind, taken + waiting)
-    prove identical(ahead + [queue[cut]] + behind, queue)
     parts_side_by_side(ahead + [taken[cut], waiting[0]], ahead + [queue[cut]], behind, behind, true)
   }
 }

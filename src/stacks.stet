@@ -28,9 +28,7 @@ pub proof fn splits_into_blocks(stages: [Stage], at: Int) {
   claim first_stages(stages[..at]).size == blocks_in(stages[..at])
   claim first_stages(stages[at..]).size == first_stages(stages).size - blocks_in(stages[..at])
 
-  cutoffs.counts_at_the_ends(stages)
   cutoffs.counts_at_the_ends(stages[..at])
-  cutoffs.counts_at_the_ends(stages[at..])
   prove stages[0].is_first()
 }
 
@@ -54,8 +52,6 @@ pub proof fn the_only_block(stages: [Stage]) {
   require is_one_block(stages)
   claim block_of(stages, 0) == stages
 
-  prove stages[0].is_first()
-
   if stages.size > 1 { the_only_block(stages[..stages.size - 1]) }
 }
 
@@ -76,7 +72,6 @@ pub proof fn a_block_ends_at_the_next(stages: [Stage], start: Int, end: Int, blo
   require begins_block(stages, start, block), begins_block(stages, end, block + 1)
   claim block_of(stages, block) == stages[start..end] and is_one_block(stages[start..end])
 
-  blocks_between(stages, start, end)
   the_only_block(stages[start..end])
   block_of_a_join(stages[..start], stages[start..end], block)
   block_of_a_join(stages[..end], stages[end..], block)
@@ -87,21 +82,7 @@ pub proof fn blocks_decide_the_stages(a: [Stage], b: [Stage]) {
   require every block in 0..blocks_in(a) { block_of(a, block) == block_of(b, block) }
   claim a == b
 
-  prove a.size == 0 or (a[0].is_first() and blocks_in(a) > 0)
-  prove b.size == 0 or (b[0].is_first() and blocks_in(b) > 0)
-
-  if a.size > 0 {
-    (earlier_a, earlier_b) = (a[..a.size - 1], b[..b.size - 1])
-    last = block_of(a, blocks_in(a) - 1)
-    prove a[a.size - 1] == last[last.size - 1] and b[b.size - 1] == last[last.size - 1]
-    prove every block in 0..blocks_in(earlier_a) {
-      block_of(earlier_a, block) == block_of(earlier_b, block)
-    } by {
-      prove block_of(a, block) == block_of(b, block)
-    }
-
-    blocks_decide_the_stages(earlier_a, earlier_b)
-  }
+  if a.size > 0 { blocks_decide_the_stages(a[..a.size - 1], b[..b.size - 1]) }
 }
 
 // Whether no block has kept a stage without those before it. It doesn't rest on `kept` or on the
