@@ -1,7 +1,7 @@
 # Notes
 
 ## Open questions
-None.
+- Should a block that needs more than the link has hold up the queue? Today it does, since nothing may pass what waits. A forged note can have a block that no link fits, and then the relay has to trim or drop that note itself.
 
 ## Rules that must always hold
 1. However hard my note is trimmed, every block keeps its first stage.

@@ -2,7 +2,7 @@
 
 A Stet package that codes speech in stacked codebook stages, so that a relay can shorten a waiting voice note without decoding it.
 
-Sound is cut into blocks of 64 samples. Each stage of a block takes four bytes, describes what the stages before it missed, and records how much it helps. A relay trims its whole queue to the bytes that the link has today by cutting the least helpful stages, and the receiver plays whatever remains. Relays need no codebooks.
+Sound is cut into blocks of 64 samples. Each stage of a block takes four bytes, describes what the stages before it missed, and records how much it helps. A relay trims its whole queue to the bytes that the link has today by cutting the least helpful stages, and the receiver plays whatever remains. Or it sends only what fits clearly now, and the rest later in pieces. Relays need no codebooks.
 
 ## Using it
 
@@ -40,6 +40,10 @@ fn main() {
 | `codec.decode(note)` | Plays what's left of a note. | `WrongCodec` |
 | `note.trim(max_size)` | Trims one note to at most that many bytes. | `NoRoom`, and changes nothing |
 | `trim_queue(edit notes, max_size)` | Trims several notes to that total. | `NoRoom`, and changes nothing |
+| `send(edit queue, link_bytes, least_level)` | Returns what to send now, and leaves the rest in the queue. | |
+| `join(pieces)` | Makes a whole `Note` of its pieces. | `Mismatched` or `Missing` |
+| `note.is_piece`, `note.start()`, `note.whole_sample_count()` | Whether it's a piece, the sample that it starts at, and the whole note's length. | |
+| `note.id()` | The id that a note, its trims and all their pieces share. | |
 | `note.size()`, `note.min_size()` | Its bytes now, and with only its first stages. | |
 | `note.sample_count`, `note.codec_id`, `codec.id` | Its length, and which codec plays it. | |
 | `to_bytes()`, `from_bytes(bytes)` | Writes or reads a `Note` or a `Codec`, with a checksum. | `Unreadable` |
@@ -49,9 +53,57 @@ Train on every kind of sound that notes will hold, including the hiss of an "s".
 
 Neither a codec nor a note records a sample rate, so all who share a codec must use the rate that it was trained at. Sound at another rate is coded with no warning.
 
-Nothing here stops a dishonest sender. The checksums and a codec's id catch accidents, but they're easy to forge, and a note may then play as noise. A relay also trusts the help that a note records, so one that overstates it can push the others down to their first stages.
+Nothing here stops a dishonest sender. The checksums and the ids catch accidents, but they're easy to forge, and a note may then play as noise. A relay also trusts the help that a note records, so one that overstates it can push the others down to their first stages, or keep them waiting.
 
 The formats are described at the top of src/notes.stet and src/codecs.stet.
+
+## Sending in pieces
+
+A minute's note needs 30,016 bytes for its first stages alone, and those play at about 9 dB. With `send`, a relay chooses how clear speech has to be, and a note takes as many links as it needs.
+
+```stet
+import valley/voicetrim { Missing, Note }
+
+fn main() {
+  speech = List.filled_by(160_000, i => i16(i % 50 * 300 - i % 73 * 200))
+  codec = voicetrim.train([speech])
+  var queue: List<Note> = [codec.encode(speech)], inbox = Map<u32, List<Note>>()
+
+  while queue.size > 0 {
+    // The relay, each time that its link has room for 6,000 bytes
+    sent = voicetrim.send(edit queue, 6000, least_level: 70).map(piece => piece.to_bytes())
+
+    // The receiver
+    for bytes in sent {
+      piece = Note.from_bytes(bytes)
+      edit pieces = inbox.get_or_insert(piece.id(), [])
+      pieces.push(piece)
+      note = voicetrim.join(pieces) catch Missing(_) { continue }
+      Console.print("{codec.decode(note).size} samples")  // 160000 samples
+    }
+  }
+}
+```
+
+**A piece** is one or more consecutive blocks of a note. It's a `Note` too, so the same calls read, write, trim, send and play it. It takes 28 bytes beside its stages, where a whole note takes 16. It plays just the `sample_count` samples that it covers. They're those that the joined note would play with the same stages, except within 32 samples of a cut. Older versions refuse a piece as `Unreadable`.
+
+**Sending** takes a least level from 0 to 128. A block *needs* its first stage, and each later stage that records at least that level.
+
+1. From the front of the queue, each note or piece is taken as it is, while the needed stages of all that's taken fit the link, with 16 or 28 bytes for each.
+2. The first that doesn't fit is cut in two. As many of its leading blocks as fit are taken as a piece, and the rest waits as a piece. If no block fits, it waits uncut.
+3. Everything behind it waits too, even what would fit.
+4. What's taken is trimmed together to the link's bytes. What waits loses no stage.
+
+| Least level | 128 | 80 | 75 | 70 | 65 | 60 | 50 | 0 |
+|-|-|-|-|-|-|-|-|-|
+| Bytes a second of speech | 503 | 538 | 631 | 811 | 1,086 | 1,463 | 2,380 | 4,019 |
+| Signal to noise, in dB | 9 | 11 | 14 | 17 | 21 | 25 | 30 | 30 |
+
+Those figures are from bench/main.stet, for an hour of synthetic speech over full links of 6,000 bytes. A link with bytes to spare gives better sound.
+
+With eight stages, a link of 60 bytes always sends something. But a block that needs more than the link has holds up the whole queue, and a forged note can have a block of any size. So if `send` returns nothing while notes wait, trim the first of them or drop it.
+
+**Joining** takes pieces in any order, and they may repeat or overlap. A whole note counts as a piece that covers everything. Each block gets the most stages that any copy of it has. It fails with `Mismatched` if the pieces are from different notes, or two copies of a block disagree on a stage that both have. Otherwise, if a block is missing, it fails with `Missing`, whose `sample` is the first that's missing.
 
 ## How notes share a link
 
@@ -73,7 +125,7 @@ A note that was encoded before this rule keeps the loudness that it recorded, wh
 
 ## Demos
 
-The first sends three made-up voices through a relay in four kinds of weather, and shows what to do when not every note fits. The second lets you hear your own WAV file trimmed.
+The first sends three made-up voices through a relay in four kinds of weather, keeps what waits from one to the next, and joins what arrives. The second lets you hear your own WAV file trimmed.
 
     stet build demo/main.stet -o tmp/demo && tmp/demo
 
@@ -103,11 +155,15 @@ bench/week.stet times a valley's busy week. These are medians on a shared server
 | They decode it whole, at 16 kbit/s and at 8 | 930 ms | 210 ms |
 | Training on 30 minutes | 2,400 ms | 770 ms |
 
-A note takes as much memory as its bytes did before it was trimmed. A codec takes 1.2 MB, and training takes about 37 MB beside its recordings. Without AVX-512, encoding takes about twice as long.
+Sending those queues takes half as long as trimming them at level 0, and up to one and a half times as long at level 70. Cutting a note in two takes a copy and a few more passes over it. That only shows if one note is most of the queue: an hour's note takes up to 20 ms to send, and 2 or 3 to trim. Joining it takes 30 ms.
+
+A note takes as much memory as its bytes did before it was trimmed, and so does the piece of it that waits. Joining takes up to about three times its pieces' bytes, or ten times if they have only first stages. A codec takes 1.2 MB, and training takes about 37 MB beside its recordings. Without AVX-512, encoding takes about twice as long.
 
 bench/odd.stet times tiny and unusual inputs. One is slower than before tuning: a made-up codec whose entries are all alike encodes 12 times more slowly, which is still 700 times faster than speech.
 
 ## What's proved
+
+What's said here of reading, writing, trimming and decoding a note holds for a piece too.
 
 Trimming (the claims are on `trim_queue` in voicetrim.stet, and on `Note.trim`):
 
@@ -117,18 +173,30 @@ Trimming (the claims are on `trim_queue` in voicetrim.stet, and on `Note.trim`):
 - A trim fails exactly when the headers and first stages don't fit. It then changes nothing, and `NoRoom.min_size` is the smallest size that would succeed.
 - No stage is cut while a later stage that records less help stays anywhere in the queue.
 
+Sending (the claims are on `send` in voicetrim.stet):
+
+- What's sent fits the link, and has lost no needed stage. What waits loses no stage.
+- No block is lost, repeated or reordered. Each keeps its note's id and its place in that note, and loses only its last stages.
+- If no block of the first note has over eight stages, a link of 60 bytes sends something.
+
+Joining (the claims are on `join`):
+
+- It fails with `Mismatched` exactly when the pieces differ in their id, codec, loudness or whole length, or two copies of a block disagree on a stage that both have. An id has 32 bits and doesn't cover later stages, so two notes can share one.
+- Otherwise it gives the first missing sample, or else a whole note in which each block is the longest copy of it.
+
 Several calls in a row (proved.stet):
 
 - Trimming a note or a queue twice gives the same bytes as trimming it once to the smaller size.
 - A note reads back exactly as it was written, with either call for writing and either for reading.
 - A queue that crosses any number of relays arrives as if it had been trimmed once, for the narrowest link. A note that waits among different notes at each relay arrives as if it had been trimmed once, to the size that it arrives at.
 - If every relay has room for the first stages, the codec that encoded a note plays what arrives, for as many samples as were recorded. That a handset's copy of the codec is the same as the sender's is only tested.
+- However relays cut, trim, resend and reorder a note among notes with other ids, all the pieces with its id join into a note of the same length, with every first stage, and no stage without those before it. If no relay cut any stage, it has exactly the bytes that were sent.
 
 A stranger's bytes:
 
-- Reading a note or a codec, trimming a note or a queue, and decoding can't panic. The one exception is a queue of over 2^56 bytes, which no machine can hold. No proof covers running out of memory.
-- Reading a note or a codec, trimming and decoding never run forever.
-- Bytes are accepted as a note exactly when their format, checksum, order of stages and number of blocks are right. They're accepted as a codec exactly when their format, checksum and size are right and every value is finite.
+- Reading a note or a codec, trimming a note or a queue, sending, joining and decoding can't panic. The one exception is a queue of over 2^56 bytes, which no machine can hold. No proof covers running out of memory.
+- Reading a note or a codec, trimming, sending, joining and decoding never run forever.
+- Bytes are accepted as a note exactly when their format, checksum, order of stages and number of blocks are right, and a piece covers one or more whole blocks of its note. They're accepted as a codec exactly when their format, checksum and size are right and every value is finite.
 - `decode` refuses exactly the notes that name another codec, or have a block with more stages than the codec has. A codec's id is a 32-bit checksum, so two codecs can share one.
 
 Training fails with `NoSound` exactly when every sample of every recording is 0.
@@ -144,6 +212,8 @@ That the encoder and the trainer stay within that limit isn't proved. A codec's 
 
 - Codecs read back as they were written. The checksum catches flipped bits and missing bytes, and `Unreadable` gives the right reason.
 - The bytes are laid out as the formats describe.
+- Sending takes as much as its four rules say, and shares out the spare bytes as a trim does. It gives exactly what the plain version in tests/plain_pieces.stet does.
+- A piece plays the same samples as its note, except within 32 of a cut.
 - What a note sounds like. Training, encoding and decoding give exactly what the plain versions in tests/plain.tests do, and so do a stranger's codecs and notes.
 - A stage helps its block at least as much as it records. What's played may gain less, or even lose a little, where it's clipped or the note ends partway through a block.
 - A soft speaker's share of a link, and all that's said above about knocks and pauses. slow/fair_shares.stet tries more cases than `stet test --scripts` does.

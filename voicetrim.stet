@@ -4,6 +4,9 @@
 //   The sender     codec.encode(samples).to_bytes()
 //   Each relay     Note.from_bytes(bytes), then trim_queue(edit queue, max_size) and to_bytes()
 //   The receiver   codec.decode(Note.from_bytes(bytes))
+//
+// A relay may call send(edit queue, link_bytes, least_level) instead of trimming its whole queue.
+// Notes then cross in pieces, which the receiver groups by id() and passes to join(pieces).
 
 pub module
 
