@@ -3,6 +3,7 @@
 import error
 import voicetrim { LeastLevel, Note, TrainingOptions }
 import ../demo/voices
+import ../tests/plain_pieces { PlainNote }
 
 fn ensure(holds: Bool, rule: Str) {
   if not holds { fail error.other("broken rule: {rule}") }
@@ -38,7 +39,8 @@ fn main() {
   ensure(exact.size == 41, "it crosses in 41 sends at level 0")
   ensure(voicetrim.join(exact).to_bytes() == minute.to_bytes(), "level 0 cuts nothing")
 
-  hour = codec.encode(speech.repeat(60))
+  blocks = PlainNote.from_bytes(minute.to_bytes()).blocks.repeat(60)
+  hour = Note.from_bytes(PlainNote(blocks, 60 * minute.sample_count).to_bytes())
   pieces = relayed(relayed(relayed([hour], 1_000_000, 0), 64_000, 0), 6000, 0)
   ensure(voicetrim.join(pieces.reversed() + pieces) == hour, "an hour arrives as it was sent")
 }
