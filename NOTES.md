@@ -1,7 +1,7 @@
 # Notes
 
 ## Open questions
-- Should a block that needs more than the link has hold up the queue? Today it does, since nothing may pass what waits. A forged note can have a block that no link fits, and then the relay has to trim or drop that note itself.
+- Should sending drop a covered copy that has a stage which the one ahead of it lacks, as when a trimmed note is followed by the same note in full? The ticket on repeats calls it a repeat, but dropping it would lose stages, against rule 14. So today it's kept, and both copies cross the link. That holds even if the extra stages aren't needed, since repeats go before it's known what will wait.
 
 ## Rules that must always hold
 1. However hard my note is trimmed, every block keeps its first stage.
@@ -18,7 +18,9 @@
 12. My note, its trims and all their pieces have one id, whichever relay cut them.
 13. However many relays cut and trim my note, all its pieces join into a note of the length that I recorded, with every first stage, and no stage without those before it. If no stage was cut, it has exactly the bytes that I sent.
 14. What's sent fits the link, and has lost no needed stage. What waits loses no stage.
-15. Sending never fails, and never loses, repeats or reorders a block. With eight stages, a link of 60 bytes always sends something if anything waits.
+15. Sending never fails, and never repeats or reorders a block. It loses none, except for the copies in the repeats that it drops. With eight stages, a link of 60 bytes always sends something if anything waits.
+16. A note or piece is a repeat if a single one ahead of it in the queue is from the same note, covers all of its samples and has all of its stages. Sending drops every repeat before it chooses what to take, even if the link has no room.
+17. A queue with no repeats is sent exactly as it was before repeats were dropped. Whatever is dropped, the rest keeps its order.
 
 ## Other rules
 - Of stages that help equally, the one that's later in the queue or in its note is cut first.
@@ -32,7 +34,7 @@
 - A note's id comes from its codec's id, its loudness, its length and its first stages. So the same recording sent twice has one id, and so do notes that differ only in later stages.
 - Pieces are from different notes if they differ in their id, their codec's id, their loudness or the whole note's length.
 - A piece is refused as malformed if it has no block, reaches past its note's end, or starts or is cut inside a block.
-- A piece stays a piece until it's joined. Sending doesn't merge neighbors or drop repeats.
+- A piece stays a piece until it's joined. Sending doesn't merge neighbors, or copies that overlap.
 - Neither a codec nor a note records a sample rate. All who share a codec use the rate that it was trained at.
 - A sample that decodes beyond 16 bits is clipped.
 - Training weighs each recording against the loudness of its speech, found as a note's is.
