@@ -76,6 +76,9 @@ pub fn trim_queue(edit queue: [Note], max_size: Int) fails NoRoom {
 // Takes from the front of the queue what fits the link with all of its needed stages, and returns
 // that in order, trimmed to the link. A block needs its first stage, and each later stage that
 // records at least least_level. The first note that doesn't fit is cut in two, if any of it fits.
+//
+// Before that, it drops each repeat: a note or piece that a single one ahead of it holds, with all
+// of its samples and all of its stages.
 pub fn send(edit queue: List<Note>, link_bytes: Int, least_level: LeastLevel) -> List<Note> {
   claim never panics except [notes.exceeds_any_memory]
   claim terminates

@@ -29,5 +29,8 @@ test "every note arrives once, in order and with its needed stages, in any weath
     arrived.append(cross(edit queue, edit inbox, rng.below(600)))
   }
 
-  expect arrived == notes and inbox.pieces.is_empty()
+  // Two notes of no samples are the same note, so the second is a repeat.
+  var distinct = List<Note>()
+  for note in notes { distinct.push_unique(note) }
+  expect arrived == distinct and inbox.pieces.is_empty()
 }

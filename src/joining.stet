@@ -3,7 +3,7 @@
 part joining_rules
 
 import ./blocks { block_count, block_size }
-import ./notes { Note, are_of_one_note }
+import ./notes { Note, Origin, are_of_one_note }
 import ./packed
 import ./stages { Stage, stage_size }
 
@@ -28,7 +28,7 @@ pub fn join(pieces: [Note]) -> Note fails Mismatched | Missing {
   claim if fails Missing { sample } { is_first_missing(sample, pieces) }
   claim if succeeds { is_joined_from(result, pieces) }
 
-  origins = pieces.map(origin_of)
+  origins = pieces.map(piece => piece.origin())
   origin = origins.first() else fail Missing { sample: 0 }
   if origins.any(other => other != origin) { fail Mismatched {} }
 
@@ -42,27 +42,15 @@ pub fn join(pieces: [Note]) -> Note fails Mismatched | Missing {
     fail Missing { sample: front.end() * block_size }
   }
 
-  origin.note_of(front.stages())
+  note_of(origin, front.stages())
 }
 
-// What all of a note's pieces have in common.
-data Origin { id: u32, codec_id: u32, loudness: u8, sample_count: u32 }
-
-fn origin_of(piece: Note) -> Origin {
-  Origin {
-    id: piece.id(),
-    codec_id: piece.codec_id,
-    loudness: piece.loudness(),
-    sample_count: piece.whole_sample_count(),
-  }
-}
-
-fn Origin.note_of(self, take stages: List<Stage>) -> Note {
+fn note_of(origin: Origin, take stages: List<Stage>) -> Note {
   proved require cutoffs.in_order(stages)
-  proved require cutoffs.first_stages(stages).size == block_count(@sample_count)
+  proved require cutoffs.first_stages(stages).size == block_count(origin.sample_count)
   claim never panics
 
-  Note.of(@loudness, @codec_id, @sample_count, [stages])
+  Note.of(origin.loudness, origin.codec_id, origin.sample_count, [stages])
     else panic("each block is in order, as it was in its piece")
 }
 

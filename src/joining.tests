@@ -1,17 +1,8 @@
 import random
-import ../tests/plain_pieces { PlainNote, random_note }
+import ../tests/plain_pieces { PlainNote, random_copy, random_note }
 
 fn joined_bytes(pieces: [PlainNote]) -> List<u8> {
   join(pieces.map(piece => Note.from_bytes(piece.to_bytes()))).to_bytes()
-}
-
-// Any run of the note's blocks, or all of it, with any of each block's last stages cut.
-fn random_copy(note: PlainNote, edit rng: random.Rng) -> PlainNote {
-  first = if rng.chance(0.3) { 0 } else { rng.below(note.blocks.size) }
-  var piece = note.piece(first, rng.between(first + 1, note.blocks.size))
-  if rng.chance(0.1) { piece = note }
-  for edit block in piece.blocks { block.truncate(rng.between(1, 8)) }
-  piece
 }
 
 fn disagree(a: [u32], b: [u32]) -> Bool { a.first_items(b.size) != b.first_items(a.size) }

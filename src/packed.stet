@@ -114,6 +114,20 @@ pub simd fn skip_blocks(bytes: [u8], start: Size, blocks: Size) -> Size {
   count(bytes)
 }
 
+// Whether the blocks of `fronts` are the leading blocks of `bytes`, with none but their last stages
+// lost.
+pub fn has_fronts(bytes: [u8], fronts: [u8]) -> Bool {
+  var at: Size = 0
+  for i in 0..count(fronts) {
+    stage = stage_at(fronts, i)
+    if stage.is_first() { at = skip_blocks(bytes, at, 0) }
+    if at == count(bytes) or stage_at(bytes, at) != stage { return false }
+    at += 1
+  }
+
+  true
+}
+
 // Returns how many leading stages can be taken, if only `limit` of them may rank as high as a
 // level.
 pub simd fn count_within(bytes: [u8], level: LeastLevel, limit: Size) -> Size {

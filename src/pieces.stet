@@ -36,6 +36,18 @@ pub fn Note.id(self) -> u32 {
   id
 }
 
+// What all of a note's pieces have in common.
+pub data Origin { id: u32, codec_id: u32, loudness: u8, sample_count: u32 }
+
+internal fn Note.origin(self) -> Origin {
+  Origin {
+    id: @id(),
+    codec_id: @codec_id,
+    loudness: @loudness(),
+    sample_count: @whole_sample_count(),
+  }
+}
+
 fn copy_first_stages(stages: [u8], edit firsts: List<u8>) {
   claim never panics
   claim firsts == packed.pack(first_stages(packed.unpack(stages)))

@@ -19,6 +19,7 @@ pub fn send(edit queue: List<Note>, link_bytes: Int, level: LeastLevel) -> List<
   claim make_up(result + queue, old queue, has_every_stage(result, queue, old queue))
   claim if has_room_for_a_block(old queue, link_bytes) { result.size > 0 }
 
+  drop_repeats(edit queue)
   spec original = queue
   var sent = take_what_fits(edit queue, link_bytes, level)
   spec taken = sent

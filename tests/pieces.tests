@@ -179,3 +179,87 @@ test "pieces of notes that differ in one first stage don't belong together" {
   expect join([a, second]) fails Mismatched {}
   expect join([a, first]) fails Mismatched {}
 }
+
+// The ticket on repeats names these. T is a trim of P, and the others are pieces of it.
+data Copies { t: Note, a: Note, b: Note, c: Note, d: Note, g: Note }
+
+fn copies_of_p() -> Copies {
+  var t = p()
+  t.trim(96)
+  (a, b) = halves(p(), 100, 70)
+  (c, d) = halves(a, 60, 80)
+  g = Note.from_bytes(plain_p().piece(4, 10).to_bytes())
+  expect sizes([t, a, b, c, d, g]) == [96, 100, 92, 60, 52, 124]
+  Copies { t, a, b, c, d, g }
+}
+
+// Returns what's sent at level 70, and what waits.
+fn after_link(take queue: List<Note>, link_bytes: Int) -> (List<Note>, List<Note>) {
+  sent = send(edit queue, link_bytes, 70)
+  (sent, queue)
+}
+
+test "a repeat isn't sent, and takes none of the link's room" {
+  expect after_link([p(), q(), p(), q()], 1000) == ([p(), q()], [])
+  (sent, waiting) = after_link([p(), q(), p(), q()], 168)
+  expect sizes(sent) == [136, 32] and waiting.is_empty()
+}
+
+test "a repeat isn't left waiting, even if the link has no room" {
+  Copies { a, b, .. } = copies_of_p()
+  expect after_link([p(), q(), p()], 100) == ([a], [b, q()])
+  expect after_link([p(), q(), p()], -1) == ([], [p(), q()])
+}
+
+test "a note's trims and pieces are repeats of it" {
+  Copies { t, a, b, .. } = copies_of_p()
+  expect after_link([p(), a, t, b], 1000) == ([p()], [])
+}
+
+test "a piece that one ahead of it covers is a repeat, and the rest still join" {
+  Copies { a, b, c, d, .. } = copies_of_p()
+  (sent, waiting) = after_link([a, b, c, a, d], 1000)
+  expect sent == [a, b] and waiting.is_empty()
+  expect join(sent).size() == 152 and join(sent).sample_count == 600
+}
+
+test "what's covered only in part, by several, from behind or by another note is sent" {
+  Copies { t, a, b, c, d, g } = copies_of_p()
+  var plain_r = plain_p()
+  plain_r.blocks[9][0] += 256
+  r = Note.from_bytes(plain_r.to_bytes())
+  queues: List<List<Note>> = [[a, p()], [c, d, a], [a, b, t], [a, g], [p(), r]]
+  for queue in queues { expect after_link(queue, 1000) == (queue, []) }
+}
+
+test "a note of no samples that's queued twice is sent once" {
+  empty = Note.from_bytes(planned(0, []).to_bytes())
+  expect after_link([empty, empty], 1000) == ([empty], []) and empty.size() == 16
+}
+
+test "a note that's queued again after it was sent is sent again" {
+  var queue = List<Note>()
+  for _ in 0..2 {
+    queue.push(p())
+    expect send(edit queue, 1000, 70) == [p()] and queue.is_empty()
+  }
+}
+
+test "trimming a queue drops no repeat" {
+  var queue: List<Note> = [p(), p()]
+  voicetrim.trim_queue(edit queue, 352)
+  expect queue == [p(), p()]
+}
+
+test "a covered copy stays if it has a stage that the one ahead of it lacks" {
+  Copies { t, a, b, .. } = copies_of_p()
+  var nearly_p = p()
+  nearly_p.trim(172)
+  other_ending = Note.from_bytes(planned(600, [80, 70, 61]).to_bytes())
+  expect other_ending.id() == p().id()
+  queues: List<List<Note>> = [[t, p()], [t, a], [t, b], [nearly_p, p()], [p(), other_ending]]
+  for queue in queues {
+    expect after_link(queue, 1000) == (queue, [])
+    expect after_link(queue, -1) == ([], queue)
+  }
+}

@@ -73,9 +73,36 @@ pub fn random_note(
   PlainNote(blocks, u32(max(64 * block_count - [0, 1, 63][rng.below(3)], 0)), codec_id)
 }
 
+// Any run of the note's blocks, or all of it, with any of each block's last stages cut.
+pub fn random_copy(note: PlainNote, edit rng: random.Rng) -> PlainNote {
+  first = if rng.chance(0.3) { 0 } else { rng.below(note.blocks.size) }
+  var piece = note.piece(first, rng.between(first + 1, note.blocks.size))
+  if rng.chance(0.1) { piece = note }
+  for edit block in piece.blocks { block.truncate(rng.between(1, 8)) }
+  piece
+}
+
 pub fn PlainNote.needed_size(self, least_level: Int) -> Int {
   needed = @blocks.sum(block => 1 + block[1..].count(stage => stage % 256 >= least_level))
   (if @is_piece { 28 } else { 16 }) + 4 * needed
+}
+
+// Whether this is from the other's note, covers all of its samples and has all of its stages.
+pub fn PlainNote.holds(self, other: PlainNote) -> Bool {
+  if @id != other.id or @codec_id != other.codec_id { return false }
+  if @loudness != other.loudness or @whole_count != other.whole_count { return false }
+  for i, block in other.blocks {
+    own = @blocks.get(other.first_block + i - @first_block) else return false
+    if own.first_items(block.size) != block { return false }
+  }
+
+  true
+}
+
+pub fn plain_drop_repeats(edit queue: List<PlainNote>) {
+  for i in reverse 0..queue.size {
+    if queue[..i].any(ahead => ahead.holds(queue[i])) { _ = queue.remove(i) }
+  }
 }
 
 // README.md's rules for sending, step by step.
@@ -84,6 +111,8 @@ pub fn plain_send(
   link_bytes: Int,
   least_level: Int,
 ) -> List<PlainNote> {
+  plain_drop_repeats(edit queue)
+
   var sent = List<PlainNote>(), room = link_bytes
   while queue.size > 0 and queue[0].needed_size(least_level) <= room {
     room -= queue[0].needed_size(least_level)

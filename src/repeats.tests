@@ -1,0 +1,55 @@
+import random
+import ../tests/plain_pieces { PlainNote, plain_drop_repeats, random_copy, random_note }
+
+fn expect_plain_drops(take plain: List<PlainNote>) {
+  var queue = plain.map(note => Note.from_bytes(note.to_bytes()))
+  drop_repeats(edit queue)
+  plain_drop_repeats(edit plain)
+  expect queue.map(note => note.to_bytes()) == plain.map(note => note.to_bytes())
+}
+
+// A note, and copies of it and of each other, in nearly the order that they were made.
+fn random_family(max_blocks: Int, edit rng: random.Rng) -> List<PlainNote> {
+  var family: List<PlainNote> = [random_note(rng.between(1, max_blocks), 8, edit rng)]
+  for _ in 0..rng.below(12) {
+    parent = family[rng.below(family.size)]
+    var child = if rng.chance(0.2) { parent } else { random_copy(parent, edit rng) }
+    if rng.chance(0.2) {
+      edit block = child.blocks[rng.below(child.blocks.size)]
+      if child.is_piece or block.size > 1 { block[block.size - 1] ^= 256 }
+    }
+
+    family.push(child)
+  }
+
+  for _ in 0..rng.below(4) { family.swap(rng.below(family.size), rng.below(family.size)) }
+  family
+}
+
+test "dropping repeats matches a plain version" (seed: u16) {
+  var rng = random.new(seed), queue = List<PlainNote>()
+  for _ in 0..rng.below(4) {
+    var at = 0
+    for note in random_family([2, 6, 40][rng.below(3)], edit rng) {
+      at = rng.between(at, queue.size)
+      queue.insert(at, note)
+      at += 1
+    }
+  }
+
+  expect_plain_drops(queue)
+}
+
+test "the same blocks are no repeat under another id, codec, loudness or whole length" {
+  piece = PlainNote([[200, 70], [201], [202]], 192).piece(0, 2)
+  other = each(
+    PlainNote { ..piece, id: piece.id ^ 1 },
+    PlainNote { ..piece, codec_id: 8 },
+    PlainNote { ..piece, loudness: 71 },
+    PlainNote { ..piece, whole_count: 191 },
+  )
+  (a, b) = (Note.from_bytes(piece.to_bytes()), Note.from_bytes(other.to_bytes()))
+  var queue: List<Note> = [a, b, a, b]
+  drop_repeats(edit queue)
+  expect queue == [a, b]
+}
