@@ -38,10 +38,12 @@ fn compare(name: Str, queue: [Note]) {
   Console.print("{line} times that")
 }
 
-// Each is a stretch of the speech that starts at another block.
+// Each is a stretch of the speech that starts at another block. Those that follow each other are
+// far apart, or the processor would learn to predict their branches.
 fn notes_of(speech: PlainNote, count: Size, blocks_in: pure fn(Int) -> Int) -> List<Note> {
   parallel.filled_by(count, i => {
-    blocks = copy speech.blocks[i..i + blocks_in(i)]
+    start = i * 7919 % (speech.blocks.size - blocks_in(i) + 1)
+    blocks = copy speech.blocks[start..start + blocks_in(i)]
     bytes = PlainNote(blocks, u32(64 * blocks.size)).to_bytes()
     Note.from_bytes(bytes) catch _ { panic("any blocks make a note") }
   })
@@ -49,7 +51,10 @@ fn notes_of(speech: PlainNote, count: Size, blocks_in: pure fn(Int) -> Int) -> L
 
 fn pieces_of(note: Note, link_bytes: Int, least_level: Int) -> List<Note> {
   var queue: List<Note> = [note], pieces = List<Note>()
-  while queue.size > 0 { pieces.append(voicetrim.send(edit queue, link_bytes, least_level)) }
+  while queue.size > 0 {
+    pieces.append(voicetrim.send(edit queue, link_bytes, least_level))
+  }
+
   pieces
 }
 
