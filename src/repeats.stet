@@ -8,6 +8,10 @@ part of notes
 // This is more blocks than any note has.
 const blocks_per_id = 1 << 27
 
+// Where pieces start deep inside a note, it's marked at every so many blocks, so that it isn't
+// searched from its start for each of them.
+const blocks_per_mark = 64
+
 data Span { index: Size, start: Int, end: Int }
 
 fn drop_repeats(edit queue: List<Note>) {
@@ -23,7 +27,11 @@ fn find_repeats(queue: [Note]) -> List<Bool> {
   var spans = make_each(suspects.size, is_large, i => span_of(queue, suspects[i]))
   spans.sort_by_int(span => span.start)
   skips = skips_for(spans)
-  is_held = make_each(spans.size, is_large, at => is_held_at(at, spans, skips, queue))
+  marks = make_each(spans.size, is_large, at => {
+    marks_in(queue[spans[at].index].packed_stages(), marks_needed(spans[at], spans))
+  })
+
+  is_held = make_each(spans.size, is_large, at => is_held_at(at, spans, skips, marks, queue))
 
   var is_repeat = List.filled(queue.size, false)
   for at, span in spans { is_repeat[span.index] = is_held[at] }
@@ -70,12 +78,38 @@ fn skip_back(from: Size, end: Int, spans: [Span], skips: [Size]) -> Size {
   at
 }
 
-fn is_held_at(position: Size, spans: [Span], skips: [Size], queue: [Note]) -> Bool {
+// Enough to reach the last of the spans that start inside this one.
+fn marks_needed(span: Span, spans: [Span]) -> Int {
+  if span.end - span.start <= blocks_per_mark { return 0 }
+  last = spans[spans.partition_point(other => other.start < span.end) - 1]
+  (last.start - span.start) / blocks_per_mark
+}
+
+// The stages that the marked blocks begin at. The opening block needs no mark.
+fn marks_in(stages: [u8], count: Int) -> List<Size> {
+  var marks = List<Size>()
+  for _ in 0..count {
+    marks.push(packed.skip_blocks(stages, marks.last() else 0, blocks_per_mark))
+  }
+
+  marks
+}
+
+fn is_held_at(
+  position: Size,
+  spans: [Span],
+  skips: [Size],
+  marks: [List<Size>],
+  queue: [Note],
+) -> Bool {
   span = spans[position]
   var at = skips[position]
   while at > 0 {
     cover = spans[at - 1]
-    if cover.index < span.index and queue[cover.index].holds(queue[span.index]) { return true }
+    if cover.index < span.index and queue[cover.index].holds(queue[span.index], marks[at - 1]) {
+      return true
+    }
+
     at = skip_back(at - 1, span.end, spans, skips)
   }
 
@@ -83,10 +117,12 @@ fn is_held_at(position: Size, spans: [Span], skips: [Size], queue: [Note]) -> Bo
 }
 
 // A copy that's covered may still have stages that the one ahead lacks, and those mustn't be lost.
-fn Note.holds(self, covered: Note) -> Bool {
+fn Note.holds(self, covered: Note, marks: [Size]) -> Bool {
   if @codec_id != covered.codec_id or @loudness() != covered.loudness() { return false }
   if @whole_sample_count() != covered.whole_sample_count() { return false }
   stages = @packed_stages()
-  at = packed.skip_blocks(stages, 0, Int(covered.start() - @start()) / block_size)
+  block = Int(covered.start() - @start()) / block_size
+  passed = marks.first_items(block / blocks_per_mark)
+  at = packed.skip_blocks(stages, passed.last() else 0, block - blocks_per_mark * passed.size)
   packed.has_fronts(stages[stage_size * at..], covered.packed_stages())
 }

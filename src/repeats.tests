@@ -30,7 +30,7 @@ test "dropping repeats matches a plain version" (seed: u16) {
   var rng = random.new(seed), queue = List<PlainNote>()
   for _ in 0..rng.below(4) {
     var at = 0
-    for note in random_family([2, 6, 40][rng.below(3)], edit rng) {
+    for note in random_family([2, 6, 40, 300][rng.below(4)], edit rng) {
       at = rng.between(at, queue.size)
       queue.insert(at, note)
       at += 1
@@ -52,4 +52,17 @@ test "the same blocks are no repeat under another id, codec, loudness or whole l
   var queue: List<Note> = [a, b, a, b]
   drop_repeats(edit queue)
   expect queue == [a, b]
+}
+
+test "a piece is found wherever it starts in a long one, and only there" {
+  var rng = random.new(1)
+  note = random_note(3 * blocks_per_mark + 5, 8, edit rng)
+  long = note.piece(3, note.blocks.size)
+  var queue: List<PlainNote> = [long]
+  for first in 0..note.blocks.size - 2 {
+    piece = note.piece(first, first + 1)
+    queue.extend([piece, PlainNote { ..piece, first_block: first + 1 }])
+  }
+
+  expect_plain_drops(queue)
 }
