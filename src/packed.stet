@@ -116,16 +116,47 @@ pub simd fn skip_blocks(bytes: [u8], start: Size, blocks: Size) -> Size {
 
 // Whether the blocks of `fronts` are the leading blocks of `bytes`, with none but their last stages
 // lost.
-pub fn has_fronts(bytes: [u8], fronts: [u8]) -> Bool {
-  var at: Size = 0
-  for i in 0..count(fronts) {
-    stage = stage_at(fronts, i)
-    if stage.is_first() { at = skip_blocks(bytes, at, 0) }
-    if at == count(bytes) or stage_at(bytes, at) != stage { return false }
+pub simd fn has_fronts(bytes: [u8], fronts: [u8]) -> Bool {
+  if count(fronts) > count(bytes) { return false }
+
+  var at: Size = 0, found: Size = 0
+  while at + row_size <= count(bytes) and found + row_size <= count(fronts) {
+    bytes.prefetch(stage_size * at + read_ahead)
+    fronts.prefetch(stage_size * found + read_ahead)
+    (own, wanted) = (row_at(bytes, at), row_at(fronts, found))
+    differences = masks.bitmask_x16(k => own[k] != wanted[k])
+    if differences == 0 {
+      at += row_size
+      found += row_size
+      continue
+    }
+
+    // They may only differ where a front has ended, and the rest of its block is passed over.
+    same = differences.trailing_zeros()
+    if not stage_at(fronts, found + same).is_first() { return false }
+    firsts = masks.bitmask_x16(k => own[k] % 256 >= level_count)
+    next = (firsts >> same << same).trailing_zeros()
+    if next == same { return false }
+    at += next
+    found += same
+  }
+
+  while at < count(bytes) and found < count(fronts) {
+    (own, wanted) = (stage_at(bytes, at), stage_at(fronts, found))
+    if own == wanted { found += 1 } else if own.is_first() or not wanted.is_first() { return false }
+
     at += 1
   }
 
-  true
+  found == count(fronts)
+}
+
+inline fn row_at(bytes: [u8], start: Size) -> [u32; row_size] {
+  require start + row_size <= count(bytes)
+
+  var words = [u32(0); row_size]
+  for k in 0..row_size { words[k] = stage_at(bytes, start + k).word }
+  words
 }
 
 // Returns how many leading stages can be taken, if only `limit` of them may rank as high as a

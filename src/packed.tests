@@ -57,3 +57,31 @@ test "skipping blocks matches a plain search" (seed: u16) {
     expect skip_blocks(bytes, start, skipped) == (starts.get(block + skipped) else count(bytes))
   }
 }
+
+fn bytes_of(blocks: [List<u32>]) -> List<u8> {
+  var bytes = List<u8>()
+  for block in blocks { bytes.put_le32s(block, word => word) }
+  bytes
+}
+
+// There are so few kinds of stage that one often matches another block's. Blocks may span rows.
+test "finding the fronts of blocks matches a plain version" (seed: u16) {
+  var rng = random.new(seed)
+  depth = [2, 8, 50][rng.below(3)]
+  blocks = List.filled_by(rng.below(30), _ => [u32(200)] + List.filled(rng.below(depth), u32(9)))
+  var fronts = blocks.first_items(rng.below(40)).map(block => copy block)
+  for edit front in fronts {
+    if rng.chance(0.5) { front.truncate(rng.between(1, depth)) }
+  }
+
+  expect has_fronts(bytes_of(blocks), bytes_of(fronts))
+  expect not has_fronts(bytes_of(blocks), bytes_of(blocks + [[200]]))
+  for n, front in fronts {
+    var changed = copy fronts
+    changed[n] = blocks[n] + [9]
+    expect not has_fronts(bytes_of(blocks), bytes_of(changed))
+    changed[n] = front
+    changed[n][rng.below(front.size)] ^= 256
+    expect not has_fronts(bytes_of(blocks), bytes_of(changed))
+  }
+}

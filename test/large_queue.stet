@@ -1,10 +1,11 @@
 // Checks the rules with real cores and vectors, on odd queues and on ten hours of notes.
 
 import error
+import random
 import voicetrim { Note, TrainingOptions }
 import ../demo/voices
 import ../tests/odd_queues { OddQueue, plain_trim, sizes_to_try }
-import ../tests/plain_pieces { PlainNote, plain_send }
+import ../tests/plain_pieces { PlainNote, plain_send, random_copy, random_note }
 
 fn ensure(holds: Bool, rule: Str) {
   if not holds { fail error.other("broken rule: {rule}") }
@@ -19,11 +20,11 @@ fn compare_with_plain(waiting: [List<u8>], name: Str) {
     ensure(sent == plain_trim(waiting, size), "several cores trim as one would ({name}, {size})")
   }
 
-  compare_sending(waiting, name)
+  compare_sending(waiting.map(bytes => PlainNote.from_bytes(bytes)), name)
 }
 
-fn compare_sending(waiting: [List<u8>], name: Str) {
-  notes = waiting.map(bytes => PlainNote.from_bytes(bytes))
+fn compare_sending(notes: [PlainNote], name: Str) {
+  waiting = notes.map(note => note.to_bytes())
   for level in [0, 55, 128] {
     needed = notes.sum(note => note.needed_size(level))
     for size in [needed / 2, needed - 1, needed] {
@@ -37,6 +38,17 @@ fn compare_sending(waiting: [List<u8>], name: Str) {
   }
 }
 
+// Twenty notes of one length, in thousands of copies that overlap in every way.
+fn resent_copies() -> List<PlainNote> {
+  var rng = random.new(1), queue = List.filled_by(20, _ => random_note(200, 8, edit rng))
+  for _ in 0..3000 {
+    queue.push(random_copy(queue[rng.below(min(queue.size, 60))], edit rng))
+  }
+
+  rng.shuffle(edit queue)
+  queue
+}
+
 fn main() {
   recordings = List.filled_by(10, speaker => voices.babble(speaker, seconds: 2))
   codec = voicetrim.train(recordings, TrainingOptions { max_blocks: 4000, rounds: 3 })
@@ -44,6 +56,7 @@ fn main() {
   notes = messages.map(samples => codec.encode(samples))
   compare_with_plain(notes.map(note => note.to_bytes()).repeat(10), "speech")
   for odd in OddQueue.all { compare_with_plain(odd.waiting(), odd.name) }
+  compare_sending(resent_copies(), "resent copies")
 
   // Ten hours at 8 kbit/s.
   link_bytes = 36_000_000
