@@ -117,34 +117,45 @@ pub simd fn skip_blocks(bytes: [u8], start: Size, blocks: Size) -> Size {
 // Whether the blocks of `fronts` are the leading blocks of `bytes`, with none but their last stages
 // lost.
 pub simd fn has_fronts(bytes: [u8], fronts: [u8]) -> Bool {
+  spec stages = unpack(bytes)
+  spec sought = unpack(fronts)
+
+  claim never panics
+  claim result == stacks.has_fronts(stages, sought)
+
   if count(fronts) > count(bytes) { return false }
 
   var at: Size = 0, found: Size = 0
   while at + row_size <= count(bytes) and found + row_size <= count(fronts) {
+    invariant at <= count(bytes) and found <= count(fronts)
+    invariant stacks.has_fronts(stages, sought) == stacks.has_fronts(stages[at..], sought[found..])
+    decreases count(bytes) - at
+
     bytes.prefetch(stage_size * at + read_ahead)
     fronts.prefetch(stage_size * found + read_ahead)
-    (own, wanted) = (row_at(bytes, at), row_at(fronts, found))
-    differences = masks.bitmask_x16(k => own[k] != wanted[k])
-    if differences == 0 {
+    own = row_at(bytes, at)
+    same = first_difference(own, row_at(fronts, found))
+    proof stacks.passes_the_same(stages[at..], sought[found..], same)
+    found += same
+    if same == row_size {
       at += row_size
-      found += row_size
       continue
     }
 
     // They may only differ where a front has ended, and the rest of its block is passed over.
-    same = differences.trailing_zeros()
-    if not stage_at(fronts, found + same).is_first() { return false }
-    firsts = masks.bitmask_x16(k => own[k] % 256 >= level_count)
-    next = (firsts >> same << same).trailing_zeros()
-    if next == same { return false }
+    next = next_block_in(own, same)
+    if next == same or not stage_at(fronts, found).is_first() { return false }
+    proof stacks.passes_the_end_of_a_block(stages[at + same..], sought[found..], next - same)
     at += next
-    found += same
   }
 
   while at < count(bytes) and found < count(fronts) {
-    (own, wanted) = (stage_at(bytes, at), stage_at(fronts, found))
-    if own == wanted { found += 1 } else if own.is_first() or not wanted.is_first() { return false }
+    invariant at <= count(bytes) and found <= count(fronts)
+    invariant stacks.has_fronts(stages, sought) == stacks.has_fronts(stages[at..], sought[found..])
 
+    (own, wanted) = (stage_at(bytes, at), stage_at(fronts, found))
+    if own != wanted and (own.is_first() or not wanted.is_first()) { return false }
+    found += Int(own == wanted)
     at += 1
   }
 
@@ -153,10 +164,29 @@ pub simd fn has_fronts(bytes: [u8], fronts: [u8]) -> Bool {
 
 inline fn row_at(bytes: [u8], start: Size) -> [u32; row_size] {
   require start + row_size <= count(bytes)
+  claim every k in 0..row_size { result[k] == unpack(bytes)[start + k].word }
 
   var words = [u32(0); row_size]
   for k in 0..row_size { words[k] = stage_at(bytes, start + k).word }
   words
+}
+
+inline fn first_difference(a: [u32; row_size], b: [u32; row_size]) -> Size {
+  claim result <= row_size and every k in 0..16 { k >= result or a[k] == b[k] }
+  claim result == row_size or a[result] != b[result]
+
+  masks.bitmask_x16(k => a[k] != b[k]).trailing_zeros()
+}
+
+// The lane of the next first stage, or else the row's end.
+inline fn next_block_in(words: [u32; row_size], from: Size) -> Size {
+  require from < row_size
+  claim from <= result <= row_size
+  claim every k in 0..16 { k < from or k >= result or words[k] % 256 < level_count }
+  claim result == row_size or words[result] % 256 >= level_count
+
+  firsts = masks.bitmask_x16(k => words[k] % 256 >= level_count)
+  (firsts >> from << from).trailing_zeros()
 }
 
 // Returns how many leading stages can be taken, if only `limit` of them may rank as high as a

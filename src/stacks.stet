@@ -93,6 +93,110 @@ pub spec fn lost_only_the_last(trimmed: [Stage], original: [Stage]) -> Bool {
   }
 }
 
+// Whether the fronts are what's left of the leading stages, once the ends of some blocks are passed
+// over. It goes a stage at a time, so both lists may begin inside a block.
+pub spec fn has_fronts(stages: [Stage], fronts: [Stage]) -> Bool {
+  claim if result { fronts.size <= stages.size }
+
+  wanted = fronts.first() else return true
+  own = stages.first() else return false
+  if own == wanted { return has_fronts(stages[1..], fronts[1..]) }
+  wanted.is_first() and not own.is_first() and has_fronts(stages[1..], fronts)
+}
+
+pub proof fn passes_the_same(stages: [Stage], fronts: [Stage], count: Int) {
+  require 0 <= count <= min(stages.size, fronts.size),
+    every k in 0..count { stages[k] == fronts[k] }
+  claim has_fronts(stages, fronts) == has_fronts(stages[count..], fronts[count..])
+
+  if count > 0 { passes_the_same(stages[1..], fronts[1..], count - 1) }
+}
+
+pub proof fn passes_the_end_of_a_block(stages: [Stage], fronts: [Stage], count: Int) {
+  require fronts.size > 0, fronts[0].is_first()
+  require 0 <= count <= stages.size, every k in 0..count { not stages[k].is_first() }
+  claim has_fronts(stages, fronts) == has_fronts(stages[count..], fronts)
+
+  if count > 0 { passes_the_end_of_a_block(stages[1..], fronts, count - 1) }
+}
+
+// Any stages ahead of the opening block count as block -1.
+proof fn blocks_after_one_stage(stages: [Stage], block: Int) {
+  require stages.size > 0
+
+  spec shift = Int(stages[0].is_first())
+  claim block_of(stages, block)
+    == (if block == shift - 1 { [stages[0]] } else { [] }) + block_of(stages[1..], block - shift)
+  claim if block < shift - 1 { block_of(stages, block).size == 0 }
+
+  if stages.size > 1 { blocks_after_one_stage(stages[..stages.size - 1], block) }
+}
+
+spec fn has_front_of_each(stages: [Stage], fronts: [Stage]) -> Bool {
+  every block in -1..blocks_in(fronts) {
+    is_front_of(block_of(fronts, block), block_of(stages, block))
+  }
+}
+
+proof fn fronts_go_by_blocks(stages: [Stage], fronts: [Stage]) {
+  claim has_fronts(stages, fronts) == has_front_of_each(stages, fronts)
+
+  if fronts.size > 0 {
+    blocks_after_one_stage(fronts, -1)
+    blocks_after_one_stage(fronts, 0)
+    if stages.size > 0 {
+      blocks_after_one_stage(stages, -1)
+      blocks_after_one_stage(stages, 0)
+      if stages[0] == fronts[0] {
+        fronts_go_by_blocks(stages[1..], fronts[1..])
+        one_stage_in_common(stages, fronts)
+      } else if fronts[0].is_first() and not stages[0].is_first() {
+        fronts_go_by_blocks(stages[1..], fronts)
+        prove every block in 0..blocks_in(fronts) {
+          block_of(stages, block) == block_of(stages[1..], block)
+        } by {
+          blocks_after_one_stage(stages, block)
+        }
+      } else {
+        block = Int(fronts[0].is_first()) - 1
+        prove not is_front_of(block_of(fronts, block), block_of(stages, block))
+      }
+    }
+  }
+}
+
+proof fn one_stage_in_common(stages: [Stage], fronts: [Stage]) {
+  require stages.size > 0, fronts.size > 0, stages[0] == fronts[0]
+  claim has_front_of_each(stages, fronts) == has_front_of_each(stages[1..], fronts[1..])
+
+  shift = Int(stages[0].is_first())
+  prove blocks_in(fronts) == blocks_in(fronts[1..]) + shift
+  prove every block in -1..blocks_in(fronts[1..]) {
+    is_front_of(block_of(fronts[1..], block), block_of(stages[1..], block))
+      == is_front_of(block_of(fronts, block + shift), block_of(stages, block + shift))
+  } by {
+    blocks_after_one_stage(stages, block + shift)
+    blocks_after_one_stage(fronts, block + shift)
+  }
+
+  blocks_after_one_stage(fronts, -1)
+}
+
+pub proof fn finds_the_fronts(stages: [Stage], at: Int, first: Int, fronts: [Stage]) {
+  require in_order(fronts), begins_block(stages, at, first), 0 <= first <= blocks_in(stages)
+  claim has_fronts(stages[at..], fronts) == every block in 0..blocks_in(fronts) {
+    is_front_of(block_of(fronts, block), block_of(stages, first + block))
+  }
+
+  fronts_go_by_blocks(stages[at..], fronts)
+  if fronts.size > 0 { blocks_after_one_stage(fronts, -1) }
+  prove every block in 0..blocks_in(fronts) {
+    block_of(stages, first + block) == block_of(stages[at..], block)
+  } by {
+    block_of_a_join(stages[..at], stages[at..], first + block)
+  }
+}
+
 pub proof fn a_cut_loses_the_last(trimmed: [Stage], original: [Stage]) {
   require in_order(original), is_cut_from(trimmed, original)
   claim lost_only_the_last(trimmed, original)
