@@ -215,7 +215,11 @@ fn send_some(edit all: List<Note>, count: Size, link_bytes: Int, level: LeastLev
   elsewhere = all.split_off(count)
   var waiting = copy all
   sent = voicetrim.send(edit waiting, link_bytes, level)
-  is_exact = stage_count(sent) + stage_count(waiting) == stage_count(all)
+
+  // Dropping a repeat doesn't count as cutting a stage.
+  var distinct = copy all
+  notes.drop_repeats(edit distinct)
+  is_exact = stage_count(sent) + stage_count(waiting) == stage_count(distinct)
 
   proof notes.parts_side_by_side(sent + waiting, all, elsewhere, elsewhere, is_exact)
   all = sent + waiting + elsewhere

@@ -80,25 +80,32 @@ pub fn trim_queue(edit queue: [Note], max_size: Int) fails NoRoom {
 // Before that, it drops each repeat: a note or piece that a single one ahead of it holds, with all
 // of its samples and all of its stages.
 pub fn send(edit queue: List<Note>, link_bytes: Int, least_level: LeastLevel) -> List<Note> {
+  spec distinct = notes.without_repeats(old queue)
+
   claim never panics except [notes.exceeds_any_memory]
   claim terminates
   claim result.is_empty() or total_size(result) <= link_bytes
 
   // No needed stage is lost, repeated or moved. Those needed at 128 are one for each block.
   claim needed_in(result, least_level) + needed_in(queue, least_level)
-    == needed_in(old queue, least_level)
-  claim needed_in(result, 128) + needed_in(queue, 128) == needed_in(old queue, 128)
+    == needed_in(distinct, least_level)
+  claim needed_in(result, 128) + needed_in(queue, 128) == needed_in(distinct, 128)
 
   // Each block stays at its place in its note, and loses only its last stages, if any.
-  claim notes.make_up(result + queue, old queue, notes.has_every_stage(result, queue, old queue))
+  claim notes.make_up(result + queue, distinct, notes.has_every_stage(result, queue, distinct))
+  claim notes.make_up(result + queue, old queue, notes.has_every_stage(result, queue, distinct))
 
   // What waits loses no stage, and doesn't wait for a link that has room for a block.
-  claim notes.is_end_of(all_stages(queue), all_stages(old queue))
+  claim notes.is_end_of(all_stages(queue), all_stages(distinct))
   claim if (old queue).size > 0 and stacks.max_depth_of(all_stages((old queue)[..1])) <= 8 {
     link_bytes < 60 or result.size > 0
   }
 
-  notes.send(edit queue, link_bytes, least_level)
+  proof notes.dropping_loses_nothing(queue)
+  sent = notes.send(edit queue, link_bytes, least_level)
+  spec is_exact = notes.has_every_stage(sent, queue, distinct)
+  proof notes.parts_of_parts(sent + queue, distinct, old queue, is_exact, true)
+  sent
 }
 
 // Makes a whole note of pieces, which may be in any order, and may repeat or overlap. Each block

@@ -16,7 +16,7 @@
 //   4 bytes   the whole note's length in samples
 //   4 bytes   the whole note's id, which is the CRC-32 of that note's header and first stages
 
-part pieces, pieces_rules, repeats, sending, sending_rules, trimming, trimming_rules
+part pieces, pieces_rules, repeats, repeats_rules, sending, sending_rules, trimming, trimming_rules
 
 import crc
 import ./blocks { block_count, block_size }

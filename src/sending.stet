@@ -8,19 +8,20 @@ part of notes
 import ./stages { LeastLevel }
 
 pub fn send(edit queue: List<Note>, link_bytes: Int, level: LeastLevel) -> List<Note> {
+  spec original = without_repeats(old queue)
+
   claim never panics except [exceeds_any_memory]
   claim terminates
   claim result.is_empty() or total_size(result) <= link_bytes
   claim every lowest in level..level_count + 1 {
-    needed_in(result, lowest) + needed_in(queue, lowest) == needed_in(old queue, lowest)
+    needed_in(result, lowest) + needed_in(queue, lowest) == needed_in(original, lowest)
   }
 
-  claim is_end_of(all_stages(queue), all_stages(old queue))
-  claim make_up(result + queue, old queue, has_every_stage(result, queue, old queue))
+  claim is_end_of(all_stages(queue), all_stages(original))
+  claim make_up(result + queue, original, has_every_stage(result, queue, original))
   claim if has_room_for_a_block(old queue, link_bytes) { result.size > 0 }
 
   drop_repeats(edit queue)
-  spec original = queue
   var sent = take_what_fits(edit queue, link_bytes, level)
   spec taken = sent
   proof dividing_loses_nothing(original, taken, queue)
