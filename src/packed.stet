@@ -127,7 +127,6 @@ pub simd fn has_fronts(bytes: [u8], fronts: [u8]) -> Bool {
 
   var at: Size = 0, found: Size = 0
   while at + row_size <= count(bytes) and found + row_size <= count(fronts) {
-    invariant at <= count(bytes) and found <= count(fronts)
     invariant stacks.has_fronts(stages, sought) == stacks.has_fronts(stages[at..], sought[found..])
     decreases count(bytes) - at
 
@@ -150,7 +149,6 @@ pub simd fn has_fronts(bytes: [u8], fronts: [u8]) -> Bool {
   }
 
   while at < count(bytes) and found < count(fronts) {
-    invariant at <= count(bytes) and found <= count(fronts)
     invariant stacks.has_fronts(stages, sought) == stacks.has_fronts(stages[at..], sought[found..])
 
     (own, wanted) = (stage_at(bytes, at), stage_at(fronts, found))

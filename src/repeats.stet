@@ -23,12 +23,10 @@ pub fn drop_repeats(edit queue: List<Note>) {
   claim every note in old queue { is_part_of_one(note, queue, false) }
 
   proof dropping_loses_nothing(queue)
-  proof if has_no_repeats(queue) { only_repeats_are_dropped(queue) }
   is_repeat = find_repeats(queue, totals_of(queue).size >= large_queue_size)
   for i, note in take queue.take() {
     invariant identical(queue, without_repeats((old queue)[..i]))
 
-    prove is_repeat[i] == is_repeat_at((old queue)[..i + 1], i)
     if not is_repeat[i] { queue.push(note) }
   }
 }
@@ -130,11 +128,7 @@ fn skips_for(spans: [Span]) -> List<Size> {
   claim result.size == spans.size and are_skips_for(result, spans)
 
   var skips = List<Size>()
-  for at, span in spans {
-    invariant skips.size == at and are_skips_for(skips, spans)
-
-    skips.push(skip_back(at, span.end, spans, skips))
-  }
+  for at, span in spans { skips.push(skip_back(at, span.end, spans, skips)) }
 
   skips
 }
@@ -148,7 +142,6 @@ fn skip_back(from: Size, end: Int, spans: [Span], skips: [Size]) -> Size {
 
   var at = from
   while at > 0 and spans[at - 1].end < end {
-    invariant at <= from and every k in at..from { spans[k].end < end }
     decreases at
 
     at = skips[at - 1]
@@ -171,8 +164,6 @@ fn marks_in(stages: [u8], count: Int) -> List<Size> {
 
   var marks = List<Size>()
   for _ in 0..count {
-    invariant are_marks_in(marks, packed.unpack(stages))
-
     marks.push(packed.skip_blocks(stages, marks.last() else 0, blocks_per_mark))
   }
 

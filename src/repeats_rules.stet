@@ -20,13 +20,6 @@ pub spec fn without_repeats(queue: [Note]) -> [Note] {
   if is_repeat_at(queue, queue.size - 1) { ahead } else { ahead + [last] }
 }
 
-proof fn only_repeats_are_dropped(queue: [Note]) {
-  require has_no_repeats(queue)
-  claim identical(without_repeats(queue), queue)
-
-  if queue.size > 0 { only_repeats_are_dropped(queue[..queue.size - 1]) }
-}
-
 proof fn what_stays_holds_the_rest(queue: [Note]) {
   claim every note in without_repeats(queue) { queue.has(note) }
   claim every note in queue { is_part_of_one(note, without_repeats(queue), false) }
@@ -132,16 +125,4 @@ proof fn covers_come_first(position: Int, spans: [Span], queue: [Note]) {
 
   spec span = spans[position]
   claim is_repeat_at(queue, span.index) == any k in 0..position { span.repeats(spans[k], queue) }
-
-  prove every ahead in 0..span.index {
-    if queue[span.index].is_part_of(queue[ahead], false) {
-      any k in 0..position { span.repeats(spans[k], queue) }
-    }
-  } by {
-    prove has_span_at(spans, ahead)
-    if spans.find_where(cover => cover.index == ahead) is some(k) {
-      prove spans[k].start <= span.start
-      prove k < position and span.repeats(spans[k], queue)
-    }
-  }
 }

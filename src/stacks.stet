@@ -157,9 +157,6 @@ proof fn fronts_go_by_blocks(stages: [Stage], fronts: [Stage]) {
         } by {
           blocks_after_one_stage(stages, block)
         }
-      } else {
-        block = Int(fronts[0].is_first()) - 1
-        prove not is_front_of(block_of(fronts, block), block_of(stages, block))
       }
     }
   }
@@ -170,7 +167,6 @@ proof fn one_stage_in_common(stages: [Stage], fronts: [Stage]) {
   claim has_front_of_each(stages, fronts) == has_front_of_each(stages[1..], fronts[1..])
 
   shift = Int(stages[0].is_first())
-  prove blocks_in(fronts) == blocks_in(fronts[1..]) + shift
   prove every block in -1..blocks_in(fronts[1..]) {
     is_front_of(block_of(fronts[1..], block), block_of(stages[1..], block))
       == is_front_of(block_of(fronts, block + shift), block_of(stages, block + shift))
