@@ -77,8 +77,10 @@ inline fn make_each<T>(count: Size, in_parallel: Bool, make: pure fn(Int) -> T) 
   if in_parallel { parallel.filled_by(count, make) } else { List.filled_by(count, make) }
 }
 
-// The indexes of those that share their loudness and whole length with another. A whole note's id
-// takes a pass over it, and this spares most notes that.
+// All of a note's copies have one outline. Unlike a whole note's id, it takes no pass to find.
+fn Note.outline(self) -> (u8, u32) { (@loudness(), @whole_sample_count()) }
+
+// The indexes of those that share their outline with another. Only these need their ids.
 fn suspects_in(queue: [Note]) -> List<Size> {
   claim never panics
   claim are_suspects_in(result, queue)
@@ -87,13 +89,12 @@ fn suspects_in(queue: [Note]) -> List<Size> {
   for at, note in queue {
     invariant every _, count in counts { count >= 1 }
     invariant every i in 0..at {
-      counts.has((queue[i].loudness(), queue[i].whole_sample_count())) and every j in 0..i {
-        not look_alike(queue[i], queue[j])
-          or counts[(queue[i].loudness(), queue[i].whole_sample_count())] > 1
+      counts.has(queue[i].outline()) and every j in 0..i {
+        queue[i].outline() != queue[j].outline() or counts[queue[i].outline()] > 1
       }
     }
 
-    counts.increment((note.loudness(), note.whole_sample_count()))
+    counts.increment(note.outline())
   }
 
   var suspects = List<Size>()
@@ -102,11 +103,9 @@ fn suspects_in(queue: [Note]) -> List<Size> {
       index < i and every k in 0..at { suspects[k] < index }
     }
 
-    invariant every j in 0..i {
-      counts[(queue[j].loudness(), queue[j].whole_sample_count())] <= 1 or suspects.has(j)
-    }
+    invariant every j in 0..i { counts[queue[j].outline()] <= 1 or suspects.has(j) }
 
-    if counts[(note.loudness(), note.whole_sample_count())] > 1 { suspects.push(i) }
+    if counts[note.outline()] > 1 { suspects.push(i) }
   }
 
   suspects
@@ -122,14 +121,13 @@ fn span_of(queue: [Note], index: Size) -> Span {
   Span { index, start, end: start + block_count(note.sample_count) }
 }
 
-// For each span, where the run begins of those just before it that all end sooner than it does.
+// For each span, how far back a search may skip, since all in between end sooner than it does.
 fn skips_for(spans: [Span]) -> List<Size> {
   claim never panics
   claim result.size == spans.size and are_skips_for(result, spans)
 
   var skips = List<Size>()
   for at, span in spans { skips.push(skip_back(at, span.end, spans, skips)) }
-
   skips
 }
 
@@ -141,12 +139,7 @@ fn skip_back(from: Size, end: Int, spans: [Span], skips: [Size]) -> Size {
   claim result == 0 or spans[result - 1].end >= end
 
   var at = from
-  while at > 0 and spans[at - 1].end < end {
-    decreases at
-
-    at = skips[at - 1]
-  }
-
+  while at > 0 and spans[at - 1].end < end { at = skips[at - 1] }
   at
 }
 
@@ -170,6 +163,7 @@ fn marks_in(stages: [u8], count: Int) -> List<Size> {
   marks
 }
 
+// Tries the spans that cover this one, nearest first, since a repeat is usually next to its twin.
 fn is_held_at(
   position: Size,
   spans: [Span],
