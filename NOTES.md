@@ -20,7 +20,7 @@
 14. What's sent fits the link, and has lost no needed stage. What waits loses no stage.
 15. Sending never fails, and never repeats or reorders a block. It loses none, except for the copies in the repeats that it drops. With eight stages, a link of 60 bytes always sends something if anything waits.
 16. A note or piece is a repeat if a single one ahead of it in the queue is from the same note, covers all of its samples and has all of its stages. Sending drops every repeat before it chooses what to take, even if the link has no room.
-17. A queue with no repeats is sent exactly as it was before repeats were dropped. Whatever is dropped, the rest keeps its order.
+17. Looking for repeats changes nothing in how a queue with none is sent. Whatever is dropped, the rest keeps its order.
 
 ## Other rules
 - Of stages that help equally, the one that's later in the queue or in its note is cut first.

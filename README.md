@@ -40,7 +40,7 @@ fn main() {
 | `codec.decode(note)` | Plays what's left of a note. | `WrongCodec` |
 | `note.trim(max_size)` | Trims one note to at most that many bytes. | `NoRoom`, and changes nothing |
 | `trim_queue(edit notes, max_size)` | Trims several notes to that total. | `NoRoom`, and changes nothing |
-| `send(edit queue, link_bytes, least_level)` | Returns what to send now, and leaves the rest in the queue. | |
+| `send(edit queue, link_bytes, least_level)` | Drops repeats, returns what to send now, and leaves the rest in the queue. | |
 | `join(pieces)` | Makes a whole `Note` of its pieces. | `Mismatched` or `Missing` |
 | `note.is_piece`, `note.start()`, `note.whole_sample_count()` | Whether it's a piece, the sample that it starts at, and the whole note's length. | |
 | `note.id()` | The id that a note, its trims and all their pieces share. | |
@@ -87,7 +87,7 @@ fn main() {
 
 **A piece** is one or more consecutive blocks of a note. It's a `Note` too, so the same calls read, write, trim, send and play it. It takes 28 bytes beside its stages, where a whole note takes 16. It plays just the `sample_count` samples that it covers. They're those that the joined note would play with the same stages, except within 32 samples of a cut. Older versions refuse a piece as `Unreadable`.
 
-**Sending** takes a least level from 0 to 128. A block *needs* its first stage, and each later stage that records at least that level.
+**Sending** takes a least level from 0 to 128. A block *needs* its first stage, and each later stage that records at least that level. Once any repeats are dropped, as described below:
 
 1. From the front of the queue, each note or piece is taken as it is, while the needed stages of all that's taken fit the link, with 16 or 28 bytes for each.
 2. The first that doesn't fit is cut in two. As many of its leading blocks as fit are taken as a piece, and the rest waits as a piece. If no block fits, it waits uncut.
@@ -102,6 +102,13 @@ fn main() {
 Those figures are from bench/main.stet, for an hour of synthetic speech over full links of 6,000 bytes. A link with bytes to spare gives better sound.
 
 With eight stages, a link of 60 bytes always sends something. But a block that needs more than the link has holds up the whole queue, and a forged note can have a block of any size. So if `send` returns nothing while notes wait, trim the first of them or drop it.
+
+**Sending drops repeats,** such as those that arrive when an acknowledgement was lost. A note or piece is a *repeat* if a single one ahead of it in the queue, however far ahead, is from the same note, covers all of its samples and has all of its stages. As in joining, the same note means the same id, codec, loudness and whole length. So a note's copies, trims and pieces are all repeats if they're behind it.
+
+- A repeat is neither sent nor left waiting, and takes none of the link's room. It goes even if the link has no room for anything. The rest keeps its order.
+- What's only partly covered stays as it is. So does what's covered only by several together, or only by one behind it.
+- A copy also stays if it has any stage that the one ahead lacks, as a full note does behind its own trim. Dropping it would lose that stage, so both cross the link.
+- Sending remembers nothing, so a note that's queued again after it was sent is sent again. `trim_queue` drops nothing.
 
 **Joining** takes pieces in any order, and they may repeat or overlap. A whole note counts as a piece that covers everything. Each block gets the most stages that any copy of it has. It fails with `Mismatched` if the pieces are from different notes, or two copies of a block disagree on a stage that both have. Otherwise, if a block is missing, it fails with `Missing`, whose `sample` is the first that's missing.
 
@@ -155,7 +162,9 @@ bench/week.stet times a valley's busy week. These are medians on a shared server
 | They decode it whole, at 16 kbit/s and at 8 | 930 ms | 210 ms |
 | Training on 30 minutes | 2,400 ms | 770 ms |
 
-Sending those queues takes half as long as trimming them at level 0, and up to one and a half times as long at level 70. Cutting a note in two takes a copy and a few more passes over it. That only shows if one note is most of the queue: an hour's note takes up to 20 ms to send, and 2 or 3 to trim. Joining it takes 30 ms.
+Those queues hold each note six times, and sending one takes about 1.2 times as long as trimming it. bench/repeats.stet compares the two on other queues of thousands. At level 70, sending takes about 1.3 times as long if the notes have different lengths, and about twice as long if they have one length, are tiny or are trims of each other. The worst of its cases take 2.5 to 3 times as long. Each call looks for repeats in the whole queue, however narrow the link. Copies that cover the same samples under one id, and aren't repeats, are each compared with all the others, so 3,000 forged ones of 6,000 bytes can take a second.
+
+Cutting a note in two takes a copy and a few more passes over it. That only shows if one note is most of the queue: an hour's note takes up to 20 ms to send, and 2 or 3 to trim. Joining it takes 30 ms.
 
 A note takes as much memory as its bytes did before it was trimmed, and so does the piece of it that waits. Joining takes up to about three times its pieces' bytes, or ten times if they have only first stages. A codec takes 1.2 MB, and training takes about 37 MB beside its recordings. Without AVX-512, encoding takes about twice as long.
 
@@ -173,10 +182,11 @@ Trimming (the claims are on `trim_queue` in voicetrim.stet, and on `Note.trim`):
 - A trim fails exactly when the headers and first stages don't fit. It then changes nothing, and `NoRoom.min_size` is the smallest size that would succeed.
 - No stage is cut while a later stage that records less help stays anywhere in the queue.
 
-Sending (the claims are on `send` in voicetrim.stet):
+Sending (the claims are on `send` in voicetrim.stet, and on `drop_repeats` in src/repeats.stet):
 
+- Exactly the repeats are dropped, and the rest keeps its order. Every stage that's dropped is still in one that stays, and the search leaves a queue with no repeats as it was.
 - What's sent fits the link, and has lost no needed stage. What waits loses no stage.
-- No block is lost, repeated or reordered. Each keeps its note's id and its place in that note, and loses only its last stages.
+- Apart from the repeats, no block is lost, repeated or reordered. Each keeps its note's id and its place in that note, and loses only its last stages.
 - If no block of the first note has over eight stages, a link of 60 bytes sends something.
 
 Joining (the claims are on `join`):
@@ -190,7 +200,7 @@ Several calls in a row (proved.stet):
 - A note reads back exactly as it was written, with either call for writing and either for reading.
 - A queue that crosses any number of relays arrives as if it had been trimmed once, for the narrowest link. A note that waits among different notes at each relay arrives as if it had been trimmed once, to the size that it arrives at.
 - If every relay has room for the first stages, the codec that encoded a note plays what arrives, for as many samples as were recorded. That a handset's copy of the codec is the same as the sender's is only tested.
-- However relays cut, trim, resend and reorder a note among notes with other ids, all the pieces with its id join into a note of the same length, with every first stage, and no stage without those before it. If no relay cut any stage, it has exactly the bytes that were sent.
+- However relays cut, trim, resend and reorder a note among notes with other ids, all the pieces with its id join into a note of the same length, with every first stage, and no stage without those before it. If no relay cut any stage, it has exactly the bytes that were sent, whatever repeats were dropped.
 
 A stranger's bytes:
 

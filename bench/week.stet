@@ -130,7 +130,8 @@ fn run_frugal_relay(sent: [List<u8>]) {
   report([relaying], checksum)
 }
 
-// The same week, for a relay that leaves waiting what wouldn't arrive clearly.
+// The same week, for a relay that leaves waiting what wouldn't arrive clearly. It drops most of
+// each queue as repeats, so bench/repeats.stet times queues that have none.
 fn run_sending_relay(sent: [List<u8>], least_level: LeastLevel) {
   var sending = Part { name: "relay sends at level {least_level}" }
   var rng = random.new(1), checksum = u32(0)
