@@ -162,9 +162,9 @@ bench/week.stet times a valley's busy week. These are medians on a shared server
 | They decode it whole, at 16 kbit/s and at 8 | 930 ms | 210 ms |
 | Training on 30 minutes | 2,400 ms | 770 ms |
 
-Those queues hold each note six times, and sending one takes about 1.2 times as long as trimming it. bench/repeats.stet compares the two on other queues of thousands. At level 70, sending takes about 1.3 times as long if the notes have different lengths, and about twice as long if they have one length, are tiny or are trims of each other. The worst of its cases take 2.5 to 3 times as long. Each call looks for repeats in the whole queue, however narrow the link. Copies that cover the same samples under one id, and aren't repeats, are each compared with all the others, so 3,000 forged ones of 6,000 bytes can take a second.
+Those queues hold each note six times, and sending one takes about 1.2 times as long as trimming it. bench/repeats.stet compares the two on other queues of thousands. At level 70, sending takes about 1.3 times as long if the notes have different lengths, and about twice as long if they have one length or are tiny. Two of its cases take 2 to 3.5 times as long: every note followed by a trim of itself, and a long note followed by thousands of its own pieces. Each call looks for repeats in the whole queue, however narrow the link.
 
-Cutting a note in two takes a copy and a few more passes over it. That only shows if one note is most of the queue: an hour's note takes up to 20 ms to send, and 2 or 3 to trim. Joining it takes 30 ms.
+Copies that cover the same samples under one id, and aren't repeats, are each compared with all the others, so 3,000 forged ones of 6,000 bytes can take a second. Cutting a note in two takes a copy and a few more passes over it. That only shows if one note is most of the queue: an hour's note takes up to 20 ms to send, and 2 or 3 to trim. Joining it takes 30 ms.
 
 A note takes as much memory as its bytes did before it was trimmed, and so does the piece of it that waits. Joining takes up to about three times its pieces' bytes, or ten times if they have only first stages. A codec takes 1.2 MB, and training takes about 37 MB beside its recordings. Without AVX-512, encoding takes about twice as long.
 
