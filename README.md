@@ -180,11 +180,11 @@ Trimming (the claims are on `trim_queue` in voicetrim.stet, and on `Note.trim`):
 - A stage is never kept without those before it.
 - What's trimmed fits the bytes given, with no room for a stage that was cut.
 - A trim fails exactly when the headers and first stages don't fit. It then changes nothing, and `NoRoom.min_size` is the smallest size that would succeed.
-- No stage is cut while a later stage that records less help stays anywhere in the queue.
+- Apart from first stages, those that record the least help are cut first, wherever they are in the queue.
 
 Sending (the claims are on `send` in voicetrim.stet, and on `drop_repeats` in src/repeats.stet):
 
-- Exactly the repeats are dropped, and the rest keeps its order. Every stage that's dropped is still in one that stays, and the search leaves a queue with no repeats as it was.
+- Every repeat is dropped, and no other note or piece. The rest keeps its order. Dropping loses no stage, since a copy that stays has them all.
 - What's sent fits the link, and has lost no needed stage. What waits loses no stage.
 - Apart from the repeats, no block is lost, repeated or reordered. Each keeps its note's id and its place in that note, and loses only its last stages.
 - If no block of the first note has over eight stages, a link of 60 bytes sends something.
@@ -192,15 +192,24 @@ Sending (the claims are on `send` in voicetrim.stet, and on `drop_repeats` in sr
 Joining (the claims are on `join`):
 
 - It fails with `Mismatched` exactly when the pieces differ in their id, codec, loudness or whole length, or two copies of a block disagree on a stage that both have. An id has 32 bits and doesn't cover later stages, so two notes can share one.
-- Otherwise it gives the first missing sample, or else a whole note in which each block is the longest copy of it.
+- Otherwise, if a block is missing, it fails with `Missing` and the first missing sample. If none is, it gives a whole note, in which each block has the most stages that any copy of it has.
 
 Several calls in a row (proved.stet):
 
 - Trimming a note or a queue twice gives the same bytes as trimming it once to the smaller size.
 - A note reads back exactly as it was written, with either call for writing and either for reading.
-- A queue that crosses any number of relays arrives as if it had been trimmed once, for the narrowest link. A note that waits among different notes at each relay arrives as if it had been trimmed once, to the size that it arrives at.
+
+Any number of relays that only call `trim_queue` (proved.stet):
+
+- A queue arrives as if it had been trimmed once, for the narrowest link. A note that waits among different notes at each relay arrives as if it had been trimmed once, to the size that it arrives at.
 - If every relay has room for the first stages, the codec that encoded a note plays what arrives, for as many samples as were recorded. That a handset's copy of the codec is the same as the sender's is only tested.
-- However relays cut, trim, resend and reorder a note among notes with other ids, all the pieces with its id join into a note of the same length, with every first stage, and no stage without those before it. If no relay cut any stage, it has exactly the bytes that were sent, whatever repeats were dropped.
+
+Any number of relays that may also call `send`, resend and reorder (proved.stet):
+
+- If all of a note's pieces arrive, and no other note has its id, they join into a note of the same length. It has every first stage, and no stage without those before it.
+- If no relay cut any stage, it has exactly the bytes that were sent, whatever repeats were dropped.
+
+That the codec plays those pieces, and the note that they join into, is only tested. Each piece is trimmed for its own link, so that note may sound worse than one that was trimmed once to the same size.
 
 A stranger's bytes:
 
@@ -211,10 +220,10 @@ A stranger's bytes:
 
 Training fails with `NoSound` exactly when every sample of every recording is 0.
 
-The search for the nearest code, if no value in its vectors is beyond a million:
+Encoding and training search a codebook for the entry that best matches a block, and do so in integers for speed. If no value in the block or the codebook is beyond a million:
 
-- Its integer sums never wrap, and each estimate is within `max_error` of the score that it stands for.
-- It finds the code that trying every entry in floats would, where scores that agree to about five digits count as equal.
+- The integer sums never overflow.
+- The search finds the entry that trying every one in floats would. Matches whose scores agree to about five digits count as equal.
 
 That the encoder and the trainer stay within that limit isn't proved. A codec's values stop at 65,504, and the tests include codecs of the largest.
 
