@@ -38,3 +38,12 @@ test "an old codec codes a knock as well as it did" {
     expect signal_to_noise(samples, codec.decode(codec.encode(samples))) >= old_quality - 0.5
   }
 }
+
+test "an old codec encodes and plays exactly as it did" {
+  codec = Codec.from_bytes(old_codec)
+  note = codec.encode(babble(101, seconds: 2, peak: 2500.0) + pause(8000, 25) + knock(800))
+  var played = List<u8>()
+  played.put_le16s(codec.decode(note), sample => u16.wrap(sample))
+  expect crc.crc32c(0, note.to_bytes()) == 0x5061_cab8
+  expect crc.crc32c(0, played) == 0x1aef_b255
+}
