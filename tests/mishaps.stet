@@ -14,5 +14,9 @@ pub fn knock(size: Size, amplitude: F64 = 30_000.0, hertz: F64 = 100.0) -> List<
 
 pub fn pause(size: Size, room_noise: Int = 0) -> List<i16> {
   var rng = random.new(1)
-  List.filled_by(size, _ => i16(rng.between(-room_noise, room_noise)))
+  white_noise(size, room_noise, edit rng)
+}
+
+pub fn white_noise(size: Size, amplitude: Int, edit rng: random.Rng) -> List<i16> {
+  List.filled_by(size, _ => i16(rng.between(-amplitude, amplitude)))
 }

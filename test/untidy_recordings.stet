@@ -1,0 +1,72 @@
+// Checks that recordings with knocks and pauses train about as good a codec as their speech alone.
+
+import error
+import random
+import voicetrim { Codec, TrainingOptions }
+import ../demo/voices { babble, sample_rate, signal_to_noise }
+import ../tests/mishaps { white_noise }
+
+const minute = 60 * sample_rate
+
+// How a codec is trained, and on how many new speakers it's tried.
+pub data Trial { options: TrainingOptions, speaker_count: Size }
+
+// The mean signal to noise untrimmed, at 16 kbit/s and at 8.
+pub fn Trial.scores(self, recordings: [List<i16>]) -> [F64; 3] {
+  codec = voicetrim.train(recordings, @options)
+  var scores = [0.0; 3]
+  for speaker in 101..101 + @speaker_count {
+    speech = babble(speaker, seconds: 10)
+    var note = codec.encode(speech)
+    for i, size in [note.size(), 20_000, 10_000] {
+      note.trim(size)
+      scores[i] += signal_to_noise(speech, codec.decode(note)) / F64(@speaker_count)
+    }
+  }
+
+  scores
+}
+
+pub fn is_as_good(name: Str, scores: [F64], baseline: [F64], tolerance: F64) -> Bool {
+  losses = List.filled_by(scores.size, i => baseline[i] - scores[i])
+  if losses.all(loss => loss <= tolerance) { return true }
+  Log.line("{name}: the scores fall by {losses.map(loss => loss.to_fixed(1)).join(", ")} dB")
+  false
+}
+
+pub fn clean_recordings() -> List<List<i16>> {
+  List.filled_by(30, speaker => babble(speaker, seconds: 10, peak: 2500.0))
+}
+
+type Example = claps | claps_in_the_middle | long_claps | minutes_of_noise | an_hour_of_noise
+
+fn Example.added_to(self, speech: [i16], number: Int) -> List<i16> {
+  var rng = random.new(number)
+  half = speech.size / 2
+  match self {
+    :claps => speech + white_noise(800, 25_000, edit rng)
+    :claps_in_the_middle => speech[..half] + white_noise(800, 25_000, edit rng) + speech[half..]
+    :long_claps => speech + white_noise(2400, 25_000, edit rng)
+    :minutes_of_noise => speech + white_noise(minute, 25, edit rng)
+    :an_hour_of_noise =>
+      speech + white_noise(if number == 0 { 60 * minute } else { 0 }, 8, edit rng)
+  }
+}
+
+pub fn Trial.check(self) {
+  clean = clean_recordings()
+  baseline = @scores(clean)
+  spoiled_examples = Example.all.count(example => {
+    recordings = List.filled_by(clean.size, i => example.added_to(clean[i], i))
+    not is_as_good(example.name, @scores(recordings), baseline, tolerance: 1.0)
+  })
+
+  if spoiled_examples > 0 {
+    fail error.other("{spoiled_examples} examples spoil the codec")
+  }
+}
+
+// slow/untidy_recordings.stet trains with the default options.
+fn main() {
+  Trial { options: TrainingOptions { max_blocks: 10_000, rounds: 3 }, speaker_count: 3 }.check()
+}
