@@ -1,4 +1,4 @@
-// Trains with the default options, which the gate hasn't time for.
+// Trains with the default options, and draws more cases than the gate has time for.
 //
 //   stet build slow/untidy_recordings.stet -o tmp/untidy_recordings && tmp/untidy_recordings
 
@@ -37,5 +37,5 @@ fn check_clean_recordings(trial: Trial) {
 fn main() {
   trial = Trial { options: TrainingOptions {}, speaker_count: 10 }
   check_clean_recordings(trial)
-  trial.check()
+  trial.check(draw_count: 60)
 }

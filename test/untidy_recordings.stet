@@ -4,7 +4,7 @@ import error
 import random
 import voicetrim { Codec, TrainingOptions }
 import ../demo/voices { babble, sample_rate, signal_to_noise }
-import ../tests/mishaps { white_noise }
+import ../tests/mishaps { Timbre, knock_sizes, white_noise }
 
 const minute = 60 * sample_rate
 
@@ -53,7 +53,40 @@ fn Example.added_to(self, speech: [i16], number: Int) -> List<i16> {
   }
 }
 
-pub fn Trial.check(self) {
+// Five minutes of speech, cut into recordings of any length, with knocks and pauses up to the edges
+// of README.md's limits. All have the same kinds of sound in them, since that does the most harm.
+fn Trial.survives_draw(self, seed: Int) -> Bool {
+  var rng = random.new(seed)
+  seconds = [3, 10, 300, 5, 60][seed % 5]
+  peak = [500, 2500, 20_000][rng.below(3)]
+  knock_peak = [peak / 2, min(4 * peak, 32_767), 32_767][rng.below(3)]
+  (knock, noise) = (Timbre.drawn(edit rng), Timbre.drawn(edit rng))
+  pause_count = [0, 1, seconds / 2][rng.below(3)]
+
+  clean = List.filled_by(300 / seconds, i => babble(1000 * (seed + 1) + i, seconds, F64(peak)))
+  untidy = clean.map(speech => {
+    var parts = speech.chunks(sample_rate).map(second => copy second)
+
+    // The first three seconds have no pause in them.
+    for _ in 0..pause_count {
+      size = rng.below(10 * speech.size / pause_count)
+      parts[rng.between(2, seconds - 1)].extend(noise.sound(size, peak / 100, edit rng))
+    }
+
+    span = min(seconds, 10)
+    for first in 0..seconds by span {
+      for size in knock_sizes(span * sample_rate / 30, edit rng) {
+        parts[first + rng.below(span / 2)].extend(knock.sound(size, knock_peak, edit rng))
+      }
+    }
+
+    parts.flatten()
+  })
+
+  is_as_good("seed {seed}", @scores(untidy), @scores(clean), tolerance: 1.5)
+}
+
+pub fn Trial.check(self, draw_count: Size) {
   clean = clean_recordings()
   baseline = @scores(clean)
   spoiled_examples = Example.all.count(example => {
@@ -61,12 +94,18 @@ pub fn Trial.check(self) {
     not is_as_good(example.name, @scores(recordings), baseline, tolerance: 1.0)
   })
 
-  if spoiled_examples > 0 {
-    fail error.other("{spoiled_examples} examples spoil the codec")
+  var spoiled_draws = 0
+  for seed in 0..draw_count {
+    if not @survives_draw(seed) { spoiled_draws += 1 }
+  }
+
+  if spoiled_examples + spoiled_draws > 0 {
+    fail error.other("{spoiled_examples} examples and {spoiled_draws} drawn cases spoil the codec")
   }
 }
 
-// slow/untidy_recordings.stet trains with the default options.
+// slow/untidy_recordings.stet trains with the default options, and draws more.
 fn main() {
-  Trial { options: TrainingOptions { max_blocks: 10_000, rounds: 3 }, speaker_count: 3 }.check()
+  trial = Trial { options: TrainingOptions { max_blocks: 10_000, rounds: 3 }, speaker_count: 3 }
+  trial.check(draw_count: 3)
 }
