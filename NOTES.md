@@ -11,9 +11,9 @@
 5. A trimmed queue fits the bytes available, and loses no stage that there was room for.
 6. No stage is cut while a later stage that records less help stays anywhere in what's trimmed with it.
 7. A note that's damaged by accident, or made with other codebooks by mistake, is refused and doesn't play as noise. Its checksum, its own id and its codec's id have 32 bits each, which guard against accidents and not against forgery. No note or piece, even a forged one, crashes a relay.
-8. Within the limits that README.md gives, a short knock or a long pause in my note hardly changes how well my speech, or anyone else's, arrives.
+8. Within the limits that README.md gives, a knock or a pause hardly changes how well anyone's speech arrives, whether it's in a note or in a training recording.
 9. A soft speaker gets about the same share of a link as a loud one.
-10. A note or a codec that has been written always reads, trims and plays the same, whichever version wrote it.
+10. A note or a codec that has been written always reads, trims and plays the same, whichever version wrote it. A change to training never changes what such a codec encodes.
 11. A piece is read, written, trimmed and played under the same rules as a note. A version from before pieces refuses one as unreadable.
 12. My note, its trims and all their pieces have one id, whichever relay cut them.
 13. However many relays cut and trim my note, all its pieces join into a note of the length that I recorded, with every first stage, and no stage without those before it. If no stage was cut, it has exactly the bytes that I sent.
@@ -37,6 +37,5 @@
 - A piece stays a piece until it's joined. Sending doesn't merge neighbors, or copies that overlap.
 - Neither a codec nor a note records a sample rate. All who share a codec use the rate that it was trained at.
 - A sample that decodes beyond 16 bits is clipped.
-- Training weighs each recording against the loudness of its speech, found as a note's is.
-- Training passes over blocks whose samples are all 0, and they don't count toward `max_blocks`.
+- Training passes over blocks whose samples are all 0, even beside speech. Neither they nor the knocks and pauses count toward `max_blocks`.
 - The same recordings and options always train the same codec, on any number of cores.

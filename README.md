@@ -49,13 +49,32 @@ fn main() {
 | `to_bytes()`, `from_bytes(bytes)` | Writes or reads a `Note` or a `Codec`, with a checksum. | `Unreadable` |
 | `Note.from_owned_bytes(bytes)`, `note.into_bytes()` | The same with no copy, for a relay that's finished with the list or the note, as in `for bytes in take waiting`. | `Unreadable` |
 
-Train on every kind of sound that notes will hold, including the hiss of an "s". One weak stage may mute the rest of its block, so a sound that the recordings lack, such as a whistle, may arrive as near silence. Leave out recordings of nothing but room noise, since each counts as much as one of speech.
-
 Neither a codec nor a note records a sample rate, so all who share a codec must use the rate that it was trained at. Sound at another rate is coded with no warning.
 
 Nothing here stops a dishonest sender. The checksums and the ids catch accidents, but they're easy to forge, and a note may then play as noise. A relay also trusts the help that a note records, so one that overstates it can push the others down to their first stages, or keep them waiting.
 
 The formats are described at the top of src/notes.stet and src/codecs.stet.
+
+## Training
+
+Train on every kind of sound that notes will hold, including the hiss of an "s". One weak stage may mute the rest of its block, so a sound that the recordings lack, such as a whistle, may arrive as near silence.
+
+**Training learns only from sound that's about as loud as its recording's speech, or softer and right beside it.**
+
+- A recording's *lasting peak* is the highest that a sixth of its blocks reach, in its loudest four seconds. Blocks of zeros don't count.
+- A block that peaks at over eight times that is a knock, and is passed over. So is a pause, where nothing within 0.1 s reaches an eighth of it. An "s" stays, since it's beside a vowel.
+- A block weighs as much as the stages so far have left of it, against its recording's lasting peak. But the heaviest third all weigh the same, so a softer knock counts for no more than a vowel.
+
+A loud clap after every ten seconds of speech costs the codec 0.1 dB, and an hour in a quiet room costs nothing. Within these limits, knocks and pauses of any kind together cost it at most 2 dB, at 8 kbit/s and above. That was measured on five minutes of synthetic speech at 8 kHz, with the default options. Fewer blocks or rounds can double the loss.
+
+- **Knocks may last a third of a second in any ten seconds of speech,** or a thirtieth of the speech in a shorter recording. Count each as 25 ms longer than it is. They may be of any loudness.
+- **No sample in a pause may be over a hundredth of the speech's peak,** which is its largest sample. A pause may be of any length.
+- **A recording needs three seconds of speech with no pause in them,** and may have one pause for every two seconds of speech. A gap of under half a second is part of the speech, and a knock in a pause makes it two.
+
+Beyond those limits there's no warning, so cut such sound out before you train:
+
+- A sound that's much louder than the speech and lasts over 0.6 s is taken for the speech, and the rest of that recording may be passed over. In one recording of thirty that cost 0.1 dB. In all thirty it cost 16.
+- Louder noise is learned from, and so is the noise in a recording with little or no speech. A lone word in room noise is taken for a knock. Beside five minutes of speech, a minute of nothing but room noise cost 3 dB, and an hour of it 13.
 
 ## Sending in pieces
 
@@ -237,7 +256,8 @@ That the encoder and the trainer stay within that limit isn't proved. A codec's 
 - A stage helps its block at least as much as it records. What's played may gain less, or even lose a little, where it's clipped or the note ends partway through a block.
 - A soft speaker's share of a link, and all that's said above about knocks and pauses. slow/fair_shares.stet tries more cases than `stet test --scripts` does.
 - A note and a codec that an earlier version wrote still trim and play as they did.
-- Training learns from as many blocks of sound as were asked for, if there are that many, and improves the sound.
+- Training learns from as many blocks of speech as were asked for, if there are that many, and improves the sound.
+- Training's rule for knocks and pauses, and its limits. slow/untidy_recordings.stet tries more cases than `stet test --scripts` does.
 - Training and encoding don't panic, and come to an end.
 
 That the encoder writes one first stage for each block, and its stages in a valid order, is checked on every call.

@@ -37,5 +37,5 @@ fn check_clean_recordings(trial: Trial) {
 fn main() {
   trial = Trial { options: TrainingOptions {}, speaker_count: 10 }
   check_clean_recordings(trial)
-  trial.check(draw_count: 60)
+  trial.check(draw_count: 60, draw_tolerance: 1.5)
 }

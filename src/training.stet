@@ -2,11 +2,13 @@
 
 import parallel
 import random
+import sorted
 import ./blocks { Block, Starts }
 import ./clustering
 import ./codebooks { Codebook }
 import ./codecs { Codec }
 import ./levels { Scale }
+import ./speech
 import ./stage_coders { StageCoder }
 import ./stages { Stage, codes_per_stage }
 import ./vectors
@@ -38,7 +40,8 @@ type Learned { coder: StageCoder, stages: List<Stage> }
 // The blocks that are being learned from, partway through being encoded.
 type Material {
   recordings: [List<i16>],
-  scales: List<Scale>,  // There's one for each recording.
+  scales: List<Scale>,       // There's one for each recording.
+  lasting_peaks: List<u16>,  // There's one of these too.
   places: List<Place>,
   learned: List<Learned> = [],
 }
@@ -51,6 +54,7 @@ pub fn train(recordings: [List<i16>], options: TrainingOptions = TrainingOptions
   var material = Material {
     recordings,
     scales: parallel.map(recordings, samples => Scale(levels.loudness_of(samples))),
+    lasting_peaks: parallel.map(recordings, samples => speech.lasting_peak(samples)),
     places: choose_blocks(recordings, options.max_blocks, edit rng),
   }
 
@@ -67,6 +71,7 @@ pub fn train(recordings: [List<i16>], options: TrainingOptions = TrainingOptions
       )
     })
 
+    cap_weights(edit weights)
     material.learned.push(material.learn_stage(edit targets, weights, options.rounds, edit rng))
   }
 
@@ -75,7 +80,7 @@ pub fn train(recordings: [List<i16>], options: TrainingOptions = TrainingOptions
 
 spec fn start_count(runs: [Starts]) -> Int { runs.sum(run => run.end - run.first) }
 
-// Chooses among the blocks that have sound, since silence has nothing to teach.
+// Chooses among the blocks of speech, since knocks and pauses would take entries from them.
 //
 // A block may begin at any sample, which gives 64 times as many to choose from as encoding would.
 // Each start is taken with the chance that leaves just enough to take from the rest.
@@ -84,7 +89,11 @@ fn choose_blocks(recordings: [List<i16>], count: Count, edit rng: random.Rng) ->
     every sample in samples { sample == 0 }
   }
 
-  candidates = parallel.map(recordings, samples => blocks.starts_with_sound(samples))
+  candidates = parallel.map(recordings, samples => speech.starts_in(samples))
+  prove every i, samples in recordings {
+    (start_count(candidates[i]) == 0) == speech.is_silent(samples)
+  }
+
   total = candidates.sum(runs => runs.sum(run => run.end - run.first))
   var chosen = List<Place>(), starts_left = total
   for recording, runs in candidates {
@@ -130,11 +139,20 @@ fn Material.scales_of(self, batch: Size) -> List<Scale> {
 
 // Without a weight, the faint noise between words would take as many entries as the words do.
 simd fn Material.make_examples(self, batch: Size, edit targets: [Block], edit weights: [F32]) {
-  scales = @scales_of(batch)
+  places = @places.chunk_up_to(batch, batch_size)
   for n, residual in @residuals(batch) {
     targets[n] = vectors.direction(residual)
-    weights[n] = vectors.length(residual) / scales[n].gain(levels.typical_level)
+    weights[n] = vectors.length(residual) / F32(@lasting_peaks[places[n].recording])
   }
+}
+
+// The heaviest third all weigh the same. Stages take little off a clap, so after a few of them, one
+// that's soft enough to pass for speech would outweigh all that's left of the real speech.
+fn cap_weights(edit weights: [F32]) {
+  var ranked = copy weights
+  at = 2 * ranked.size / 3
+  sorted.select_nth(edit ranked, at, (a, b) => a < b)
+  for edit weight in weights { weight = min(weight, ranked[at]) }
 }
 
 // The codes that the targets choose here are those that the encoder would find for their blocks.

@@ -34,6 +34,13 @@ test "a short word after a long silence can be trained on" {
   expect train([recording], tiny).stage_count() == 1
 }
 
+test "any sound can be trained on, even if none of it is speech" {
+  (clap, zeros) = (noise(800, 25_000), List.filled(240_000, i16(0)))
+  recordings: List<List<i16>> = [[1], clap, zeros + clap + zeros]
+  for recording in recordings { expect train([recording], tiny).stage_count() == 1 }
+  expect train([zeros + zeros], tiny) fails NoSound {}
+}
+
 test "one sample is enough, even when the first stages leave nothing to learn" {
   sample: i16 = each(1, 1000, -32768)
   codec = train([[], [sample]], TrainingOptions { ..tiny, stages: 6 })

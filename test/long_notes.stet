@@ -30,7 +30,7 @@ fn main() {
   ensure(minute.size() == 240_016, "a minute takes 240,016 bytes")
 
   clear = relayed([minute], 6000, 70)
-  ensure(clear.size == 10, "it crosses in ten sends at level 70")
+  ensure(clear.size == 9, "it crosses in nine sends at level 70")
   played = codec.decode(voicetrim.join(clear))
   ensure(played.size == 480_000, "it keeps its length")
   ensure(voices.signal_to_noise(speech, played) >= 16.0, "it arrives at 16 dB or better")

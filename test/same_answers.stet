@@ -22,7 +22,7 @@ fn recording(speaker: Int, seconds: Size) -> List<i16> {
 fn main() {
   recordings = List.filled_by(8, speaker => recording(speaker, seconds: 2))
   codec = voicetrim.train(recordings, TrainingOptions { max_blocks: 5000, rounds: 3 })
-  ensure_checksum("the codec", codec.to_bytes(), 0x5606_08c1)
+  ensure_checksum("the codec", codec.to_bytes(), 0x33cf_7523)
 
   var sent = List<u8>(), played = List<u8>()
   for speaker in 8..16 {
@@ -34,6 +34,6 @@ fn main() {
     }
   }
 
-  ensure_checksum("the notes", sent, 0xfcaa_172c)
-  ensure_checksum("the sound", played, 0x6ea1_2fbd)
+  ensure_checksum("the notes", sent, 0xa832_e23a)
+  ensure_checksum("the sound", played, 0x201a_7f7a)
 }

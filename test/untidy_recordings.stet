@@ -55,7 +55,7 @@ fn Example.added_to(self, speech: [i16], number: Int) -> List<i16> {
 
 // Five minutes of speech, cut into recordings of any length, with knocks and pauses up to the edges
 // of README.md's limits. All have the same kinds of sound in them, since that does the most harm.
-fn Trial.survives_draw(self, seed: Int) -> Bool {
+fn Trial.survives_draw(self, seed: Int, tolerance: F64) -> Bool {
   var rng = random.new(seed)
   seconds = [3, 10, 300, 5, 60][seed % 5]
   peak = [500, 2500, 20_000][rng.below(3)]
@@ -83,10 +83,10 @@ fn Trial.survives_draw(self, seed: Int) -> Bool {
     parts.flatten()
   })
 
-  is_as_good("seed {seed}", @scores(untidy), @scores(clean), tolerance: 1.5)
+  is_as_good("seed {seed}", @scores(untidy), @scores(clean), tolerance)
 }
 
-pub fn Trial.check(self, draw_count: Size) {
+pub fn Trial.check(self, draw_count: Size, draw_tolerance: F64) {
   clean = clean_recordings()
   baseline = @scores(clean)
   spoiled_examples = Example.all.count(example => {
@@ -96,7 +96,7 @@ pub fn Trial.check(self, draw_count: Size) {
 
   var spoiled_draws = 0
   for seed in 0..draw_count {
-    if not @survives_draw(seed) { spoiled_draws += 1 }
+    if not @survives_draw(seed, draw_tolerance) { spoiled_draws += 1 }
   }
 
   if spoiled_examples + spoiled_draws > 0 {
@@ -104,8 +104,9 @@ pub fn Trial.check(self, draw_count: Size) {
   }
 }
 
-// slow/untidy_recordings.stet trains with the default options, and draws more.
+// A soft knock costs twice as much after so little training. slow/untidy_recordings.stet trains
+// with the default options, and draws more.
 fn main() {
   trial = Trial { options: TrainingOptions { max_blocks: 10_000, rounds: 3 }, speaker_count: 3 }
-  trial.check(draw_count: 3)
+  trial.check(draw_count: 3, draw_tolerance: 2.0)
 }

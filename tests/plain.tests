@@ -192,11 +192,41 @@ fn learn(targets: [Vector], weights: [F32], rounds: Int, edit rng: random.Rng) -
   book
 }
 
-fn starts_with_sound(recordings: [List<i16>]) -> List<(Int, Int)> {
+fn peak_of(samples: [i16]) -> Int { samples.map(sample => Int(sample).abs()).max() else 0 }
+
+fn lasting_peak(samples: [i16]) -> Int {
+  sound = samples.chunks(64).map(block => peak_of(block)).filter(peak => peak > 0)
+  size = min(sound.size, 500)
+  var lasting = 0
+  for start in 0..sound.size by 250 {
+    window = sound[min(start, sound.size - size)..][..size]
+    for peak in window {
+      if 6 * window.count(other => other >= peak) >= size { lasting = max(lasting, peak) }
+    }
+  }
+
+  lasting
+}
+
+// Silences the blocks that README.md's rule for training passes over.
+fn speech_of(samples: [i16]) -> List<i16> {
+  lasting = lasting_peak(samples)
+  var speech = copy samples
+  for start in 0..samples.size by 64 {
+    around = samples[max(start - 12 * 64, 0)..min(start + 13 * 64, samples.size)]
+    edit block = speech.chunk_up_to(start / 64, 64)
+    if 8 * peak_of(around) < lasting or peak_of(block) > 8 * lasting { block.fill(0) }
+  }
+
+  speech
+}
+
+fn starts_with_speech(recordings: [List<i16>]) -> List<(Int, Int)> {
   var starts = List<(Int, Int)>()
   for recording, samples in recordings {
+    speech = speech_of(samples)
     for start in 0..samples.size {
-      reached = samples[max(start - 32, 0)..min(start + 96, samples.size)]
+      reached = speech[max(start - 32, 0)..min(start + 96, samples.size)]
       if reached.any(sample => sample != 0) { starts.push((recording, start)) }
     }
   }
@@ -208,7 +238,7 @@ type Pending { residual: Vector, recording: Int, rank: u8? = none }
 
 pub fn train(recordings: [List<i16>], options: TrainingOptions) -> List<u8> {
   var rng = random.new(options.seed), pending = List<Pending>()
-  starts = starts_with_sound(recordings)
+  starts = starts_with_speech(recordings)
   for i, (recording, start) in starts {
     if rng.below(starts.size - i) < options.max_blocks - pending.size {
       pending.push(Pending { residual: block_at(recordings[recording], start), recording })
@@ -216,10 +246,13 @@ pub fn train(recordings: [List<i16>], options: TrainingOptions) -> List<u8> {
   }
 
   gains = recordings.map(samples => gains_at(loudness_of(samples)))
+  peaks = recordings.map(samples => F32(lasting_peak(samples)))
   var books = List<Book>()
   for _ in 0..options.stages {
     var targets = pending.map(block => direction(block.residual))
-    weights = pending.map(block => length(block.residual) / gains[block.recording][84])
+    sizes = pending.map(block => length(block.residual) / peaks[block.recording])
+    cap = sizes.sorted_by(size => size)[2 * sizes.size / 3]
+    weights = sizes.map(size => min(size, cap))
     for _ in 0..3 {
       book = learn(targets, weights, options.rounds, edit rng)
       for edit target in targets {

@@ -5,6 +5,7 @@ import random
 import voicetrim { Codec, Note, TrainingOptions }
 import ../demo/voices { babble }
 import ../src/fixtures { untrained_codec }
+import ./mishaps { knock, pause }
 import ./odd_queues
 import ./plain
 
@@ -34,6 +35,15 @@ test "speech is trained on and coded as the plain version does it" {
   codec = voicetrim.train(recordings, options)
   expect codec.to_bytes() == plain.train(recordings, options)
   expect_plain_coding(codec, babble(3, seconds: 2))
+}
+
+test "knocks and pauses are trained on as the plain version does it" {
+  set_time_limit(120s)
+  recordings: List<List<i16>> = [
+    pause(20_000, 25) + babble(1, seconds: 3, peak: 2500.0) + knock(800),
+  ]
+  options = TrainingOptions { stages: 2, max_blocks: 100, rounds: 2 }
+  expect voicetrim.train(recordings, options).to_bytes() == plain.train(recordings, options)
 }
 
 test "odd sounds are trained on and coded as the plain version does it" {
