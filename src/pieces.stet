@@ -2,6 +2,8 @@
 
 part of notes
 
+import cost
+
 // The sample of the whole note that this starts at, counted from 0.
 pub fn Note.start(self) -> u32 {
   if @is_piece { @bytes.load_le32(start_at) } else { 0 }
@@ -18,6 +20,9 @@ pub fn Note.id(self) -> u32 {
   claim never panics
   claim terminates
   claim result == @whole_id()
+
+  // Every call of send may ask for every note's id, so it mustn't take a pass over the stages.
+  claim cost.steps() <= 1
 
   if @is_piece { return @bytes.load_le32(id_at) }
 

@@ -3,10 +3,10 @@
 import error
 import random
 import voicetrim { Note }
-import ../tests/plain_pieces { PlainNote, random_note }
+import ../tests/plain_pieces { PlainNote, random_copy, random_note }
 
 const note_count = 1000
-const block_count = 400
+const block_count = 1250
 
 // Takes the best of a few runs, since other scripts share the machine.
 pub fn time_to_send(waiting: [Note], max_links: Int) -> Duration {
@@ -45,4 +45,17 @@ fn main() {
   baseline = time_of(List.filled_by(note_count, i => whole(blocks[i..], 64 * block_count - i)))
   alike = List.filled_by(note_count, i => whole(blocks[i..]))
   ensure_as_quick("notes of one length", time_of(alike), baseline)
+
+  // No sample of their blocks could tell these apart.
+  lookalikes = List.filled_by(note_count, i => {
+    var edited = copy blocks[..block_count]
+    edited[rng.below(block_count)] = blocks[block_count + i]
+    whole(edited)
+  })
+
+  ensure_as_quick("notes that differ in one block", time_of(lookalikes), baseline)
+
+  // Only its id can say which of the whole notes ahead of it a piece is from.
+  mixed = lookalikes.map(note => if rng.chance(0.3) { random_copy(note, edit rng) } else { note })
+  ensure_as_quick("those, with some cut or trimmed", time_of(mixed), baseline)
 }
