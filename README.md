@@ -115,7 +115,7 @@ fn main() {
 
 | Least level | 128 | 80 | 75 | 70 | 65 | 60 | 50 | 0 |
 |-|-|-|-|-|-|-|-|-|
-| Bytes a second of speech | 503 | 538 | 631 | 811 | 1,086 | 1,463 | 2,380 | 4,019 |
+| Bytes a second of speech | 503 | 538 | 631 | 810 | 1,083 | 1,453 | 2,363 | 4,019 |
 | Signal to noise, in dB | 9 | 11 | 14 | 17 | 21 | 25 | 30 | 30 |
 
 Those figures are from bench/main.stet, for an hour of synthetic speech over full links of 6,000 bytes. A link with bytes to spare gives better sound.
@@ -181,7 +181,9 @@ bench/week.stet times a valley's busy week. These are medians on a shared server
 | They decode it whole, at 16 kbit/s and at 8 | 930 ms | 210 ms |
 | Training on 30 minutes | 2,400 ms | 770 ms |
 
-Those queues hold each note six times, and sending one takes about 1.2 times as long as trimming it. bench/repeats.stet compares the two on other queues of thousands. At level 70, sending takes about 1.3 times as long if the notes have different lengths, and about twice as long if they have one length or are tiny. Two of its cases take 2 to 3.5 times as long: every note followed by a trim of itself, and a long note followed by thousands of its own pieces. Each call looks for repeats in the whole queue, however narrow the link.
+A whole note's id is worked out as it's read. That adds up to a sixth to those times for reading, or about 20 ns for a tiny note.
+
+Those queues hold each note six times, and sending one is quicker than trimming it. bench/repeats.stet compares the two on other queues of thousands. At level 70, sending takes about 1.5 times as long, and up to 2.5 times if the queue is full of tiny repeats. Each call looks at every note's id, however narrow the link. So emptying a queue of 3,000 notes of 30 s, over 12,000 links of 6,000 bytes, takes about a second, whether or not they have one length.
 
 Copies that cover the same samples under one id, and aren't repeats, are each compared with all the others, so 3,000 forged ones of 6,000 bytes can take a second. Cutting a note in two takes a copy and a few more passes over it. That only shows if one note is most of the queue: an hour's note takes up to 20 ms to send, and 2 or 3 to trim. Joining it takes 30 ms.
 
@@ -251,6 +253,7 @@ That the encoder and the trainer stay within that limit isn't proved. A codec's 
 - Codecs read back as they were written. The checksum catches flipped bits and missing bytes, and `Unreadable` gives the right reason.
 - The bytes are laid out as the formats describe.
 - Sending takes as much as its four rules say, and shares out the spare bytes as a trim does. It gives exactly what the plain version in tests/plain_pieces.stet does.
+- Notes of one length are sent about as quickly as others. slow/long_queues.stet tries 3,000 of them.
 - A piece plays the same samples as its note, except within 32 of a cut.
 - What a note sounds like. Training, encoding and decoding give exactly what the plain versions in tests/plain.tests do, and so do a stranger's codecs and notes.
 - A stage helps its block at least as much as it records. What's played may gain less, or even lose a little, where it's clipped or the note ends partway through a block.

@@ -11,7 +11,7 @@ import ./packed
 import ./stacks {
   are_blocks, begins_block, blocks_before, blocks_in, is_first_slot, last_depth, max_depth_of,
 }
-import ./stages { Stage, stage_size }
+import ./stages { Stage, level_count, stage_size }
 import ./vectors { group_size }
 
 // A note's length is stored in 32 bits, which is six days at 8 kHz.
@@ -237,7 +237,7 @@ simd fn Codec.play(self, stages: [u8], scale: Scale) -> List<Block> {
 
   spec unpacked = packed.unpack(stages)
   count = packed.count(stages)
-  var played = List.filled(1 + packed.survey(stages, stages).first_count, blocks.silence)
+  var played = List.filled(packed.tally(stages, level_count)[0], blocks.silence)
   var sums = [blocks.silence; group_size], depth: Size = 0, block = -1
   for start in 0..count by group_size {
     invariant block == blocks_before(unpacked, start) - 1

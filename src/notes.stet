@@ -45,6 +45,7 @@ pub type Note {
   pub readonly codec_id: u32,
   pub readonly sample_count: u32,  // A piece counts only the samples that it covers.
   pub readonly is_piece: Bool,
+  known_id: u32,  // A whole note's bytes don't hold its id, so it's worked out as they're read.
   bytes: List<u8>,
 }
   claim is_sealed(@bytes)
@@ -53,6 +54,7 @@ pub type Note {
     and @sample_count == @bytes.load_le32(sample_count_at)
   claim first_stages(@stages()).size == block_count(@sample_count)
   claim in_order(@stages())
+  claim @known_id == id_in(@bytes)
 
 fn header_size_for(is_piece: Bool) -> Size {
   if is_piece { piece_header_size } else { header_size }
@@ -182,11 +184,12 @@ pub fn Note.from_bytes(bytes: [u8]) -> Note fails Unreadable {
   claim if succeeds { result.size() == bytes.size and result.bytes == bytes }
 
   var copied = List<u8>()
-  check(bytes, should_copy: true, copied: edit copied)
+  known_id = check(bytes, should_copy: true, copied: edit copied)
   Note {
     codec_id: bytes.load_le32(codec_id_at),
     sample_count: bytes.load_le32(sample_count_at),
     is_piece: bytes.starts_with(piece_magic),
+    known_id,
     bytes: copied,
   }
 }
@@ -199,22 +202,24 @@ pub fn Note.from_owned_bytes(take bytes: List<u8>) -> Note fails Unreadable {
   claim if succeeds { result.bytes == old bytes }
 
   var unused = List<u8>()
-  check(bytes, should_copy: false, copied: edit unused)
+  known_id = check(bytes, should_copy: false, copied: edit unused)
   Note {
     codec_id: bytes.load_le32(codec_id_at),
     sample_count: bytes.load_le32(sample_count_at),
     is_piece: bytes.starts_with(piece_magic),
+    known_id,
     bytes,
   }
 }
 
-// Fails unless the bytes are a note. Trimming goes by rank alone, so it's the order checked here
-// that stops it from keeping a stage without those before it.
-fn check(bytes: [u8], should_copy: Bool, edit copied: List<u8>) fails Unreadable {
+// Fails unless the bytes are a note, and returns its id. Trimming goes by rank alone, so it's the
+// order checked here that stops it from keeping a stage without those before it.
+fn check(bytes: [u8], should_copy: Bool, edit copied: List<u8>) -> u32 fails Unreadable {
   require copied.is_empty()
   claim never panics
   claim succeeds == is_note(bytes)
   claim if succeeds and should_copy { copied == bytes }
+  claim if succeeds { result == id_in(bytes) }
 
   is_piece = bytes.starts_with(piece_magic)
   start = header_size_for(is_piece)
@@ -231,18 +236,31 @@ fn check(bytes: [u8], should_copy: Bool, edit copied: List<u8>) fails Unreadable
   if should_copy { copied.reserve_exact(bytes.size) }
   spec unpacked = packed.unpack(stages)
   var first_count = Int(opens_a_block), has_rise = false, surveyed = min(count, 1)
-  var checksum = u32(0), done: Size = 0
+  var checksum = u32(0), done: Size = 0, firsts = [u8(0); stage_size * chunk_size]
+  var id = if is_piece {
+    bytes.load_le32(id_at)
+  } else {
+    crc.crc32(0, bytes[..start + stage_size * Int(opens_a_block)])
+  }
+
   while surveyed < count {
     invariant first_count == count_from(unpacked[..surveyed], level_count)
     invariant has_rise == not packed.never_rises(unpacked, surveyed)
     invariant checksum == crc.crc32_of(0, bytes[..done])
+    invariant id
+      == if is_piece { id_in(bytes) } else { id_from(bytes[..start], unpacked[..surveyed]) }
 
     next = min(surveyed + chunk_size, count)
-    found = packed.survey(stages[stage_size * (surveyed - 1)..stage_size * next], copied)
+    found =
+      packed.survey(stages[stage_size * (surveyed - 1)..stage_size * next], copied, edit firsts)
     proof packed.unpacks_a_part(stages, surveyed - 1, next)
     proof packed.surveys_add_up(unpacked, surveyed - 1, next)
     first_count += found.first_count
     has_rise |= found.has_rise
+    if not is_piece { id = crc.crc32(id, firsts[..stage_size * found.first_count]) }
+
+    proof packed.unpacks_a_part(firsts, 0, found.first_count)
+    proof packed.packing_undoes_unpacking(firsts[..stage_size * found.first_count])
     surveyed = next
 
     chunk = bytes[done..start + stage_size * next]
@@ -259,4 +277,5 @@ fn check(bytes: [u8], should_copy: Bool, edit copied: List<u8>) fails Unreadable
   if has_rise or (count > 0 and not opens_a_block) { fail :malformed }
   if first_count != block_count(bytes.load_le32(sample_count_at)) { fail :malformed }
   if is_piece and not covers_whole_blocks(bytes[..start]) { fail :malformed }
+  id
 }

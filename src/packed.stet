@@ -3,7 +3,8 @@
 part packed_rules
 
 import masks
-import ./cutoffs { Cutoff, count_at, count_from, kept }
+import cpu/simd512
+import ./cutoffs { Cutoff, count_at, count_from, first_stages, kept }
 import ./stacks { begins_block, blocks_before }
 import ./stages { LeastLevel, Level, Stage, level_count, stage_size }
 
@@ -34,23 +35,34 @@ inline fn row_of_ranks(bytes: [u8], start: Int) -> [i32; row_size] {
 // What decides whether stages make up a note. A rise is a later stage that outranks the one before.
 pub data Survey { first_count: Int, has_rise: Bool }
 
-// Surveys all but the opening stage, which is only there for the next to be compared with.
+// Surveys all but the opening stage, which is only there for the next to be compared with. The
+// first stages that it counts are left at the front of `firsts`, which takes far less time here
+// than in a pass of its own.
+//
 // Meanwhile it fetches the memory after the destination's end, for a caller that's copying to it.
-pub simd fn survey(bytes: [u8], destination: [u8]) -> Survey {
-  require count(bytes) >= 1
+pub simd fn survey(bytes: [u8], destination: [u8], edit firsts: [u8]) -> Survey {
+  require 1 <= count(bytes) <= count(firsts) + 1
   claim result.first_count
     == count_from(unpack(bytes), level_count) - Int(unpack(bytes)[0].is_first())
   claim result.has_rise == not never_rises(unpack(bytes), count(bytes))
+  claim holds_firsts(unpack(firsts), result.first_count, unpack(bytes)[1..])
+
+  // With only AVX2, gathering the first stages slows reading by twice as much.
+  simd512.enable()
 
   spec stages = unpack(bytes)
   var first_count = 0, rises = u16(0), at: Size = 1
   while at + row_size <= count(bytes) {
     invariant first_count == count_from(stages[..at], level_count) - Int(stages[0].is_first())
     invariant (rises == 0) == never_rises(stages, at)
+    invariant holds_firsts(unpack(firsts), first_count, stages[1..at])
 
     bytes.prefetch(stage_size * at + read_ahead)
     destination.prefetch(destination.size + stage_size * at + read_ahead)
-    first_count += count_in_row(bytes, at, level_count)
+    (low, high) = firsts_in_row(bytes, at)
+    first_count += copy_firsts(bytes, at, low, edit firsts, first_count)
+    first_count += copy_firsts(bytes, at + 8, high, edit firsts, first_count)
+    proof cutoffs.counts_at_the_ends(stages[at..at + row_size])
     rises |= rises_in_row(bytes, at)
     at += row_size
   }
@@ -58,13 +70,43 @@ pub simd fn survey(bytes: [u8], destination: [u8]) -> Survey {
   var has_rise = rises != 0
   for i in at..count(bytes) {
     invariant has_rise == not never_rises(stages, i)
+    invariant holds_firsts(unpack(firsts), first_count, stages[1..i])
 
     stage = stage_at(bytes, i)
+    store(edit firsts, first_count, stage.word)
     first_count += Int(stage.is_first())
     has_rise |= (not stage.is_first()) & (stage.rank() > stage_at(bytes, i - 1).rank())
   }
 
   Survey { first_count, has_rise }
+}
+
+// Returns a mask for each half of the row.
+inline fn firsts_in_row(bytes: [u8], start: Size) -> (u8, u8) {
+  require start + row_size <= count(bytes)
+  claim marks_firsts(result.0, unpack(bytes)[start..start + 8])
+  claim marks_firsts(result.1, unpack(bytes)[start + 8..start + 16])
+
+  ranks = row_of_ranks(bytes, start)
+  mask = masks.bitmask_x16(k => ranks[k] >= level_count)
+  (u8.wrap(mask), u8(mask >> 8))
+}
+
+// Adds the first stages among eight to those that were found before, and returns how many they are.
+inline fn copy_firsts(bytes: [u8], from: Size, mask: u8, edit firsts: [u8], to: Size) -> Size {
+  require from + 8 <= count(bytes), to + 8 <= count(firsts)
+  proved require marks_firsts(mask, unpack(bytes)[from..from + 8])
+  claim result <= 8
+  claim unpack(firsts)[..to + result]
+    == unpack(old firsts)[..to] + first_stages(unpack(bytes)[from..from + 8])
+
+  words = eight_at(bytes, from)
+  gathered = gather(words, mask)
+  store_eight(edit firsts, to, gathered)
+  spec eight = unpack(bytes)[from..from + 8]
+  proof gathers_in_order(eight, words, mask, gathered, level_count - 1, 8)
+  prove ranked_above(eight, level_count - 1) == first_stages(eight)
+  mask.count_ones()
 }
 
 inline fn rises_in_row(bytes: [u8], start: Size) -> u16 {

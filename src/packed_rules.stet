@@ -42,6 +42,11 @@ pub spec fn never_rises(stages: [Stage], size: Int) -> Bool {
   never_rises(stages, size - 1) and (last.is_first() or last.rank() <= stages[size - 2].rank())
 }
 
+// Whether the leading `size` stages of the copy are all of the original's first stages.
+pub spec fn holds_firsts(copied: [Stage], size: Int, original: [Stage]) -> Bool {
+  0 <= size <= copied.size and copied[..size] == first_stages(original)
+}
+
 proof fn rises_by_ranks(stages: [Stage], start: Int, ranks: [i32], before: [i32], size: Int) {
   require 1 <= start <= stages.size - size, 0 <= size <= ranks.size, size <= before.size
   require every k in 0..size {
@@ -65,6 +70,10 @@ spec fn lanes_below(mask: u8, lane: Int) -> Int {
 
 spec fn is_mask_above(mask: u8, words: [u32; 8], above: Int) -> Bool {
   every k in 0..8 { has_lane(mask, k) == (words[k] % 256 > above) }
+}
+
+spec fn marks_firsts(mask: u8, stages: [Stage]) -> Bool {
+  stages.size == 8 and every k in 0..8 { has_lane(mask, k) == stages[k].is_first() }
 }
 
 proof fn table_lists_the_lane(mask: u8, lane: Int) {

@@ -15,7 +15,6 @@ pub fn Note.whole_sample_count(self) -> u32 {
 }
 
 // A note, its trims and all their pieces have one id. It guards against accidents, not forgery.
-// A whole note doesn't store its id, so for one of those this takes a pass over its stages.
 pub fn Note.id(self) -> u32 {
   claim never panics
   claim terminates
@@ -24,21 +23,7 @@ pub fn Note.id(self) -> u32 {
   // Every call of send may ask for every note's id, so it mustn't take a pass over the stages.
   claim cost.steps() <= 1
 
-  if @is_piece { return @bytes.load_le32(id_at) }
-
-  stages = @packed_stages()
-  var id = crc.crc32(0, @bytes[..header_size]), done: Size = 0, firsts = List<u8>()
-  while done < packed.count(stages) {
-    invariant id == crc.crc32_of(0, @header() + packed.pack(first_stages(@stages()[..done])))
-
-    next = min(done + chunk_size, packed.count(stages))
-    copy_first_stages(stages[stage_size * done..stage_size * next], edit firsts)
-    proof packed.unpacks_a_part(stages, done, next)
-    id = crc.crc32(id, firsts)
-    done = next
-  }
-
-  id
+  @known_id
 }
 
 // What all of a note's pieces have in common.
@@ -51,19 +36,6 @@ internal fn Note.origin(self) -> Origin {
     loudness: @loudness(),
     sample_count: @whole_sample_count(),
   }
-}
-
-fn copy_first_stages(stages: [u8], edit firsts: List<u8>) {
-  claim never panics
-  claim firsts == packed.pack(first_stages(packed.unpack(stages)))
-
-  firsts.clear()
-  firsts.extend(stages)
-  count = packed.keep(edit firsts, Cutoff { level: level_count - 1, ties: 0 })
-  proof cutoffs.keeps_only_first_stages(packed.unpack(stages))
-  proof packed.unpacks_a_part(firsts, 0, count)
-  firsts.truncate(stage_size * count)
-  proof packed.packing_undoes_unpacking(firsts)
 }
 
 // Only the last block of a note may be short.
@@ -98,7 +70,13 @@ fn Note.split_off_front(edit self, stage_count: Size) -> Note {
   replace_front(edit @bytes, header_size_for(@is_piece) + stage_size * stage_count, rest_header)
   @sample_count = rest_count
   @is_piece = true
-  Note { codec_id: @codec_id, sample_count: front_count, is_piece: true, bytes: front }
+  Note {
+    codec_id: @codec_id,
+    sample_count: front_count,
+    is_piece: true,
+    known_id: id,
+    bytes: front,
+  }
 }
 
 fn Note.piece_header(self, id: u32, start: u32, sample_count: u32) -> List<u8> {

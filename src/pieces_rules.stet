@@ -2,9 +2,16 @@
 
 part of notes
 
-pub spec fn Note.whole_id(self) -> u32 {
-  if @is_piece { return @bytes.load_le32(id_at) }
-  crc.crc32_of(0, @header() + packed.pack(first_stages(@stages())))
+pub spec fn Note.whole_id(self) -> u32 { id_in(@bytes) }
+
+spec fn id_in(bytes: [u8]) -> u32 {
+  if bytes.size < header_size_in(bytes) { return 0 }
+  if bytes.starts_with(piece_magic) { return bytes.load_le32(id_at) }
+  id_from(bytes[..header_size], stages_in(bytes))
+}
+
+spec fn id_from(header: [u8], stages: [Stage]) -> u32 {
+  crc.crc32_of(0, header + packed.pack(first_stages(stages)))
 }
 
 pub spec fn are_of_one_note(a: Note, b: Note) -> Bool {

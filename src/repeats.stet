@@ -77,24 +77,20 @@ inline fn make_each<T>(count: Size, in_parallel: Bool, make: pure fn(Int) -> T) 
   if in_parallel { parallel.filled_by(count, make) } else { List.filled_by(count, make) }
 }
 
-// All of a note's copies have one outline. Unlike a whole note's id, it takes no pass to find.
-fn Note.outline(self) -> (u8, u32) { (@loudness(), @whole_sample_count()) }
-
-// The indexes of those that share their outline with another. Only these need their ids.
+// The indexes of those that share their id with another. Only these need sorting.
 fn suspects_in(queue: [Note]) -> List<Size> {
   claim never panics
   claim are_suspects_in(result, queue)
 
-  var counts = Map<(u8, u32), Int>()
+  var counts = Map<u32, Int>()
   for at, note in queue {
     invariant every _, count in counts { count >= 1 }
     invariant every i in 0..at {
-      counts.has(queue[i].outline()) and every j in 0..i {
-        queue[i].outline() != queue[j].outline() or counts[queue[i].outline()] > 1
-      }
+      counts.has(queue[i].id())
+        and every j in 0..i { queue[i].id() != queue[j].id() or counts[queue[i].id()] > 1 }
     }
 
-    counts.increment(note.outline())
+    counts.increment(note.id())
   }
 
   var suspects = List<Size>()
@@ -103,9 +99,9 @@ fn suspects_in(queue: [Note]) -> List<Size> {
       index < i and every k in 0..at { suspects[k] < index }
     }
 
-    invariant every j in 0..i { counts[queue[j].outline()] <= 1 or suspects.has(j) }
+    invariant every j in 0..i { counts[queue[j].id()] <= 1 or suspects.has(j) }
 
-    if counts[note.outline()] > 1 { suspects.push(i) }
+    if counts[note.id()] > 1 { suspects.push(i) }
   }
 
   suspects

@@ -44,14 +44,14 @@ pub proof fn dropping_loses_nothing(queue: [Note]) {
   what_stays_holds_the_rest(queue)
 }
 
-// Whether the indexes rise, and include both of any two notes that have one outline.
+// Whether the indexes rise, and include both of any two notes that have one id.
 spec fn are_suspects_in(indexes: [Size], queue: [Note]) -> Bool {
   every at, index in indexes {
     index < queue.size and every k in 0..at { indexes[k] < index }
   }
     and every i, note in queue {
       every j in 0..i {
-        note.outline() != queue[j].outline() or (indexes.has(i) and indexes.has(j))
+        note.id() != queue[j].id() or (indexes.has(i) and indexes.has(j))
       }
     }
 }
@@ -78,7 +78,7 @@ spec fn has_span_at(spans: [Span], index: Int) -> Bool {
 spec fn has_each_suspect(spans: [Span], queue: [Note]) -> Bool {
   every i, note in queue {
     every j in 0..i {
-      note.outline() != queue[j].outline() or (has_span_at(spans, i) and has_span_at(spans, j))
+      note.id() != queue[j].id() or (has_span_at(spans, i) and has_span_at(spans, j))
     }
   }
 }
