@@ -1,7 +1,7 @@
 # Notes
 
 ## Open questions
-- Should sending drop a covered copy that has a stage which the one ahead of it lacks, as when a trimmed note is followed by the same note in full? The ticket on repeats calls it a repeat, but dropping it would lose stages, against rule 14. So today it's kept, and both copies cross the link. That holds even if the extra stages aren't needed, since repeats go before it's known what will wait.
+None.
 
 ## Rules that must always hold
 1. However hard my note is trimmed, every block keeps its first stage.
@@ -19,7 +19,7 @@
 13. However many relays cut and trim my note, all its pieces join into a note of the length that I recorded, with every first stage, and no stage without those before it. If no stage was cut, it has exactly the bytes that I sent.
 14. What's sent fits the link, and has lost no needed stage. What waits loses no stage.
 15. Sending never fails, and never repeats or reorders a block. It loses none, except for the copies in the repeats that it drops. With eight stages, a link of 60 bytes always sends something if anything waits.
-16. A note or piece is a repeat if a single one ahead of it in the queue is from the same note, covers all of its samples and has all of its stages. Sending drops every repeat before it chooses what to take, even if the link has no room.
+16. A note or piece is a repeat if a single one ahead of it in the queue is from the same note, covers all of its samples and has all of its stages. A covered copy that has a stage which that one lacks isn't a repeat, and stays. Sending drops every repeat before it chooses what to take, even if the link has no room.
 17. Looking for repeats changes nothing in how a queue with none is sent. Whatever is dropped, the rest keeps its order.
 
 ## Other rules
