@@ -18,6 +18,7 @@ data Case {
   speech: List<i16>,
   mishaps: List<Mishap> = [],
   extra_bytes: Int = 0,  // These pay for a pause's first stages.
+  rate: Int = 1000,      // The link's bytes for each second of speech.
   tolerance: F64 = 1.0,  // The decibels by which it may change either note.
 }
 
@@ -26,6 +27,8 @@ fn Case.samples(self) -> List<i16> {
   for Mishap { at, sound } in reverse @mishaps { samples = samples[..at] + sound + samples[at..] }
   samples
 }
+
+fn Case.speech_bytes(self) -> Int { @rate * @speech.size / sample_rate }
 
 // Measures the speech alone.
 fn Case.quality(self, played: [i16]) -> F64 {
@@ -42,16 +45,15 @@ fn Case.quality(self, played: [i16]) -> F64 {
   signal_to_noise(said, heard)
 }
 
-// The link has 8 kbit/s for each note's speech.
 fn qualities(codec: Codec, first: Case, second: Case) -> [F64; 2] {
   var queue: List<Note> = [codec.encode(first.samples()), codec.encode(second.samples())]
-  voicetrim.trim_queue(edit queue, 2000 * first.speech.size / sample_rate + second.extra_bytes)
+  voicetrim.trim_queue(edit queue, 2 * second.speech_bytes() + second.extra_bytes)
   [first.quality(codec.decode(queue[0])), second.quality(codec.decode(queue[1]))]
 }
 
 // Whether both notes arrive about as two copies of the speech would.
 fn is_fair(codec: Codec, speech: List<i16>, case: Case) -> Bool {
-  plain = Case { name: "plain speech", speech }
+  plain = Case { name: "plain speech", speech, rate: case.rate }
   (baseline, arrived) = (qualities(codec, plain, plain), qualities(codec, plain, case))
   changes = List.filled_by(2, i => arrived[i] - baseline[i])
   if changes.all(change => change.abs() <= case.tolerance) { return true }
@@ -91,6 +93,32 @@ fn examples(speaker: Int, speech: List<i16>) -> List<Case> {
   ]
 }
 
+// A speaker, and then some sounds. The link pays for the first stages of those that are faint.
+fn followed_by(name: Str, speaker: Int, seconds: Size, sounds: [List<i16>]) -> Case {
+  speech = babble(speaker, seconds, peak: 2500.0)
+  mishaps = sounds.map(sound => Mishap { at: speech.size, sound })
+  pauses = sounds.filter(sound => peak_of(sound) < 100)
+  Case { name, speech, mishaps, extra_bytes: 500 * pauses.sum(sound => sound.size) / sample_rate }
+}
+
+fn peak_of(sound: [i16]) -> Int { sound.map(sample => Int(sample).abs()).max() else 0 }
+
+fn rattles_and_hums() -> List<Case> {
+  [
+    Case {
+      ..followed_by("thirty taps", 101, 10, [pause(800), knock(80, 25_000.0)].repeat(30)),
+      tolerance: 2.0,
+    },
+    Case {
+      ..followed_by("forty taps", 101, 10, [pause(800), knock(40, 25_000.0)].repeat(40)),
+      tolerance: 2.0,
+    },
+    followed_by("a hum", 102, 2, [knock(480_000, 45.0, 50.0)]),
+    followed_by("a whine", 101, 10, [knock(480_000, 81.0, 3100.0)]),
+    Case { ..followed_by("a fainter hum", 102, 10, [knock(480_000, 25.0, 50.0)]), rate: 2000 },
+  ]
+}
+
 // Up to three knocks and two pauses, anywhere in the speech, within README.md's limits.
 fn drawn_case(seed: Int) -> Case {
   var rng = random.new(seed)
@@ -123,7 +151,7 @@ pub fn check_shares(draw_count: Size) {
   recordings = List.filled_by(30, speaker => babble(speaker, seconds: 10))
   codec = voicetrim.train(recordings, TrainingOptions { max_blocks: 30_000 })
 
-  var unfair_examples = 0
+  var unfair_examples = rattles_and_hums().count(case => not is_fair(codec, case.speech, case))
   for speaker in [101, 102] {
     speech = babble(speaker, seconds: 10, peak: 2500.0)
     unfair_examples += examples(speaker, speech).count(case => not is_fair(codec, speech, case))
