@@ -4,7 +4,8 @@ import error
 import random
 import voicetrim { Codec, Note, TrainingOptions }
 import ../demo/voices { babble, sample_rate, signal_to_noise }
-import ../tests/mishaps { knock, pause }
+import ../tests/mishaps { Timbre, knock, pause }
+import ../tests/plain_pieces { PlainNote }
 
 // A knock's error spreads into the blocks beside it, so this many samples aren't measured.
 const margin = 200
@@ -17,9 +18,10 @@ data Case {
   name: Text,
   speech: List<i16>,
   mishaps: List<Mishap> = [],
-  extra_bytes: Int = 0,  // These pay for a pause's first stages.
-  rate: Int = 1000,      // The link's bytes for each second of speech.
-  tolerance: F64 = 1.0,  // The decibels by which it may change either note.
+  extra_bytes: Int = 0,        // These pay for a pause's first stages.
+  rate: Int = 1000,            // The link's bytes for each second of speech.
+  tolerance: F64 = 1.0,        // The decibels by which it may change either note.
+  queue_tolerance: F64 = 2.0,  // And what it may cost any note in a long queue, or when it's sent.
 }
 
 fn Case.samples(self) -> List<i16> {
@@ -147,6 +149,89 @@ fn drawn_case(seed: Int) -> Case {
   case
 }
 
+// README.md's limits for some speech.
+data Limits { knock_samples: Size, knock_peak: Int, noise_peak: Int }
+
+fn limits_for(speech: [i16]) -> Limits {
+  peak = peak_of(speech)
+  Limits {
+    knock_samples: min(2400, speech.size * 3 / 100),
+    knock_peak: 12 * peak,
+    noise_peak: peak / 100,
+  }
+}
+
+// Any number of knocks and pauses, of any kind of sound, at the edges of the limits.
+fn edge_case(seed: Int) -> Case {
+  var rng = random.new(seed)
+  seconds = [2, 3, 5, 10, 20][rng.below(5)]
+  speech = babble(2000 + seed, seconds, peak: [300.0, 2500.0, 20_000.0][rng.below(3)])
+  limits = limits_for(speech)
+  var case = Case { name: "edge {seed}", speech, rate: [1000, 2000][rng.below(2)] }
+
+  if seed % 3 != 0 {
+    timbre = Timbre.drawn(edit rng)
+    peak = min([peak_of(speech), limits.knock_peak][rng.below(2)], 32_767)
+    count = rng.between(1, 40)
+    for size in List.filled(count, limits.knock_samples / count) {
+      sound = timbre.sound(size, peak, edit rng)
+      case.mishaps.push(Mishap { at: rng.between(0, speech.size), sound })
+    }
+
+    case.tolerance = 2.0
+  }
+
+  if seed % 3 != 1 {
+    timbre = Timbre.drawn(edit rng)
+    count = [1, seconds][rng.below(2)]
+    for _ in 0..count {
+      sound = timbre.sound(rng.between(4000, 480_000 / count), limits.noise_peak, edit rng)
+      case.extra_bytes += 500 * sound.size / sample_rate
+      case.mishaps.push(Mishap { at: rng.between(0, speech.size), sound })
+    }
+  }
+
+  case.mishaps.sort_by(mishap => mishap.at)
+  case
+}
+
+// Tries the note alone, in a pair, among many plain ones and with many like it, and as it's sent.
+fn Case.keeps_the_promise(self, codec: Codec) -> Bool {
+  // This is measured on the same samples of the speech.
+  plain = Case { ..self, mishaps: @mishaps.map(mishap => Mishap { ..mishap, sound: [] }) }
+  (plain_note, note) = (codec.encode(@speech), codec.encode(@samples()))
+  baseline = plain.quality_at(@speech_bytes(), plain_note, codec)
+
+  var losses = List<F64>()
+  for (plain_count, count) in [(0, 1), (1, 1), (20, 1), (1, 20)] {
+    var queue = List.filled(plain_count, plain_note) + List.filled(count, note)
+    voicetrim.trim_queue(edit queue, queue.size * @speech_bytes() + count * @extra_bytes)
+    var worst = @quality(codec.decode(queue[queue.size - 1]))
+    if plain_count > 0 { worst = min(worst, plain.quality(codec.decode(queue[0]))) }
+    losses.push(baseline - worst)
+  }
+
+  losses.push(
+    plain.quality_at(needed_size(plain_note), plain_note, codec)
+      - @quality_at(needed_size(note), note, codec)
+  )
+
+  if losses[..2].all(loss => loss <= @tolerance) and losses.all(loss => loss <= @queue_tolerance) {
+    return true
+  }
+
+  Log.line("{@name} loses {losses.map(loss => loss.to_fixed(1)).join(", ")} dB")
+  false
+}
+
+fn Case.quality_at(self, size: Int, take note: Note, codec: Codec) -> F64 {
+  note.trim(size)
+  @quality(codec.decode(note))
+}
+
+// Links with no bytes to spare leave a note just its needed stages.
+fn needed_size(note: Note) -> Int { PlainNote.from_bytes(note.to_bytes()).needed_size(70) }
+
 pub fn check_shares(draw_count: Size) {
   recordings = List.filled_by(30, speaker => babble(speaker, seconds: 10))
   codec = voicetrim.train(recordings, TrainingOptions { max_blocks: 30_000 })
@@ -161,6 +246,7 @@ pub fn check_shares(draw_count: Size) {
   for seed in 0..draw_count {
     case = drawn_case(seed)
     if not is_fair(codec, case.speech, case) { unfair_draws += 1 }
+    if not edge_case(seed).keeps_the_promise(codec) { unfair_draws += 1 }
   }
 
   if unfair_examples + unfair_draws > 0 {
