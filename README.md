@@ -139,13 +139,37 @@ A stage's help is measured against the loudness of its note's speech, so a soft 
 2. Speech is every block from 20 dB below that sound to 12 dB above it. What's softer is a pause, and what's louder is a knock.
 3. The note's loudness is that of the median block of speech.
 
-A knock or a pause is still coded and played like any other sound. Within the limits below, a pause changes how well anyone's speech arrives by up to about 1 dB, and a knock by up to about 2 dB. That was measured on pairs of synthetic notes at 8 kbit/s, each with 2 to 20 s of speech.
+A knock or a pause is still coded and played like any other sound. A recording can't say for certain which sound is speech, so the rule has limits.
 
-- **Knocks may last 0.3 s in all, or 3% of the speech if that's less.** A knock keeps its own stages, at 400 bytes for each 0.1 s, and a short note feels that. A loud sound of over 0.38 s counts as speech, and softer speech in that note may be left with only its first stages.
-- **A knock may be 42 dB above the speech's loudness,** which is about 12 times the speech's peak. A note has no level for a block that's any louder, so its loudness is raised by the excess, and its speech loses about half as many decibels.
-- **A pause may be of any length,** if the link has room for its first stages, which take 500 bytes a second.
-- **The noise in a pause must be over 20 dB below the loudest lasting sound.** With two seconds of speech or more, a hundredth of its peak is soft enough. Louder noise counts as speech, and a long stretch of it takes bytes from the other notes.
-- **A note that's mostly room noise needs half a second of speech,** not counting the gaps between words. One shorter word is taken for a knock, and the noise for speech.
+### The limits
+
+Take the speech alone, without its knocks and pauses, and measure its length, its peak (the largest sample) and its RMS, as any sound editor can. A gap of under half a second may count as part of the speech. The demo's voices have an RMS of about 300 at a peak of 2,500. Times are for 8 kHz.
+
+- **The speech lasts two seconds or more, and reaches half of its peak in at least six different tenths of a second.** If one shout or click stands out more than that, count it as a knock.
+- **Knocks last a third of a second in all, or a thirtieth of the speech if that's less. Count each as 25 ms longer than it is,** since even the shortest reaches into two or three blocks. So ten seconds of speech may have one knock of 0.3 s, two of 0.14 s or nine taps of 10 ms.
+- **No sample of a knock is over 80 times the speech's RMS** (38 dB above it).
+- **No sample in a pause is over a 35th of the speech's RMS** (31 dB below it). That goes for hiss, hum, a microphone's constant offset or any other noise. A pause may be of any length, and there may be one for each second of speech.
+- **The link has 1,000 to 1,500 bytes for each second of speech** (8 to 12 kbit/s), and another 500 for each second of pause, which pay for its first stages.
+
+If every note in a queue is within them, this is the most that anyone's speech loses, against the same speech with no knocks or pauses:
+
+| | A note alone, or beside one with as much speech | Any other queue |
+|-|-|-|
+| Pauses | 1 dB, or 1.5 for under one note in a hundred | 2 dB |
+| Knocks, with or without pauses | 2 dB, or 2.5 for under one note in a hundred | 3 dB |
+
+Those cover the worst of 25,000 synthetic notes, drawn up to the edges of the limits with eight kinds of knock and noise. With `send`, the last column is also the most that a note's own knocks and pauses take from its needed stages, on any link. Other notes' can only delay it, or take the spare bytes.
+
+### Beyond the limits
+
+**Speech can lose all but its first stages, with no warning.** It then plays at about 8 dB, which is a loss of about 10 dB at 8 kbit/s and 20 at 16.
+
+- **More knocks, or longer ones, are taken for the speech,** and the note's real speech for a pause. Thirty taps of 10 ms cost their note 10 dB, and forty of 5 ms cost it up to 5. One knock of half a second does as much harm as the thirty.
+- **A louder knock** may have no level, so the note's loudness is raised. Its speech then loses up to another decibel for each one that the knock is over the limit.
+- **Louder noise takes bytes from everyone's speech, and may be taken for speech itself.** A hum is far worse than a hiss. A minute of 50 Hz at a seventh of the speech's RMS cost the other note 10 dB, and a minute of 3,100 Hz at a quarter cost it up to 6.
+- **In shorter or less even speech,** a lone word may be taken for a knock, and the room's noise for speech. That robs the other notes as louder noise does.
+- **On a narrower link, knocks take most of the later stages,** at 400 bytes for each 0.1 s. At 5 kbit/s they may take nearly all, which costs about 7 dB. If the link has nothing extra for a pause, its first stages come out of everyone's speech.
+- **On a better link, even faint noise is worth later stages.** Speech sounds no worse than at 12 kbit/s, but noise within the limit may cost it up to 6 dB of what it would have gained. At 16 kbit/s, a minute of hum at a twelfth of the speech's RMS cost both notes up to 4 dB.
 
 A note that was encoded before this rule keeps the loudness that it recorded, which is the mean of all its blocks.
 

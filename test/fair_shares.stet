@@ -4,7 +4,7 @@ import error
 import random
 import voicetrim { Codec, Note, TrainingOptions }
 import ../demo/voices { babble, sample_rate, signal_to_noise }
-import ../tests/mishaps { Timbre, knock, pause }
+import ../tests/mishaps { Timbre, knock, knock_sizes, knock_surcharge, pause }
 import ../tests/plain_pieces { PlainNote }
 
 // A knock's error spreads into the blocks beside it, so this many samples aren't measured.
@@ -105,23 +105,41 @@ fn followed_by(name: Str, speaker: Int, seconds: Size, sounds: [List<i16>]) -> C
 
 fn peak_of(sound: [i16]) -> Int { sound.map(sample => Int(sample).abs()).max() else 0 }
 
-fn rattles_and_hums() -> List<Case> {
+fn cases_within_limits() -> List<Case> {
   [
+    Case { ..followed_by("one knock", 101, 10, [knock(2400, 25_000.0)]), tolerance: 2.0 },
     Case {
-      ..followed_by("thirty taps", 101, 10, [pause(800), knock(80, 25_000.0)].repeat(30)),
+      ..followed_by("two knocks", 101, 10, [knock(1024, 25_000.0)].repeat(2)),
       tolerance: 2.0,
     },
-    Case {
-      ..followed_by("forty taps", 101, 10, [pause(800), knock(40, 25_000.0)].repeat(40)),
-      tolerance: 2.0,
-    },
-    followed_by("a hum", 102, 2, [knock(480_000, 45.0, 50.0)]),
-    followed_by("a whine", 101, 10, [knock(480_000, 81.0, 3100.0)]),
-    Case { ..followed_by("a fainter hum", 102, 10, [knock(480_000, 25.0, 50.0)]), rate: 2000 },
+    followed_by("zeros", 101, 10, [pause(480_000)]),
+    followed_by("faint noise", 101, 10, [pause(480_000, room_noise: 8)]),
   ]
 }
 
-// Up to three knocks and two pauses, anywhere in the speech, within README.md's limits.
+// Each tolerance is the loss that README.md warns of.
+fn cases_beyond_limits() -> List<Case> {
+  [
+    Case {
+      ..followed_by("thirty taps", 101, 10, [pause(800), knock(80, 25_000.0)].repeat(30)),
+      tolerance: 10.0,
+    },
+    Case {
+      ..followed_by("forty taps", 101, 10, [pause(800), knock(40, 25_000.0)].repeat(40)),
+      tolerance: 5.0,
+    },
+    Case { ..followed_by("a hum", 102, 2, [knock(480_000, 45.0, 50.0)]), tolerance: 10.0 },
+    Case { ..followed_by("a whine", 101, 10, [knock(480_000, 81.0, 3100.0)]), tolerance: 6.0 },
+    Case {
+      ..followed_by("a fainter hum", 102, 10, [knock(480_000, 25.0, 50.0)]),
+      rate: 2000,
+      tolerance: 4.0,
+    },
+  ]
+}
+
+// Up to three thuds and two pauses of white noise, anywhere in the speech. Those are mild kinds of
+// sound, so they may go somewhat beyond README.md's limits.
 fn drawn_case(seed: Int) -> Case {
   var rng = random.new(seed)
   peak = 300.0 * 100.0.pow(rng.float())
@@ -152,33 +170,46 @@ fn drawn_case(seed: Int) -> Case {
 // README.md's limits for some speech.
 data Limits { knock_samples: Size, knock_peak: Int, noise_peak: Int }
 
-fn limits_for(speech: [i16]) -> Limits {
+// Returns none if the speech is too short or too uneven for any to apply.
+fn limits_for(speech: [i16]) -> Limits? {
   peak = peak_of(speech)
+  loud_tenths = speech.chunks(sample_rate / 10).filter(tenth => 2 * peak_of(tenth) >= peak)
+  if speech.size < 2 * sample_rate or loud_tenths.size < 6 { return none }
+
+  rms = (speech.sum(sample => Int(sample).pow(2)) / speech.size).isqrt()
   Limits {
-    knock_samples: min(2400, speech.size * 3 / 100),
-    knock_peak: 12 * peak,
-    noise_peak: peak / 100,
+    knock_samples: min(speech.size / 30, sample_rate / 3),
+    knock_peak: 80 * rms,
+    noise_peak: rms / 35,
   }
 }
 
+fn Case.is_within_limits(self) -> Bool {
+  limits = limits_for(@speech) else return false
+  knocks = @mishaps.map(mishap => mishap.sound).filter(sound => peak_of(sound) > limits.noise_peak)
+  1000 <= @rate <= 1500
+    and @mishaps.size - knocks.size <= @speech.size / sample_rate
+    and knocks.sum(sound => sound.size + knock_surcharge) <= limits.knock_samples
+    and knocks.all(sound => peak_of(sound) <= limits.knock_peak)
+}
+
 // Any number of knocks and pauses, of any kind of sound, at the edges of the limits.
-fn edge_case(seed: Int) -> Case {
+fn edge_case(seed: Int) -> Case? {
   var rng = random.new(seed)
   seconds = [2, 3, 5, 10, 20][rng.below(5)]
   speech = babble(2000 + seed, seconds, peak: [300.0, 2500.0, 20_000.0][rng.below(3)])
-  limits = limits_for(speech)
-  var case = Case { name: "edge {seed}", speech, rate: [1000, 2000][rng.below(2)] }
+  limits = try limits_for(speech)
+  var case = Case { name: "edge {seed}", speech, rate: [1000, 1500][rng.below(2)] }
 
   if seed % 3 != 0 {
     timbre = Timbre.drawn(edit rng)
     peak = min([peak_of(speech), limits.knock_peak][rng.below(2)], 32_767)
-    count = rng.between(1, 40)
-    for size in List.filled(count, limits.knock_samples / count) {
+    for size in knock_sizes(limits.knock_samples, edit rng) {
       sound = timbre.sound(size, peak, edit rng)
       case.mishaps.push(Mishap { at: rng.between(0, speech.size), sound })
     }
 
-    case.tolerance = 2.0
+    (case.tolerance, case.queue_tolerance) = (2.5, 3.0)
   }
 
   if seed % 3 != 1 {
@@ -236,7 +267,17 @@ pub fn check_shares(draw_count: Size) {
   recordings = List.filled_by(30, speaker => babble(speaker, seconds: 10))
   codec = voicetrim.train(recordings, TrainingOptions { max_blocks: 30_000 })
 
-  var unfair_examples = rattles_and_hums().count(case => not is_fair(codec, case.speech, case))
+  var unfair_examples = 0
+  for (cases, is_allowed) in [(cases_within_limits(), true), (cases_beyond_limits(), false)] {
+    for case in cases {
+      if case.is_within_limits() != is_allowed {
+        fail error.other("the limits misjudge {case.name}")
+      }
+
+      if not is_fair(codec, case.speech, case) { unfair_examples += 1 }
+    }
+  }
+
   for speaker in [101, 102] {
     speech = babble(speaker, seconds: 10, peak: 2500.0)
     unfair_examples += examples(speaker, speech).count(case => not is_fair(codec, speech, case))
@@ -246,7 +287,7 @@ pub fn check_shares(draw_count: Size) {
   for seed in 0..draw_count {
     case = drawn_case(seed)
     if not is_fair(codec, case.speech, case) { unfair_draws += 1 }
-    if not edge_case(seed).keeps_the_promise(codec) { unfair_draws += 1 }
+    if edge_case(seed) is some(edge) and not edge.keeps_the_promise(codec) { unfair_draws += 1 }
   }
 
   if unfair_examples + unfair_draws > 0 {

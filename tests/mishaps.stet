@@ -47,7 +47,7 @@ pub fn Timbre.sound(self, size: Size, peak: Int, edit rng: random.Rng) -> List<i
 }
 
 // README.md counts each knock as this many samples (25 ms) longer than it is.
-const knock_surcharge = 200
+pub const knock_surcharge = 200
 
 // The lengths of any number of knocks that just use up an allowance, in samples.
 pub fn knock_sizes(allowance: Size, edit rng: random.Rng) -> List<Size> {
