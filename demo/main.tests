@@ -34,3 +34,21 @@ test "every note arrives once, in order and with its needed stages, in any weath
   for note in notes { distinct.push_unique(note) }
   expect arrived == distinct and inbox.pieces.is_empty()
 }
+
+test "a note that crosses twice is played once, when its first crossing ends" {
+  var rng = random.new(1), inbox = Inbox {}
+  minute = Note.from_bytes(
+    note_with([u8(200), least_level].repeat(7000) + [u8(200)].repeat(500), edit rng)
+  )
+  short = Note.from_bytes(note_with([200, 50], edit rng))
+  var queue: List<Note> = [minute]
+  for _ in 0..9 { expect cross(edit queue, edit inbox, 6000).is_empty() }
+  expect cross(edit queue, edit inbox, 6000) == [minute]
+
+  queue.push(minute)
+  for _ in 0..10 { expect cross(edit queue, edit inbox, 6000).is_empty() }
+  queue.push(short)
+  expect cross(edit queue, edit inbox, 6000) == [short]
+  queue.push(short)
+  expect cross(edit queue, edit inbox, 6000).is_empty() and queue.is_empty()
+}
