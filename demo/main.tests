@@ -1,5 +1,6 @@
 import random
 import ../tests/odd_queues { note_with }
+import ../tests/plain_pieces { random_copy, random_note }
 
 // Sends over one link, and returns the notes that it completes.
 fn cross(edit queue: List<Note>, edit inbox: Inbox, link_bytes: Int) -> List<Note> {
@@ -51,4 +52,30 @@ test "a note that crosses twice is played once, when its first crossing ends" {
   expect cross(edit queue, edit inbox, 6000) == [short]
   queue.push(short)
   expect cross(edit queue, edit inbox, 6000).is_empty() and queue.is_empty()
+}
+
+test "however pieces repeat and overlap, a note plays just as its last block arrives" (seed: u16) {
+  var rng = random.new(seed), inbox = Inbox {}
+  notes = List.filled_by(3, _ => random_note(rng.between(1, 6), 8, edit rng))
+  var arrived = List.filled(notes.size, Set<Int>())
+  for _ in 0..rng.below(60) {
+    i = rng.below(notes.size)
+    piece = random_copy(notes[i], edit rng)
+    was_whole = arrived[i].size == notes[i].blocks.size
+    for n in 0..piece.blocks.size { arrived[i].add(piece.first_block + n) }
+    is_whole = arrived[i].size == notes[i].blocks.size
+
+    played = inbox.receive(Note.from_bytes(piece.to_bytes()))
+    expect (played is not none) == (is_whole and not was_whole)
+    expect inbox.pieces.has(piece.id) == not is_whole
+  }
+}
+
+const demo_source: [u8] = embed "main.stet"
+const readme: [u8] = embed "../README.md"
+
+test "README.md shows this receiver, word for word" {
+  start = demo_source.find_bytes("type Inbox") else panic("the demo has no Inbox")
+  end = demo_source.find_bytes("fn main") else panic("the demo has no main")
+  expect readme.contains(demo_source[start..end])
 }
