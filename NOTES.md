@@ -35,6 +35,7 @@ None.
 - Pieces are from different notes if they differ in their id, their codec's id, their loudness or the whole note's length.
 - A piece is refused as malformed if it has no block, reaches past its note's end, or starts or is cut inside a block.
 - A piece stays a piece until it's joined. Sending doesn't merge neighbors, or copies that overlap.
+- The example receivers remember every id that they've played. So they also pass over a later copy with more stages, and another note that has the same id.
 - Neither a codec nor a note records a sample rate. All who share a codec use the rate that it was trained at.
 - A sample that decodes beyond 16 bits is clipped.
 - Training passes over blocks whose samples are all 0, even beside speech. Neither they nor the knocks and pauses count toward `max_blocks`.

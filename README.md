@@ -83,10 +83,27 @@ A minute's note needs 30,016 bytes for its first stages alone, and those play at
 ```stet
 import valley/voicetrim { Missing, Note }
 
+type Inbox {
+  pieces: Map<u32, List<Note>> = Map(),  // Of the notes that haven't all arrived, by their ids.
+  finished: Set<u32> = Set(),  // The ids of the others, whose pieces may still be sent again.
+}
+
+// Returns the whole note, if this was the last piece that it lacked.
+fn Inbox.receive(edit self, take piece: Note) -> Note? {
+  id = piece.id()
+  if @finished.has(id) { return none }
+  edit group = @pieces.get_or_insert(id, [])
+  group.push(piece)
+  note = voicetrim.join(group) catch Missing(_) { return none }
+  _ = @pieces.swap_remove(id)
+  @finished.add(id)
+  note
+}
+
 fn main() {
   speech = List.filled_by(160_000, i => i16(i % 50 * 300 - i % 73 * 200))
   codec = voicetrim.train([speech])
-  var queue: List<Note> = [codec.encode(speech)], inbox = Map<u32, List<Note>>()
+  var queue: List<Note> = [codec.encode(speech)], inbox = Inbox {}
 
   while queue.size > 0 {
     // The relay, each time that its link has room for 6,000 bytes
@@ -94,15 +111,14 @@ fn main() {
 
     // The receiver
     for bytes in sent {
-      piece = Note.from_bytes(bytes)
-      edit pieces = inbox.get_or_insert(piece.id(), [])
-      pieces.push(piece)
-      note = voicetrim.join(pieces) catch Missing(_) { continue }
+      note = inbox.receive(Note.from_bytes(bytes)) else continue
       Console.print("{codec.decode(note).size} samples")  // 160000 samples
     }
   }
 }
 ```
+
+That receiver plays each note once, when the last of its blocks arrives, and passes over any later piece with its id.
 
 **A piece** is one or more consecutive blocks of a note. It's a `Note` too, so the same calls read, write, trim, send and play it. It takes 28 bytes beside its stages, where a whole note takes 16. It plays just the `sample_count` samples that it covers. They're those that the joined note would play with the same stages, except within 32 samples of a cut. Older versions refuse a piece as `Unreadable`.
 
@@ -279,6 +295,7 @@ That the encoder and the trainer stay within that limit isn't proved. A codec's 
 - Sending takes as much as its four rules say, and shares out the spare bytes as a trim does. It gives exactly what the plain version in tests/plain_pieces.stet does.
 - Notes of one length are sent about as quickly as others. slow/long_queues.stet tries 3,000 of them.
 - A piece plays the same samples as its note, except within 32 of a cut.
+- The receiver that's shown above, which is the demo's, plays each note once.
 - What a note sounds like. Training, encoding and decoding give exactly what the plain versions in tests/plain.tests do, and so do a stranger's codecs and notes.
 - A stage helps its block at least as much as it records. What's played may gain less, or even lose a little, where it's clipped or the note ends partway through a block.
 - A soft speaker's share of a link, and all that's said above about knocks and pauses. slow/fair_shares.stet tries more cases than `stet test --scripts` does.

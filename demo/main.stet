@@ -18,16 +18,20 @@ fn relay(edit queue: List<Note>, link_bytes: Int) -> List<List<u8>> {
   voicetrim.send(edit queue, link_bytes, least_level).map(note => note.to_bytes())
 }
 
-// The pieces of the notes that haven't all arrived, by their ids.
-type Inbox { pieces: Map<u32, List<Note>> = Map() }
+type Inbox {
+  pieces: Map<u32, List<Note>> = Map(),  // Of the notes that haven't all arrived, by their ids.
+  finished: Set<u32> = Set(),  // The ids of the others, whose pieces may still be sent again.
+}
 
 // Returns the whole note, if this was the last piece that it lacked.
 fn Inbox.receive(edit self, take piece: Note) -> Note? {
   id = piece.id()
+  if @finished.has(id) { return none }
   edit group = @pieces.get_or_insert(id, [])
   group.push(piece)
   note = voicetrim.join(group) catch Missing(_) { return none }
   _ = @pieces.swap_remove(id)
+  @finished.add(id)
   note
 }
 
