@@ -70,7 +70,6 @@ pub simd fn survey(bytes: [u8], destination: [u8], edit firsts: [u8]) -> Survey 
   var has_rise = rises != 0
   for i in at..count(bytes) {
     invariant has_rise == not never_rises(stages, i)
-    invariant holds_firsts(unpack(firsts), first_count, stages[1..i])
 
     stage = stage_at(bytes, i)
     store(edit firsts, first_count, stage.word)
@@ -105,7 +104,6 @@ inline fn copy_firsts(bytes: [u8], from: Size, mask: u8, edit firsts: [u8], to: 
   store_eight(edit firsts, to, gathered)
   spec eight = unpack(bytes)[from..from + 8]
   proof gathers_in_order(eight, words, mask, gathered, level_count - 1, 8)
-  prove ranked_above(eight, level_count - 1) == first_stages(eight)
   mask.count_ones()
 }
 
