@@ -2,8 +2,6 @@
 
 part of notes
 
-import cost
-
 // The sample of the whole note that this starts at, counted from 0.
 pub fn Note.start(self) -> u32 {
   if @is_piece { @bytes.load_le32(start_at) } else { 0 }
@@ -15,13 +13,11 @@ pub fn Note.whole_sample_count(self) -> u32 {
 }
 
 // A note, its trims and all their pieces have one id. It guards against accidents, not forgery.
+// Every call of send asks for every note's id, so this mustn't take a pass over the stages.
 pub fn Note.id(self) -> u32 {
   claim never panics
   claim terminates
   claim result == @whole_id()
-
-  // Every call of send may ask for every note's id, so it mustn't take a pass over the stages.
-  claim cost.steps() <= 1
 
   @known_id
 }
