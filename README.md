@@ -65,7 +65,7 @@ Train on every kind of sound that notes will hold, including the hiss of an "s".
 - A block that peaks at over eight times that is a knock, and is passed over. So is a pause, where nothing within 0.1 s reaches an eighth of it. An "s" stays, since it's beside a vowel.
 - A block weighs as much as the stages so far have left of it, against its recording's lasting peak. But the heaviest third all weigh the same, so a softer knock counts for no more than a vowel.
 
-A loud clap after every ten seconds of speech costs the codec 0.1 dB, and an hour in a quiet room costs nothing. Within these limits, knocks and pauses of any kind together cost it at most 2 dB, at 8 kbit/s and above. That was measured on five minutes of synthetic speech at 8 kHz, with the default options. Fewer blocks or rounds can double the loss.
+A loud clap after every ten seconds of speech costs the codec up to 0.2 dB, and leaving the recorder on for an hour after the speech, in a quiet room, costs nothing. Within these limits, knocks and pauses of any kind together cost it at most 2 dB, at 8 kbit/s and above. That was measured on five minutes of synthetic speech at 8 kHz, with the default options. Fewer blocks or rounds can double the loss.
 
 - **Knocks may last a third of a second in any ten seconds of speech,** or a thirtieth of the speech in a shorter recording. Count each as 25 ms longer than it is. They may be of any loudness.
 - **No sample in a pause may be over a hundredth of the speech's peak,** which is its largest sample. A pause may be of any length.

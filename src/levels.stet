@@ -12,7 +12,7 @@ import ./vectors
 const levels_per_doubling = 6.0
 
 // The level of a block that's as loud as its note.
-pub const typical_level = 84
+const typical_level = 84
 
 // A block may be this many levels louder than a typical one, and still have a level.
 const headroom = level_count - 2 - typical_level
