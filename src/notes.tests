@@ -110,7 +110,9 @@ test "reading matches a plain version" (seed: u16) {
 }
 
 test "a note may end, or break the order, at the edge of a row or a chunk" {
-  edges = [2, 15, 16, 17, 18, 252, 253, 254, 255, 256, 257, 258, 512, 513]
+  row_edges: List<Int> = [2, 15, 16, 17, 18, 252, 253, 254, 255, 256, 257, 258]
+  chunk_edges = [chunk_size, 2 * chunk_size].flat_map(edge => List.filled_by(7, i => edge - 4 + i))
+  edges = row_edges + chunk_edges
   for size in edges {
     ranks = List.filled_by(size, i => if i == 0 { u8(200) } else { 5 })
     expect_plain_answer(forged(64, ranks))
@@ -118,6 +120,7 @@ test "a note may end, or break the order, at the edge of a row or a chunk" {
       var risen = copy ranks
       risen[at] = 6
       expect Note.from_bytes(forged(64, risen)) fails :malformed
+      expect Note.from_owned_bytes(forged(64, risen)) fails :malformed
     }
   }
 }

@@ -29,6 +29,13 @@ test "silence can't be trained on" {
   expect train([[], [0, 0, 0]]) fails NoSound {}
 }
 
+test "empty and silent recordings change nothing" {
+  speech = babble(1, seconds: 1)
+  (long_silence, short_silence) = (List.filled(8000, i16(0)), List.filled(64, i16(0)))
+  expect train([[], long_silence, speech, short_silence], tiny).to_bytes()
+    == train([speech], tiny).to_bytes()
+}
+
 test "a short word after a long silence can be trained on" {
   recording = List.filled(80_000, i16(0)) + noise(200, 1000)
   expect train([recording], tiny).stage_count() == 1

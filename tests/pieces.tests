@@ -1,7 +1,7 @@
 // The owner's cases for sending and joining, through the calls that another program has.
 
 import random
-import voicetrim { Mismatched, Missing, NoRoom, Note, join, send }
+import voicetrim { Codec, Mismatched, Missing, NoRoom, Note, join, send }
 import ../src/fixtures { untrained_codec }
 import ./plain_pieces { PlainNote }
 
@@ -262,4 +262,65 @@ test "a covered copy stays if it has a stage that the one ahead of it lacks" {
     expect after_link(queue, 1000) == (queue, [])
     expect after_link(queue, -1) == ([], queue)
   }
+}
+
+test "a note has one id, however it's trimmed or read, and wherever a chunk of it ends" {
+  (sample_count, id) = each(
+    (600, 0x926f_e966),
+    (64 * 512, 0xed5b_50a9),
+    (64 * 513, 0xd792_72c7),
+    (64 * 514, 0x88bc_2bcd),
+    (64 * 1025, 0x0454_bf37),
+    (64 * 1026, 0xe25d_ef86),
+  )
+  for plain in [planned(u32(sample_count), [80, 70, 60]), planned(u32(sample_count), [])] {
+    expect Note.from_bytes(plain.to_bytes()).id() == id
+    expect Note.from_owned_bytes(plain.to_bytes()).id() == id
+  }
+}
+
+test "at the highest level, a block needs only its first stage" {
+  var queue: List<Note> = [p(), q()]
+  expect send(edit queue, 55, 128).map(extent) == [(52, 0, 383)]
+  expect extent(queue[0]) == (92, 384, 599) and queue[1..] == [q()]
+
+  queue = [p(), q()]
+  sent = send(edit queue, 79, 128)
+  expect sizes(sent) == [76] and not sent[0].is_piece and queue == [q()]
+  expect depths(sent[0]) == [2, 2, 2, 2, 2, 1, 1, 1, 1, 1]
+
+  queue = [p(), q()]
+  both = send(edit queue, 80, 128)
+  expect sizes(both) == [56, 24] and not both.any(note => note.is_piece) and queue.is_empty()
+}
+
+test "notes with one id join only if they agree on the stages that both have" {
+  other_ending = Note.from_bytes(planned(600, [80, 70, 61]).to_bytes())
+  expect other_ending.id() == p().id()
+  expect join([p(), other_ending]) fails Mismatched {}
+
+  var trimmed = p()
+  trimmed.trim(136)
+  expect join([other_ending, trimmed]) == other_ending
+}
+
+test "notes and codecs aren't taken for each other" {
+  expect Note.from_bytes(untrained_codec(1).to_bytes()) fails :wrong_format
+  expect Codec.from_bytes(p().to_bytes()) fails :wrong_format
+  expect Note.from_bytes("VP") fails :wrong_format
+  expect Note.from_bytes("VP1") fails :damaged
+}
+
+test "each failure is shown in plain words" {
+  var note = p()
+  expect note.trim(55) fails e and "{e}" == "can't trim to fewer than 56 bytes"
+  expect join([halves(p(), 100, 70).0]) fails e and "{e}" == "no piece has sample 384"
+  expect join([p(), q()]) fails e and "{e}" == "the pieces don't belong together"
+  expect untrained_codec(4).decode(p()) fails e and "{e}" == "the note was made with another codec"
+  expect voicetrim.train([[0, 0, 0]]) fails e and "{e}" == "found only silence to train on"
+  expect voicetrim.Unreadable.all.map(problem => "{problem}") == [
+    "the bytes are in another format",
+    "the bytes are damaged or incomplete",
+    "the bytes break the format's rules",
+  ]
 }
