@@ -26,10 +26,15 @@ pub inline fn seal(magic: Str, append_body: fn(edit List<u8>)) -> List<u8> {
   bytes
 }
 
-// Returns the body that was sealed.
-pub fn open(magic: Str, bytes: [u8]) -> [u8] fails Unreadable {
+// Fails unless the bytes are in that format, and are as they were sealed.
+pub fn check(magic: Str, bytes: [u8]) fails Unreadable {
   if not bytes.starts_with(magic) { fail :wrong_format }
   end = bytes.size - checksum_size
   if end < magic.size or bytes.load_le32(end) != crc.crc32(0, bytes[..end]) { fail :damaged }
-  bytes[magic.size..end]
+}
+
+// Returns the body that was sealed.
+pub fn open(magic: Str, bytes: [u8]) -> [u8] fails Unreadable {
+  check(magic, bytes)
+  bytes[magic.size..bytes.size - checksum_size]
 }

@@ -16,7 +16,8 @@
 //   4 bytes   the whole note's length in samples
 //   4 bytes   the whole note's id, which is the CRC-32 of that note's header and first stages
 
-part pieces, pieces_rules, repeats, repeats_rules, sending, sending_rules, trimming, trimming_rules
+part pieces, pieces_rules, reading, repeats, repeats_rules, sending, sending_rules
+part trimming, trimming_rules
 
 import crc
 import ./blocks { block_count, block_size }
@@ -34,10 +35,6 @@ const start_at = 12
 const whole_count_at = 16
 const id_at = 20
 const piece_header_size = 24
-
-// A note is checked and copied this many stages at a time, so that it's only fetched from memory
-// once, and the next chunk arrives during the work on this one.
-const chunk_size = 512
 
 // A whole note, or a piece of one. It's held as the bytes that carry it, so a relay never has to
 // take it apart.
@@ -62,13 +59,16 @@ fn header_size_for(is_piece: Bool) -> Size {
 
 spec fn header_size_in(bytes: [u8]) -> Int { header_size_for(bytes.starts_with(piece_magic)) }
 
-// Whether the bytes are a header, a whole number of stages and the right checksum.
+// Whether the bytes are a header, a whole number of stages and room for a checksum.
+spec fn is_framed(bytes: [u8]) -> Bool {
+  (bytes.starts_with(magic) or bytes.starts_with(piece_magic))
+    and bytes.size - checksum_size >= header_size_in(bytes)
+    and bytes.size % stage_size == 0
+}
+
 spec fn is_sealed(bytes: [u8]) -> Bool {
   end = bytes.size - checksum_size
-  (bytes.starts_with(magic) or bytes.starts_with(piece_magic))
-    and end >= header_size_in(bytes)
-    and bytes.size % stage_size == 0
-    and bytes.load_le32(end) == crc.crc32_of(0, bytes[..end])
+  is_framed(bytes) and bytes.load_le32(end) == crc.crc32_of(0, bytes[..end])
 }
 
 spec fn stages_in(bytes: [u8]) -> [Stage] {
@@ -175,107 +175,4 @@ pub fn Note.into_bytes(take self) -> List<u8> {
   claim result == (old self).bytes
 
   @bytes
-}
-
-pub fn Note.from_bytes(bytes: [u8]) -> Note fails Unreadable {
-  claim never panics
-  claim terminates
-  claim succeeds == is_note(bytes)
-  claim if succeeds { result.size() == bytes.size and result.bytes == bytes }
-
-  var copied = List<u8>()
-  known_id = check(bytes, should_copy: true, copied: edit copied)
-  Note {
-    codec_id: bytes.load_le32(codec_id_at),
-    sample_count: bytes.load_le32(sample_count_at),
-    is_piece: bytes.starts_with(piece_magic),
-    known_id,
-    bytes: copied,
-  }
-}
-
-// Like from_bytes, but keeps the caller's list instead of copying it.
-pub fn Note.from_owned_bytes(take bytes: List<u8>) -> Note fails Unreadable {
-  claim never panics
-  claim terminates
-  claim succeeds == is_note(old bytes)
-  claim if succeeds { result.bytes == old bytes }
-
-  var unused = List<u8>()
-  known_id = check(bytes, should_copy: false, copied: edit unused)
-  Note {
-    codec_id: bytes.load_le32(codec_id_at),
-    sample_count: bytes.load_le32(sample_count_at),
-    is_piece: bytes.starts_with(piece_magic),
-    known_id,
-    bytes,
-  }
-}
-
-// Fails unless the bytes are a note, and returns its id. Trimming goes by rank alone, so it's the
-// order checked here that stops it from keeping a stage without those before it.
-fn check(bytes: [u8], should_copy: Bool, edit copied: List<u8>) -> u32 fails Unreadable {
-  require copied.is_empty()
-  claim never panics
-  claim succeeds == is_note(bytes)
-  claim if succeeds and should_copy { copied == bytes }
-  claim if succeeds { result == id_in(bytes) }
-
-  is_piece = bytes.starts_with(piece_magic)
-  start = header_size_for(is_piece)
-  end = bytes.size - checksum_size
-  if not (is_piece or bytes.starts_with(magic)) or end < start or bytes.size % stage_size != 0 {
-    _ = envelope.open(if is_piece { piece_magic } else { magic }, bytes)
-    fail :malformed
-  }
-
-  stages = bytes[start..end]
-  count = packed.count(stages)
-  opens_a_block = count > 0 and packed.stage_at(stages, 0).is_first()
-
-  if should_copy { copied.reserve_exact(bytes.size) }
-  spec unpacked = packed.unpack(stages)
-  var first_count = Int(opens_a_block), has_rise = false, surveyed = min(count, 1)
-  var checksum = u32(0), done: Size = 0, firsts = [u8(0); stage_size * chunk_size]
-  var id = if is_piece {
-    bytes.load_le32(id_at)
-  } else {
-    crc.crc32(0, bytes[..start + stage_size * Int(opens_a_block)])
-  }
-
-  while surveyed < count {
-    invariant first_count == count_from(unpacked[..surveyed], level_count)
-    invariant has_rise == not packed.never_rises(unpacked, surveyed)
-    invariant checksum == crc.crc32_of(0, bytes[..done])
-    invariant id
-      == if is_piece { id_in(bytes) } else { id_from(bytes[..start], unpacked[..surveyed]) }
-
-    next = min(surveyed + chunk_size, count)
-    found =
-      packed.survey(stages[stage_size * (surveyed - 1)..stage_size * next], copied, edit firsts)
-    proof packed.unpacks_a_part(stages, surveyed - 1, next)
-    proof packed.surveys_add_up(unpacked, surveyed - 1, next)
-    first_count += found.first_count
-    has_rise |= found.has_rise
-    if not is_piece { id = crc.crc32(id, firsts[..stage_size * found.first_count]) }
-
-    proof packed.unpacks_a_part(firsts, 0, found.first_count)
-    proof packed.packing_undoes_unpacking(firsts[..stage_size * found.first_count])
-    surveyed = next
-
-    chunk = bytes[done..start + stage_size * next]
-    if should_copy { copied.extend(chunk) }
-    checksum = crc.crc32(checksum, chunk)
-    done += chunk.size
-  }
-
-  if should_copy { copied.extend(bytes[done..]) }
-  if crc.crc32(checksum, bytes[done..end]) != bytes.load_le32(end) { fail :damaged }
-
-  proof packed.never_rising_is_order(unpacked, count)
-  proof cutoffs.counts_at_the_ends(unpacked)
-  if has_rise or (count > 0 and not opens_a_block) { fail :malformed }
-  if first_count != block_count(bytes.load_le32(sample_count_at)) { fail :malformed }
-  if is_piece and not covers_whole_blocks(bytes[..start]) { fail :malformed }
-  id
 }

@@ -32,20 +32,19 @@ inline fn row_of_ranks(bytes: [u8], start: Int) -> [i32; row_size] {
   ranks
 }
 
-// What decides whether stages make up a note. A rise is a later stage that outranks the one before.
-pub data Survey { first_count: Int, has_rise: Bool }
+// How many first stages were gathered, and whether a later stage outranks the one before it.
+pub data Gathered { count: Int, has_rise: Bool }
 
-// Surveys all but the opening stage, which is only there for the next to be compared with. The
-// first stages that it counts are left at the front of `firsts`, which takes far less time here
-// than in a pass of its own.
+// Copies the first stages to the front of `firsts`, and looks for a rise on the way, which takes
+// far less time than a pass for each. The opening stage is only there to be compared with.
 //
-// Meanwhile it fetches the memory after the destination's end, for a caller that's copying to it.
-pub simd fn survey(bytes: [u8], destination: [u8], edit firsts: [u8]) -> Survey {
+// For each row, `meanwhile` gets the offset that's being fetched ahead. A caller can fetch memory
+// of its own there, which is slower if it's all asked for at once.
+pub simd fn gather_firsts(bytes: [u8], edit firsts: [u8], meanwhile: pure fn(Int)) -> Gathered {
   require 1 <= count(bytes) <= count(firsts) + 1
-  claim result.first_count
-    == count_from(unpack(bytes), level_count) - Int(unpack(bytes)[0].is_first())
+  claim result.count == count_from(unpack(bytes), level_count) - Int(unpack(bytes)[0].is_first())
   claim result.has_rise == not never_rises(unpack(bytes), count(bytes))
-  claim holds_firsts(unpack(firsts), result.first_count, unpack(bytes)[1..])
+  claim holds_firsts(unpack(firsts), result.count, unpack(bytes)[1..])
 
   // With only AVX2, gathering the first stages slows reading by twice as much.
   simd512.enable()
@@ -58,7 +57,7 @@ pub simd fn survey(bytes: [u8], destination: [u8], edit firsts: [u8]) -> Survey 
     invariant holds_firsts(unpack(firsts), first_count, stages[1..at])
 
     bytes.prefetch(stage_size * at + read_ahead)
-    destination.prefetch(destination.size + stage_size * at + read_ahead)
+    meanwhile(stage_size * at + read_ahead)
     (low, high) = firsts_in_row(bytes, at)
     first_count += copy_firsts(bytes, at, low, edit firsts, first_count)
     first_count += copy_firsts(bytes, at + 8, high, edit firsts, first_count)
@@ -77,7 +76,7 @@ pub simd fn survey(bytes: [u8], destination: [u8], edit firsts: [u8]) -> Survey 
     has_rise |= (not stage.is_first()) & (stage.rank() > stage_at(bytes, i - 1).rank())
   }
 
-  Survey { first_count, has_rise }
+  Gathered { count: first_count, has_rise }
 }
 
 // Returns a mask for each half of the row.

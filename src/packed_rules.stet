@@ -211,8 +211,8 @@ pub proof fn unpacks_a_part(bytes: [u8], start: Int, end: Int) {
   claim unpack(bytes[stage_size * start..stage_size * end]) == unpack(bytes)[start..end]
 }
 
-// Chunks that overlap by one stage can be surveyed separately.
-pub proof fn surveys_add_up(stages: [Stage], start: Int, end: Int) {
+// Chunks that overlap by one stage can be checked separately.
+pub proof fn chunks_add_up(stages: [Stage], start: Int, end: Int) {
   require 0 <= start < end <= stages.size
   claim never_rises(stages, end)
     == (never_rises(stages, start + 1) and never_rises(stages[start..end], end - start))
@@ -222,7 +222,7 @@ pub proof fn surveys_add_up(stages: [Stage], start: Int, end: Int) {
       - Int(stages[start].is_first())
   decreases end
 
-  if end > start + 1 { surveys_add_up(stages, start, end - 1) }
+  if end > start + 1 { chunks_add_up(stages, start, end - 1) }
 }
 
 pub proof fn never_rising_is_order(stages: [Stage], size: Int) {
