@@ -14,7 +14,7 @@ pub type Block = [F32; block_size]
 pub const silence: Block = [0.0; block_size]
 
 // How far a fade reaches on each side of an edge.
-const reach = block_size / 2
+pub const reach = block_size / 2
 
 type Half = [F32; reach]
 
@@ -44,30 +44,6 @@ pub inline fn block_at(samples: [i16], start: Size) -> Block {
   around = samples.slice(start - reach, start + block_size + reach)
     else return block_near_end(samples, start)
   fold(around)
-}
-
-// Neighboring samples that a block could begin at.
-pub data Starts { first: Size, end: Size } where first < end
-
-// Returns, in order, the starts from which a block or its fades would reach a sample that isn't 0,
-// in one of the blocks that are wanted.
-pub fn starts_with_sound(samples: [i16], is_wanted: [Bool]) -> List<Starts> {
-  require is_wanted.size == block_count(samples.size)
-  claim result.is_empty() == every at, sample in samples { sample == 0 or not is_wanted[at / 64] }
-
-  var runs = List<Starts>()
-  for at, sample in samples {
-    if sample == 0 or not is_wanted[at / block_size] { continue }
-    first = max(at + 1 - block_size - reach, 0)
-    end = min(at + 1 + reach, samples.size)
-    if edit runs.last() is some(last) and first <= last.end {
-      last.end = end
-    } else {
-      runs.push(Starts { first, end })
-    }
-  }
-
-  runs
 }
 
 // Takes a block's samples, with those that its fades reach on each side.

@@ -6,6 +6,7 @@ import parallel
 import ./blocks { Block }
 import ./cutoffs
 import ./levels { Scale }
+import ./note_speech
 import ./notes { Note }
 import ./packed
 import ./stacks {
@@ -40,7 +41,7 @@ pub fn Codec.encode(self, samples: [i16]) -> Note fails TooLong {
   }
 
   sample_count = u32.of(samples.size) else fail TooLong {}
-  loudness = levels.loudness_of(samples)
+  loudness = note_speech.loudness_of(samples)
   scale = Scale(loudness)
   block_count = blocks.block_count(sample_count)
   batches = parallel.filled_by(block_count.ceil_div(batch_size), batch => {

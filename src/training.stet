@@ -3,14 +3,15 @@
 import parallel
 import random
 import sorted
-import ./blocks { Block, Starts }
+import ./blocks { Block }
 import ./clustering
 import ./codebooks { Codebook }
 import ./codecs { Codec }
 import ./levels { Scale }
-import ./speech
+import ./note_speech
 import ./stage_coders { StageCoder }
 import ./stages { Stage, codes_per_stage }
+import ./training_speech { Speech, Starts }
 import ./vectors
 
 type Count = Size where it >= 1
@@ -32,32 +33,22 @@ pub NoSound is Shown {
 // Each core takes this many blocks at a time.
 const batch_size = 256
 
+type Recording { samples: [i16], scale: Scale, lasting_peak: u16 }
+
 type Place { recording: Size, start: Size }
 
 // One stage of the codec, and how it codes each block that's being learned from.
 type Learned { coder: StageCoder, stages: List<Stage> }
 
 // The blocks that are being learned from, partway through being encoded.
-type Material {
-  recordings: [List<i16>],
-  scales: List<Scale>,       // There's one for each recording.
-  lasting_peaks: List<u16>,  // There's one of these too.
-  places: List<Place>,
-  learned: List<Learned> = [],
-}
+type Material { recordings: List<Recording>, places: List<Place>, learned: List<Learned> = [] }
 
 // Learns codebooks from mono recordings that all have one sample rate. The same recordings and
 // options always give the same codec.
 pub fn train(recordings: [List<i16>], options: TrainingOptions = TrainingOptions {}) -> Codec
     fails NoSound {
   var rng = random.new(options.seed)
-  var material = Material {
-    recordings,
-    scales: parallel.map(recordings, samples => Scale(levels.loudness_of(samples))),
-    lasting_peaks: parallel.map(recordings, samples => speech.lasting_peak(samples)),
-    places: choose_blocks(recordings, options.max_blocks, edit rng),
-  }
-
+  var material = Material(recordings, options.max_blocks, edit rng)
   count = material.places.size
   if count == 0 { fail NoSound {} }
 
@@ -78,29 +69,46 @@ pub fn train(recordings: [List<i16>], options: TrainingOptions = TrainingOptions
   Codec.of(material.learned.map(stage => stage.coder))
 }
 
+fn Material.new(recordings: [List<i16>], max_blocks: Count, edit rng: random.Rng) -> Material {
+  claim result.places.is_empty() == every samples in recordings {
+    every sample in samples { sample == 0 }
+  }
+
+  found = parallel.map(recordings, samples => training_speech.find(samples))
+  prove every i, samples in recordings {
+    found[i].starts.is_empty() == training_speech.is_silent(samples)
+  }
+
+  Material {
+    recordings: parallel.filled_by(recordings.size, i => Recording {
+      samples: recordings[i],
+      scale: Scale(note_speech.loudness_of(recordings[i])),
+      lasting_peak: found[i].lasting_peak,
+    }),
+    places: choose_blocks(found, max_blocks, edit rng),
+  }
+}
+
 spec fn start_count(runs: [Starts]) -> Int { runs.sum(run => run.end - run.first) }
 
 // Chooses among the blocks of speech, since knocks and pauses would take entries from them.
 //
 // A block may begin at any sample, which gives 64 times as many to choose from as encoding would.
 // Each start is taken with the chance that leaves just enough to take from the rest.
-fn choose_blocks(recordings: [List<i16>], count: Count, edit rng: random.Rng) -> List<Place> {
-  claim result.is_empty() == every samples in recordings {
-    every sample in samples { sample == 0 }
+fn choose_blocks(found: [Speech], count: Count, edit rng: random.Rng) -> List<Place> {
+  claim result.is_empty() == every speech in found { speech.starts.is_empty() }
+
+  prove every speech in found {
+    (start_count(speech.starts) == 0) == speech.starts.is_empty()
   }
 
-  candidates = parallel.map(recordings, samples => speech.starts_in(samples))
-  prove every i, samples in recordings {
-    (start_count(candidates[i]) == 0) == speech.is_silent(samples)
-  }
-
-  total = candidates.sum(runs => runs.sum(run => run.end - run.first))
+  total = found.sum(speech => speech.starts.sum(run => run.end - run.first))
   var chosen = List<Place>(), starts_left = total
-  for recording, runs in candidates {
-    invariant starts_left == candidates[recording..].sum(start_count)
+  for recording, Speech { starts: runs, .. } in found {
+    invariant starts_left == found[recording..].sum(speech => start_count(speech.starts))
     invariant (chosen.size + starts_left == 0) == (total == 0)
 
-    spec after = candidates[recording + 1..].sum(start_count)
+    spec after = found[recording + 1..].sum(speech => start_count(speech.starts))
     for n, run in runs {
       invariant starts_left == after + start_count(runs[n..])
       invariant (chosen.size + starts_left == 0) == (total == 0)
@@ -124,7 +132,7 @@ fn choose_blocks(recordings: [List<i16>], count: Count, edit rng: random.Rng) ->
 // than fetching it from memory would, and keeping it would double what training needs.
 simd fn Material.residuals(self, batch: Size) -> List<Block> {
   var residuals = @places.chunk_up_to(batch, batch_size)
-    .map(place => blocks.block_at(@recordings[place.recording], place.start))
+    .map(place => blocks.block_at(@recordings[place.recording].samples, place.start))
   scales = @scales_of(batch)
   for Learned { coder, stages } in @learned {
     coder.subtract(edit residuals, stages.chunk_up_to(batch, batch_size), scales)
@@ -134,7 +142,7 @@ simd fn Material.residuals(self, batch: Size) -> List<Block> {
 }
 
 fn Material.scales_of(self, batch: Size) -> List<Scale> {
-  @places.chunk_up_to(batch, batch_size).map(place => @scales[place.recording])
+  @places.chunk_up_to(batch, batch_size).map(place => @recordings[place.recording].scale)
 }
 
 // Without a weight, the faint noise between words would take as many entries as the words do.
@@ -142,7 +150,7 @@ simd fn Material.make_examples(self, batch: Size, edit targets: [Block], edit we
   places = @places.chunk_up_to(batch, batch_size)
   for n, residual in @residuals(batch) {
     targets[n] = vectors.direction(residual)
-    weights[n] = vectors.length(residual) / F32(@lasting_peaks[places[n].recording])
+    weights[n] = vectors.length(residual) / F32(@recordings[places[n].recording].lasting_peak)
   }
 }
 

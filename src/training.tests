@@ -58,9 +58,9 @@ test "one sample is enough, even when the first stages leave nothing to learn" {
 test "blocks are chosen from every recording, in proportion to its length" {
   var rng = random.new(1)
   recordings = [noise(3000, 100), noise(0, 100), noise(1000, 100)]
-  chosen = choose_blocks(recordings, 400, edit rng)
+  chosen = Material(recordings, 400, edit rng).places
   expect chosen.size == 400 and 70 < chosen.count(block => block.recording == 2) < 130
-  expect choose_blocks(recordings[1..], 5000, edit rng).size == 1000
+  expect Material(recordings[1..], 5000, edit rng).places.size == 1000
 }
 
 // Noise that's broken by silences, from far shorter than a block to far longer.
@@ -86,7 +86,7 @@ test "as many blocks are chosen as were asked for, from those that have sound" (
   }
 
   count = 1 + rng.below(2 * with_sound.size + 1)
-  chosen = choose_blocks(recordings, count, edit rng)
+  chosen = Material(recordings, count, edit rng).places
   expect chosen.size == min(count, with_sound.size)
   expect Set.of(chosen).intersection(with_sound).size == chosen.size
 }

@@ -2,6 +2,10 @@ import ../tests/mishaps { pause }
 
 fn steady(count: Size, peak: i16) -> List<i16> { List.filled(count * block_size, peak) }
 
+fn lasting_peak(samples: [i16]) -> u16 { find(samples).lasting_peak }
+
+fn starts_in(samples: [i16]) -> List<Starts> { find(samples).starts }
+
 test "the lasting peak is the speech's, however many knocks and pauses there are" {
   speech = steady(417, -1000) + steady(83, 30_000)
   expect lasting_peak(speech.repeat(3) + steady(5000, 10) + pause(100_000)) == 1000

@@ -1,9 +1,10 @@
 // Finds the speech in a recording that's trained on.
 //
 // It goes by the loudest four seconds, so that neither the length of the pauses nor the number of
-// knocks can sway it. A note's rule wouldn't do, since it allows for only 0.38 s of knocks in all.
+// knocks can sway it. The rule in note_speech.stet wouldn't do, since it allows for only 0.38 s of
+// knocks in all.
 
-import ./blocks { Starts, block_count, block_size }
+import ./blocks { block_count, block_size, reach }
 
 // That's four seconds at 8 kHz.
 const window_blocks = 500
@@ -19,12 +20,16 @@ pub spec fn is_silent(samples: [i16]) -> Bool {
   every sample in samples { sample == 0 }
 }
 
-// The highest peak that a sixth of the blocks reach, in some four seconds of sound.
-pub fn lasting_peak(samples: [i16]) -> u16 { lasting_among(peaks_of(samples)) }
+// Neighboring samples that a block could begin at.
+pub data Starts { first: Size, end: Size } where first < end
 
-// Returns, in order, the starts from which a block would reach sound that's no knock or pause.
-pub fn starts_in(samples: [i16]) -> List<Starts> {
-  claim result.is_empty() == is_silent(samples)
+pub data Speech {
+  lasting_peak: u16,     // The highest that a sixth of the blocks reach, in some four seconds.
+  starts: List<Starts>,  // Where a block would reach sound that's no knock or pause, in order.
+}
+
+pub fn find(samples: [i16]) -> Speech {
+  claim result.starts.is_empty() == is_silent(samples)
 
   peaks = peaks_of(samples)
   lasting = lasting_among(peaks)
@@ -35,7 +40,27 @@ pub fn starts_in(samples: [i16]) -> List<Starts> {
 
   // The block that has the lasting peak is speech, so some sound is always left.
   prove every at, peak in peaks { peak != lasting or is_speech[at] }
-  blocks.starts_with_sound(samples, is_speech)
+  Speech { lasting_peak: lasting, starts: starts_reaching_speech(samples, is_speech) }
+}
+
+// Takes a flag for each block. A block or its fades has to reach a sample of speech that isn't 0.
+fn starts_reaching_speech(samples: [i16], is_speech: [Bool]) -> List<Starts> {
+  require is_speech.size == block_count(samples.size)
+  claim result.is_empty() == every at, sample in samples { sample == 0 or not is_speech[at / 64] }
+
+  var runs = List<Starts>()
+  for at, sample in samples {
+    if sample == 0 or not is_speech[at / block_size] { continue }
+    first = max(at + 1 - block_size - reach, 0)
+    end = min(at + 1 + reach, samples.size)
+    if edit runs.last() is some(last) and first <= last.end {
+      last.end = end
+    } else {
+      runs.push(Starts { first, end })
+    }
+  }
+
+  runs
 }
 
 // A block's peak is the size of its largest sample.
