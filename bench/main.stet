@@ -3,6 +3,7 @@
 
 import voicetrim { Note }
 import ../demo/voices
+import ../tests/helpers { send_all }
 
 inline fn timed<T, E>(job: Str, work: fn() -> T fails E) -> T fails E {
   start = Clock.monotonic()
@@ -42,11 +43,7 @@ fn main() {
   }
 
   for least_level in [128, 80, 75, 70, 65, 60, 50, 0] {
-    var unsent = copy notes, arrived = List<Note>()
-    while unsent.size > 0 {
-      arrived.append(voicetrim.send(edit unsent, 6000, least_level))
-    }
-
+    arrived = send_all(notes, 6000, least_level).flatten()
     var total = 0.0
     for i, note in notes {
       id = note.id()

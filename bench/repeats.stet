@@ -2,8 +2,10 @@
 
 import parallel
 import random
-import voicetrim { Note, TrainingOptions }
+import voicetrim { Note }
+import ../demo/training { demo_codec }
 import ../demo/voices
+import ../tests/helpers { send_all, to_note, to_plain }
 import ../tests/plain_pieces { PlainNote }
 
 const rounds = 9
@@ -44,18 +46,8 @@ fn notes_of(speech: PlainNote, count: Size, blocks_in: pure fn(Int) -> Int) -> L
   parallel.filled_by(count, i => {
     start = i * 7919 % (speech.blocks.size - blocks_in(i) + 1)
     blocks = copy speech.blocks[start..start + blocks_in(i)]
-    bytes = PlainNote(blocks, u32(64 * blocks.size)).to_bytes()
-    Note.from_bytes(bytes) catch _ { panic("any blocks make a note") }
+    to_note(PlainNote(blocks, u32(64 * blocks.size))) catch _ { panic("any blocks make a note") }
   })
-}
-
-fn pieces_of(note: Note, link_bytes: Int, least_level: Int) -> List<Note> {
-  var queue: List<Note> = [note], pieces = List<Note>()
-  while queue.size > 0 {
-    pieces.append(voicetrim.send(edit queue, link_bytes, least_level))
-  }
-
-  pieces
 }
 
 fn halved(notes: [Note]) -> List<Note> {
@@ -65,9 +57,8 @@ fn halved(notes: [Note]) -> List<Note> {
 }
 
 fn main() {
-  recordings = List.filled_by(30, speaker => voices.babble(speaker, seconds: 10))
-  codec = voicetrim.train(recordings, TrainingOptions { max_blocks: 30_000 })
-  speech = PlainNote.from_bytes(codec.encode(voices.babble(101, seconds: 600)).to_bytes())
+  codec = demo_codec()
+  speech = to_plain(codec.encode(voices.babble(101, seconds: 600)))
   Console.print("Sending is timed at levels 0 and 70, and then over a link of 6,000 bytes.")
 
   varied = notes_of(speech, 3000, i => 250 + i * 193 % 4001)
@@ -81,8 +72,8 @@ fn main() {
   compare("each of them twice", notes_of(speech, 2500, _ => 10).repeat(2))
 
   long = notes_of(speech, 1, _ => speech.blocks.size)[0]
-  pieces = varied[..400].flat_map(note => pieces_of(note, 6000, 0))
-  var small = pieces_of(long, 600, 0), rng = random.new(1)
+  pieces = varied[..400].flat_map(note => send_all([note], 6000, 0).flatten())
+  var small = send_all([long], 600, 0).flatten(), rng = random.new(1)
   compare("pieces of 6,000 bytes", pieces)
   compare("each of them twice", pieces + pieces)
   compare("small pieces of one note", small)

@@ -1,6 +1,7 @@
 // Three voice notes wait at a relay, and cross its link as a blizzard clears.
 
-import voicetrim { Codec, Missing, Note, TrainingOptions }
+import voicetrim { Codec, Missing, Note }
+import ./training { demo_codec }
 import ./voices
 
 table Weather | link_bytes: Int {
@@ -36,8 +37,7 @@ fn Inbox.receive(edit self, take piece: Note) -> Note? {
 }
 
 fn main() {
-  recordings = List.filled_by(30, speaker => voices.babble(speaker, seconds: 10))
-  sender = voicetrim.train(recordings, TrainingOptions { max_blocks: 30_000 })
+  sender = demo_codec()
   receiver = Codec.from_bytes(sender.to_bytes())
 
   // These speakers weren't in the recordings, and the second speaks very softly.

@@ -1,4 +1,5 @@
 import random
+import ../tests/helpers { to_note }
 import ../tests/odd_queues { note_with }
 import ../tests/plain_pieces { random_copy, random_note }
 
@@ -65,7 +66,7 @@ test "however pieces repeat and overlap, a note plays just as its last block arr
     for n in 0..piece.blocks.size { arrived[i].add(piece.first_block + n) }
     is_whole = arrived[i].size == notes[i].blocks.size
 
-    played = inbox.receive(Note.from_bytes(piece.to_bytes()))
+    played = inbox.receive(to_note(piece))
     expect (played is not none) == (is_whole and not was_whole)
     expect inbox.pieces.has(piece.id) == not is_whole
   }

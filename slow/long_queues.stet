@@ -2,7 +2,8 @@
 //
 //   stet build slow/long_queues.stet -o tmp/long_queues && tmp/long_queues
 
-import voicetrim { Codec, Note, TrainingOptions }
+import voicetrim { Codec, Note }
+import ../demo/training { demo_codec }
 import ../demo/voices { babble }
 import ../test/long_queues { ensure_as_quick, time_to_send }
 import ../tests/mishaps { pause }
@@ -19,8 +20,7 @@ fn notes_of(codec: Codec, speech: [i16], step: Size, zeros: Size) -> List<Note> 
 }
 
 fn main() {
-  recordings = List.filled_by(30, speaker => babble(speaker, seconds: 10))
-  codec = voicetrim.train(recordings, TrainingOptions { max_blocks: 30_000 })
+  codec = demo_codec()
   speech = babble(101, seconds: 410, peak: 2500.0)
   for zeros in [0, 800] {
     ensure_as_quick(

@@ -1,9 +1,8 @@
 import random
+import ../tests/helpers { to_notes }
 import ../tests/plain_pieces { PlainNote, random_copy, random_note }
 
-fn joined_bytes(pieces: [PlainNote]) -> List<u8> {
-  join(pieces.map(piece => Note.from_bytes(piece.to_bytes()))).to_bytes()
-}
+fn joined_bytes(pieces: [PlainNote]) -> List<u8> { join(to_notes(pieces)).to_bytes() }
 
 fn disagree(a: [u32], b: [u32]) -> Bool { a.first_items(b.size) != b.first_items(a.size) }
 

@@ -1,4 +1,5 @@
 import random
+import ../tests/helpers { to_note }
 import ../tests/plain_pieces { PlainNote, random_note }
 import ./codecs { WrongCodec }
 import ./fixtures { untrained_codec }
@@ -50,7 +51,7 @@ test "a piece can't end partway through its header or a stage" {
 test "a note and its trims have one id, which is the checksum of the hardest trim" (seed: u16) {
   var rng = random.new(seed)
   plain = random_note(rng.below(300), 8, edit rng)
-  var note = Note.from_bytes(plain.to_bytes())
+  var note = to_note(plain)
   expect not note.is_piece and note.start() == 0 and note.whole_sample_count() == plain.whole_count
   expect note.id() == plain.id
   note.trim(rng.between(note.min_size(), note.size()))
@@ -62,8 +63,8 @@ test "a piece is trimmed as a note of the same blocks is, with 12 bytes more" (s
   for _ in 0..rng.between(1, 4) {
     piece = random_note(20, 8, edit rng).piece(rng.below(10), rng.between(10, 20))
     note = PlainNote(piece.blocks, u32(64 * piece.blocks.size))
-    whole.push(Note.from_bytes(note.to_bytes()))
-    mixed.push(Note.from_bytes(if rng.chance(0.7) { piece.to_bytes() } else { note.to_bytes() }))
+    whole.push(to_note(note))
+    mixed.push(to_note(if rng.chance(0.7) { piece } else { note }))
   }
 
   original = copy mixed
@@ -90,9 +91,9 @@ test "a piece plays as its note does, except within 32 samples of a cut" (seed: 
   plain = random_note(rng.between(1, 140), 2, edit rng, codec.id)
   first = rng.below(plain.blocks.size)
   end = rng.between(first + 1, plain.blocks.size)
-  whole = codec.decode(Note.from_bytes(plain.to_bytes()))
+  whole = codec.decode(to_note(plain))
   expected = whole[64 * first..min(64 * end, whole.size)]
-  played = codec.decode(Note.from_bytes(plain.piece(first, end).to_bytes()))
+  played = codec.decode(to_note(plain.piece(first, end)))
   expect played.size == expected.size
 
   from = if first > 0 { 32 } else { 0 }

@@ -1,8 +1,9 @@
 import random
+import ../tests/helpers { to_note, to_notes }
 import ../tests/plain_pieces { PlainNote, plain_drop_repeats, random_copy, random_note }
 
 fn expect_plain_drops(take plain: List<PlainNote>) {
-  var queue = plain.map(note => Note.from_bytes(note.to_bytes()))
+  var queue = to_notes(plain)
   drop_repeats(edit queue)
   plain_drop_repeats(edit plain)
   expect queue.map(note => note.to_bytes()) == plain.map(note => note.to_bytes())
@@ -48,7 +49,7 @@ test "the same blocks are no repeat under another id, codec, loudness or whole l
     PlainNote { ..piece, loudness: 71 },
     PlainNote { ..piece, whole_count: 191 },
   )
-  (a, b) = (Note.from_bytes(piece.to_bytes()), Note.from_bytes(other.to_bytes()))
+  (a, b) = (to_note(piece), to_note(other))
   var queue: List<Note> = [a, b, a, b]
   drop_repeats(edit queue)
   expect queue == [a, b]

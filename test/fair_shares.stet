@@ -3,7 +3,8 @@
 
 import error
 import random
-import voicetrim { Codec, TrainingOptions }
+import voicetrim { Codec }
+import ../demo/training { demo_codec }
 import ../demo/voices { babble, sample_rate }
 import ../tests/mishaps { Timbre, knock, knock_sizes, pause }
 import ../tests/shares { Case, Crossing, Kind, Mishap, Trial, limits_for, peak_of }
@@ -169,8 +170,7 @@ fn at_the_limits(seed: Int) -> Case? {
 }
 
 pub fn check_shares(draw_count: Size) {
-  recordings = List.filled_by(30, speaker => babble(speaker, seconds: 10))
-  codec = voicetrim.train(recordings, TrainingOptions { max_blocks: 30_000 })
+  codec = demo_codec()
 
   examples = everyday_cases() + quiet_pauses(102) + loud_thuds(101) + loud_thuds(102)
   var broken = check_mild_sounds(codec, examples)

@@ -1,15 +1,11 @@
 // Checks the rules with real cores and vectors, on odd queues and on ten hours of notes.
 
-import error
 import random
 import voicetrim { Note, TrainingOptions }
 import ../demo/voices
+import ../tests/helpers { ensure, to_notes }
 import ../tests/odd_queues { OddQueue, plain_trim, sizes_to_try }
 import ../tests/plain_pieces { PlainNote, plain_send, random_copy, random_note }
-
-fn ensure(holds: Bool, rule: Str) {
-  if not holds { fail error.other("broken rule: {rule}") }
-}
 
 fn compare_with_plain(waiting: [List<u8>], name: Str) {
   notes = waiting.map(bytes => Note.from_bytes(bytes))
@@ -24,11 +20,10 @@ fn compare_with_plain(waiting: [List<u8>], name: Str) {
 }
 
 fn compare_sending(notes: [PlainNote], name: Str) {
-  waiting = notes.map(note => note.to_bytes())
   for level in [0, 55, 128] {
     needed = notes.sum(note => note.needed_size(level))
     for size in [needed / 2, needed - 1, needed] {
-      var queue = waiting.map(bytes => Note.from_bytes(bytes)), plain = copy notes
+      var queue = to_notes(notes), plain = copy notes
       sent = voicetrim.send(edit queue, size, level).map(note => note.to_bytes())
       expected = plain_send(edit plain, size, level).map(note => note.to_bytes())
       rule = "several cores send as one would ({name}, {size}, {level})"

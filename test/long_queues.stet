@@ -3,6 +3,7 @@
 import error
 import random
 import voicetrim { Note }
+import ../tests/helpers { to_notes }
 import ../tests/plain_pieces { PlainNote, random_copy, random_note }
 
 const note_count = 1000
@@ -30,9 +31,7 @@ pub fn ensure_as_quick(name: Str, spent: Duration, baseline: Duration) {
   }
 }
 
-fn time_of(notes: [PlainNote]) -> Duration {
-  time_to_send(notes.map(note => Note.from_bytes(note.to_bytes())), max_links: 20)
-}
+fn time_of(notes: [PlainNote]) -> Duration { time_to_send(to_notes(notes), max_links: 20) }
 
 fn whole(blocks: [List<u32>], sample_count: Int = 64 * block_count) -> PlainNote {
   PlainNote(copy blocks[..sample_count.ceil_div(64)], u32(sample_count))

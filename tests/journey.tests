@@ -3,6 +3,7 @@
 import random
 import voicetrim { Codec, Note, TrainingOptions }
 import ../demo/voices { babble, signal_to_noise }
+import ./helpers { to_notes }
 import ./plain_pieces { PlainNote, random_note }
 
 fn relayed(waiting: [List<u8>], link_bytes: Int) -> List<List<u8>> {
@@ -33,7 +34,7 @@ test "notes cross three relays, and arrive as if only the narrowest link had bee
 test "however many relays cut, trim and resend a note, its pieces join up again" (seed: u16) {
   var rng = random.new(seed)
   notes = List.filled_by(3, n => random_note(rng.below(40), 8, edit rng, codec_id: u32(n)))
-  var queue = notes.map(note => Note.from_bytes(note.to_bytes())), highest_level = 0
+  var queue = to_notes(notes), highest_level = 0
   for _ in 0..rng.between(1, 4) {
     level = [0, 0, 1, 61, 128][rng.below(5)]
     highest_level = max(highest_level, level)

@@ -3,6 +3,7 @@
 import random
 import voicetrim { Codec, Mismatched, Missing, NoRoom, Note, join, send }
 import ../src/fixtures { untrained_codec }
+import ./helpers { send_all, to_note }
 import ./plain_pieces { PlainNote }
 
 // Each stage's codes are its block's number.
@@ -16,9 +17,9 @@ fn planned(sample_count: u32, levels: [u32]) -> PlainNote {
 
 fn plain_p() -> PlainNote { planned(600, [80, 70, 60]) }
 
-fn p() -> Note { Note.from_bytes(plain_p().to_bytes()) }
+fn p() -> Note { to_note(plain_p()) }
 
-fn q() -> Note { Note.from_bytes(planned(128, [75, 50]).to_bytes()) }
+fn q() -> Note { to_note(planned(128, [75, 50])) }
 
 fn sizes(notes: [Note]) -> List<Int> { notes.map(note => note.to_bytes().size) }
 
@@ -40,16 +41,11 @@ fn depths(note: Note) -> List<Int> {
   counts
 }
 
-// Sends over links of one size until nothing waits. Each has to carry one note or piece.
-fn one_at_a_time(take queue: List<Note>, link_bytes: Int, least_level: Int) -> List<Note> {
-  var arrived = List<Note>()
-  while queue.size > 0 {
-    sent = send(edit queue, link_bytes, least_level)
-    expect sent.size == 1
-    arrived.push(Note.from_bytes(sent[0].to_bytes()))
-  }
-
-  arrived
+// Each link has to carry one note or piece.
+fn one_at_a_time(queue: [Note], link_bytes: Int, least_level: Int) -> List<Note> {
+  links = send_all(queue, link_bytes, least_level)
+  expect links.all(sent => sent.size == 1)
+  links.flatten()
 }
 
 fn halves(note: Note, link_bytes: Int, least_level: Int) -> (Note, Note) {
@@ -124,7 +120,7 @@ test "a piece with a flipped bit, or with its end missing, is unreadable" {
 }
 
 test "a note of no samples is sent whole, and joins into itself" {
-  empty = Note.from_bytes(planned(0, []).to_bytes())
+  empty = to_note(planned(0, []))
   var queue: List<Note> = [empty]
   expect send(edit queue, 15, 70).is_empty() and queue == [empty]
   expect send(edit queue, 16, 70) == [empty] and queue.is_empty()
@@ -140,7 +136,7 @@ test "pieces that lost no stage join, in any order, into the bytes that were sen
 
 test "pieces play the samples that they cover, and their note plays them all" {
   codec = untrained_codec(4)
-  (a, b) = halves(Note.from_bytes(PlainNote(plain_p().blocks, 600, codec.id).to_bytes()), 100, 70)
+  (a, b) = halves(to_note(PlainNote(plain_p().blocks, 600, codec.id)), 100, 70)
   joined = join([b, a])
   expect joined.size() == 152 and not joined.is_piece and joined.id() == a.id()
   expect [a, b, joined].map(note => codec.decode(note).size) == [384, 216, 600]
@@ -175,7 +171,7 @@ test "pieces of notes that differ in one first stage don't belong together" {
   var r = plain_p()
   r.blocks[9][0] += 256
   (a, _) = halves(p(), 100, 70)
-  (first, second) = halves(Note.from_bytes(r.to_bytes()), 100, 70)
+  (first, second) = halves(to_note(r), 100, 70)
   expect join([a, second]) fails Mismatched {}
   expect join([a, first]) fails Mismatched {}
 }
@@ -188,7 +184,7 @@ fn copies_of_p() -> Copies {
   t.trim(96)
   (a, b) = halves(p(), 100, 70)
   (c, d) = halves(a, 60, 80)
-  g = Note.from_bytes(plain_p().piece(4, 10).to_bytes())
+  g = to_note(plain_p().piece(4, 10))
   expect sizes([t, a, b, c, d, g]) == [96, 100, 92, 60, 52, 124]
   Copies { t, a, b, c, d, g }
 }
@@ -227,13 +223,13 @@ test "what's covered only in part, by several, from behind or by another note is
   Copies { t, a, b, c, d, g } = copies_of_p()
   var plain_r = plain_p()
   plain_r.blocks[9][0] += 256
-  r = Note.from_bytes(plain_r.to_bytes())
+  r = to_note(plain_r)
   queues: List<List<Note>> = [[a, p()], [c, d, a], [a, b, t], [a, g], [p(), r]]
   for queue in queues { expect after_link(queue, 1000) == (queue, []) }
 }
 
 test "a note of no samples that's queued twice is sent once" {
-  empty = Note.from_bytes(planned(0, []).to_bytes())
+  empty = to_note(planned(0, []))
   expect after_link([empty, empty], 1000) == ([empty], []) and empty.size() == 16
 }
 
@@ -255,7 +251,7 @@ test "a covered copy stays if it has a stage that the one ahead of it lacks" {
   Copies { t, a, b, .. } = copies_of_p()
   var nearly_p = p()
   nearly_p.trim(172)
-  other_ending = Note.from_bytes(planned(600, [80, 70, 61]).to_bytes())
+  other_ending = to_note(planned(600, [80, 70, 61]))
   expect other_ending.id() == p().id()
   queues: List<List<Note>> = [[t, p()], [t, a], [t, b], [nearly_p, p()], [p(), other_ending]]
   for queue in queues {
@@ -295,7 +291,7 @@ test "at the highest level, a block needs only its first stage" {
 }
 
 test "notes with one id join only if they agree on the stages that both have" {
-  other_ending = Note.from_bytes(planned(600, [80, 70, 61]).to_bytes())
+  other_ending = to_note(planned(600, [80, 70, 61]))
   expect other_ending.id() == p().id()
   expect join([p(), other_ending]) fails Mismatched {}
 

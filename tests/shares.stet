@@ -2,8 +2,8 @@
 
 import voicetrim { Codec, Note }
 import ../demo/voices { sample_rate, signal_to_noise }
+import ./helpers { to_plain }
 import ./mishaps { knock_surcharge }
-import ./plain_pieces { PlainNote }
 
 // A knock's error spreads into the blocks beside it, so this many samples aren't measured.
 const margin = 200
@@ -131,4 +131,4 @@ fn Trial.qualities(self, crossing: Crossing, behind: Coded) -> [F64; 2] {
   [if queue.size == 1 { last } else { @plain.case.quality(@codec.decode(queue[0])) }, last]
 }
 
-fn needed_size(note: Note) -> Int { PlainNote.from_bytes(note.to_bytes()).needed_size(70) }
+fn needed_size(note: Note) -> Int { to_plain(note).needed_size(70) }
