@@ -6,7 +6,7 @@ import voicetrim { Codec, Note }
 import ../demo/training { demo_codec }
 import ../demo/voices { babble }
 import ../test/long_queues { ensure_as_quick, time_to_send }
-import ../tests/mishaps { pause }
+import ../tests/sounds { pause }
 
 // Each note is `step` samples shorter than the last, and opens and closes with some zeros.
 fn notes_of(codec: Codec, speech: [i16], step: Size, zeros: Size) -> List<Note> {

@@ -1,5 +1,5 @@
 import ../tests/plain
-import ./fixtures { noise }
+import ../tests/sounds { noise }
 
 fn split(samples: [i16]) -> List<Block> {
   List.filled_by(block_count(samples.size), i => block_at(samples, i * block_size))

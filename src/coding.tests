@@ -1,5 +1,6 @@
 import math { pi }
-import ./fixtures { noise, squared_error, stages_of, untrained_codec }
+import ../tests/sounds { noise }
+import ./fixtures { squared_error, stages_of, untrained_codec }
 
 // Plays a note from its bytes and the codec's, a number at a time, as the formats describe them.
 fn plain_decode(codec: [u8], note: [u8]) -> List<F64> {

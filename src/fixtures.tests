@@ -25,11 +25,6 @@ pub fn stages_of(note: Note) -> List<Stage> {
   note.to_bytes()[12..note.size() - 4].load_le32s(word => Stage { word })
 }
 
-pub fn noise(size: Size, amplitude: Int) -> List<i16> {
-  var rng = random.new(5)
-  List.filled_by(size, _ => i16(rng.below(2 * amplitude) - amplitude))
-}
-
 pub fn squared_error(played: [i16], original: [i16]) -> Int {
   var total = 0
   for i, sample in original { total += (Int(played[i]) - sample).pow(2) }

@@ -1,7 +1,6 @@
 import random
-import ../tests/mishaps { knock, pause }
 import ../tests/plain
-import ./fixtures { noise }
+import ../tests/sounds { drawn_noise, knock, noise, pause }
 
 test "twice the amplitude is six levels louder" {
   expect loudness_of([]) == 0 and loudness_of([0; 100]) == 0
@@ -16,9 +15,10 @@ test "one click in minutes of silence still has a level" {
 }
 
 test "a short word keeps its loudness in any silence, or in a second of room noise" {
-  word = noise(2560, 1000)
+  // Its blocks straddle two levels, so with some seeds its own fades tip the median by one.
+  word = noise(2560, 1000, seed: 5)
   expect loudness_of(pause(64_000) + word + pause(64_000)) == loudness_of(word)
-  expect loudness_of(word + pause(7000, room_noise: 8)) == loudness_of(word)
+  expect loudness_of(word + noise(7000, 8)) == loudness_of(word)
 }
 
 test "a loud sound counts as speech once it lasts half a second" {
@@ -37,7 +37,7 @@ test "any mix of sounds has the plain version's loudness, and a level for each b
   var rng = random.new(seed), samples = List<i16>()
   for _ in 0..rng.below(8) {
     amplitude = rng.below(1 << rng.below(16))
-    for _ in 0..rng.below(6000) { samples.push(i16(rng.between(-amplitude, amplitude))) }
+    samples.extend(drawn_noise(rng.below(6000), amplitude, edit rng))
   }
 
   loudness = loudness_of(samples)

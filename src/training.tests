@@ -1,5 +1,6 @@
 import ../demo/voices { babble, signal_to_noise }
-import ./fixtures { noise, untrained_codec }
+import ../tests/sounds { noise }
+import ./fixtures { untrained_codec }
 
 const tiny = TrainingOptions { stages: 1, max_blocks: 50, rounds: 1 }
 

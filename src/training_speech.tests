@@ -1,4 +1,4 @@
-import ../tests/mishaps { pause }
+import ../tests/sounds { pause }
 
 fn steady(count: Size, peak: i16) -> List<i16> { List.filled(count * block_size, peak) }
 

@@ -6,8 +6,8 @@ import random
 import voicetrim { Codec }
 import ../demo/training { demo_codec }
 import ../demo/voices { babble, sample_rate }
-import ../tests/mishaps { Timbre, knock, knock_sizes, pause }
 import ../tests/shares { Case, Crossing, Kind, Mishap, Trial, limits_for, peak_of }
+import ../tests/sounds { Timbre, knock, knock_sizes, noise, pause, tone }
 
 const minute = 60 * sample_rate
 
@@ -44,12 +44,12 @@ fn check_a_loud_voice(codec: Codec) -> List<Text> {
 fn check_the_warnings(codec: Codec) -> List<Text> {
   taps = [(Kind.pause, pause(800)), (Kind.knock, knock(80, 25_000.0))].repeat(30)
   short_taps = [(Kind.pause, pause(800)), (Kind.knock, knock(40, 25_000.0))].repeat(40)
-  fainter_hum = followed_by("a fainter hum", 102, 10, [(:pause, knock(minute, 25.0, 50.0))])
+  fainter_hum = followed_by("a fainter hum", 102, 10, [(:pause, tone(minute, 25.0, 50.0))])
   warnings = [
     (followed_by("thirty taps", 101, 10, taps), 10.0),
     (followed_by("forty taps", 101, 10, short_taps), 5.0),
-    (followed_by("a hum", 102, 2, [(:pause, knock(minute, 45.0, 50.0))]), 10.0),
-    (followed_by("a whine", 101, 10, [(:pause, knock(minute, 81.0, 3100.0))]), 6.0),
+    (followed_by("a hum", 102, 2, [(:pause, tone(minute, 45.0, 50.0))]), 10.0),
+    (followed_by("a whine", 101, 10, [(:pause, tone(minute, 81.0, 3100.0))]), 6.0),
     (Case { ..fainter_hum, rate: 2000 }, 4.0),
   ]
 
@@ -90,7 +90,7 @@ fn followed_by(name: Str, speaker: Int, seconds: Size, sounds: [(Kind, List<i16>
 fn quiet_pauses(speaker: Int) -> List<Case> {
   [
     followed_by("silence", speaker, 10, [(:pause, pause(minute))]),
-    followed_by("room noise", speaker, 10, [(:pause, pause(minute, room_noise: 8))]),
+    followed_by("room noise", speaker, 10, [(:pause, noise(minute, 8))]),
   ]
 }
 
@@ -126,12 +126,12 @@ fn with_mild_sounds(seed: Int) -> Case {
     longest = min(2400, speech.size * 3 / 100) / knock_count
     size = if rng.chance(0.5) { longest } else { rng.between(1, longest) }
     amplitude = min(12.0 * peak, 32_767.0) * rng.float()
-    sound = knock(size, amplitude, hertz: 50.0 + 3000.0 * rng.float())
+    sound = tone(size, amplitude, hertz: 50.0 + 3000.0 * rng.float())
     case.mishaps.push(Mishap { kind: :knock, at: rng.between(0, speech.size), sound })
   }
 
   for _ in 0..rng.below(3) {
-    sound = pause(rng.below(2 * minute), rng.between(0, (peak / 100.0).to_int_clamped(0, 300)))
+    sound = noise(rng.below(2 * minute), rng.between(0, (peak / 100.0).to_int_clamped(0, 300)))
     case.mishaps.push(Mishap { kind: :pause, at: rng.between(0, speech.size), sound })
   }
 

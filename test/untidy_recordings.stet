@@ -4,7 +4,7 @@ import error
 import random
 import voicetrim { Codec, TrainingOptions }
 import ../demo/voices { babble, sample_rate, signal_to_noise }
-import ../tests/mishaps { Timbre, knock_sizes, white_noise }
+import ../tests/sounds { Timbre, knock_sizes, noise }
 
 const minute = 60 * sample_rate
 
@@ -41,15 +41,13 @@ pub fn clean_recordings() -> List<List<i16>> {
 type Example = claps | claps_in_the_middle | long_claps | minutes_of_noise | an_hour_of_noise
 
 fn Example.added_to(self, speech: [i16], number: Int) -> List<i16> {
-  var rng = random.new(number)
   half = speech.size / 2
   match self {
-    :claps => speech + white_noise(800, 25_000, edit rng)
-    :claps_in_the_middle => speech[..half] + white_noise(800, 25_000, edit rng) + speech[half..]
-    :long_claps => speech + white_noise(2400, 25_000, edit rng)
-    :minutes_of_noise => speech + white_noise(minute, 25, edit rng)
-    :an_hour_of_noise =>
-      speech + white_noise(if number == 0 { 60 * minute } else { 0 }, 8, edit rng)
+    :claps => speech + noise(800, 25_000, seed: number)
+    :claps_in_the_middle => speech[..half] + noise(800, 25_000, seed: number) + speech[half..]
+    :long_claps => speech + noise(2400, 25_000, seed: number)
+    :minutes_of_noise => speech + noise(minute, 25, seed: number)
+    :an_hour_of_noise => speech + noise(if number == 0 { 60 * minute } else { 0 }, 8, seed: number)
   }
 }
 
@@ -60,7 +58,7 @@ fn Trial.survives_draw(self, seed: Int, tolerance: F64) -> Bool {
   seconds = [3, 10, 300, 5, 60][seed % 5]
   peak = [500, 2500, 20_000][rng.below(3)]
   knock_peak = [peak / 2, min(4 * peak, 32_767), 32_767][rng.below(3)]
-  (knock, noise) = (Timbre.drawn(edit rng), Timbre.drawn(edit rng))
+  (of_knocks, of_pauses) = (Timbre.drawn(edit rng), Timbre.drawn(edit rng))
   pause_count = [0, 1, seconds / 2][rng.below(3)]
 
   clean = List.filled_by(300 / seconds, i => babble(1000 * (seed + 1) + i, seconds, F64(peak)))
@@ -70,13 +68,13 @@ fn Trial.survives_draw(self, seed: Int, tolerance: F64) -> Bool {
     // The first three seconds have no pause in them.
     for _ in 0..pause_count {
       size = rng.below(10 * speech.size / pause_count)
-      parts[rng.between(2, seconds - 1)].extend(noise.sound(size, peak / 100, edit rng))
+      parts[rng.between(2, seconds - 1)].extend(of_pauses.sound(size, peak / 100, edit rng))
     }
 
     span = min(seconds, 10)
     for first in 0..seconds by span {
       for size in knock_sizes(span * sample_rate / 30, edit rng) {
-        parts[first + rng.below(span / 2)].extend(knock.sound(size, knock_peak, edit rng))
+        parts[first + rng.below(span / 2)].extend(of_knocks.sound(size, knock_peak, edit rng))
       }
     }
 

@@ -4,7 +4,7 @@
 import crc
 import voicetrim { Codec, Note }
 import ../demo/voices { babble, signal_to_noise }
-import ./mishaps { knock, pause }
+import ./sounds { knock, noise, pause }
 
 // The first two stages of the codec that demo/main.stet trained.
 const old_codec: [u8] = embed "old_files/codec.bin"
@@ -41,7 +41,7 @@ test "an old codec codes a knock as well as it did" {
 
 test "an old codec encodes and plays exactly as it did" {
   codec = Codec.from_bytes(old_codec)
-  note = codec.encode(babble(101, seconds: 2, peak: 2500.0) + pause(8000, 25) + knock(800))
+  note = codec.encode(babble(101, seconds: 2, peak: 2500.0) + noise(8000, 25) + knock(800))
   var played = List<u8>()
   played.put_le16s(codec.decode(note), sample => u16.wrap(sample))
   expect crc.crc32c(0, note.to_bytes()) == 0x5061_cab8

@@ -5,9 +5,9 @@ import random
 import voicetrim { Codec, Note, TrainingOptions }
 import ../demo/voices { babble }
 import ../src/fixtures { untrained_codec }
-import ./mishaps { knock, pause }
 import ./odd_queues
 import ./plain
+import ./sounds { knock, noise }
 
 // Stretches of silence, of sound that's barely there, of noise and of clipping.
 fn odd_sound(size: Size, edit rng: random.Rng) -> List<i16> {
@@ -40,7 +40,7 @@ test "speech is trained on and coded as the plain version does it" {
 test "knocks and pauses are trained on as the plain version does it" {
   set_time_limit(120s)
   recordings: List<List<i16>> = [
-    pause(20_000, 25) + babble(1, seconds: 3, peak: 2500.0) + knock(800),
+    noise(20_000, 25) + babble(1, seconds: 3, peak: 2500.0) + knock(800),
   ]
   options = TrainingOptions { stages: 2, max_blocks: 100, rounds: 2 }
   expect voicetrim.train(recordings, options).to_bytes() == plain.train(recordings, options)

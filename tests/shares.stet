@@ -3,7 +3,7 @@
 import voicetrim { Codec, Note }
 import ../demo/voices { sample_rate, signal_to_noise }
 import ./helpers { to_plain }
-import ./mishaps { knock_surcharge }
+import ./sounds { knock_surcharge }
 
 // A knock's error spreads into the blocks beside it, so this many samples aren't measured.
 const margin = 200

@@ -1,24 +1,32 @@
-// Sounds that get into a note and aren't speech, for both the tests and the scripts.
+// Sounds that aren't speech, for both the tests and the scripts.
 
 import math { tau }
 import random
 import ../demo/voices { babble, sample_rate }
 
-// A thud, as when a handset is put down.
-pub fn knock(size: Size, amplitude: F64 = 30_000.0, hertz: F64 = 100.0) -> List<i16> {
+pub fn pause(size: Size) -> List<i16> { List.filled(size, i16(0)) }
+
+pub fn tone(size: Size, amplitude: F64, hertz: F64) -> List<i16> {
   List.filled_by(size, i => {
     value = amplitude * (tau * hertz * F64(i) / F64(sample_rate)).sin()
     i16(value.round().to_int_clamped(-32768, 32767))
   })
 }
 
-pub fn pause(size: Size, room_noise: Int = 0) -> List<i16> {
-  var rng = random.new(1)
-  white_noise(size, room_noise, edit rng)
+// A thud, as when a handset is put down.
+pub fn knock(size: Size, amplitude: F64 = 30_000.0) -> List<i16> {
+  tone(size, amplitude, hertz: 100.0)
 }
 
-pub fn white_noise(size: Size, amplitude: Int, edit rng: random.Rng) -> List<i16> {
-  List.filled_by(size, _ => i16(rng.between(-amplitude, amplitude)))
+// White noise. An amplitude of 32,768 gives every value that a sample can have.
+pub fn drawn_noise(size: Size, amplitude: Int, edit rng: random.Rng) -> List<i16> {
+  List.filled_by(size, _ => i16(rng.between(-amplitude, min(amplitude, 32_767))))
+}
+
+// The same, for a caller that isn't drawing anything else.
+pub fn noise(size: Size, amplitude: Int, seed: Int = 1) -> List<i16> {
+  var rng = random.new(seed)
+  drawn_noise(size, amplitude, edit rng)
 }
 
 // The kinds of sound that a knock, or the noise in a pause, may be.
@@ -30,13 +38,13 @@ pub fn Timbre.drawn(edit rng: random.Rng) -> Timbre { Timbre.all[rng.below(Timbr
 pub fn Timbre.sound(self, size: Size, peak: Int, edit rng: random.Rng) -> List<i16> {
   match self {
     :offset => List.filled(size, i16(peak))
-    :hum => knock(size, F64(peak), hertz: 20.0 + 100.0 * rng.float())
-    :whistle => knock(size, F64(peak), hertz: 4000.0 * rng.float())
+    :hum => tone(size, F64(peak), hertz: 20.0 + 100.0 * rng.float())
+    :whistle => tone(size, F64(peak), hertz: 4000.0 * rng.float())
     :buzz => {
       half_period = rng.between(1, 100)
       List.filled_by(size, i => i16(if i / half_period % 2 == 0 { peak } else { -peak }))
     }
-    :hiss => white_noise(size, peak, edit rng)
+    :hiss => drawn_noise(size, peak, edit rng)
     :crackle => List.filled_by(size, _ => i16(if rng.chance(0.5) { peak } else { -peak }))
     :ticks => List.filled_by(size, _ => i16(if rng.chance(0.02) { peak } else { 0 }))
     :murmur => {
