@@ -22,7 +22,7 @@ pub fn Note.id(self) -> u32 {
   @known_id
 }
 
-// What all of a note's pieces have in common.
+// Two notes or pieces are from the same note if they have the same origin.
 pub data Origin { id: u32, codec_id: u32, loudness: u8, sample_count: u32 }
 
 internal fn Note.origin(self) -> Origin {

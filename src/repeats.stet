@@ -23,7 +23,7 @@ pub fn drop_repeats(edit queue: List<Note>) {
   claim every note in old queue { is_part_of_one(note, queue, false) }
 
   proof dropping_loses_nothing(queue)
-  is_repeat = find_repeats(queue, totals_of(queue).size >= large_queue_size)
+  is_repeat = find_repeats(queue, Workload.of_bytes(totals_of(queue).size))
   for i, note in take queue.take() {
     invariant identical(queue, without_repeats((old queue)[..i]))
 
@@ -31,18 +31,18 @@ pub fn drop_repeats(edit queue: List<Note>) {
   }
 }
 
-fn find_repeats(queue: [Note], in_parallel: Bool) -> List<Bool> {
+fn find_repeats(queue: [Note], workload: Workload) -> List<Bool> {
   claim never panics
   claim result.size == queue.size
     and every i in 0..queue.size { result[i] == is_repeat_at(queue, i) }
 
-  spans = sorted_spans(queue, in_parallel)
+  spans = sorted_spans(queue, workload)
   skips = skips_for(spans)
-  marks = make_each(spans.size, in_parallel, at => {
+  marks = workload.filled_by(spans.size, at => {
     marks_in(queue[spans[at].index].packed_stages(), marks_needed(at, spans))
   })
 
-  is_held = make_each(spans.size, in_parallel, at => is_held_at(at, spans, skips, marks, queue))
+  is_held = workload.filled_by(spans.size, at => is_held_at(at, spans, skips, marks, queue))
   prove every at, span in spans { is_held[at] == is_repeat_at(queue, span.index) } by {
     covers_come_first(at, spans, queue)
   }
@@ -61,20 +61,16 @@ fn find_repeats(queue: [Note], in_parallel: Bool) -> List<Bool> {
   is_repeat
 }
 
-fn sorted_spans(queue: [Note], in_parallel: Bool) -> List<Span> {
+fn sorted_spans(queue: [Note], workload: Workload) -> List<Span> {
   claim never panics
   claim are_sorted_in(result, queue) and has_each_suspect(result, queue)
 
   suspects = suspects_in(queue)
-  var spans = make_each(suspects.size, in_parallel, i => span_of(queue, suspects[i]))
+  var spans = workload.filled_by(suspects.size, i => span_of(queue, suspects[i]))
   prove every i, span in spans { span.index == suspects[i] and span.is_in(queue) }
   prove has_each_suspect(spans, queue)
   spans.sort_by_int(span => span.start)
   spans
-}
-
-inline fn make_each<T>(count: Size, in_parallel: Bool, make: pure fn(Int) -> T) -> List<T> {
-  if in_parallel { parallel.filled_by(count, make) } else { List.filled_by(count, make) }
 }
 
 // The indexes of those that share their id with another. Only these need sorting.
@@ -198,8 +194,7 @@ fn Note.holds(self, covered: Note, marks: [Size]) -> Bool {
   claim never panics
   claim result == covered.is_part_of(self, false)
 
-  if @codec_id != covered.codec_id or @loudness() != covered.loudness() { return false }
-  if @whole_sample_count() != covered.whole_sample_count() { return false }
+  if @origin() != covered.origin() { return false }
   stages = @packed_stages()
   block = Int(covered.start()) / block_size - Int(@start()) / block_size
   passed = marks.first_items(block / blocks_per_mark)

@@ -71,7 +71,7 @@ fn count_that_fit(queue: [Note], link_bytes: Int, level: LeastLevel) -> (Size, I
   claim result.0 == queue.size or queue[result.0].need(level) > result.1
 
   candidates = queue[..count_that_might_fit(queue, link_bytes)]
-  tallies = tally_each(candidates, level, totals_of(candidates).size >= large_queue_size)
+  tallies = tally_each(candidates, level, Workload.of_bytes(totals_of(candidates).size))
   var room = link_bytes
   for i, note in candidates {
     invariant room == link_bytes - total_need(queue[..i], level)

@@ -7,12 +7,12 @@
 
 part of notes
 
-import parallel
 import ./cutoffs { Cutoff, count_at, count_from, first_stages, in_order, is_cut_from, kept }
 import ./packed { Tally, row_size, tally_size }
 import ./searches { Search }
 import ./stacks
 import ./stages { Level, level_count }
+import ./workloads { Workload }
 
 // Even the first stages don't fit. They need min_size bytes, with their notes' headers.
 pub data NoRoom { min_size: Int }
@@ -20,9 +20,6 @@ pub data NoRoom { min_size: Int }
 pub NoRoom is Shown {
   fn text(self) -> Text { "can't trim to fewer than {@min_size} bytes" }
 }
-
-// A queue of fewer bytes is trimmed before other cores could wake up to help.
-const large_queue_size = 256 * 1024
 
 // No machine can address more bytes than this. A proof has to be told so, or a queue's sizes and
 // counts might overflow.
@@ -85,15 +82,19 @@ pub fn trim_queue(edit queue: [Note], max_size: Int) fails NoRoom {
   if size <= max_size { return }
 
   room = (max_size - overhead) / stage_size
-  is_large = size >= large_queue_size
-  var search = if is_large { Search(room, guess_level(queue, room)) } else { Search(room) }
+  workload = Workload.of_bytes(size)
+  var search = match workload {
+    :small => Search(room)
+    :large => Search(room, guess_level(queue, room))
+  }
+
   proof cutoffs.counts_at_the_ends(all_stages(queue))
   loop {
     invariant search.surrounds_cutoff_of(all_stages(queue))
     decreases search.high - search.low
 
     level = search.level
-    tallies = tally_each(queue, level, is_large)
+    tallies = tally_each(queue, level, workload)
     prove every j in 0..tally_size {
       total_at(tallies, j) == count_from(all_stages(queue), level + j)
     } by {
@@ -105,7 +106,7 @@ pub fn trim_queue(edit queue: [Note], max_size: Int) fails NoRoom {
     spec original = queue
     proof cutoffs.kept_size(all_stages(queue), cutoff.level, cutoff.ties)
     shares = share_out(cutoff, tallies, level)
-    cut_each(edit queue, shares, is_large)
+    cut_each(edit queue, shares, workload)
     proof shares_make_one_cut(original, queue, tallies, shares, level, cutoff)
     proof sizes_add_up(queue)
     return
@@ -192,14 +193,10 @@ fn guess_level(queue: [Note], room: Int) -> Level {
   0
 }
 
-fn tally_each(queue: [Note], level: LeastLevel, in_parallel: Bool) -> List<Tally> {
+fn tally_each(queue: [Note], level: LeastLevel, workload: Workload) -> List<Tally> {
   claim are_tallies_of(queue, result, level)
 
-  if in_parallel {
-    return parallel.map(queue, note => packed.tally(note.packed_stages(), level))
-  }
-
-  queue.map(note => packed.tally(note.packed_stages(), level))
+  workload.filled_by(queue.size, i => packed.tally(queue[i].packed_stages(), level))
 }
 
 fn total_of(tallies: [Tally]) -> Tally {
@@ -235,16 +232,12 @@ fn share_out(cutoff: Cutoff, tallies: [Tally], tallied_from: Level) -> List<Cuto
   shares
 }
 
-fn cut_each(edit queue: [Note], shares: [Cutoff], in_parallel: Bool) {
+fn cut_each(edit queue: [Note], shares: [Cutoff], workload: Workload) {
   require shares.size == queue.size
   claim are_cut_by(shares, queue, old queue)
   claim every i, note in queue { note.is_trimmed_from(old queue[i]) }
 
-  if in_parallel {
-    queue.parallel_each((i, edit note) => note.cut(shares[i]))
-  } else {
-    for i in 0..queue.size { queue[i].cut(shares[i]) }
-  }
+  workload.edit_each(edit queue, (i, edit note) => note.cut(shares[i]))
 }
 
 fn Note.cut(edit self, cutoff: Cutoff) {

@@ -1,6 +1,7 @@
 import random
 import ../tests/odd_queues { OddQueue }
 import ./fixtures { stages_of }
+import ./workloads { large_queue_size }
 
 // With only a few levels, generated notes are full of ties.
 type FewLevels = lowest | low | high | highest
