@@ -1,4 +1,4 @@
-// Times tiny and unusual inputs, which tuning for the busy week could make slower.
+// Times tiny and unusual inputs, which a change that speeds up bench/week.stet could make slower.
 
 import crc
 import random

@@ -1,4 +1,4 @@
-// Checks that several cores and real vector instructions give the answers that the untuned versions
+// Checks that several cores and real vector instructions give the answers that the plain versions
 // in tests/plain.tests give. The checksums are from those.
 
 import crc

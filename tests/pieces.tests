@@ -1,4 +1,5 @@
-// The owner's cases for sending and joining, through the calls that another program has.
+// Cases of sending and joining that are small enough to work by hand, through the calls that
+// another program has.
 
 import random
 import voicetrim { Codec, Mismatched, Missing, NoRoom, Note, join, send }
@@ -15,11 +16,23 @@ fn planned(sample_count: u32, levels: [u32]) -> PlainNote {
   PlainNote(blocks, sample_count)
 }
 
-fn plain_p() -> PlainNote { planned(600, [80, 70, 60]) }
+// Ten blocks of four stages, in 176 bytes.
+fn plain_long() -> PlainNote { planned(600, [80, 70, 60]) }
 
-fn p() -> Note { to_note(plain_p()) }
+fn long() -> Note { to_note(plain_long()) }
 
-fn q() -> Note { to_note(planned(128, [75, 50])) }
+// Two blocks of three stages, in 40 bytes.
+fn short() -> Note { to_note(planned(128, [75, 50])) }
+
+// The long note with one first stage changed, which gives it another id.
+fn edited() -> Note {
+  var plain = plain_long()
+  plain.blocks[9][0] += 256
+  to_note(plain)
+}
+
+// The long note with each block's last stage changed, which leaves it the same id.
+fn other_ending() -> Note { to_note(planned(600, [80, 70, 61])) }
 
 fn sizes(notes: [Note]) -> List<Int> { notes.map(note => note.to_bytes().size) }
 
@@ -56,58 +69,61 @@ fn halves(note: Note, link_bytes: Int, least_level: Int) -> (Note, Note) {
 
 test "notes whose needed stages fit are sent whole, and share the bytes that are left" {
   (link_bytes, expected, deep_blocks) = each((168, [136, 32], 0), (180, [148, 32], 3))
-  var queue: List<Note> = [p(), q()]
+  var queue: List<Note> = [long(), short()]
   sent = send(edit queue, link_bytes, 70)
   expect sizes(sent) == expected and not sent.any(note => note.is_piece) and queue.is_empty()
   expect depths(sent[0]) == List.filled(deep_blocks, 4) + List.filled(10 - deep_blocks, 3)
 }
 
 test "a note with no block that fits waits unchanged" {
-  var queue: List<Note> = [p(), q()]
+  var queue: List<Note> = [long(), short()]
   sent = send(edit queue, 167, 70)
-  expect sizes(sent) == [164] and not sent[0].is_piece and queue == [q()]
+  expect sizes(sent) == [164] and not sent[0].is_piece and queue == [short()]
 }
 
 test "a note crosses in pieces, ahead of the note behind it" {
-  sent = one_at_a_time([p(), q()], 100, 70)
+  sent = one_at_a_time([long(), short()], 100, 70)
   expect extent(sent[0]) == (100, 0, 383) and depths(sent[0]) == [3; 6]
   expect extent(sent[1]) == (92, 384, 599) and depths(sent[1]) == [4; 4]
-  expect sent[2..] == [q()] and sizes([p(), q()]) == [176, 40]
+  expect sent[2..] == [short()] and sizes([long(), short()]) == [176, 40]
   for piece in sent[..2] {
-    expect piece.whole_sample_count() == 600 and piece.id() == p().id() and piece.id() != q().id()
+    expect piece.whole_sample_count() == 600
+      and piece.id() == long().id()
+      and piece.id() != short().id()
   }
 }
 
 test "a piece gets the bytes that are left, and the rest keeps every stage" {
-  var queue: List<Note> = [p(), q()]
+  var queue: List<Note> = [long(), short()]
   sent = send(edit queue, 135, 70)
   expect sent.map(extent) == [(132, 0, 511)] and depths(sent[0]) == [4, 4, 3, 3, 3, 3, 3, 3]
-  expect extent(queue[0]) == (60, 512, 599) and queue[1..] == [q()]
+  expect extent(queue[0]) == (60, 512, 599) and queue[1..] == [short()]
 }
 
 test "the narrowest link sends one block" {
   (link_bytes, least_level) = each((40, 70), (32, 128))
-  var queue: List<Note> = [p(), q()]
-  expect send(edit queue, each(link_bytes - 1, -1), least_level).is_empty() and queue == [p(), q()]
+  var queue: List<Note> = [long(), short()]
+  expect send(edit queue, each(link_bytes - 1, -1), least_level).is_empty()
+    and queue == [long(), short()]
   expect send(edit queue, link_bytes, least_level).map(extent) == [(link_bytes, 0, 63)]
 }
 
 test "a second relay cuts a piece again" {
-  (a, _) = halves(p(), 100, 70)
-  (c, d) = halves(a, 60, 80)
-  expect extent(c) == (60, 0, 255) and extent(d) == (52, 256, 383)
-  expect c.id() == p().id() and d.id() == p().id()
+  (front, _) = halves(long(), 100, 70)
+  (opening, middle) = halves(front, 60, 80)
+  expect extent(opening) == (60, 0, 255) and extent(middle) == (52, 256, 383)
+  expect opening.id() == long().id() and middle.id() == long().id()
 }
 
 test "a piece can be trimmed to its first stages, and no further" {
-  var a = halves(p(), 100, 70).0
-  expect a.trim(51) fails NoRoom { min_size: 52 }
-  a.trim(52)
-  expect extent(a) == (52, 0, 383) and depths(a) == [1; 6]
+  var front = halves(long(), 100, 70).0
+  expect front.trim(51) fails NoRoom { min_size: 52 }
+  front.trim(52)
+  expect extent(front) == (52, 0, 383) and depths(front) == [1; 6]
 }
 
 test "a piece with a flipped bit, or with its end missing, is unreadable" {
-  bytes = halves(p(), 100, 70).0.to_bytes()
+  bytes = halves(long(), 100, 70).0.to_bytes()
   for at in 0..bytes.size {
     expected: voicetrim.Unreadable = if at < 3 { :wrong_format } else { :damaged }
     expect Note.from_bytes(bytes[..at]) fails problem and problem == expected
@@ -128,65 +144,70 @@ test "a note of no samples is sent whole, and joins into itself" {
 }
 
 test "pieces that lost no stage join, in any order, into the bytes that were sent" (seed: u16) {
-  var pieces = one_at_a_time([p()], 60, 0), rng = random.new(seed)
+  var pieces = one_at_a_time([long()], 60, 0), rng = random.new(seed)
   expect sizes(pieces) == [60; 5]
   rng.shuffle(edit pieces)
-  expect join(pieces).to_bytes() == p().to_bytes()
+  expect join(pieces).to_bytes() == long().to_bytes()
 }
 
 test "pieces play the samples that they cover, and their note plays them all" {
   codec = untrained_codec(4)
-  (a, b) = halves(to_note(PlainNote(plain_p().blocks, 600, codec.id)), 100, 70)
-  joined = join([b, a])
-  expect joined.size() == 152 and not joined.is_piece and joined.id() == a.id()
-  expect [a, b, joined].map(note => codec.decode(note).size) == [384, 216, 600]
+  (front, back) = halves(to_note(PlainNote(plain_long().blocks, 600, codec.id)), 100, 70)
+  joined = join([back, front])
+  expect joined.size() == 152 and not joined.is_piece and joined.id() == front.id()
+  expect [front, back, joined].map(note => codec.decode(note).size) == [384, 216, 600]
 }
 
 test "pieces may repeat or overlap, and each block gets the most stages of any copy" {
-  (a, b) = halves(p(), 100, 70)
-  (c, d) = halves(a, 60, 80)
-  expect join([c, d, b]).size() == 136
-  expect join([c, d, b, a, c]) == join([b, a])
-  expect join([c, p()]) == p()
+  (front, back) = halves(long(), 100, 70)
+  (opening, middle) = halves(front, 60, 80)
+  expect join([opening, middle, back]).size() == 136
+  expect join([opening, middle, back, front, opening]) == join([back, front])
+  expect join([opening, long()]) == long()
 }
 
 test "a join that lacks a block gives the first missing sample" {
-  (a, b) = halves(p(), 100, 70)
-  (c, _) = halves(a, 60, 80)
-  expect join([c, b]) fails Missing { sample: 256 }
-  expect join([a]) fails Missing { sample: 384 }
-  expect join([b]) fails Missing { sample: 0 }
+  (front, back) = halves(long(), 100, 70)
+  (opening, _) = halves(front, 60, 80)
+  expect join([opening, back]) fails Missing { sample: 256 }
+  expect join([front]) fails Missing { sample: 384 }
+  expect join([back]) fails Missing { sample: 0 }
   expect join([]) fails Missing { sample: 0 }
 }
 
 test "a piece of a trimmed note joins those of the original" {
-  var queue: List<Note> = [p()]
+  var queue: List<Note> = [long()]
   queue[0].trim(96)
   sent = send(edit queue, 76, 70)
   expect sent.map(extent) == [(76, 0, 383)]
-  expect join([sent[0], halves(p(), 100, 70).1]).size() == 128
+  expect join([sent[0], halves(long(), 100, 70).1]).size() == 128
 }
 
 test "pieces of notes that differ in one first stage don't belong together" {
-  var r = plain_p()
-  r.blocks[9][0] += 256
-  (a, _) = halves(p(), 100, 70)
-  (first, second) = halves(to_note(r), 100, 70)
-  expect join([a, second]) fails Mismatched {}
-  expect join([a, first]) fails Mismatched {}
+  (front, _) = halves(long(), 100, 70)
+  (edited_front, edited_back) = halves(edited(), 100, 70)
+  expect join([front, edited_back]) fails Mismatched {}
+  expect join([front, edited_front]) fails Mismatched {}
 }
 
-// The ticket on repeats names these. T is a trim of P, and the others are pieces of it.
-data Copies { t: Note, a: Note, b: Note, c: Note, d: Note, g: Note }
+// A trim of the long note, and some pieces of it.
+data Copies {
+  trimmed: Note,  // All ten blocks, with two stages each.
+  front: Note,    // Blocks 0 to 5, with three stages each.
+  back: Note,     // Blocks 6 to 9, with every stage.
+  opening: Note,  // Blocks 0 to 3 of the front, with two stages each.
+  middle: Note,   // The rest of the front.
+  late: Note,     // Blocks 4 to 9, with every stage.
+}
 
-fn copies_of_p() -> Copies {
-  var t = p()
-  t.trim(96)
-  (a, b) = halves(p(), 100, 70)
-  (c, d) = halves(a, 60, 80)
-  g = to_note(plain_p().piece(4, 10))
-  expect sizes([t, a, b, c, d, g]) == [96, 100, 92, 60, 52, 124]
-  Copies { t, a, b, c, d, g }
+fn copies_of_long() -> Copies {
+  var trimmed = long()
+  trimmed.trim(96)
+  (front, back) = halves(long(), 100, 70)
+  (opening, middle) = halves(front, 60, 80)
+  late = to_note(plain_long().piece(4, 10))
+  expect sizes([trimmed, front, back, opening, middle, late]) == [96, 100, 92, 60, 52, 124]
+  Copies { trimmed, front, back, opening, middle, late }
 }
 
 // Returns what's sent at level 70, and what waits.
@@ -196,35 +217,38 @@ fn after_link(take queue: List<Note>, link_bytes: Int) -> (List<Note>, List<Note
 }
 
 test "a repeat isn't sent, and takes none of the link's room" {
-  expect after_link([p(), q(), p(), q()], 1000) == ([p(), q()], [])
-  (sent, waiting) = after_link([p(), q(), p(), q()], 168)
+  expect after_link([long(), short(), long(), short()], 1000) == ([long(), short()], [])
+  (sent, waiting) = after_link([long(), short(), long(), short()], 168)
   expect sizes(sent) == [136, 32] and waiting.is_empty()
 }
 
 test "a repeat isn't left waiting, even if the link has no room" {
-  Copies { a, b, .. } = copies_of_p()
-  expect after_link([p(), q(), p()], 100) == ([a], [b, q()])
-  expect after_link([p(), q(), p()], -1) == ([], [p(), q()])
+  Copies { front, back, .. } = copies_of_long()
+  expect after_link([long(), short(), long()], 100) == ([front], [back, short()])
+  expect after_link([long(), short(), long()], -1) == ([], [long(), short()])
 }
 
 test "a note's trims and pieces are repeats of it" {
-  Copies { t, a, b, .. } = copies_of_p()
-  expect after_link([p(), a, t, b], 1000) == ([p()], [])
+  Copies { trimmed, front, back, .. } = copies_of_long()
+  expect after_link([long(), front, trimmed, back], 1000) == ([long()], [])
 }
 
 test "a piece that one ahead of it covers is a repeat, and the rest still join" {
-  Copies { a, b, c, d, .. } = copies_of_p()
-  (sent, waiting) = after_link([a, b, c, a, d], 1000)
-  expect sent == [a, b] and waiting.is_empty()
+  Copies { front, back, opening, middle, .. } = copies_of_long()
+  (sent, waiting) = after_link([front, back, opening, front, middle], 1000)
+  expect sent == [front, back] and waiting.is_empty()
   expect join(sent).size() == 152 and join(sent).sample_count == 600
 }
 
 test "what's covered only in part, by several, from behind or by another note is sent" {
-  Copies { t, a, b, c, d, g } = copies_of_p()
-  var plain_r = plain_p()
-  plain_r.blocks[9][0] += 256
-  r = to_note(plain_r)
-  queues: List<List<Note>> = [[a, p()], [c, d, a], [a, b, t], [a, g], [p(), r]]
+  Copies { trimmed, front, back, opening, middle, late } = copies_of_long()
+  queues: List<List<Note>> = [
+    [front, long()],
+    [opening, middle, front],
+    [front, back, trimmed],
+    [front, late],
+    [long(), edited()],
+  ]
   for queue in queues { expect after_link(queue, 1000) == (queue, []) }
 }
 
@@ -236,24 +260,29 @@ test "a note of no samples that's queued twice is sent once" {
 test "a note that's queued again after it was sent is sent again" {
   var queue = List<Note>()
   for _ in 0..2 {
-    queue.push(p())
-    expect send(edit queue, 1000, 70) == [p()] and queue.is_empty()
+    queue.push(long())
+    expect send(edit queue, 1000, 70) == [long()] and queue.is_empty()
   }
 }
 
 test "trimming a queue drops no repeat" {
-  var queue: List<Note> = [p(), p()]
+  var queue: List<Note> = [long(), long()]
   voicetrim.trim_queue(edit queue, 352)
-  expect queue == [p(), p()]
+  expect queue == [long(), long()]
 }
 
 test "a covered copy stays if it has a stage that the one ahead of it lacks" {
-  Copies { t, a, b, .. } = copies_of_p()
-  var nearly_p = p()
-  nearly_p.trim(172)
-  other_ending = to_note(planned(600, [80, 70, 61]))
-  expect other_ending.id() == p().id()
-  queues: List<List<Note>> = [[t, p()], [t, a], [t, b], [nearly_p, p()], [p(), other_ending]]
+  Copies { trimmed, front, back, .. } = copies_of_long()
+  var nearly_whole = long()
+  nearly_whole.trim(172)
+  expect other_ending().id() == long().id()
+  queues: List<List<Note>> = [
+    [trimmed, long()],
+    [trimmed, front],
+    [trimmed, back],
+    [nearly_whole, long()],
+    [long(), other_ending()],
+  ]
   for queue in queues {
     expect after_link(queue, 1000) == (queue, [])
     expect after_link(queue, -1) == ([], queue)
@@ -276,43 +305,43 @@ test "a note has one id, however it's trimmed or read, and wherever a chunk of i
 }
 
 test "at the highest level, a block needs only its first stage" {
-  var queue: List<Note> = [p(), q()]
+  var queue: List<Note> = [long(), short()]
   expect send(edit queue, 55, 128).map(extent) == [(52, 0, 383)]
-  expect extent(queue[0]) == (92, 384, 599) and queue[1..] == [q()]
+  expect extent(queue[0]) == (92, 384, 599) and queue[1..] == [short()]
 
-  queue = [p(), q()]
+  queue = [long(), short()]
   sent = send(edit queue, 79, 128)
-  expect sizes(sent) == [76] and not sent[0].is_piece and queue == [q()]
+  expect sizes(sent) == [76] and not sent[0].is_piece and queue == [short()]
   expect depths(sent[0]) == [2, 2, 2, 2, 2, 1, 1, 1, 1, 1]
 
-  queue = [p(), q()]
+  queue = [long(), short()]
   both = send(edit queue, 80, 128)
   expect sizes(both) == [56, 24] and not both.any(note => note.is_piece) and queue.is_empty()
 }
 
 test "notes with one id join only if they agree on the stages that both have" {
-  other_ending = to_note(planned(600, [80, 70, 61]))
-  expect other_ending.id() == p().id()
-  expect join([p(), other_ending]) fails Mismatched {}
+  expect other_ending().id() == long().id()
+  expect join([long(), other_ending()]) fails Mismatched {}
 
-  var trimmed = p()
+  var trimmed = long()
   trimmed.trim(136)
-  expect join([other_ending, trimmed]) == other_ending
+  expect join([other_ending(), trimmed]) == other_ending()
 }
 
 test "notes and codecs aren't taken for each other" {
   expect Note.from_bytes(untrained_codec(1).to_bytes()) fails :wrong_format
-  expect Codec.from_bytes(p().to_bytes()) fails :wrong_format
+  expect Codec.from_bytes(long().to_bytes()) fails :wrong_format
   expect Note.from_bytes("VP") fails :wrong_format
   expect Note.from_bytes("VP1") fails :damaged
 }
 
 test "each failure is shown in plain words" {
-  var note = p()
+  var note = long()
   expect note.trim(55) fails e and "{e}" == "can't trim to fewer than 56 bytes"
-  expect join([halves(p(), 100, 70).0]) fails e and "{e}" == "no piece has sample 384"
-  expect join([p(), q()]) fails e and "{e}" == "the pieces don't belong together"
-  expect untrained_codec(4).decode(p()) fails e and "{e}" == "the note was made with another codec"
+  expect join([halves(long(), 100, 70).0]) fails e and "{e}" == "no piece has sample 384"
+  expect join([long(), short()]) fails e and "{e}" == "the pieces don't belong together"
+  expect untrained_codec(4).decode(long()) fails e
+    and "{e}" == "the note was made with another codec"
   expect voicetrim.train([[0, 0, 0]]) fails e and "{e}" == "found only silence to train on"
   expect voicetrim.Unreadable.all.map(problem => "{problem}") == [
     "the bytes are in another format",

@@ -1,6 +1,6 @@
-// The package as it was before it was tuned: one block and one number at a time, in floats. The
-// fast code has to give the same bytes and samples, so each sum here is in the order that defines
-// them.
+// Today's rules for training, encoding and decoding, written plainly: one block and one number at a
+// time, in floats. The fast code has to give the same bytes and samples, so each sum here is in the
+// order that defines them. It shares no helper with the package, or one slip would change both.
 
 import crc
 import math { pi }
