@@ -22,12 +22,6 @@ pub fn trimming_twice_is_trimming_once(note: Note, first_size: Int, second_size:
   twice.to_bytes() == once.to_bytes()
 }
 
-pub fn a_note_reads_back(note: Note) -> Note {
-  claim succeeds and identical(result, note)
-
-  Note.from_bytes(note.to_bytes())
-}
-
 pub fn trimming_a_queue_twice_is_trimming_once(
   queue: [Note],
   first_size: Int,

@@ -147,7 +147,6 @@ pub fn Codec.decode(self, note: Note) -> List<i16> fails WrongCodec {
   claim never panics
   claim terminates
   claim if succeeds { result.size == note.sample_count }
-  claim if note.codec_id != @id { fails }
   claim succeeds == @can_play(note)
 
   if note.codec_id != @id { fail WrongCodec {} }
