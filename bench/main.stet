@@ -43,7 +43,7 @@ fn main() {
   }
 
   for least_level in [128, 80, 75, 70, 65, 60, 50, 0] {
-    arrived = send_all(notes, 6000, least_level).flatten()
+    arrived = send_all(copy notes, 6000, least_level).flatten()
     var total = 0.0
     for i, note in notes {
       id = note.id()
