@@ -25,7 +25,6 @@ None.
 - A note's id comes from its codec's id, its loudness, its length and its first stages. So the same recording sent twice has one id, and so do notes that differ only in later stages.
 - A piece is refused as malformed if it has no block, reaches past its note's end, or starts or is cut inside a block.
 - A piece stays a piece until it's joined. Sending doesn't merge neighbors, or copies that overlap.
-- The example receivers remember every id that they've played. So they also pass over a later copy with more stages, and another note that has the same id.
 - A sample that decodes beyond 16 bits is clipped.
 - Training passes over blocks whose samples are all 0, even beside speech. Neither they nor the knocks and pauses count toward `max_blocks`.
 - The same recordings and options always train the same codec, on any number of cores.
