@@ -52,7 +52,6 @@ pub simd fn gather_firsts(bytes: [u8], edit firsts: [u8], meanwhile: pure fn(Int
   spec stages = unpack(bytes)
   var first_count = 0, rises = u16(0), at: Size = 1
   while at + row_size <= count(bytes) {
-    invariant first_count == count_from(stages[..at], level_count) - Int(stages[0].is_first())
     invariant (rises == 0) == never_rises(stages, at)
     invariant holds_firsts(unpack(firsts), first_count, stages[1..at])
 

@@ -17,6 +17,7 @@ pub fn Note.from_bytes(bytes: [u8]) -> Note fails Unreadable {
   var scan = Scan(bytes), copied = List<u8>()
   copied.reserve_exact(bytes.size)
   while not scan.is_done() {
+    // The copy keeps up with the scan.
     invariant scan.bytes == bytes and scan.is_accurate()
     invariant copied == bytes[..scan.bytes_read]
     decreases bytes.size - scan.bytes_read

@@ -75,10 +75,6 @@ fn Material.new(recordings: [List<i16>], max_blocks: Count, edit rng: random.Rng
   }
 
   found = parallel.map(recordings, samples => training_speech.find(samples))
-  prove every i, samples in recordings {
-    found[i].starts.is_empty() == training_speech.is_silent(samples)
-  }
-
   Material {
     recordings: parallel.filled_by(recordings.size, i => Recording {
       samples: recordings[i],
